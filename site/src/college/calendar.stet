@@ -1,0 +1,47 @@
+// The college's terms, which end on the same three dates every year.
+import json { Json }
+import time
+
+pub table Season | label: Str {
+  spring         | "Spring"
+  summer         | "Summer"
+  fall           | "Fall"
+}
+
+pub Season is Json
+
+pub data Term { year: time.Year, season: Season }
+pub Term is Json
+
+pub fn Term.label(self) -> Text { "{@season.label} {@year}" }
+
+// Counts the terms since the year 0, so that a later term always has a greater number.
+pub fn Term.number(self) -> Int { @year * 3 + Int(@season) }
+
+pub fn Term.next(self) -> Term {
+  claim result.number() == @number() + 1
+
+  match @season {
+    :spring => Term { year: @year, season: :summer }
+    :summer => Term { year: @year, season: :fall }
+    :fall => Term { year: @year + 1, season: :spring }
+  }
+}
+
+// The next spring or fall. Those are the terms in which a student has to be enrolled.
+pub fn Term.next_regular(self) -> Term {
+  claim result.season != :summer and result.number() > @number()
+
+  if @season == :spring { @next().next() } else { @next() }
+}
+
+// A student who finishes in this term graduates on this day.
+pub fn Term.last_day(self) -> time.Date {
+  (month, day) = match @season {
+    :spring => (5, 14)
+    :summer => (8, 6)
+    :fall => (12, 17)
+  }
+
+  time.Date.of(@year, month, day) else panic("the term's year is out of range")
+}

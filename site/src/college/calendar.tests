@@ -1,0 +1,10 @@
+const spring = Term { year: 2027, season: :spring }
+
+expect spring.next().label() == "Summer 2027"
+expect spring.next_regular().label() == "Fall 2027"
+expect spring.next().next_regular().label() == "Fall 2027"
+expect spring.next_regular().next_regular().label() == "Spring 2028"
+
+expect "{spring.last_day()}" == "2027-05-14"
+expect "{spring.next().last_day()}" == "2027-08-06"
+expect "{spring.next_regular().last_day()}" == "2027-12-17"
