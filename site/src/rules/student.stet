@@ -38,10 +38,14 @@ pub fn Student.passed(self) -> List<Course> {
   @courses.keys().filter(course => @courses.get(course) == :passed)
 }
 
-// This term's classes, in the order that she listed them.
-pub fn Student.classes(self) -> List<Class> {
-  @courses.keys().filter(course => @courses.get(course) != :passed).map(course => @class_in(course))
+// This term's courses, in the order that she listed them.
+pub fn Student.taking(self) -> List<Course> {
+  claim every course: Course { result.has(course) == @is_taking(course) }
+
+  @courses.keys().filter(course => @is_taking(course))
 }
+
+pub fn Student.classes(self) -> List<Class> { @taking().map(course => @class_in(course)) }
 
 // A course that's only online is online, whatever the record says.
 pub fn Student.class_in(self, course: Course) -> Class {
@@ -59,24 +63,22 @@ pub fn Student.can_join(self, course: Course) -> Bool {
   not @courses.has(course) and course.is_open(@term.season, @passed())
 }
 
-// Where she'll stand if these are the classes that she finishes this term.
-pub fn Student.standing_after(self, classes: [Class]) -> Standing {
-  passed = @passed() + classes.map(class => class.course)
+// Where she'll stand if these are the courses that she finishes this term.
+pub fn Student.standing_after(self, finished: [Course]) -> Standing {
+  passed = @passed() + finished
   Standing { major: @major, term: @term, credits: total_credits(passed) + @other_credits, passed }
 }
 
-pub fn Student.problems_with(self, classes: [Class]) -> List<Problem> {
+pub fn Student.problems_with(self, taken: [Course]) -> List<Problem> {
   var problems = List<Problem>()
-  for class in classes {
-    if not class.course.runs_in(@term.season) { problems.push(:not_running(class.course)) }
-    for earlier in prerequisites(class.course) {
-      if @courses.get(earlier) != :passed {
-        problems.push(:lacks_prerequisite(class.course, earlier))
-      }
+  for course in taken {
+    if not course.runs_in(@term.season) { problems.push(:not_running(course)) }
+    for earlier in prerequisites(course) {
+      if @courses.get(earlier) != :passed { problems.push(:lacks_prerequisite(course, earlier)) }
     }
   }
 
-  enrolled = classes.sum(class => class.course.credits)
+  enrolled = total_credits(taken)
   if enrolled > term_limit { problems.push(:over_limit(enrolled)) }
   problems
 }

@@ -1,6 +1,6 @@
 import ../college/examples { amara, mei, noor, sofia }
 
-fn problems(student: Student) -> List<Problem> { student.problems_with(student.classes()) }
+fn problems(student: Student) -> List<Problem> { student.problems_with(student.taking()) }
 
 test "the examples' records are in order" {
   for student in [mei(), amara(), sofia(), noor()] { expect problems(student).is_empty() }
@@ -8,7 +8,7 @@ test "the examples' records are in order" {
 
 test "her standing has what she passed before, and only the classes that she finishes" {
   expect mei().earned() == 45.5
-  standing = mei().standing_after(mei().classes()[1..])
+  standing = mei().standing_after(mei().taking()[1..])
   expect standing.credits == 57.5
   expect standing.passed.has(:cs_250) and not standing.passed.has(:cs_240)
 }

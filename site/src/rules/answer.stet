@@ -1,0 +1,117 @@
+// Follows a dropped course through this term and the later ones, and reaches a verdict.
+import time
+import ../college/catalog { Course, late_start }
+import ../college/policy { full_time }
+import ./exceptions { Enrollment, Exception, enrollment }
+import ./load { Class, credits_that_count }
+import ./plan { Plan, Standing, replan }
+import ./question { Question }
+
+// Something that she has to ask for, and that may be refused.
+pub type Approval = consent(Course) | reduced_load(Exception) | extension(until: time.Date)
+
+pub type Verdict = yes | only_if_approved | no
+
+pub type Answer {
+  pub readonly question: Question,
+  pub readonly dropped: Course,
+  // Her classes this term, and her plan for the later ones, if she drops the course.
+  pub readonly classes: List<Class>,
+  pub readonly plan: Plan,
+  pub readonly enrollment: Enrollment,
+  pub readonly approvals: List<Approval>,
+  pub readonly verdict: Verdict,
+}
+  claim @question.dropped == @dropped and @classes == @question.classes_after()
+  claim @plan.start == @question.student.standing_after(@question.courses_after())
+  // The course that she drops counts for nothing, now or as a prerequisite later.
+  claim not @plan.start.passed.has(@dropped)
+    and every class in @classes { class.course != @dropped }
+  // The answer is yes just when she depends on nobody's approval. No exception comes into this.
+  claim (@verdict is :yes)
+    == (credits_that_count(@classes) >= full_time
+      and fits_stay(@plan, @question.student.stay_ends)
+      and are_all_open(@question.replacements()))
+  // She's never left to go under full time, or to overstay, without being told what to ask for.
+  claim credits_that_count(@classes) >= full_time
+    or @verdict is :no
+    or (@question.exception is some(grounds) and @approvals.has(:reduced_load(grounds)))
+  claim fits_stay(@plan, @question.student.stay_ends)
+    or @approvals.has(:extension(@plan.last_term().last_day()))
+  claim every course in @question.replacements() {
+    late_start(course) != :by_consent or @approvals.has(:consent(course))
+  }
+
+spec fn are_all_open(replacements: [Course]) -> Bool {
+  replacements.all(course => late_start(course) != :by_consent)
+}
+
+// She may be in the country on the last day of her stay, so graduating on that day fits.
+pub fn fits_stay(plan: Plan, stay_ends: time.Date) -> Bool {
+  plan.last_term().last_day() <= stay_ends
+}
+
+// There's no answer until she has chosen one of her classes, and her record makes sense.
+pub fn answer(question: Question) -> Answer? {
+  claim if result is some(found) { identical(found.question, question) }
+  claim (result is not none)
+    == (question.dropped is some(course)
+      and question.student.is_taking(course)
+      and question.problems().is_empty())
+
+  student = question.student
+  dropped = try question.dropped
+  if not student.is_taking(dropped) or not question.problems().is_empty() { return none }
+
+  classes = question.classes_after()
+  start = student.standing_after(question.courses_after())
+  plan =
+    (if question.allows_summer { plan_with_summer(start) } else { none }) else replan(start, none)
+  this_term = enrollment(classes, question.exception, student.is_first_term, plan.terms.is_empty())
+
+  approvals = approvals_for(question.replacements(), this_term, plan, student.stay_ends)
+  verdict = verdict_for(this_term, approvals.is_empty())
+  Answer { question, dropped, classes, plan, enrollment: this_term, approvals, verdict }
+}
+
+// These are in the order that she should ask for them.
+fn approvals_for(
+  replacements: [Course],
+  this_term: Enrollment,
+  plan: Plan,
+  stay_ends: time.Date,
+) -> List<Approval> {
+  spec fits = fits_stay(plan, stay_ends)
+  claim every course: Course {
+    result.has(:consent(course)) == (replacements.has(course) and late_start(course) == :by_consent)
+  }
+
+  claim if this_term is :may_ask(grounds) { result.has(:reduced_load(grounds)) }
+  claim fits or result.has(:extension(plan.last_term().last_day()))
+  claim result.is_empty() == (fits and this_term is not :may_ask(_) and are_all_open(replacements))
+
+  var approvals = replacements
+    .filter(course => late_start(course) == :by_consent)
+    .map(course => Approval.consent(course))
+  if this_term is :may_ask(grounds) { approvals.push(:reduced_load(grounds)) }
+  if not fits_stay(plan, stay_ends) { approvals.push(:extension(plan.last_term().last_day())) }
+  approvals
+}
+
+table verdict_for(this_term: Enrollment, needs_nothing: Bool) -> Verdict {
+  :barred(_) | _    => :no
+  :enough    | true => :yes
+  _          | _    => :only_if_approved
+}
+
+// The plan that finishes soonest with one summer session, or none if no summer would help.
+pub fn plan_with_summer(start: Standing) -> Plan? {
+  claim if result is some(plan) { plan.start == start }
+
+  usual = replan(start, none)
+  ([start.term] + usual.terms.map(planned => planned.term))
+    .filter(term => term.season == :spring)
+    .map(spring => replan(start, spring.next()))
+    .filter(plan => plan.last_term().number() < usual.last_term().number())
+    .min_by(plan => plan.last_term().number())
+}

@@ -1,0 +1,92 @@
+import ../college/examples { amara, mei, noor, sofia }
+import ./student { Student }
+
+fn ask(
+  student: Student,
+  dropped: Course,
+  added: List<Course> = [],
+  exception: Exception? = none,
+  allows_summer: Bool = false,
+) -> Answer {
+  answer(Question { student, dropped, added, exception, allows_summer }) else panic("no answer")
+}
+
+fn date(text: Str) -> time.Date { time.Date.parse(text) else panic("not a date") }
+
+test "dropping an online class that didn't count is safe" {
+  expect ask(mei(), :arth_110).verdict == :yes
+}
+
+test "twelve credits aren't full time if six are online, and the chain costs a year" {
+  found = ask(mei(), :cs_240)
+  expect found.verdict == :no and found.enrollment == :barred(:no_exception)
+  expect found.approvals == [:extension(date("2030-05-14"))]
+}
+
+test "a replacement mends this term, and a summer mends the plan" {
+  expect ask(mei(), :cs_240, added: [:comm_130]).verdict == :only_if_approved
+  expect ask(mei(), :cs_240, allows_summer: true).verdict == :no
+  expect ask(mei(), :cs_240, added: [:comm_130], allows_summer: true).verdict == :yes
+}
+
+test "a replacement doesn't help if it's online, repeated, out of season or not a late start" {
+  tries: List<List<Course>> = [
+    [:geog_140],
+    [:art_125, :art_125],
+    [:envs_160, :art_125],
+    [:phil_210],
+  ]
+  for added in tries { expect ask(mei(), :cs_240, added: added).verdict == :no }
+}
+
+test "a replacement that needs consent isn't taken for granted" {
+  found = ask(mei(), :cs_240, added: [:cs_295], allows_summer: true)
+  expect found.verdict == :only_if_approved and found.approvals == [:consent(:cs_295)]
+}
+
+test "an exception that applies still has to be asked for" {
+  for (found, grounds) in [
+    (ask(mei(), :writ_201, exception: :medical), Exception.medical),
+    (ask(noor(), :span_101, exception: :final_term), Exception.final_term),
+    (ask(amara(), :writ_101, exception: :first_term), Exception.first_term),
+  ] {
+    expect found.verdict == :only_if_approved and found.approvals == [:reduced_load(grounds)]
+  }
+}
+
+test "she isn't sent to ask for an exception that she doesn't need" {
+  found = ask(sofia(), :phil_210, exception: :medical)
+  expect found.verdict == :yes and found.approvals.is_empty()
+}
+
+test "an exception that doesn't apply says why" {
+  expect ask(mei(), :cs_240, exception: :first_term).enrollment == :barred(:not_first_term)
+  expect ask(noor(), :econ_490, exception: :final_term).enrollment == :barred(:not_final_term)
+
+  var light = amara()
+  _ = light.courses.swap_remove(:math_121)
+  expect ask(light, :chem_111, exception: :first_term).enrollment == :may_ask(:first_term)
+  _ = light.courses.swap_remove(:psyc_101)
+  expect ask(light, :chem_111, exception: :first_term).enrollment == :barred(:under_half_time)
+
+  var remote = noor()
+  remote.courses[:econ_490] = :passed
+  remote.courses[:mus_105] = :passed
+  expect ask(remote, :span_101, exception: :final_term).enrollment == :barred(:nothing_in_person)
+}
+
+test "graduating on the last day of her stay fits, and a day later doesn't" {
+  expect ask(Student { ..mei(), stay_ends: date("2029-05-14") }, :arth_110).verdict == :yes
+  expect ask(Student { ..mei(), stay_ends: date("2029-05-13") }, :arth_110).approvals
+    == [:extension(date("2029-05-14"))]
+}
+
+test "a summer that wouldn't help isn't planned" {
+  expect ask(mei(), :arth_110, allows_summer: true).plan == ask(mei(), :arth_110).plan
+}
+
+test "there's no answer about a course that she isn't taking, or past the term's limit" {
+  expect answer(Question { student: mei(), dropped: :cs_101 }) is none
+  expect answer(Question { student: mei(), dropped: :arth_110, added: [:res_299, :art_125] })
+    is none
+}

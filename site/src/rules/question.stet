@@ -1,0 +1,54 @@
+// What a student is asking: the course that she'd drop, and what she's ready to do about it.
+import json { Json }
+import ../college/catalog { Course, late_start }
+import ./exceptions { Exception }
+import ./load { Class }
+import ./student { Problem, Student }
+
+// `added` has the late-start courses that she'd take in place of the dropped one.
+pub data Question {
+  student: Student,
+  dropped: Course? = none,
+  added: List<Course> = [],
+  exception: Exception? = none,
+  allows_summer: Bool = false,
+}
+
+pub Question is Json
+
+// The late-start courses that run this term, and whose prerequisites she has passed.
+pub fn Question.late_starts(self) -> List<Course> {
+  Course.all.filter(course => late_start(course) is not none and @student.can_join(course))
+}
+
+// A saved question may name a course twice, or one that she can't join, and those are left out.
+pub fn Question.replacements(self) -> List<Course> {
+  claim every course in result { @added.has(course) and @student.can_join(course) }
+
+  @late_starts().filter(course => @added.has(course))
+}
+
+// Her courses once she has dropped one and joined its replacements.
+pub fn Question.courses_after(self) -> List<Course> {
+  claim every course: Course {
+    is_kept = @student.is_taking(course) and course != @dropped
+    result.has(course) == (is_kept or @replacements().has(course))
+  }
+
+  @student.taking().filter(course => course != @dropped) + @replacements()
+}
+
+pub fn Question.classes_after(self) -> List<Class> {
+  @courses_after().map(course => @student.class_in(course))
+}
+
+pub fn Question.problems(self) -> List<Problem> {
+  now = @student.problems_with(@student.taking())
+  if now.is_empty() { @student.problems_with(@courses_after()) } else { now }
+}
+
+// Replacements and a summer are chosen with one course in mind, so they go when that changes.
+pub fn Question.about(self, course: Course) -> Question {
+  if @dropped == course { return self }
+  Question { student: @student, dropped: course, exception: @exception }
+}
