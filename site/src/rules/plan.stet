@@ -149,3 +149,7 @@ pub fn Plan.last_term(self) -> Term {
 pub fn Plan.term_of(self, course: Course) -> Term? {
   @terms.first_where(planned => planned.courses.has(course))?.term
 }
+
+pub fn Plan.summer(self) -> PlannedTerm? {
+  @terms.first_where(planned => planned.term.season == :summer)
+}

@@ -3,7 +3,7 @@ import json { Json }
 import ../college/catalog { Course, late_start }
 import ./exceptions { Exception }
 import ./load { Class }
-import ./student { Problem, Student }
+import ./student { Problem, Status, Student }
 
 // `added` has the late-start courses that she'd take in place of the dropped one.
 pub data Question {
@@ -51,4 +51,16 @@ pub fn Question.problems(self) -> List<Problem> {
 pub fn Question.about(self, course: Course) -> Question {
   if @dropped == course { return self }
   Question { student: @student, dropped: course, exception: @exception }
+}
+
+// A new class may take the room that her replacements had, so she has to choose those again.
+pub fn Question.enroll(edit self, course: Course, status: Status) {
+  if not @student.is_taking(course) { @added.clear() }
+  @student.courses[course] = status
+}
+
+// Takes a class off her list, as one that she was never in.
+pub fn Question.remove(edit self, course: Course) {
+  @student.courses.retain((other, _) => other != course)
+  if @dropped == course { self = Question { student: @student, exception: @exception } }
 }

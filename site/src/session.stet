@@ -1,0 +1,44 @@
+// What has been entered, which is saved in the browser, and what follows from it. Each person has a
+// question of their own, so looking at an example never disturbs another.
+import json { Json }
+import storage
+import ./college/catalog { Course }
+import ./people { Person, first_question }
+import ./rules/answer as answers
+import ./rules/exceptions { Exception }
+import ./rules/plan { replan }
+import ./rules/question { Question }
+import ./rules/student { Status }
+
+data Saved { person: Person = :mei, questions: Map<Person, Question> = Map() }
+Saved is Json
+
+live store = storage.slot("can-i-drop", Saved {})
+
+pub live person = @store.value.person
+pub live asked = @store.value.questions.get(@person) else first_question(@person)
+pub live student = @asked.student
+pub live answer = answers.answer(@asked)
+
+// The plan that she'd have if she dropped nothing.
+pub live kept_plan = replan(@student.standing_after(@student.taking()), none)
+
+fn change(make_change: pure fn(edit Question)) {
+  who = @person
+  @store.change(saved => make_change(edit saved.questions.get_or_insert(who, first_question(who))))
+}
+
+pub fn show(who: Person) { @store.change(saved => saved.person = who) }
+
+pub fn drop(course: Course) { change((edit question) => question = question.about(course)) }
+
+pub fn claim_exception(grounds: Exception?) {
+  change((edit question) => question.exception = grounds)
+}
+
+// Enrolls her in a course, or moves her to its other section.
+pub fn enroll(course: Course, status: Status) {
+  change((edit question) => question.enroll(course, status))
+}
+
+pub fn remove(course: Course) { change((edit question) => question.remove(course)) }

@@ -1,0 +1,135 @@
+// The three questions.
+import icons { Icon }
+import text_search
+import widgets/combobox
+import ../college/catalog { Course }
+import ../college/policy { term_limit }
+import ../rules/answer { answer }
+import ../rules/exceptions { Exception }
+import ../rules/load { Class, credits_text, total_credits }
+import ../session
+import ../words { verdict_word }
+
+pub view Questions() {
+  <section>
+    <h2><span class="number">"1"</span>"What are you taking this term?"</h2>
+    <ul class="classes" tabindex="-1">
+      for class in session.student.classes() key class.course { <ClassRow class={class}/> }
+    </ul>
+    <AddCourse key={session.person}/>
+  </section>
+  <fieldset>
+    <legend><h2><span class="number">"2"</span>"Which one might you drop?"</h2></legend>
+    for course in session.student.taking() { <DropChoice course={course}/> }
+    if session.student.taking().is_empty() { <p class="muted">"Add your courses above first."</p> }
+  </fieldset>
+  <fieldset>
+    <legend><h2><span class="number">"3"</span>"Does an exception apply?"</h2></legend>
+    <ExceptionChoice grounds={none}/>
+    for grounds in Exception.all { <ExceptionChoice grounds={grounds}/> }
+  </fieldset>
+}
+
+view ClassRow(class: Class) {
+  live course = class.course
+
+  <li>
+    <span class="name">
+      {@course.title} <small>"{@course.code} · {credits_text(@course.credits)} cr"</small>
+    </span>
+    if @course.sections == :either {
+      <label class="online">
+        <input
+          type="checkbox"
+          aria-label="{@course.title} is online"
+          checked={class.is_online}
+          on.change={session.enroll(@course, if checked { :online } else { :in_person })}
+        />
+        "Online"
+      </label>
+    } else {
+      <small class="fixed">
+        if class.is_online { "Online" } else { "In person" }
+      </small>
+    }
+    <button
+      class="ghost icon small"
+      aria-label="Remove {@course.title}"
+      on.click={session.remove(@course)}
+    >
+      <Icon name={icons.x}/>
+    </button>
+  </li>
+}
+
+view AddCourse() {
+  var typed = ""
+  live room = term_limit - total_credits(session.student.taking())
+  live matches = Course.all.filter(course => {
+    session.student.can_join(course) and text_search.contains(course.label(), @typed)
+  })
+
+  <combobox.Combobox
+    aria-label="Add a course"
+    placeholder="Add a course…"
+    text={@typed}
+    options={@matches}
+    disabled={@matches.filter(course => course.credits > @room)}
+    mode={:auto_highlight}
+    no_options="No such course is open to you this term. Check your record's passed courses."
+    on.input={@typed = value}
+    on.pick={
+      session.enroll(value, :in_person)
+      @typed = ""
+    }
+  >
+    view row(course) {
+      "{course.label()} · {credits_text(course.credits)} cr"
+      if course.credits > @room { " (over the {credits_text(term_limit)}-credit limit)" }
+    }
+  </combobox.Combobox>
+}
+
+// Beside each course is the answer that she'd get by choosing it.
+view DropChoice(course: Course) {
+  live verdict = answer(session.asked.about(course))?.verdict
+
+  <label class="choice drop">
+    <input
+      type="radio"
+      name="dropped"
+      aria-label="Drop {course.title}"
+      aria-describedby="preview-{course.name}"
+      checked={session.asked.dropped == course}
+      on.change={session.drop(course)}
+    />
+    <span class="name">{course.title}</span>
+    if @verdict is some(verdict) {
+      <span id="preview-{course.name}" class="pill" data-verdict={verdict}>
+        {verdict_word(verdict)}
+      </span>
+    }
+  </label>
+}
+
+view ExceptionChoice(grounds: Exception?) {
+  (title, detail) = match grounds {
+    none => ("None of these", "")
+    some(:medical) => ("Illness or injury", "A doctor advises you to take fewer courses.")
+    some(:first_term) => ("First-term difficulty", "English or the way of teaching is new to you.")
+    some(:final_term) => ("Final term", "You need only a few more credits to graduate.")
+  }
+
+  <label class="choice">
+    <input
+      type="radio"
+      name="exception"
+      aria-label={title}
+      checked={session.asked.exception == grounds}
+      on.change={session.claim_exception(grounds)}
+    />
+    <span class="name">
+      {title} if not detail.is_empty() { <small>{detail}</small> }
+    </span>
+  </label>
+}

@@ -1,0 +1,53 @@
+.verdict {
+  overflow: hidden;
+  border: 1px solid color-mix(in oklab, var(--tone) 35%, var(--border));
+  border-radius: 14px;
+  background: var(--card);
+}
+
+header {
+  display: flex;
+  align-items: center;
+  justify-content: space-between;
+  gap: 1.5rem;
+  min-height: 8.5rem;
+  padding: 1.25rem 2rem 1.25rem 1.5rem;
+  background: var(--tint);
+}
+
+h2 { margin: 0; font-size: 1.9rem; line-height: 1.15; }
+.because { margin: 0.5rem 0 0; max-width: 56ch; }
+
+.stamp {
+  flex: none;
+  padding: 0.35rem 1rem;
+  border: 5px double;
+  border-radius: 10px;
+  color: var(--tone);
+  font-size: 1.6rem;
+  font-weight: 800;
+  letter-spacing: 0.1em;
+  text-transform: uppercase;
+  rotate: -7deg;
+  animation: press 0.22s ease-in;
+}
+
+@keyframes press { from { opacity: 0; scale: 1.7; } }
+
+dl { display: grid; grid-template-columns: repeat(3, 1fr); gap: 0; margin: 0; }
+dl > div { padding: 1rem 1.5rem; }
+dl > div + div { border-left: 1px solid var(--border); }
+dt, dd { margin: 0; color: var(--muted-foreground); font-size: 0.85rem; }
+.figure { color: var(--good); font: 700 1.55rem/1.35 var(--font-heading); }
+.figure small { color: inherit; font: 500 0.9rem var(--font-sans); }
+.slips .figure { color: var(--caution); }
+.fails .figure { color: var(--bad); }
+
+@media (max-width: 640px) {
+  header { flex-direction: column-reverse; align-items: start; gap: 0.9rem; padding: 1.25rem; }
+  h2 { font-size: 1.5rem; }
+  .stamp { font-size: 1.1rem; }
+  dl { grid-template-columns: 1fr; }
+  dl > div { padding: 0.7rem 1.25rem; }
+  dl > div + div { border-left: 0; border-top: 1px solid var(--border); }
+}

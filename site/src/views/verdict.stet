@@ -1,0 +1,94 @@
+// The answer in brief, with the three figures that it rests on.
+import time
+import ../college/policy { full_time }
+import ../rules/answer { Answer, fits_stay }
+import ../rules/load { credits_text, load_of }
+import ../rules/plan { Plan }
+import ../words { and_list, date_text, titles, verdict_word }
+
+pub view VerdictCard(answer: Answer, kept: Plan) {
+  <section class="verdict" data-verdict={answer.verdict}>
+    <header>
+      <div role="status">
+        <h2>{headline(answer)}</h2>
+        <p class="because">{because(answer)}</p>
+      </div>
+      <span class="stamp" key={answer.verdict} aria-hidden="true">
+        {verdict_word(answer.verdict)}
+      </span>
+    </header>
+    <Figures answer={answer} kept={kept}/>
+  </section>
+}
+
+fn headline(answer: Answer) -> Text {
+  title = answer.dropped.title
+  match answer.verdict {
+    :no => "Don't drop {title} as things stand."
+    :only_if_approved => {
+      "Don't drop {title} until you have {answer.approvals.size.with_noun("approval", "approvals")}."
+    }
+    :yes if conditions(answer).is_empty() => "Yes, you can drop {title}."
+    :yes => "Yes, you can drop {title} if you {and_list(conditions(answer))}."
+  }
+}
+
+// What she has to do herself for the answer to hold.
+pub fn conditions(answer: Answer) -> List<Text> {
+  replacements = answer.question.replacements()
+  var steps = List<Text>()
+  if not replacements.is_empty() { steps.push("add {titles(replacements)}") }
+  if answer.plan.summer() is some(summer) { steps.push("study in {summer.term.label()}") }
+  steps
+}
+
+fn because(answer: Answer) -> Text {
+  this_term = match answer.enrollment {
+    :enough => "You'd still be a full-time student."
+    :may_ask(_) => "You'd be under full time, which needs an approved exception."
+    :barred(:no_exception) => "You'd be under full time, which puts your student status at risk."
+    :barred(_) => "You'd be under full time, and the exception that you chose doesn't cover it."
+  }
+
+  if fits_stay(answer.plan, answer.question.student.stay_ends) {
+    "{this_term} Graduation fits your permitted stay."
+  } else {
+    "{this_term} You'd graduate after your permitted stay ends."
+  }
+}
+
+view Figures(answer: Answer, kept: Plan) {
+  student = answer.question.student
+  graduation = answer.plan.last_term().last_day()
+  kept_graduation = kept.last_term().last_day()
+  spare_days = time.days_between(graduation, student.stay_ends)
+
+  <dl>
+    <div class.fails={answer.enrollment is not :enough}>
+      <dt>"Credits that count"</dt>
+      <dd class="figure">
+        {credits_text(load_of(answer.classes).counted)}
+        <small>" of {credits_text(full_time)} needed"</small>
+      </dd>
+      <dd>"{credits_text(load_of(student.classes()).counted)} if you keep it"</dd>
+    </div>
+    <div class.slips={graduation > kept_graduation}>
+      <dt>"Earliest graduation"</dt>
+      <dd class="figure">{date_text(graduation)}</dd>
+      <dd>
+        if graduation == kept_graduation { "The same" } else { {date_text(kept_graduation)} }
+        " if you keep it"
+      </dd>
+    </div>
+    <div class.fails={spare_days < 0}>
+      <dt>"Permitted stay"</dt>
+      <dd class="figure">
+        {spare_days.abs().with_noun("day", "days")}
+        <small>
+          if spare_days < 0 { " short" } else { " to spare" }
+        </small>
+      </dd>
+      <dd>"Ends {date_text(student.stay_ends)}"</dd>
+    </div>
+  </dl>
+}

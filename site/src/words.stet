@@ -1,0 +1,27 @@
+// Small pieces of English that several views use.
+import time
+import ./college/catalog { Course }
+import ./rules/answer { Verdict }
+
+const months = [
+  "January", "February", "March", "April", "May", "June", "July", "August", "September", "October",
+  "November", "December",
+]
+
+// The month is spelled out, since 5/6 means different days in different countries.
+pub fn date_text(date: time.Date) -> Text { "{date.day} {months[date.month - 1]} {date.year}" }
+
+pub fn and_list(items: [Text]) -> Text {
+  if items.size < 2 { return items.join("") }
+  "{items[..items.size - 1].join(", ")} and {items[items.size - 1]}"
+}
+
+pub fn titles(courses: [Course]) -> Text { and_list(courses.map(course => Text(course.title))) }
+
+pub table verdict_word(verdict: Verdict) -> Str {
+  :yes              => "Yes"
+  :only_if_approved => "Ask first"
+  :no               => "No"
+}
+
+expect and_list([]) == "" and and_list(["a"]) == "a" and and_list(["a", "b", "c"]) == "a, b and c"
