@@ -10,11 +10,17 @@
   --good: light-dark(#1c6b45, #74d0a0);
   --caution: light-dark(#8a5600, #eebb62);
   --bad: light-dark(#b02f26, #f59488);
+  --thread: light-dark(#b8501a, #f0a070);
+  --on-thread: light-dark(white, #2a1406);
+  --hatch: repeating-linear-gradient(
+    135deg, transparent 0 6px, color-mix(in oklab, var(--bad) 14%, transparent) 6px 8px
+  );
   --top-height: 3.6rem;
   scroll-padding-top: calc(var(--top-height) + 1rem);
 }
 
 body { background: var(--paper); }
+h2, h3 { font-family: var(--font-heading); letter-spacing: 0; }
 
 /* Anything that shows a verdict takes its colors from it. */
 [data-verdict] { --tint: color-mix(in oklab, var(--tone) 10%, var(--card)); }
@@ -52,7 +58,7 @@ body { background: var(--paper); }
   display: grid;
   grid-template-columns: 20.5rem minmax(0, 1fr);
   align-items: start;
-  gap: 2.25rem;
+  gap: 1.25rem 2.25rem;
   max-width: calc(1340px + 3rem);
   margin: 0 auto;
   padding: 1.5rem;
@@ -60,7 +66,13 @@ body { background: var(--paper); }
 
 .questions, .findings { display: grid; grid-template-columns: minmax(0, 1fr); gap: 1.25rem; }
 
+.panel { padding: 1.25rem 1.5rem; border: 1px solid var(--border); border-radius: 14px; background: var(--card); }
+.panel h2 { margin: 0 0 0.4rem; font-size: 1.35rem; }
+.panel h2 small { margin-left: 0.6rem; color: var(--muted-foreground); font: 400 0.9rem var(--font-sans); }
+.panel > p { margin: 0 0 1rem; max-width: 96ch; }
+
 @media (max-width: 900px) {
+  .panel { padding: 1rem; }
   .guide { grid-template-columns: minmax(0, 1fr); padding: 1rem; }
   .top { padding: 0 1rem; }
   .top h1 { font-size: 1.15rem; }

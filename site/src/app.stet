@@ -1,15 +1,19 @@
 // Can I Drop This Course: the page's frame, and the order of its parts.
 import ./session
 import ./views/questions { Questions }
+import ./views/this_term { ThisTerm }
 import ./views/verdict { VerdictCard }
+import ./views/who { Who }
 
 view Page() {
   <header class="top"><h1>"Can I drop this course?"</h1></header>
   <main class="guide">
+    <Who/>
     <div class="questions"><Questions/></div>
     <div class="findings" id="answer">
       if session.answer is some(answer) {
         <VerdictCard answer={answer} kept={session.kept_plan}/>
+        <ThisTerm answer={answer}/>
       } else {
         <p class="empty">"Choose the course that you might drop."</p>
       }

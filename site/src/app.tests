@@ -56,3 +56,14 @@ test "removing the chosen course withdraws the answer, even after a reload" {
   tab.reload()
   expect tab.count(css(".verdict")) == 0 and tab.count(css(".classes li")) == 4
 }
+
+test "each student keeps her own answers" {
+  tab = open_tab("/")
+  tab.click("Drop World Art")
+  tab.click("Noor")
+  expect tab.texts(css(".record"))
+    == ["Economics, Spring 2027 112 credits earned · may stay until 31 May 2027"]
+  expect tab.is_checked("Drop Spanish I")
+  tab.click("Mei")
+  expect tab.is_checked("Drop World Art") and not tab.is_checked("Drop Algorithms")
+}

@@ -1,0 +1,33 @@
+import test_tabs { BrowserTab, css, open_tab }
+
+with test_tabs
+
+fn explanation(tab: BrowserTab) -> Text { tab.texts(css(".this-term > p"))[0] }
+
+test "the bars show which credits count, before and after" {
+  tab = open_tab("/")
+  expect tab.texts(css(".bar p b")) == ["13", "9"]
+  expect tab.texts(css("[aria-label='Drop it'] li"))
+    == ["Statistics 3", "Research Writing 3", "Databases 3 online", "World Art 3 over the cap"]
+  expect tab.texts(css(".bar .marked b")) == ["Algorithms"]
+  expect explanation(tab)
+    == "Your credits would add up to 12, but only 3 of the online ones count toward full time. That leaves 9. You'd be 3 short."
+}
+
+test "twelve credits that count end exactly on the line" {
+  tab = open_tab("/")
+  tab.click("World Art is online")
+  last = tab.bounding_box(css("[aria-label='Drop it'] li:last-child"))
+  expect (last.x + last.width - tab.bounding_box(css(".minimum")).x).abs() < 1.0
+}
+
+test "a first-term exception is only something to ask for, and only in a first term" {
+  tab = open_tab("/")
+  tab.click("First-term difficulty")
+  expect explanation(tab).ends_with("You'd be 3 short, and this isn't your first term.")
+
+  tab.click("Amara")
+  expect explanation(tab) == "Your credits would add up to 10.5. You'd be 1.5 short."
+  tab.click("First-term difficulty")
+  expect explanation(tab).ends_with("you don't have one until it's approved.")
+}

@@ -1,0 +1,20 @@
+.who { display: flex; flex-wrap: wrap; align-items: center; gap: 0.75rem; grid-column: 1 / -1; }
+.people { display: flex; gap: 0.4rem; margin-right: auto; max-width: 100%; padding: 2px; overflow-x: auto; }
+
+.people button {
+  display: block;
+  flex: none;
+  width: auto;
+  padding: 0.4rem 0.85rem;
+  border: 1px solid var(--border);
+  border-radius: var(--radius);
+  background: var(--card);
+  line-height: 1.3;
+  text-align: start;
+}
+
+.people button:hover { border-color: var(--primary); }
+.people button[aria-pressed="true"] { background: var(--primary); color: var(--primary-foreground); }
+.people small { color: inherit; opacity: 0.85; }
+small { display: block; font-size: 0.78rem; }
+.record { margin: 0; line-height: 1.3; }
