@@ -1,5 +1,6 @@
 // Can I Drop This Course: the page's frame, and the order of its parts.
 import ./session
+import ./views/later_terms { LaterTerms }
 import ./views/questions { Questions }
 import ./views/this_term { ThisTerm }
 import ./views/verdict { VerdictCard }
@@ -14,6 +15,7 @@ view Page() {
       if session.answer is some(answer) {
         <VerdictCard answer={answer} kept={session.kept_plan}/>
         <ThisTerm answer={answer}/>
+        <LaterTerms answer={answer} kept={session.kept_plan}/>
       } else {
         <p class="empty">"Choose the course that you might drop."</p>
       }

@@ -10,20 +10,22 @@ pub table Major    | label: Str {
 
 pub Major is Json
 
+// When a term can't hold everything, the planner prefers the courses that are listed first. So the
+// major's own come before the general ones, which can wait.
 pub table required_courses(major: Major) -> List<Course> {
   :computer_science => [
-    :writ_101, :writ_201, :phil_210, :math_121, :math_122, :math_210, :math_220, :stat_200, :cs_101,
-    :cs_102, :cs_201, :cs_220, :cs_240, :cs_250, :cs_310, :cs_320, :cs_330, :cs_340, :cs_360,
-    :cs_490, :cs_491,
+    :cs_101, :cs_102, :cs_201, :cs_220, :cs_240, :cs_250, :cs_310, :cs_320, :cs_330, :cs_340,
+    :cs_360, :cs_490, :cs_491, :math_121, :math_122, :math_210, :math_220, :stat_200, :writ_101,
+    :writ_201, :phil_210,
   ]
   :biochemistry     => [
-    :writ_101, :writ_201, :phil_210, :math_121, :math_122, :stat_200, :bio_101, :bio_210, :bio_330,
-    :phys_131, :chem_111, :chem_112, :chem_221, :chem_222, :chem_340, :bioc_301, :bioc_302,
-    :bioc_490, :bioc_491,
+    :chem_111, :chem_112, :chem_221, :chem_222, :chem_340, :bioc_301, :bioc_302, :bioc_490,
+    :bioc_491, :bio_101, :bio_210, :bio_330, :phys_131, :math_121, :math_122, :stat_200, :writ_101,
+    :writ_201, :phil_210,
   ]
   :economics        => [
-    :writ_101, :writ_201, :phil_210, :math_121, :stat_200, :econ_101, :econ_102, :econ_201,
-    :econ_202, :econ_310, :econ_330, :econ_350, :econ_490,
+    :econ_101, :econ_102, :econ_201, :econ_202, :econ_310, :econ_330, :econ_350, :econ_490,
+    :math_121, :stat_200, :writ_101, :writ_201, :phil_210,
   ]
 }
 

@@ -48,7 +48,7 @@ pub fn Question.problems(self) -> List<Problem> {
 }
 
 // Replacements and a summer are chosen with one course in mind, so they go when that changes.
-pub fn Question.about(self, course: Course) -> Question {
+pub fn Question.about(take self, course: Course) -> Question {
   if @dropped == course { return self }
   Question { student: @student, dropped: course, exception: @exception }
 }

@@ -1,0 +1,65 @@
+// Tells the story of the dropped course, from this term to graduation.
+import ../college/catalog { Course }
+import ../college/policy { degree_credits, term_limit }
+import ../rules/answer { Answer, fits_stay }
+import ../rules/load { credits_text }
+import ../rules/plan { Plan }
+import ../rules/ripple { Delay, Ripple, ripple }
+import ../words { and_list }
+
+pub view LaterTerms(answer: Answer, kept: Plan) {
+  live spread = ripple(answer.dropped, kept, answer.plan)
+
+  <section class="panel later-terms">
+    <h2>"Later terms"</h2>
+    <p>{summary(answer, kept, @spread)}</p>
+    if not @spread.chain.is_empty() {
+      <ol class="chain">
+        for at, delay in @spread.chain {
+          <Link delay={delay} after={@spread.chain.get(at - 1)?.course}/>
+        }
+      </ol>
+    }
+    if not @spread.others.is_empty() {
+      moves = @spread.others.map(delay => "{delay.course.title} to {delay.to.label()}")
+      <p class="others">"It also pushes back {and_list(moves)}."</p>
+    }
+  </section>
+}
+
+fn summary(answer: Answer, kept: Plan, spread: Ripple) -> Text {
+  (title, was, now) = (answer.dropped.title, kept.last_term(), answer.plan.last_term())
+  var sentences = List<Text>()
+  sentences.push(match spread.chain.size {
+    0 => "Your degree doesn't require {title}, so no later course waits for it."
+    1 => "You'd have to take {title} again."
+    else => "You'd have to take {title} again, and other courses wait for it."
+  })
+
+  if now == was {
+    sentences.push("You'd still graduate in {now.label()}.")
+  } else if spread.chain.is_empty() and now.number() > was.number() {
+    sentences.push(
+      "But you need {credits_text(degree_credits)} credits, at no more than {credits_text(term_limit)} a term, so graduation moves from {was.label()} to {now.label()}."
+    )
+  } else {
+    sentences.push("Graduation moves from {was.label()} to {now.label()}.")
+  }
+
+  if not fits_stay(kept, answer.question.student.stay_ends) {
+    sentences.push("Even if you keep the course, the usual plan ends after your stay does.")
+  }
+
+  sentences.join(" ")
+}
+
+view Link(delay: Delay, after: Course?) {
+  <li>
+    <b>{delay.course.title}</b>
+    <span class="why">
+      if after is some(earlier) { "Needs {earlier.title}. " }
+      "{delay.course.runs.label}."
+    </span>
+    <span class="move"><del>{delay.from.label()}</del> " → " <ins>{delay.to.label()}</ins></span>
+  </li>
+}

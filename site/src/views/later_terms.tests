@@ -1,0 +1,42 @@
+import test_tabs { BrowserTab, css, open_tab }
+
+with test_tabs
+
+fn story(tab: BrowserTab) -> Text { tab.texts(css(".later-terms > p"))[0] }
+
+test "the chain follows Algorithms to the capstone, a year late" {
+  tab = open_tab("/")
+  expect story(tab).ends_with("Graduation moves from Spring 2029 to Spring 2030.")
+  expect tab.texts(css(".chain b"))
+    == ["Algorithms", "Language Design", "Compilers", "Capstone I", "Capstone II"]
+  expect tab.texts(css(".chain del"))
+    == ["Spring 2027", "Fall 2027", "Spring 2028", "Fall 2028", "Spring 2029"]
+  expect tab.texts(css(".chain ins"))
+    == ["Spring 2028", "Fall 2028", "Spring 2029", "Fall 2029", "Spring 2030"]
+  expect tab.texts(css(".chain .why"))[..2]
+    == ["Spring and summer.", "Needs Algorithms. Fall only."]
+}
+
+test "a delay off the main chain is named too" {
+  tab = open_tab("/")
+  tab.click("Amara")
+  tab.click("Drop General Chemistry I")
+  expect tab.texts(css(".others")) == ["It also pushes back Physical Chemistry to Fall 2029."]
+}
+
+test "a required course with room to move doesn't delay graduation" {
+  tab = open_tab("/")
+  tab.click("Drop Databases")
+  expect story(tab) == "You'd have to take Databases again. You'd still graduate in Spring 2029."
+  expect tab.texts(css(".chain ins")) == ["Fall 2027"]
+}
+
+test "an elective has no chain, but its credits can still cost a term" {
+  tab = open_tab("/")
+  tab.click("Noor")
+  expect tab.count(css(".chain")) == 0
+  expect story(tab).ends_with("You'd still graduate in Spring 2027.")
+
+  tab.click("Remove Choir")
+  expect story(tab).ends_with("so graduation moves from Spring 2027 to Fall 2027.")
+}
