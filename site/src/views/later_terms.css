@@ -1,3 +1,4 @@
+h3 { margin: 1.25rem 0 0.25rem; font-size: 1.1rem; }
 .chain { margin: 0 0 0.75rem; padding: 0; list-style: none; }
 
 .chain li {

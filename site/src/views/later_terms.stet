@@ -6,6 +6,7 @@ import ../rules/load { credits_text }
 import ../rules/plan { Plan }
 import ../rules/ripple { Delay, Ripple, ripple }
 import ../words { and_list }
+import ./replanned { Replanned }
 
 pub view LaterTerms(answer: Answer, kept: Plan) {
   live spread = ripple(answer.dropped, kept, answer.plan)
@@ -13,7 +14,9 @@ pub view LaterTerms(answer: Answer, kept: Plan) {
   <section class="panel later-terms">
     <h2>"Later terms"</h2>
     <p>{summary(answer, kept, @spread)}</p>
+    <Replanned answer={answer} kept={kept} key={answer.dropped}/>
     if not @spread.chain.is_empty() {
+      <h3>"What moves, and why"</h3>
       <ol class="chain">
         for at, delay in @spread.chain {
           <Link delay={delay} after={@spread.chain.get(at - 1)?.course}/>

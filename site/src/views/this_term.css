@@ -24,6 +24,7 @@ ul {
 }
 
 li {
+  z-index: 1;
   display: grid;
   flex: none;
   align-content: center;
