@@ -71,6 +71,8 @@ h2, h3 { font-family: var(--font-heading); letter-spacing: 0; }
 .panel h2 small { margin-left: 0.6rem; color: var(--muted-foreground); font: 400 0.9rem var(--font-sans); }
 .panel > p { margin: 0 0 1rem; max-width: 96ch; }
 
+.wrapping td { white-space: normal; }
+
 @media (max-width: 900px) {
   .panel { padding: 1rem; }
   .guide { grid-template-columns: minmax(0, 1fr); padding: 1rem; }

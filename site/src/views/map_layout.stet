@@ -18,8 +18,8 @@ pub data Layout { columns: List<Column>, cards: List<Card>, rows: Int, within_st
 // Both plans get the same columns and rows, so that only the cards move between one and the other.
 pub fn layout(answer: Answer, kept: Plan, is_dropped: Bool) -> Layout {
   student = answer.question.student
-  with_course = from_this_term(student.taking(), kept)
-  without_course = from_this_term(answer.question.courses_after(), answer.plan)
+  with_course = terms_if_kept(answer, kept)
+  without_course = terms_if_dropped(answer)
   both = with_course + copy without_course
   var terms = List<Term>()
   for planned in both {
@@ -41,7 +41,15 @@ pub fn layout(answer: Answer, kept: Plan, is_dropped: Bool) -> Layout {
   }
 }
 
-pub fn from_this_term(taking: [Course], plan: Plan) -> List<PlannedTerm> {
+pub fn terms_if_kept(answer: Answer, kept: Plan) -> List<PlannedTerm> {
+  from_this_term(answer.question.student.taking(), kept)
+}
+
+pub fn terms_if_dropped(answer: Answer) -> List<PlannedTerm> {
+  from_this_term(answer.question.courses_after(), answer.plan)
+}
+
+fn from_this_term(taking: [Course], plan: Plan) -> List<PlannedTerm> {
   [PlannedTerm { term: plan.start.term, courses: taking, electives: 0 }] + plan.terms
 }
 

@@ -1,10 +1,19 @@
-// Her whole plan, with the course or without it.
+// Her whole plan, with the course or without it, as a map or a table.
+import widgets/tabs
 import ../rules/answer { Answer }
 import ../rules/plan { Plan }
+import ./map_layout { terms_if_dropped, terms_if_kept }
 import ./term_map { TermMap }
+import ./term_table { TermTable }
+
+table Form | label: Str {
+  map      | "Map"
+  rows     | "Table"
+}
 
 pub view Replanned(answer: Answer, kept: Plan) {
   var is_dropped = true
+  var form = Form.map
 
   <div class="switches">
     <div class="segmented" role="group" aria-label="Which plan to show">
@@ -13,6 +22,23 @@ pub view Replanned(answer: Answer, kept: Plan) {
       </button>
       <button aria-pressed={@is_dropped} on.click={@is_dropped = true}>"If you drop it"</button>
     </div>
+    <tabs.Tabs
+      id="plan"
+      aria-label="How to show the plan"
+      items={Form.all}
+      selected={@form}
+      on.select={@form = value}
+    >
+      view label(choice) { {choice.label} }
+    </tabs.Tabs>
   </div>
-  <TermMap answer={answer} kept={kept} is_dropped={@is_dropped}/>
+  <tabs.Panel id="plan">
+    match @form {
+      :map => <TermMap answer={answer} kept={kept} is_dropped={@is_dropped}/>
+      :rows => <TermTable
+        terms={if @is_dropped { terms_if_dropped(answer) } else { terms_if_kept(answer, kept) }}
+        stay_ends={answer.question.student.stay_ends}
+      />
+    }
+  </tabs.Panel>
 }

@@ -1,0 +1,41 @@
+// The plan as a table, with a row for each term.
+import fields
+import time
+import extra/data_table
+import ../rules/load { credits_text }
+import ../rules/plan { PlannedTerm }
+import ../words { date_text }
+
+data Row { term: Text, courses: Text, electives: Text, credits: Text, ends: Text }
+Row is fields.Fields
+
+// The terms are already in the only order that makes sense.
+const columns = [
+  data_table.column("term", "Term", sortable: false),
+  data_table.column("courses", "Courses", sortable: false),
+  data_table.column("electives", "Electives", sortable: false, numeric: true),
+  data_table.column("credits", "Credits", sortable: false, numeric: true),
+  data_table.column("ends", "Ends", sortable: false),
+]
+
+pub view TermTable(terms: [PlannedTerm], stay_ends: time.Date) {
+  live rows = terms.map(planned => row_for(planned, stay_ends))
+  live table = data_table.table(@rows, row => row.term, columns)
+
+  <data_table.Table table={@table} label="Your plan, term by term" class="wrapping"/>
+}
+
+fn row_for(planned: PlannedTerm, stay_ends: time.Date) -> Row {
+  last_day = planned.term.last_day()
+  Row {
+    term: planned.term.label(),
+    courses: planned.courses.map(course => course.label()).join(", "),
+    electives: credits_text(planned.electives),
+    credits: credits_text(planned.credits()),
+    ends: if last_day > stay_ends {
+      "{date_text(last_day)}, after your stay"
+    } else {
+      date_text(last_day)
+    },
+  }
+}
