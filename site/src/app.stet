@@ -2,6 +2,7 @@
 import ./session
 import ./views/later_terms { LaterTerms }
 import ./views/questions { Questions }
+import ./views/replacements { Replacements }
 import ./views/this_term { ThisTerm }
 import ./views/verdict { VerdictCard }
 import ./views/who { Who }
@@ -16,6 +17,7 @@ view Page() {
         <VerdictCard answer={answer} kept={session.kept_plan}/>
         <ThisTerm answer={answer}/>
         <LaterTerms answer={answer} kept={session.kept_plan}/>
+        <Replacements answer={answer} kept={session.kept_plan}/>
       } else {
         <p class="empty">"Choose the course that you might drop."</p>
       }

@@ -42,3 +42,19 @@ pub fn enroll(course: Course, status: Status) {
 }
 
 pub fn remove(course: Course) { change((edit question) => question.remove(course)) }
+
+pub fn set_replacement(course: Course, is_added: Bool) {
+  change((edit question) => question = question.with_replacement(course, is_added))
+}
+
+pub fn allow_summer(is_allowed: Bool) {
+  change((edit question) => question.allows_summer = is_allowed)
+}
+
+// Takes up the replacements and the summer of a suggestion.
+pub fn adopt(suggestion: Question) {
+  change((edit question) => {
+    question.added = copy suggestion.added
+    question.allows_summer = suggestion.allows_summer
+  })
+}

@@ -64,3 +64,9 @@ pub fn Question.remove(edit self, course: Course) {
   @student.courses.retain((other, _) => other != course)
   if @dropped == course { self = Question { student: @student, exception: @exception } }
 }
+
+pub fn Question.with_replacement(take self, course: Course, is_added: Bool) -> Question {
+  var added = @added.filter(other => other != course)
+  if is_added { added.push(course) }
+  Question { ..self, added }
+}

@@ -1,5 +1,6 @@
 .verdict {
   overflow: hidden;
+  outline: none;
   border: 1px solid color-mix(in oklab, var(--tone) 35%, var(--border));
   border-radius: 14px;
   background: var(--card);
@@ -42,6 +43,18 @@ dt, dd { margin: 0; color: var(--muted-foreground); font-size: 0.85rem; }
 .figure small { color: inherit; font: 500 0.9rem var(--font-sans); }
 .slips .figure { color: var(--caution); }
 .fails .figure { color: var(--bad); }
+
+footer {
+  display: flex;
+  flex-wrap: wrap;
+  align-items: center;
+  justify-content: space-between;
+  gap: 0.5rem 1rem;
+  padding: 0.75rem 1.5rem;
+  border-top: 1px solid var(--border);
+}
+
+footer p { margin: 0; }
 
 @media (max-width: 640px) {
   header { flex-direction: column-reverse; align-items: start; gap: 0.9rem; padding: 1.25rem; }

@@ -4,10 +4,12 @@ import ../college/policy { full_time }
 import ../rules/answer { Answer, fits_stay }
 import ../rules/load { credits_text, load_of }
 import ../rules/plan { Plan }
+import ../rules/remedies { way_to_yes }
+import ../session
 import ../words { and_list, date_text, titles, verdict_word }
 
 pub view VerdictCard(answer: Answer, kept: Plan) {
-  <section class="verdict" data-verdict={answer.verdict}>
+  <section class="verdict" tabindex="-1" data-verdict={answer.verdict}>
     <header>
       <div role="status">
         <h2>{headline(answer)}</h2>
@@ -18,7 +20,26 @@ pub view VerdictCard(answer: Answer, kept: Plan) {
       </span>
     </header>
     <Figures answer={answer} kept={kept}/>
+    if answer.verdict is not :yes { <WayToYes answer={answer}/> }
   </section>
+}
+
+view WayToYes(answer: Answer) {
+  live way = way_to_yes(answer.question)
+
+  <footer>
+    if @way is some(found) {
+      <p><b>"There's a way that needs no approval: "</b> {suggestion(found)}</p>
+      <button class="primary" on.click={session.adopt(found.question)}>"Try it"</button>
+    } else {
+      <p>"No late-start course or summer session makes this drop safe without an approval."</p>
+    }
+  </footer>
+}
+
+fn suggestion(found: Answer) -> Text {
+  steps = conditions(found)
+  if steps.is_empty() { "drop it without a replacement." } else { "{and_list(steps)}." }
 }
 
 fn headline(answer: Answer) -> Text {
@@ -34,7 +55,7 @@ fn headline(answer: Answer) -> Text {
 }
 
 // What she has to do herself for the answer to hold.
-pub fn conditions(answer: Answer) -> List<Text> {
+fn conditions(answer: Answer) -> List<Text> {
   replacements = answer.question.replacements()
   var steps = List<Text>()
   if not replacements.is_empty() { steps.push("add {titles(replacements)}") }

@@ -1,0 +1,31 @@
+// Looks for the smallest change that would turn the answer into a yes.
+import ../college/catalog { Course, late_start }
+import ./answer { Answer, answer }
+import ./load { total_credits }
+import ./question { Question }
+
+// It tries to do without a summer first, and adds as few courses as it can.
+pub fn way_to_yes(question: Question) -> Answer? {
+  claim if result is some(found) {
+    found.verdict is :yes
+      and found.question.dropped == question.dropped
+      and identical(found.question.student, question.student)
+  }
+
+  open = question.late_starts().filter(course => late_start(course) == :open)
+  choices = subsets(open).sorted_by(courses => (courses.size, total_credits(courses)))
+  for allows_summer in [false, true] {
+    for added in choices {
+      found = answer(Question { ..question, added, allows_summer }) else continue
+      if found.verdict is :yes { return found }
+    }
+  }
+
+  none
+}
+
+fn subsets(courses: [Course]) -> List<List<Course>> {
+  first = courses.first() else return [[]]
+  others = subsets(courses[1..])
+  others.map(rest => [first] + rest) + others
+}

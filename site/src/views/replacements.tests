@@ -1,0 +1,66 @@
+import test_tabs { BrowserTab, css, open_tab }
+
+with test_tabs
+
+fn headline(tab: BrowserTab) -> Text { tab.texts(css(".verdict h2"))[0] }
+
+test "each replacement says what it would do" {
+  tab = open_tab("/")
+  expect tab.texts(css(".options b")) == [
+    "Printmaking", "Public Speaking", "Web Studio", "Maps and Cities", "Swimming",
+    "Directed Research",
+  ]
+  expect tab.texts(css(".options .effect")) == [
+    "Brings you to 10.5: still short",
+    "Brings you to 12: full time",
+    "Brings you to 12: full time",
+    "Over the online cap, so it doesn't count",
+    "Brings you to 9.5: still short",
+    "Brings you to 13: full time",
+  ]
+  expect tab.count(css(".consent")) == 2
+}
+
+test "a replacement and a summer each mend one thing, and can be taken back" {
+  tab = open_tab("/")
+  tab.click("Add Public Speaking")
+  expect headline(tab) == "Don't drop Algorithms until you have 1 approval."
+  expect tab.is_visible("Take Algorithms in the summer, and graduate in Spring 2029.")
+  tab.click("Study in Summer 2027")
+  expect headline(tab)
+    == "Yes, you can drop Algorithms if you add Public Speaking and study in Summer 2027."
+  expect tab.is_visible("Algorithms, Summer 2027")
+  tab.click("Add Public Speaking")
+  expect headline(tab) == "Don't drop Algorithms as things stand."
+}
+
+test "a replacement that would pass the term's limit can't be ticked" {
+  tab = open_tab("/")
+  tab.click("Add Directed Research")
+  expect tab.is_disabled("Add Public Speaking") and not tab.is_disabled("Add Printmaking")
+}
+
+test "the suggested way gives a yes, in place of whatever she had ticked" {
+  tab = open_tab("/")
+  tab.click("Add Web Studio")
+  expect tab.texts(css(".verdict footer p"))
+    == ["There's a way that needs no approval: add Public Speaking and study in Summer 2027."]
+  tab.click("Try it")
+  expect headline(tab).starts_with("Yes") and not tab.is_checked("Add Web Studio")
+}
+
+test "replacements don't carry over to another course" {
+  tab = open_tab("/")
+  tab.click("Try it")
+  tab.click("Drop Statistics")
+  expect headline(tab) == "Don't drop Statistics as things stand."
+  expect not tab.is_checked("Add Public Speaking")
+}
+
+test "it says so when nothing helps" {
+  tab = open_tab("/")
+  tab.click("Amara")
+  tab.click("Drop General Chemistry I")
+  expect tab.is_visible("A summer session wouldn't bring graduation any sooner.")
+  expect not tab.is_visible("Try it")
+}
