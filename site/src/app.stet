@@ -1,6 +1,8 @@
 // Can I Drop This Course: the page's frame, and the order of its parts.
+import widgets/toasts
 import ./session
 import ./views/later_terms { LaterTerms }
+import ./views/next_steps { NextSteps }
 import ./views/questions { Questions }
 import ./views/replacements { Replacements }
 import ./views/this_term { ThisTerm }
@@ -18,9 +20,11 @@ view Page() {
         <ThisTerm answer={answer}/>
         <LaterTerms answer={answer} kept={session.kept_plan}/>
         <Replacements answer={answer} kept={session.kept_plan}/>
+        <NextSteps answer={answer}/>
       } else {
         <p class="empty">"Choose the course that you might drop."</p>
       }
     </div>
   </main>
+  <toasts.ToastList/>
 }

@@ -1,0 +1,55 @@
+// A draft of her message to the International Office.
+import ../college/policy { full_time }
+import ../rules/answer { Answer, Approval }
+import ../rules/exceptions { Exception }
+import ../rules/load { credits_text, load_of }
+import ../words { date_text, titles }
+
+pub table grounds_text(grounds: Exception) -> Str {
+  :medical    => "for illness or injury"
+  :first_term => "for first-term difficulty"
+  :final_term => "for a final term"
+}
+
+pub fn letter(answer: Answer) -> Text {
+  [
+    "Dear International Office,",
+    situation(answer),
+    requests(answer),
+    "I will stay in the course until I hear from you in writing.",
+    "Thank you,",
+  ].join("\n\n")
+}
+
+fn situation(answer: Answer) -> Text {
+  student = answer.question.student
+  replacements = answer.question.replacements()
+  var text = "I study {student.major.label}, and I am thinking of dropping {answer.dropped.label()} in {student.term.label()}."
+  if not replacements.is_empty() {
+    text.add(" I would add {titles(replacements)} in its place.")
+  }
+
+  counted = credits_text(load_of(answer.classes).counted)
+  text.add(" My credits that count would be {counted}, of the {credits_text(full_time)} needed.")
+  if answer.plan.summer() is some(summer) { text.add(" I would study in {summer.term.label()}.") }
+  text.add(" I could graduate on {date_text(answer.plan.last_term().last_day())},")
+  text.add(" and my permitted stay ends on {date_text(student.stay_ends)}.")
+  text
+}
+
+fn requests(answer: Answer) -> Text {
+  match answer.verdict {
+    :yes => "I believe that I need no approval for this. Could you confirm that?"
+    :no => "I understand that I cannot drop it as things stand. Could we talk about my options?"
+    :only_if_approved => answer.approvals.map(request).join(" ")
+  }
+}
+
+fn request(approval: Approval) -> Text {
+  match approval {
+    :consent(course) => "I still need the instructor's consent to join {course.label()}."
+    :reduced_load(grounds) =>
+      "I would like to request a reduced course load {grounds_text(grounds)}."
+    :extension(until) => "I would like to request an extension of my stay to {date_text(until)}."
+  }
+}

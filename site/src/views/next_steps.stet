@@ -1,0 +1,113 @@
+// The approvals to request, and what to do once she has them.
+import browser
+import icons { Icon }
+import time
+import widgets/toasts
+import ../rules/answer { Answer, Approval }
+import ../rules/exceptions { Exception }
+import ../words { date_text, titles }
+import ./letter { grounds_text, letter }
+
+pub view NextSteps(answer: Answer) {
+  title = answer.dropped.title
+  replacements = answer.question.replacements()
+
+  <section class="panel next-steps">
+    <h2>"Before you act"</h2>
+    <p>{introduction(answer)}</p>
+    <ol>
+      if answer.verdict is :no {
+        <Step title="Find a way to stay full time">
+          "Add a replacement that counts, or ask the International Office if an exception fits you."
+        </Step>
+      }
+      for at, approval in answer.approvals key at {
+        <Request approval={approval} stay_ends={answer.question.student.stay_ends}/>
+      }
+      if answer.verdict is not :no {
+        if answer.plan.summer() is some(summer) {
+          <Step title="Reserve your place in {summer.term.label()}">
+            "Your graduation date depends on it."
+          </Step>
+        }
+        if replacements.is_empty() {
+          <Step title="Drop {title}">"Hand the drop form to the Registrar."</Step>
+        } else {
+          <Step title="Swap {title} for {titles(replacements)}">
+            "Put both changes on one form for the Registrar, so that there's no gap between them."
+          </Step>
+        }
+      }
+    </ol>
+    <Letter text={letter(answer)}/>
+  </section>
+}
+
+fn introduction(answer: Answer) -> Text {
+  match answer.verdict {
+    :yes => "You don't need anyone's approval for this."
+    :only_if_approved => {
+      "Keep going to {answer.dropped.title} until you have every approval in writing. Any request can be refused."
+    }
+    :no => "Keep going to {answer.dropped.title}. The first step here has to be settled before any other."
+  }
+}
+
+view Step(title: Str, children: view(), is_request: Bool = false) {
+  <li>
+    <h3>{title}</h3>
+    if is_request {
+      <span class="pill" data-verdict="only_if_approved">"Not approved yet"</span>
+    }
+    <p>children()</p>
+  </li>
+}
+
+view Request(approval: Approval, stay_ends: time.Date) {
+  match approval {
+    :consent(course) => <Step title="Ask for consent to join {course.title}" is_request={true}>
+      "Its instructor decides. Until then you have no place in it, and its credits aren't yours."
+    </Step>
+    :reduced_load(grounds) => <Step
+      title="Request a reduced course load {grounds_text(grounds)}"
+      is_request={true}
+    >
+      "The International Office decides. Bring {evidence(grounds)}. It covers this term only."
+    </Step>
+    :extension(until) => <Step
+      title="Request an extension of your stay to {date_text(until)}"
+      is_request={true}
+    >
+      "The International Office decides. Bring this plan and proof of funds for the extra time. "
+      "Without it, you'd have to leave by {date_text(stay_ends)} with no degree."
+    </Step>
+  }
+}
+
+table evidence(grounds: Exception) -> Str {
+  :medical    => "a doctor's letter that advises a lighter load"
+  :first_term => "a note from your adviser that describes the difficulty"
+  :final_term => "the Registrar's check that your other courses finish the degree"
+}
+
+action copy_letter(text: Text) {
+  skip if running
+
+  if await Clipboard.write(text) {
+    toasts.show("Message copied", kind: :success)
+  } else {
+    toasts.show("This browser wouldn't copy it. Select the text instead.", kind: :error)
+  }
+}
+
+view Letter(text: Str) {
+  <div class="letter">
+    <header>
+      <h3>"A message that you could send"</h3>
+      <button class="small" on.click={copy_letter(text)}>
+        <Icon name={icons.clipboard}/>"Copy message"
+      </button>
+    </header>
+    <blockquote>{text}</blockquote>
+  </div>
+}
