@@ -3,6 +3,7 @@ import widgets/toasts
 import ./session
 import ./views/later_terms { LaterTerms }
 import ./views/next_steps { NextSteps }
+import ./views/no_answer { NoAnswer }
 import ./views/questions { Questions }
 import ./views/replacements { Replacements }
 import ./views/this_term { ThisTerm }
@@ -22,7 +23,7 @@ view Page() {
         <Replacements answer={answer} kept={session.kept_plan}/>
         <NextSteps answer={answer}/>
       } else {
-        <p class="empty">"Choose the course that you might drop."</p>
+        <NoAnswer question={session.asked}/>
       }
     </div>
   </main>

@@ -2,13 +2,14 @@
 // question of their own, so looking at an example never disturbs another.
 import json { Json }
 import storage
+import widgets/toasts
 import ./college/catalog { Course }
 import ./people { Person, first_question }
 import ./rules/answer as answers
 import ./rules/exceptions { Exception }
 import ./rules/plan { replan }
 import ./rules/question { Question }
-import ./rules/student { Status }
+import ./rules/student { Status, Student }
 
 data Saved { person: Person = :mei, questions: Map<Person, Question> = Map() }
 Saved is Json
@@ -17,6 +18,7 @@ live store = storage.slot("can-i-drop", Saved {})
 
 pub live person = @store.value.person
 pub live asked = @store.value.questions.get(@person) else first_question(@person)
+pub live has_own_record = @store.value.questions.has(:you)
 pub live student = @asked.student
 pub live answer = answers.answer(@asked)
 
@@ -57,4 +59,31 @@ pub fn adopt(suggestion: Question) {
     question.added = copy suggestion.added
     question.allows_summer = suggestion.allows_summer
   })
+}
+
+pub fn save_record(who: Person, record: Student) {
+  @store.change(saved => {
+    saved.questions.get_or_insert(who, first_question(who)).set_record(record)
+    saved.person = who
+  })
+}
+
+// Puts an example back as it was, or erases her own record.
+pub action start_over() {
+  overlap if running
+
+  who = @person
+  before = copy @asked
+  @store.change(saved => {
+    _ = saved.questions.swap_remove(who)
+    if who == :you { saved.person = :mei }
+  })
+
+  notice = if who == :you { "Your record is erased." } else { "{who.label} is back as she was." }
+  if await toasts.show_with_button(notice, "Undo") {
+    @store.change(saved => {
+      saved.questions[who] = copy before
+      saved.person = who
+    })
+  }
 }

@@ -70,3 +70,14 @@ pub fn Question.with_replacement(take self, course: Course, is_added: Bool) -> Q
   if is_added { added.push(course) }
   Question { ..self, added }
 }
+
+// `record` has her details and what she has passed. She stays in any class that isn't among those.
+pub fn Question.set_record(edit self, record: Student) {
+  var student = copy record
+  for course, status in @student.courses {
+    if status != :passed and not student.courses.has(course) { student.courses[course] = status }
+  }
+
+  dropped = if @dropped is some(course) and student.is_taking(course) { @dropped } else { none }
+  self = Question { student, dropped, exception: @exception }
+}

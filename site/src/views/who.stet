@@ -1,10 +1,22 @@
 // Says whose question this is, and switches to another student.
+import icons { Icon }
 import ../people { Person }
 import ../rules/load { credits_text }
 import ../session
 import ../words { date_text }
+import ./record_form { RecordForm }
 
 pub view Who() {
+  var editing: Person? = none
+
+  fn choose(person: Person) {
+    if person == :you and not session.has_own_record {
+      @editing = person
+    } else {
+      session.show(person)
+    }
+  }
+
   <section class="who" aria-label="Student">
     <div class="people" role="group" aria-label="Whose question to show">
       for person in Person.all {
@@ -12,7 +24,7 @@ pub view Who() {
           class="plain"
           aria-label={person.label}
           aria-pressed={session.person == person}
-          on.click={session.show(person)}
+          on.click={choose(person)}
         >
           <b>{person.label}</b>
           <small>{person.situation}</small>
@@ -26,5 +38,19 @@ pub view Who() {
         "may stay until {date_text(session.student.stay_ends)}"
       </small>
     </p>
+    <button on.click={@editing = session.person}><Icon name={icons.pencil}/>"Edit record"</button>
+    <button class="ghost" on.click={session.start_over()}>
+      if session.person == :you { "Erase" } else { "Reset" }
+    </button>
   </section>
+  if @editing is some(person) {
+    <RecordForm
+      first={if person == session.person { session.student } else { none }}
+      on.save={
+        session.save_record(person, value)
+        @editing = none
+      }
+      on.close={@editing = none}
+    />
+  }
 }

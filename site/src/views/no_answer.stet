@@ -1,0 +1,40 @@
+// Says what's missing or mistaken, when there's no answer to give.
+import ../college/policy { term_limit }
+import ../rules/load { credits_text }
+import ../rules/question { Question }
+import ../rules/student { Problem }
+
+pub view NoAnswer(question: Question) {
+  problems = question.problems()
+
+  <section class="panel no-answer" role="status">
+    if not problems.is_empty() {
+      <h2>"Something in your record doesn't add up"</h2>
+      <p>
+        "An answer that's based on it could mislead you. Edit your record or this term's courses."
+      </p>
+      <ul>
+        for at, problem in problems key at { <li>{explain(problem, question)}</li> }
+      </ul>
+    } else if question.student.taking().is_empty() {
+      <h2>"Start with this term's courses"</h2>
+      <p>
+        "Add every course that you're taking under question 1, including the one that you might drop."
+      </p>
+    } else {
+      <h2>"Which course might you drop?"</h2>
+      <p>"When all of your courses are listed, choose one under question 2."</p>
+    }
+  </section>
+}
+
+fn explain(problem: Problem, question: Question) -> Text {
+  match problem {
+    :not_running(course) => "{course.title} doesn't run in {question.student.term.label()}."
+    :lacks_prerequisite(course, earlier) =>
+      "{course.title} needs {earlier.title}, which isn't marked as passed."
+    :over_limit(credits) => {
+      "You'd have {credits_text(credits)} credits this term, and the limit is {credits_text(term_limit)}."
+    }
+  }
+}

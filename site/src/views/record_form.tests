@@ -1,0 +1,117 @@
+import test_tabs { BrowserTab, css, open_tab }
+
+with test_tabs
+
+fn summary(tab: BrowserTab) -> Text { tab.texts(css(".record"))[0] }
+
+fn enter_own_record(tab: BrowserTab) {
+  tab.click("You")
+  tab.type("Major", "Economics")
+  tab.type("This term", "Fall")
+  tab.type("Year", "2027")
+  tab.type("Last day of your permitted stay", "2031-01-15")
+  tab.type("Credits earned outside this catalog", "10.5")
+  tab.click("ECON 101 Markets and Prices")
+  tab.click("MATH 121 Calculus I")
+  tab.type("Other catalog courses that you've passed", "choir")
+  tab.click(css("[role=option]"))
+  tab.click("Save record")
+}
+
+test "she enters her own record and courses, and gets an answer" {
+  tab = open_tab("/")
+  enter_own_record(tab)
+  expect summary(tab) == "Economics, Fall 2027 18.5 credits earned · may stay until 15 January 2031"
+  expect tab.is_visible("Start with this term's courses")
+  for name in ["micro", "statistics", "spanish", "academic", "maps"] {
+    tab.type("Add a course", name)
+    tab.press("enter")
+  }
+
+  expect tab.is_visible("Which course might you drop?")
+  tab.click("Drop Micro Theory")
+
+  // That leaves her 31.5 credits, and the other 88.5 fit in five terms of 18.
+  expect tab.texts(css(".verdict .figure"))
+    == ["13 of 12 needed", "14 May 2030", "246 days to spare"]
+}
+
+test "a form that's half filled or mistaken isn't saved" {
+  tab = open_tab("/")
+  tab.click("You")
+  tab.click("Save record")
+  tab.type("Last day of your permitted stay", "2031-01-15")
+  for credits in ["", "-3", "1.2", "151"] {
+    tab.type("Credits earned outside this catalog", credits)
+    tab.click("Save record")
+    expect tab.count(css("dialog")) == 1
+  }
+
+  tab.click("Cancel")
+  expect tab.attribute("Mei", "aria-pressed") == "true"
+}
+
+test "canceling leaves the record as it was, and saving a longer stay changes the answer" {
+  tab = open_tab("/")
+  tab.click("Add Public Speaking")
+  tab.click("Edit record")
+  tab.type("Last day of your permitted stay", "2030-05-14")
+  tab.click("Cancel")
+  tab.click("Edit record")
+  expect tab.value("Last day of your permitted stay") == "2029-05-31"
+  tab.type("Last day of your permitted stay", "2030-05-14")
+  tab.click("Save record")
+  expect tab.texts(css(".verdict .figure")) == ["9 of 12 needed", "14 May 2030", "0 days to spare"]
+}
+
+test "a record that contradicts her classes gets no answer, and says why" {
+  tab = open_tab("/")
+  tab.click("Edit record")
+  tab.type("This term", "Fall")
+  tab.click("MATH 210 Discrete Math")
+  tab.click("Save record")
+  expect tab.texts(css(".no-answer li")) == [
+    "Algorithms doesn't run in Fall 2027.",
+    "Algorithms needs Discrete Math, which isn't marked as passed.",
+  ]
+  expect tab.count(css(".drop .pill")) == 0
+}
+
+test "a class that's marked as passed leaves this term, and is counted once" {
+  tab = open_tab("/")
+  tab.click("Edit record")
+  tab.click("CS 240 Algorithms")
+  tab.click("Save record")
+  expect summary(tab).contains(" 49.5 credits earned")
+  expect tab.count(css(".classes li")) == 4 and tab.is_visible("Which course might you drop?")
+}
+
+test "erasing her record can be undone" {
+  tab = open_tab("/")
+  enter_own_record(tab)
+  tab.click("Erase")
+  expect summary(tab).starts_with("Computer Science")
+  tab.click("Undo")
+  tab.reload()
+  expect summary(tab).starts_with("Economics, Fall 2027")
+}
+
+test "resetting an example puts back its first question" {
+  tab = open_tab("/")
+  tab.click("Remove Algorithms")
+  tab.click("Reset")
+  expect tab.is_checked("Drop Algorithms")
+}
+
+test "a form that's open keeps to its own student while another tab changes things" {
+  (tab, other) = (open_tab("/"), open_tab("/"))
+  tab.click("Edit record")
+  other.click("Remove World Art")
+  other.click("Noor")
+  tab.type("Credits earned outside this catalog", "20")
+  tab.click("Save record")
+  expect summary(other).starts_with("Computer Science, Spring 2027 50.5 credits")
+  expect other.count(css(".classes li")) == 4
+  other.click("Noor")
+  expect summary(other).contains(" 112 credits")
+}
