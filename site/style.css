@@ -52,7 +52,9 @@ h2, h3 { font-family: var(--font-heading); letter-spacing: 0; }
   background: var(--card);
 }
 
-.top h1 { margin: 0; font-size: 1.45rem; white-space: nowrap; }
+.top h1 { margin: 0 auto 0 0; font-size: 1.45rem; white-space: nowrap; }
+.top p { flex: 1; margin: 0.2rem 0 0; color: var(--muted-foreground); font-size: 0.9rem; }
+.top .pill { padding: 0.3rem 0.9rem; font-size: 0.9rem; text-decoration: none; }
 
 .guide {
   display: grid;
@@ -71,12 +73,30 @@ h2, h3 { font-family: var(--font-heading); letter-spacing: 0; }
 .panel h2 small { margin-left: 0.6rem; color: var(--muted-foreground); font: 400 0.9rem var(--font-sans); }
 .panel > p { margin: 0 0 1rem; max-width: 96ch; }
 
-.wrapping td { white-space: normal; }
+.wrapping td { padding-block: 0.45rem; font-size: 0.9rem; white-space: normal; }
+.small-print { margin: 0 1.5rem 1rem; color: var(--muted-foreground); font-size: 0.82rem; }
+
+/* Beside the findings, the questions stay in reach while she scrolls. */
+@media screen and (min-width: 901px) {
+  .questions {
+    position: sticky;
+    top: calc(var(--top-height) + 0.75rem);
+    max-height: calc(100vh - var(--top-height) - 1rem);
+    margin: 0 -0.5rem;
+    padding: 0 0.5rem 0.5rem;
+    overflow-y: auto;
+    scrollbar-width: thin;
+  }
+}
+
+@media (max-width: 1150px) {
+  .top p { display: none; }
+}
 
 @media (max-width: 900px) {
   .panel { padding: 1rem; }
   .guide { grid-template-columns: minmax(0, 1fr); padding: 1rem; }
-  .top { padding: 0 1rem; }
+  .top { gap: 0.25rem; padding: 0 0.5rem 0 1rem; }
   .top h1 { font-size: 1.15rem; }
 }
 

@@ -1,6 +1,10 @@
 // Can I Drop This Course: the page's frame, and the order of its parts.
+import icons { Icon }
 import widgets/toasts
+import ./rules/answer { Answer }
+import ./rules/plan { Plan }
 import ./session
+import ./views/handbook { Handbook }
 import ./views/later_terms { LaterTerms }
 import ./views/next_steps { NextSteps }
 import ./views/no_answer { NoAnswer }
@@ -9,23 +13,54 @@ import ./views/replacements { Replacements }
 import ./views/this_term { ThisTerm }
 import ./views/verdict { VerdictCard }
 import ./views/who { Who }
+import ./words { verdict_word }
 
 view Page() {
-  <header class="top"><h1>"Can I drop this course?"</h1></header>
+  <TopBar/>
   <main class="guide">
     <Who/>
     <div class="questions"><Questions/></div>
     <div class="findings" id="answer">
       if session.answer is some(answer) {
-        <VerdictCard answer={answer} kept={session.kept_plan}/>
-        <ThisTerm answer={answer}/>
-        <LaterTerms answer={answer} kept={session.kept_plan}/>
-        <Replacements answer={answer} kept={session.kept_plan}/>
-        <NextSteps answer={answer}/>
+        <Findings answer={answer} kept={session.kept_plan}/>
       } else {
         <NoAnswer question={session.asked}/>
       }
+      <p class="small-print">
+        "Alderwick College, its catalog and its rules are invented, and this isn't legal advice. "
+        "For a real decision, ask your own international student office first. "
+        "Every plan assumes that you pass your courses. What you enter stays in this browser."
+      </p>
     </div>
   </main>
   <toasts.ToastList/>
+}
+
+// The bar stays in sight, so it repeats the verdict for someone who has scrolled away from it.
+view TopBar() {
+  var is_reading = false
+
+  <header class="top">
+    <h1>"Can I drop this course?"</h1>
+    <p>"A guide for international students at Alderwick, an invented college"</p>
+    if session.answer is some(answer) {
+      <a class="pill" href="#answer" data-verdict={answer.verdict}>
+        <span class="wide-only">"{answer.dropped.title}: "</span>
+        {verdict_word(answer.verdict)}
+      </a>
+    }
+    <button class="ghost" aria-label="Rules and catalog" on.click={@is_reading = true}>
+      <Icon name={icons.book_open}/>
+      <span class="wide-only">"Rules and catalog"</span>
+    </button>
+  </header>
+  if @is_reading { <Handbook on.close={@is_reading = false}/> }
+}
+
+view Findings(answer: Answer, kept: Plan) {
+  <VerdictCard answer={answer} kept={kept}/>
+  <ThisTerm answer={answer}/>
+  <LaterTerms answer={answer} kept={kept}/>
+  <Replacements answer={answer} kept={kept}/>
+  <NextSteps answer={answer}/>
 }

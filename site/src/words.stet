@@ -9,7 +9,9 @@ const months = [
 ]
 
 // The month is spelled out, since 5/6 means different days in different countries.
-pub fn date_text(date: time.Date) -> Text { "{date.day} {months[date.month - 1]} {date.year}" }
+pub fn date_text(date: time.Date) -> Text { "{day_and_month(date)} {date.year}" }
+
+pub fn day_and_month(date: time.Date) -> Text { "{date.day} {months[date.month - 1]}" }
 
 pub fn and_list(items: [Text]) -> Text {
   if items.size < 2 { return items.join("") }

@@ -1,0 +1,31 @@
+import test_tabs { becomes_true, css, open_tab }
+
+with test_tabs
+
+test "the rules give the college's figures" {
+  tab = open_tab("/")
+  tab.click("Rules and catalog")
+  rules = tab.texts(css("dialog dd"))
+  expect rules[0].starts_with(
+    "You need 12 credits that count in every spring and fall. At most 3 online"
+  )
+  expect rules[3].contains("14 May, 6 August or 17 December")
+  tab.click("Close")
+  expect tab.count(css("dialog")) == 0
+}
+
+test "the catalog can be searched, and says where she stands" {
+  tab = open_tab("/")
+  tab.click("Rules and catalog")
+  tab.click("Catalog")
+  tab.type(css("dialog input[type=search]"), "340 compilers")
+  expect becomes_true(2s, () => tab.count(css("dialog tbody tr")) == 1)
+  expect tab.texts(css("dialog tbody td")) == [
+    "CS 340 Compilers",
+    "4.0",
+    "Spring only",
+    "In person",
+    "Computer Systems and Language Design",
+    "Required",
+  ]
+}
