@@ -1,8 +1,9 @@
 // What a student is asking: the course that she'd drop, and what she's ready to do about it.
 import json { Json }
 import ../college/catalog { Course, late_start }
+import ../college/policy { full_time }
 import ./exceptions { Exception }
-import ./load { Class }
+import ./load { Class, load_of }
 import ./student { Problem, Status, Student }
 
 // `added` has the late-start courses that she'd take in place of the dropped one.
@@ -40,6 +41,17 @@ pub fn Question.courses_after(self) -> List<Course> {
 
 pub fn Question.classes_after(self) -> List<Class> {
   @courses_after().map(course => @student.class_in(course))
+}
+
+// The replacements that she can't join until an instructor agrees.
+pub fn Question.awaiting_consent(self) -> List<Course> {
+  @replacements().filter(course => late_start(course) == :by_consent)
+}
+
+// Whether she'd be full time even if every instructor refused.
+pub fn Question.is_surely_full_time(self) -> Bool {
+  unsure = @awaiting_consent()
+  load_of(@classes_after().filter(class => not unsure.has(class.course))).counted >= full_time
 }
 
 pub fn Question.problems(self) -> List<Problem> {

@@ -60,8 +60,10 @@ view Effect(with_it: Question, without_it: Question) {
 
   if counted == load_of(without_it.classes_after()).counted {
     <small class="effect">"Over the online cap, so it doesn't count"</small>
-  } else if counted >= full_time {
+  } else if with_it.is_surely_full_time() {
     <small class="effect enough">"Brings you to {credits_text(counted)}: full time"</small>
+  } else if counted >= full_time {
+    <small class="effect">"Brings you to {credits_text(counted)}, with consent"</small>
   } else {
     <small class="effect">"Brings you to {credits_text(counted)}: still short"</small>
   }

@@ -13,10 +13,10 @@ test "each replacement says what it would do" {
   expect tab.texts(css(".options .effect")) == [
     "Brings you to 10.5: still short",
     "Brings you to 12: full time",
-    "Brings you to 12: full time",
+    "Brings you to 12, with consent",
     "Over the online cap, so it doesn't count",
     "Brings you to 9.5: still short",
-    "Brings you to 13: full time",
+    "Brings you to 13, with consent",
   ]
   expect tab.count(css(".consent")) == 2
 }
@@ -32,6 +32,18 @@ test "a replacement and a summer each mend one thing, and can be taken back" {
   expect tab.is_visible("Algorithms, Summer 2027")
   tab.click("Add Public Speaking")
   expect headline(tab) == "Don't drop Algorithms as things stand."
+}
+
+test "nothing calls her full time while that waits for an instructor's consent" {
+  tab = open_tab("/")
+  tab.click("Add Web Studio")
+  tab.click("Study in Summer 2027")
+  expect headline(tab) == "Don't drop Algorithms until you have 1 approval."
+  expect tab.has_text(css(".because"), "You'd be full time only with an instructor's consent.")
+  expect tab.has_text(css(".this-term > p"), "That's enough only if you get the consent")
+  expect tab.is_visible("These figures hold only if you get consent to join Web Studio.")
+  expect tab.texts(css(".bar .unsure")) == ["Web Studio 3 if approved"]
+  expect tab.count(css(".effect.enough")) == 1  // Public Speaking would be enough by itself.
 }
 
 test "a replacement that would pass the term's limit can't be ticked" {

@@ -42,6 +42,7 @@ li b { font-weight: 600; }
 .counted { background: #2f527c; color: white; }
 .counted.online { background: light-dark(#bcd2ea, #9db8d6); color: #14283f; }
 .counted.marked { background: var(--thread); color: var(--on-thread); }
+.counted.unsure { border: 2px dashed var(--caution); background: var(--card); color: var(--caution); }
 .excess { background: var(--hatch), var(--card); color: var(--foreground); }
 
 .minimum { position: absolute; top: -0.5rem; bottom: -0.4rem; border-left: 2px solid var(--foreground); }

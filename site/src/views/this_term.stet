@@ -2,7 +2,6 @@
 import ../college/catalog { Course, Credits }
 import ../college/policy { full_time, half_time, online_cap, term_limit }
 import ../rules/answer { Answer }
-import ../rules/exceptions { Enrollment }
 import ../rules/load { Load, credits_text, load_of }
 
 pub view ThisTerm(answer: Answer) {
@@ -11,10 +10,15 @@ pub view ThisTerm(answer: Answer) {
 
   <section class="panel this-term">
     <h2>"This term" <small>{student.term.label()}</small></h2>
-    <p>{count_text(after)} " " {enrollment_text(answer.enrollment, after.counted)}</p>
+    <p>{count_text(after)} " " {enrollment_text(answer, after.counted)}</p>
     <div class="bars">
       <Bar label="Keep it" load={load_of(student.classes())} marked={[answer.dropped]}/>
-      <Bar label="Drop it" load={after} marked={answer.question.replacements()}/>
+      <Bar
+        label="Drop it"
+        load={after}
+        marked={answer.question.replacements()}
+        unsure={answer.question.awaiting_consent()}
+      />
       <div class="minimum" style.left="{percent(full_time)}%">
         <span>"Full time: {credits_text(full_time)}"</span>
       </div>
@@ -28,9 +32,11 @@ fn count_text(load: Load) -> Text {
   "Your credits would add up to {enrolled}, but only {credits_text(online_cap)} of the online ones count toward full time. That leaves {counted}."
 }
 
-fn enrollment_text(enrollment: Enrollment, counted: Credits) -> Text {
+fn enrollment_text(answer: Answer, counted: Credits) -> Text {
   short = "You'd be {credits_text(full_time - counted)} short"
-  match enrollment {
+  match answer.enrollment {
+    :enough if not answer.question.is_surely_full_time() =>
+      "That's enough only if you get the consent that you need."
     :enough => "That's enough, with no exception needed."
     :may_ask(_) =>
       "{short}. You can ask for an exception, but you don't have one until it's approved."
@@ -49,7 +55,7 @@ fn percent(credits: Credits) -> F64 { F64(credits.units) * 100.0 / F64(term_limi
 
 // Only the credits that count are solid, and they come first, so the solid part crosses the line
 // just when she's full time.
-view Bar(label: Str, load: Load, marked: [Course]) {
+view Bar(label: Str, load: Load, marked: [Course], unsure: [Course] = []) {
   <div class="bar">
     <p>{label} <b>{credits_text(load.counted)}</b></p>
     <ul aria-label={label}>
@@ -59,12 +65,14 @@ view Bar(label: Str, load: Load, marked: [Course]) {
           class="counted"
           class.online={share.class.is_online}
           class.marked={marked.has(share.class.course)}
+          class.unsure={unsure.has(share.class.course)}
           style.width="{percent(share.counted)}%"
           title={share.class.course.label()}
         >
           <b>{share.class.course.title}</b>
           <small>
             {credits_text(share.counted)} if share.class.is_online { " online" }
+            if unsure.has(share.class.course) { " if approved" }
           </small>
         </li>
       }

@@ -41,8 +41,10 @@ dl > div + div { border-left: 1px solid var(--border); }
 dt, dd { margin: 0; color: var(--muted-foreground); font-size: 0.85rem; }
 .figure { color: var(--good); font: 700 1.55rem/1.35 var(--font-heading); }
 .figure small { color: inherit; font: 500 0.9rem var(--font-sans); }
-.slips .figure { color: var(--caution); }
+.unsure .figure { color: var(--caution); }
 .fails .figure { color: var(--bad); }
+
+.proviso { margin: 0; padding: 0 1.5rem 0.9rem; color: var(--caution); font-weight: 600; }
 
 footer {
   display: flex;

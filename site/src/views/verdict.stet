@@ -9,6 +9,8 @@ import ../session
 import ../words { and_list, date_text, titles, verdict_word }
 
 pub view VerdictCard(answer: Answer, kept: Plan) {
+  unsure = answer.question.awaiting_consent()
+
   <section class="verdict" tabindex="-1" data-verdict={answer.verdict}>
     <header>
       <div role="status">
@@ -20,6 +22,9 @@ pub view VerdictCard(answer: Answer, kept: Plan) {
       </span>
     </header>
     <Figures answer={answer} kept={kept}/>
+    if not unsure.is_empty() {
+      <p class="proviso">"These figures hold only if you get consent to join {titles(unsure)}."</p>
+    }
     if answer.verdict is not :yes { <WayToYes answer={answer}/> }
   </section>
 }
@@ -65,6 +70,8 @@ fn conditions(answer: Answer) -> List<Text> {
 
 fn because(answer: Answer) -> Text {
   this_term = match answer.enrollment {
+    :enough if not answer.question.is_surely_full_time() =>
+      "You'd be full time only with an instructor's consent."
     :enough => "You'd still be a full-time student."
     :may_ask(_) => "You'd be under full time, which needs an approved exception."
     :barred(:no_exception) => "You'd be under full time, which puts your student status at risk."
@@ -85,7 +92,10 @@ view Figures(answer: Answer, kept: Plan) {
   spare_days = time.days_between(graduation, student.stay_ends)
 
   <dl>
-    <div class.fails={answer.enrollment is not :enough}>
+    <div
+      class.fails={answer.enrollment is not :enough}
+      class.unsure={not answer.question.is_surely_full_time()}
+    >
       <dt>"Credits that count"</dt>
       <dd class="figure">
         {credits_text(load_of(answer.classes).counted)}
@@ -93,7 +103,7 @@ view Figures(answer: Answer, kept: Plan) {
       </dd>
       <dd>"{credits_text(load_of(student.classes()).counted)} if you keep it"</dd>
     </div>
-    <div class.slips={graduation > kept_graduation}>
+    <div class.unsure={graduation > kept_graduation}>
       <dt>"Earliest graduation"</dt>
       <dd class="figure">{date_text(graduation)}</dd>
       <dd>
