@@ -87,14 +87,28 @@ pub fn replan(start: Standing, summer: Term?) -> Plan {
 
     if start.credits + slots.sum(slot => slot.limit) >= degree_credits
         and schedule.schedule(still_needed(start), start.passed, slots) is some(loads) {
-      terms = with_electives(slots, loads, degree_credits - start.credits)
-      prove loads_of(terms) == loads and slots_of(terms) == slots
+      chosen = gentler_schedule(start, slots) else loads
+      terms = with_electives(slots, chosen, degree_credits - start.credits)
+      prove loads_of(terms) == chosen and slots_of(terms) == slots
       return Plan { start, terms }
     }
 
     last = slots.last()?.term else start.term
     slots.push(slot_for(if last.next() == summer { last.next() } else { last.next_regular() }))
   }
+}
+
+// The search crams the first terms, which is unkind when the later ones have room. So this looks
+// for a schedule over the same terms that has no more than a full-time load of required courses in
+// any.
+fn gentler_schedule(start: Standing, slots: [Slot]) -> List<List<Course>>? {
+  claim if result is some(loads) {
+    schedule.is_allowed(loads, start.passed, slots)
+      and is_permutation(loads.flat_map(load => load), still_needed(start))
+  }
+
+  lighter = slots.map(slot => Slot { term: slot.term, limit: min(slot.limit, full_time) })
+  schedule.schedule(still_needed(start), start.passed, lighter)
 }
 
 // Brings each term up to full time, and then adds a credit at a time to the lightest term until the

@@ -31,6 +31,12 @@ test "electives even out the terms, and stop at the degree's total" {
     == ["Fall 2027: econ_310 econ_350 + 8.5", "Spring 2028: econ_490 + 11.0"]
 }
 
+test "required courses are spread out when that doesn't delay her" {
+  start = lacking([:econ_201, :econ_310, :econ_490, :stat_200, :writ_201, :phil_210], 60)
+  expect replan(start, none).terms.map(planned => total_credits(planned.courses).units)
+    == [100, 30, 40, 40]
+}
+
 test "a summer is used only if she offers it, and can save a year" {
   start = lacking([:stat_200, :econ_310, :econ_490], 93)
   expect replan(start, none).last_term().label() == "Spring 2029"

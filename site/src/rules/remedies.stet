@@ -16,7 +16,7 @@ pub fn way_to_yes(question: Question) -> Answer? {
   choices = subsets(open).sorted_by(courses => (courses.size, total_credits(courses)))
   for allows_summer in [false, true] {
     for added in choices {
-      found = answer(Question { ..question, added, allows_summer }) else continue
+      found = answer(Question { ..copy question, added, allows_summer }) else continue
       if found.verdict is :yes { return found }
     }
   }

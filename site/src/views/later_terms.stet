@@ -25,7 +25,7 @@ pub view LaterTerms(answer: Answer, kept: Plan) {
     }
     if not @spread.others.is_empty() {
       moves = @spread.others.map(delay => "{delay.course.title} to {delay.to.label()}")
-      <p class="others">"It also pushes back {and_list(moves)}."</p>
+      <p class="others">"The new plan also moves {and_list(moves)}."</p>
     }
   </section>
 }

@@ -19,9 +19,12 @@ test "the chain follows Algorithms to the capstone, a year late" {
 
 test "a delay off the main chain is named too" {
   tab = open_tab("/")
-  tab.click("Amara")
-  tab.click("Drop General Chemistry I")
-  expect tab.texts(css(".others")) == ["It also pushes back Physical Chemistry to Fall 2029."]
+
+  // With Linear Algebra passed, Machine Learning waits only for Algorithms.
+  tab.click("Edit record")
+  tab.click("MATH 220 Linear Algebra")
+  tab.click("Save record")
+  expect tab.texts(css(".others")) == ["The new plan also moves Machine Learning to Fall 2028."]
 }
 
 test "a required course with room to move doesn't delay graduation" {

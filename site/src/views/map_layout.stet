@@ -54,7 +54,7 @@ fn from_this_term(taking: [Course], plan: Plan) -> List<PlannedTerm> {
 }
 
 fn column(term: Term, shown: [PlannedTerm], chained: [Course]) -> Column {
-  planned = shown.first_where(each => each.term == term)
+  planned = copy shown.first_where(each => each.term == term)
   electives_row = if planned is some(found) { rows_used(found, chained) - 1 } else { 0 }
   Column { term, planned, electives_row, is_last: shown.last()?.term == term }
 }
