@@ -67,3 +67,26 @@ test "each student keeps her own answers" {
   tab.click("Mei")
   expect tab.is_checked("Drop World Art") and not tab.is_checked("Drop Algorithms")
 }
+
+test "saved text that can't be read gives way to the first example" {
+  tab = open_tab("/")
+  tab.click("Drop World Art")
+  saved = tab.stored(:local, "can-i-drop") else panic("nothing was saved")
+  tab.store(:local, "can-i-drop", saved.replace("spring", "summer"))
+  tab.reload()
+  expect tab.is_checked("Drop Algorithms")
+}
+
+test "the page fits a phone, even with the longest plan" {
+  tab = open_tab("/")
+  tab.resize(360, 740)
+  tab.click("Amara")
+  tab.click("Drop General Chemistry I")
+  tab.click("Illness or injury")
+  expect not tab.overflows_horizontally(css("html"))
+}
+
+test "clicking and typing at random breaks nothing" {
+  set_time_limit(120s)
+  open_tab("/").run_random_steps(80)
+}
