@@ -16,8 +16,14 @@ pub fn way_to_yes(question: Question) -> Answer? {
   choices = subsets(open).sorted_by(courses => (courses.size, total_credits(courses)))
   for allows_summer in [false, true] {
     for added in choices {
-      found = answer(Question { ..copy question, added, allows_summer }) else continue
-      if found.verdict is :yes { return found }
+      changed = Question { ..copy question, added, allows_summer }
+
+      // Counting credits is much quicker than planning, and rules out most choices.
+      if changed.is_surely_full_time()
+          and answer(changed) is some(found)
+          and found.verdict is :yes {
+        return found
+      }
     }
   }
 
