@@ -23,10 +23,9 @@ body { background: var(--paper); }
 h2, h3 { font-family: var(--font-heading); letter-spacing: 0; }
 
 /* Anything that shows a verdict takes its colors from it. */
-[data-verdict] { --tint: color-mix(in oklab, var(--tone) 10%, var(--card)); }
-[data-verdict="yes"] { --tone: var(--good); }
-[data-verdict="only_if_approved"] { --tone: var(--caution); }
-[data-verdict="no"] { --tone: var(--bad); }
+[data-verdict="yes"] { --tone: var(--good); --tint: light-dark(#e2f4e8, #172d22); }
+[data-verdict="only_if_approved"] { --tone: var(--caution); --tint: light-dark(#fdf1d2, #33280f); }
+[data-verdict="no"] { --tone: var(--bad); --tint: light-dark(#fce9e6, #391d1a); }
 
 .pill {
   flex: none;
@@ -98,6 +97,16 @@ h2, h3 { font-family: var(--font-heading); letter-spacing: 0; }
   .guide { grid-template-columns: minmax(0, 1fr); padding: 1rem; }
   .top { gap: 0.25rem; padding: 0 0.5rem 0 1rem; }
   .top h1 { font-size: 1.15rem; }
+}
+
+/* On paper there's only her record and the findings, to take to an adviser. */
+@media print {
+  body { background: none; }
+  .top { position: static; }
+  .guide { display: block; }
+  .findings { margin-top: 1rem; print-color-adjust: exact; }
+  .findings > * { break-inside: avoid; }
+  .questions, .screen-only { display: none !important; }
 }
 
 @media (prefers-reduced-motion: reduce) {

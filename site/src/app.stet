@@ -49,7 +49,7 @@ view TopBar() {
         {verdict_word(answer.verdict)}
       </a>
     }
-    <button class="ghost" aria-label="Rules and catalog" on.click={@is_reading = true}>
+    <button class="ghost screen-only" aria-label="Rules and catalog" on.click={@is_reading = true}>
       <Icon name={icons.book_open}/>
       <span class="wide-only">"Rules and catalog"</span>
     </button>

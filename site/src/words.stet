@@ -20,6 +20,8 @@ pub fn and_list(items: [Text]) -> Text {
 
 pub fn titles(courses: [Course]) -> Text { and_list(courses.map(course => Text(course.title))) }
 
+pub fn when_it_runs(course: Course) -> Text { "Runs in {course.runs.label.lower_ascii()}." }
+
 pub table verdict_word(verdict: Verdict) -> Str {
   :yes              => "Yes"
   :only_if_approved => "Ask first"

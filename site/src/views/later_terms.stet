@@ -5,7 +5,7 @@ import ../rules/answer { Answer, fits_stay }
 import ../rules/load { credits_text }
 import ../rules/plan { Plan }
 import ../rules/ripple { Delay, Ripple, ripple }
-import ../words { and_list }
+import ../words { and_list, when_it_runs }
 import ./replanned { Replanned }
 
 pub view LaterTerms(answer: Answer, kept: Plan) {
@@ -61,7 +61,7 @@ view Link(delay: Delay, after: Course?) {
     <b>{delay.course.title}</b>
     <span class="why">
       if after is some(earlier) { "Needs {earlier.title}. " }
-      "{delay.course.runs.label}."
+      {when_it_runs(delay.course)}
     </span>
     <span class="move"><del>{delay.from.label()}</del> " → " <ins>{delay.to.label()}</ins></span>
   </li>

@@ -14,7 +14,7 @@ test "the chain follows Algorithms to the capstone, a year late" {
   expect tab.texts(css(".chain ins"))
     == ["Spring 2028", "Fall 2028", "Spring 2029", "Fall 2029", "Spring 2030"]
   expect tab.texts(css(".chain .why"))[..2]
-    == ["Spring and summer.", "Needs Algorithms. Fall only."]
+    == ["Runs in spring and summer.", "Needs Algorithms. Runs in fall only."]
 }
 
 test "a delay off the main chain is named too" {

@@ -30,7 +30,8 @@ h3 { margin: 0; font: 700 1rem/1.5rem var(--font-sans); }
 li p { flex-basis: 100%; margin: 0; color: var(--muted-foreground); }
 
 .letter { padding: 0.9rem 1.25rem 1.1rem; border-radius: var(--radius); background: var(--paper); }
-header { display: flex; flex-wrap: wrap; align-items: center; justify-content: space-between; gap: 0.5rem; }
+header { display: flex; flex-wrap: wrap; align-items: center; gap: 0.5rem; }
+header h3 { margin-right: auto; }
 
 blockquote {
   max-width: 80ch;

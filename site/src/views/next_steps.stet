@@ -104,8 +104,12 @@ view Letter(text: Str) {
   <div class="letter">
     <header>
       <h3>"A message that you could send"</h3>
-      <button class="small" on.click={copy_letter(text)}>
+      <button class="small screen-only" on.click={copy_letter(text)}>
         <Icon name={icons.clipboard}/>"Copy message"
+      </button>
+      <button class="small screen-only" on.click={Window.print()}>
+        <Icon name={icons.printer}/>
+        "Print this plan"
       </button>
     </header>
     <blockquote>{text}</blockquote>

@@ -4,7 +4,7 @@ import ../college/catalog { Course, prerequisites }
 import ../rules/answer { Answer }
 import ../rules/load { Load, credits_text, load_of }
 import ../rules/plan { Plan }
-import ../words { date_text, titles }
+import ../words { date_text, titles, when_it_runs }
 import ./map_layout { Card, Column, Link, layout }
 
 // A card fills this much of its column's width, and the lines run in the gaps.
@@ -37,7 +37,8 @@ pub view TermMap(answer: Answer, kept: Plan, is_dropped: Bool) {
         key={is_dropped}
       >
         for link in @links key (link.from.course, link.to.course) { <path d={curve(link)}/> }
-        if @map.cards.first_where(card => card.course == answer.dropped) is some(retake) {
+        if @traced is none
+            and @map.cards.first_where(card => card.course == answer.dropped) is some(retake) {
           <path class="wait" d="M 0.5 0.5 H {retake.column}.5"/>
         }
       </svg>
@@ -126,7 +127,7 @@ fn once_a_year(course: Course) -> Str {
 fn describe(course: Course, links: [Link]) -> Text {
   needs = prerequisites(course)
   leads_to = links.filter(link => link.from.course == course).map(link => link.to.course)
-  var text = "{course.label()}. {course.runs.label}."
+  var text = "{course.label()}. {when_it_runs(course)}"
   if not needs.is_empty() { text.add(" Needs {titles(needs)}.") }
   if not leads_to.is_empty() { text.add(" Leads to {titles(leads_to)}.") }
   text

@@ -38,7 +38,7 @@ test "choosing a card traces its prerequisites and what it leads to, until it's 
   tab = open_tab("/")
   tab.click("Algorithms, Spring 2028")
   expect tab.texts(css(".caption")) == [
-    "CS 240 Algorithms. Spring and summer. Needs Data Structures and Discrete Math. Leads to Language Design and Machine Learning.",
+    "CS 240 Algorithms. Runs in spring and summer. Needs Data Structures and Discrete Math. Leads to Language Design and Machine Learning.",
   ]
   expect tab.texts(css("button.course:not(.faded) b"))
     == ["Algorithms", "Language Design", "Machine Learning"]

@@ -37,6 +37,8 @@ li {
 }
 
 li > * { overflow: hidden; padding: 0 0.2rem 0 0.5rem; color: inherit; text-overflow: ellipsis; white-space: nowrap; }
+li i { font-style: normal; }
+.legend { display: none; }
 li b { font-weight: 600; }
 
 .counted { background: #2f527c; color: white; }
@@ -49,8 +51,11 @@ li b { font-weight: 600; }
 .minimum span { position: absolute; bottom: 100%; translate: -50%; font-size: 0.8rem; font-weight: 700; white-space: nowrap; }
 
 @media (max-width: 640px) {
-  .bars { margin-left: 3.4rem; }
-  .bar p { left: -3.4rem; }
+  .bars { margin: 1.75rem 0 1rem; }
+  .bar p { position: static; }
+  .bar p b { display: inline; margin-left: 0.4rem; }
+  .legend { display: block; color: var(--muted-foreground); font-size: 0.8rem; }
+  li i { display: none; }
   li { font-size: 0.7rem; }
   li > * { padding: 0 0 0 0.25rem; }
 }

@@ -23,6 +23,7 @@ pub view ThisTerm(answer: Answer) {
         <span>"Full time: {credits_text(full_time)}"</span>
       </div>
     </div>
+    <p class="legend" aria-hidden="true">"Pale blue is online. Stripes are over the online cap."</p>
   </section>
 }
 
@@ -71,8 +72,8 @@ view Bar(label: Str, load: Load, marked: [Course], unsure: [Course] = []) {
         >
           <b>{share.class.course.title}</b>
           <small>
-            {credits_text(share.counted)} if share.class.is_online { " online" }
-            if unsure.has(share.class.course) { " if approved" }
+            {credits_text(share.counted)} if share.class.is_online { <i>" online"</i> }
+            if unsure.has(share.class.course) { <i>" if approved"</i> }
           </small>
         </li>
       }
@@ -81,7 +82,7 @@ view Bar(label: Str, load: Load, marked: [Course], unsure: [Course] = []) {
         if excess == 0 { continue }
         <li class="excess" style.width="{percent(excess)}%" title={share.class.course.label()}>
           <b>{share.class.course.title}</b>
-          <small>"{credits_text(excess)} over the cap"</small>
+          <small>{credits_text(excess)} <i>" over cap"</i></small>
         </li>
       }
     </ul>

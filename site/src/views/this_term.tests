@@ -8,7 +8,7 @@ test "the bars show which credits count, before and after" {
   tab = open_tab("/")
   expect tab.texts(css(".bar p b")) == ["13", "9"]
   expect tab.texts(css("[aria-label='Drop it'] li"))
-    == ["Statistics 3", "Research Writing 3", "Databases 3 online", "World Art 3 over the cap"]
+    == ["Statistics 3", "Research Writing 3", "Databases 3 online", "World Art 3 over cap"]
   expect tab.texts(css(".bar .marked b")) == ["Algorithms"]
   expect explanation(tab)
     == "Your credits would add up to 12, but only 3 of the online ones count toward full time. That leaves 9. You'd be 3 short."

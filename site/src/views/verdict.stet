@@ -35,7 +35,7 @@ view WayToYes(answer: Answer) {
   <footer>
     if @way is some(found) {
       <p><b>"There's a way that needs no approval: "</b> {suggestion(found)}</p>
-      <button class="primary" on.click={session.adopt(found.question)}>"Try it"</button>
+      <button class="primary screen-only" on.click={session.adopt(found.question)}>"Try it"</button>
     } else {
       <p>"No late-start course or summer session makes this drop safe without an approval."</p>
     }

@@ -18,7 +18,8 @@ pub view Who() {
   }
 
   <section class="who" aria-label="Student">
-    <div class="people" role="group" aria-label="Whose question to show">
+    <div class="people screen-only" role="group" aria-label="Whose question to show">
+      <span class="lead">"Answer for"</span>
       for person in Person.all {
         <button
           class="plain"
@@ -31,17 +32,21 @@ pub view Who() {
         </button>
       }
     </div>
-    <p class="record">
-      <b>"{session.student.major.label}, {session.student.term.label()}"</b>
-      <small>
-        "{credits_text(session.student.earned())} credits earned · "
-        "may stay until {date_text(session.student.stay_ends)}"
-      </small>
-    </p>
-    <button on.click={@editing = session.person}><Icon name={icons.pencil}/>"Edit record"</button>
-    <button class="ghost" on.click={session.start_over()}>
-      if session.person == :you { "Erase" } else { "Reset" }
-    </button>
+    <div class="details">
+      <p class="record">
+        <b>"{session.student.major.label}, {session.student.term.label()}"</b>
+        <small>
+          "{credits_text(session.student.earned())} credits earned · "
+          "may stay until {date_text(session.student.stay_ends)}"
+        </small>
+      </p>
+      <button class="screen-only" on.click={@editing = session.person}>
+        <Icon name={icons.pencil}/>"Edit record"
+      </button>
+      <button class="ghost screen-only" on.click={session.start_over()}>
+        if session.person == :you { "Erase" } else { "Reset" }
+      </button>
+    </div>
   </section>
   if @editing is some(person) {
     <RecordForm
