@@ -73,6 +73,7 @@ h2, h3 { font-family: var(--font-heading); letter-spacing: 0; }
 .panel > p { margin: 0 0 1rem; max-width: 96ch; }
 
 .wrapping td { padding-block: 0.45rem; font-size: 0.9rem; white-space: normal; }
+.table-note { margin: 0.6rem 0 0; font-size: 0.85rem; }
 .small-print { margin: 0 1.5rem 1rem; color: var(--muted-foreground); font-size: 0.82rem; }
 
 /* Beside the findings, the questions stay in reach while she scrolls. */

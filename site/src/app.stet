@@ -13,7 +13,7 @@ import ./views/replacements { Replacements }
 import ./views/this_term { ThisTerm }
 import ./views/verdict { VerdictCard }
 import ./views/who { Who }
-import ./words { verdict_word }
+import ./words { short_answer }
 
 view Page() {
   <TopBar/>
@@ -46,7 +46,7 @@ view TopBar() {
     if session.answer is some(answer) {
       <a class="pill" href="#answer" data-verdict={answer.verdict}>
         <span class="wide-only">"{answer.dropped.title}: "</span>
-        {verdict_word(answer.verdict)}
+        {short_answer(answer)}
       </a>
     }
     <button class="ghost screen-only" aria-label="Rules and catalog" on.click={@is_reading = true}>

@@ -1,7 +1,7 @@
 // Small pieces of English that several views use.
 import time
 import ./college/catalog { Course }
-import ./rules/answer { Verdict }
+import ./rules/answer { Answer }
 
 const months = [
   "January", "February", "March", "April", "May", "June", "July", "August", "September", "October",
@@ -22,10 +22,21 @@ pub fn titles(courses: [Course]) -> Text { and_list(courses.map(course => Text(c
 
 pub fn when_it_runs(course: Course) -> Text { "Runs in {course.runs.label.lower_ascii()}." }
 
-pub table verdict_word(verdict: Verdict) -> Str {
-  :yes              => "Yes"
-  :only_if_approved => "Ask first"
-  :no               => "No"
+// What she has to do herself for the answer to hold.
+pub fn conditions(answer: Answer) -> List<Text> {
+  replacements = answer.question.replacements()
+  var steps = List<Text>()
+  if not replacements.is_empty() { steps.push("add {titles(replacements)}") }
+  if answer.plan.summer() is some(summer) { steps.push("study in {summer.term.label()}") }
+  steps
+}
+
+pub fn short_answer(answer: Answer) -> Str {
+  match answer.verdict {
+    :yes => if conditions(answer).is_empty() { "Yes" } else { "Yes, if…" }
+    :only_if_approved => "Ask first"
+    :no => "No"
+  }
 }
 
 expect and_list([]) == "" and and_list(["a"]) == "a" and and_list(["a", "b", "c"]) == "a, b and c"

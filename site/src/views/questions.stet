@@ -8,7 +8,7 @@ import ../rules/answer { answer }
 import ../rules/exceptions { Exception }
 import ../rules/load { Class, credits_text, total_credits }
 import ../session
-import ../words { verdict_word }
+import ../words { short_answer }
 
 pub view Questions() {
   <section>
@@ -92,7 +92,7 @@ view AddCourse() {
 
 // Beside each course is the answer that she'd get by choosing it.
 view DropChoice(course: Course) {
-  live verdict = answer(session.asked.about(course))?.verdict
+  live preview = answer(session.asked.about(course))
 
   <label class="choice drop">
     <input
@@ -104,9 +104,9 @@ view DropChoice(course: Course) {
       on.change={session.drop(course)}
     />
     <span class="name">{course.title}</span>
-    if @verdict is some(verdict) {
-      <span id="preview-{course.name}" class="pill" data-verdict={verdict}>
-        {verdict_word(verdict)}
+    if @preview is some(found) {
+      <span id="preview-{course.name}" class="pill" data-verdict={found.verdict}>
+        {short_answer(found)}
       </span>
     }
   </label>

@@ -43,6 +43,7 @@ test "nothing calls her full time while that waits for an instructor's consent" 
   expect tab.has_text(css(".this-term > p"), "That's enough only if you get the consent")
   expect tab.is_visible("These figures hold only if you get consent to join Web Studio.")
   expect tab.texts(css(".bar .unsure")) == ["Web Studio 3 if approved"]
+  expect tab.texts(css("[aria-label='Web Studio, Spring 2027'] small")) == ["if approved"]
   expect tab.count(css(".effect.enough")) == 1  // Public Speaking would be enough by itself.
 }
 
@@ -58,6 +59,7 @@ test "the suggested way gives a yes, in place of whatever she had ticked" {
   expect tab.texts(css(".verdict footer p"))
     == ["There's a way that needs no approval: add Public Speaking and study in Summer 2027."]
   tab.click("Try it")
+  expect tab.texts(css(".top .pill")) == ["Algorithms: Yes, if…"]
   expect headline(tab).starts_with("Yes") and not tab.is_checked("Add Web Studio")
 }
 

@@ -1,6 +1,7 @@
 // Her whole plan, with the course or without it, as a map or a table.
 import widgets/tabs
 import ../rules/answer { Answer }
+import ../rules/load { load_of }
 import ../rules/plan { Plan }
 import ./map_layout { terms_if_dropped, terms_if_kept }
 import ./term_map { TermMap }
@@ -14,6 +15,7 @@ table Form | label: Str {
 pub view Replanned(answer: Answer, kept: Plan) {
   var is_dropped = true
   var form = Form.map
+  live load = load_of(if @is_dropped { answer.classes } else { answer.question.student.classes() })
 
   <div class="switches">
     <div class="segmented" role="group" aria-label="Which plan to show">
@@ -34,9 +36,10 @@ pub view Replanned(answer: Answer, kept: Plan) {
   </div>
   <tabs.Panel id="plan">
     match @form {
-      :map => <TermMap answer={answer} kept={kept} is_dropped={@is_dropped}/>
+      :map => <TermMap answer={answer} kept={kept} is_dropped={@is_dropped} load={@load}/>
       :rows => <TermTable
         terms={if @is_dropped { terms_if_dropped(answer) } else { terms_if_kept(answer, kept) }}
+        load={@load}
         stay_ends={answer.question.student.stay_ends}
       />
     }

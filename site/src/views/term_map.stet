@@ -2,7 +2,7 @@
 import icons { Icon }
 import ../college/catalog { Course, prerequisites }
 import ../rules/answer { Answer }
-import ../rules/load { Load, credits_text, load_of }
+import ../rules/load { Load, credits_text }
 import ../rules/plan { Plan }
 import ../words { date_text, titles, when_it_runs }
 import ./map_layout { Card, Column, Link, layout }
@@ -10,10 +10,9 @@ import ./map_layout { Card, Column, Link, layout }
 // A card fills this much of its column's width, and the lines run in the gaps.
 const card_width = 0.88
 
-pub view TermMap(answer: Answer, kept: Plan, is_dropped: Bool) {
+pub view TermMap(answer: Answer, kept: Plan, is_dropped: Bool, load: Load) {
   var chosen: Course? = none
   live map = layout(answer, kept, is_dropped)
-  live load = load_of(if is_dropped { answer.classes } else { answer.question.student.classes() })
   live traced = @map.cards.first_where(card => card.course == @chosen)?.course
   live links = @map.links().filter(link => is_drawn(link, @traced))
 
@@ -28,7 +27,7 @@ pub view TermMap(answer: Answer, kept: Plan, is_dropped: Bool) {
         <span>"Stay ends {date_text(answer.question.student.stay_ends)}"</span>
       </div>
       for at, column in @map.columns key column.term.number() {
-        <TermColumn column={column} at={at} load={@load}/>
+        <TermColumn column={column} at={at} load={load}/>
       }
       <svg
         viewBox="0 0 {@map.columns.size} {@map.rows}"
@@ -57,7 +56,7 @@ pub view TermMap(answer: Answer, kept: Plan, is_dropped: Bool) {
           on.click={@chosen = if @traced == card.course { none } else { card.course }}
         >
           <b>{card.course.title}</b>
-          <small>{credits_text(card.course.credits)} {once_a_year(card.course)}</small>
+          <small>{card_note(card.course, answer)}</small>
         </button>
       }
     </div>
@@ -116,11 +115,13 @@ fn curve(link: Link) -> Text {
   "M {x1} {y1} C {middle} {y1} {middle} {y2} {x2} {y2}"
 }
 
-fn once_a_year(course: Course) -> Str {
+fn card_note(course: Course, answer: Answer) -> Text {
+  if answer.question.awaiting_consent().has(course) { return "if approved" }
+  credits = credits_text(course.credits)
   match course.runs {
-    :fall => " · fall only"
-    :spring => " · spring only"
-    else => " cr"
+    :fall => "{credits} · fall only"
+    :spring => "{credits} · spring only"
+    else => "{credits} cr"
   }
 }
 

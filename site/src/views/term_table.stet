@@ -2,7 +2,7 @@
 import fields
 import time
 import extra/data_table
-import ../rules/load { credits_text }
+import ../rules/load { Load, credits_text }
 import ../rules/plan { PlannedTerm }
 import ../words { date_text }
 
@@ -18,11 +18,17 @@ const columns = [
   data_table.column("ends", "Ends", sortable: false),
 ]
 
-pub view TermTable(terms: [PlannedTerm], stay_ends: time.Date) {
+// `load` is this term's, which is the only one that can have online classes.
+pub view TermTable(terms: [PlannedTerm], load: Load, stay_ends: time.Date) {
   live rows = terms.map(planned => row_for(planned, stay_ends))
   live table = data_table.table(@rows, row => row.term, columns)
 
   <data_table.Table table={@table} label="Your plan, term by term" class="wrapping"/>
+  if load.counted < load.enrolled {
+    <p class="muted table-note">
+      "Only {credits_text(load.counted)} of this term's credits count toward full time."
+    </p>
+  }
 }
 
 fn row_for(planned: PlannedTerm, stay_ends: time.Date) -> Row {

@@ -10,6 +10,7 @@ test "the table lists either plan, and marks the terms after her stay" with test
   expect cells[30..]
     == ["Spring 2030", "CS 491 Capstone II", "9", "12", "14 May 2030, after your stay"]
   expect cells.count(cell => cell.ends_with("after your stay")) == 2
+  expect tab.is_visible("Only 9 of this term's credits count toward full time.")
 
   tab.click("If you keep it")
   expect tab.texts(css("tbody tr:last-child td"))

@@ -6,7 +6,7 @@ import ../rules/load { credits_text, load_of }
 import ../rules/plan { Plan }
 import ../rules/remedies { way_to_yes }
 import ../session
-import ../words { and_list, date_text, titles, verdict_word }
+import ../words { and_list, conditions, date_text, short_answer, titles }
 
 pub view VerdictCard(answer: Answer, kept: Plan) {
   unsure = answer.question.awaiting_consent()
@@ -17,9 +17,7 @@ pub view VerdictCard(answer: Answer, kept: Plan) {
         <h2>{headline(answer)}</h2>
         <p class="because">{because(answer)}</p>
       </div>
-      <span class="stamp" key={answer.verdict} aria-hidden="true">
-        {verdict_word(answer.verdict)}
-      </span>
+      <span class="stamp" key={answer.verdict} aria-hidden="true">{short_answer(answer)}</span>
     </header>
     <Figures answer={answer} kept={kept}/>
     if not unsure.is_empty() {
@@ -57,15 +55,6 @@ fn headline(answer: Answer) -> Text {
     :yes if conditions(answer).is_empty() => "Yes, you can drop {title}."
     :yes => "Yes, you can drop {title} if you {and_list(conditions(answer))}."
   }
-}
-
-// What she has to do herself for the answer to hold.
-fn conditions(answer: Answer) -> List<Text> {
-  replacements = answer.question.replacements()
-  var steps = List<Text>()
-  if not replacements.is_empty() { steps.push("add {titles(replacements)}") }
-  if answer.plan.summer() is some(summer) { steps.push("study in {summer.term.label()}") }
-  steps
 }
 
 fn because(answer: Answer) -> Text {
