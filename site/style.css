@@ -89,7 +89,11 @@ h2, h3 { font-family: var(--font-heading); letter-spacing: 0; }
   }
 }
 
+/* The tagline moves under the bar when there's no room for it inside. */
+.tagline { display: none; grid-column: 1 / -1; margin: 0; color: var(--muted-foreground); }
+
 @media (max-width: 1150px) {
+  .tagline { display: block; }
   .top p { display: none; }
 }
 

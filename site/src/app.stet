@@ -15,9 +15,12 @@ import ./views/verdict { VerdictCard }
 import ./views/who { Who }
 import ./words { short_answer }
 
+const tagline = "A guide for international students at Alderwick, an invented college"
+
 view Page() {
   <TopBar/>
   <main class="guide">
+    <p class="tagline">{tagline}</p>
     <Who/>
     <div class="questions"><Questions/></div>
     <div class="findings" id="answer">
@@ -42,7 +45,7 @@ view TopBar() {
 
   <header class="top">
     <h1>"Can I drop this course?"</h1>
-    <p>"A guide for international students at Alderwick, an invented college"</p>
+    <p>{tagline}</p>
     if session.answer is some(answer) {
       <a class="pill" href="#answer" data-verdict={answer.verdict}>
         <span class="wide-only">"{answer.dropped.title}: "</span>

@@ -21,6 +21,7 @@ h2 .number {
 .classes li { display: flex; align-items: center; gap: 0.5rem; padding: 0.25rem 0; }
 .classes li + li { border-top: 1px solid var(--border); }
 .online { display: flex; align-items: center; gap: 0.35rem; font-weight: 400; }
+.online input { margin: 0; }
 .online, .fixed { color: var(--muted-foreground); font-size: 0.8rem; }
 section :global(input[role="combobox"]) { width: 100%; }
 

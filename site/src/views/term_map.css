@@ -9,7 +9,7 @@
   --row: 0;
   position: relative;
   min-width: calc(var(--columns) * 5.5rem);
-  max-width: calc(var(--columns) * 16rem);
+  max-width: calc(var(--columns) * 20rem);
   height: calc(var(--head) + var(--rows) * var(--row-height) + 2.4rem);
 }
 
@@ -37,7 +37,7 @@
 
 .beyond { top: 0; right: 0; bottom: 0; border-left: 2px solid var(--bad); background: var(--hatch); color: var(--bad); }
 .beyond span { position: absolute; right: 100%; padding: 0 0.6rem; font-size: 0.8rem; font-weight: 700; white-space: nowrap; }
-.beyond.all span { right: auto; }
+.beyond.early:not(.none) span { right: auto; }
 .beyond.none { left: auto; border-color: var(--good); color: var(--good); }
 
 svg { top: var(--head); width: 100%; height: calc(var(--rows) * var(--row-height)); animation: appear 0.9s; }

@@ -21,7 +21,7 @@ pub view TermMap(answer: Answer, kept: Plan, is_dropped: Bool, load: Load) {
       <div
         class="beyond"
         class.none={@map.within_stay == @map.columns.size}
-        class.all={@map.within_stay < 2}
+        class.early={@map.within_stay < 2}
         style.--column={@map.within_stay}
       >
         <span>"Stay ends {date_text(answer.question.student.stay_ends)}"</span>

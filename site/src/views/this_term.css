@@ -51,7 +51,7 @@ li b { font-weight: 600; }
 .minimum span { position: absolute; bottom: 100%; translate: -50%; font-size: 0.8rem; font-weight: 700; white-space: nowrap; }
 
 @media (max-width: 640px) {
-  .bars { margin: 1.75rem 0 1rem; }
+  .bars { margin: 2.25rem 0 1rem; }
   .bar p { position: static; }
   .bar p b { display: inline; margin-left: 0.4rem; }
   .legend { display: block; color: var(--muted-foreground); font-size: 0.8rem; }

@@ -62,6 +62,7 @@ footer p { margin: 0; }
   header { flex-direction: column-reverse; align-items: start; gap: 0.9rem; padding: 1.25rem; }
   h2 { font-size: 1.5rem; }
   .stamp { font-size: 1.1rem; }
+  footer, .proviso { padding-inline: 1.25rem; }
   dl { grid-template-columns: 1fr; }
   dl > div { padding: 0.7rem 1.25rem; }
   dl > div + div { border-left: 0; border-top: 1px solid var(--border); }

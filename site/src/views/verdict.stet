@@ -93,7 +93,7 @@ view Figures(answer: Answer, kept: Plan) {
       <dd>"{credits_text(load_of(student.classes()).counted)} if you keep it"</dd>
     </div>
     <div class.unsure={graduation > kept_graduation}>
-      <dt>"Earliest graduation"</dt>
+      <dt>"Graduation"</dt>
       <dd class="figure">{date_text(graduation)}</dd>
       <dd>
         if graduation == kept_graduation { "The same" } else { {date_text(kept_graduation)} }
