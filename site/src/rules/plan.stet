@@ -156,6 +156,7 @@ fn lightest_with_room(terms: [PlannedTerm]) -> Int {
 // The term in which she finishes, which is this one if nothing remains.
 pub fn Plan.last_term(self) -> Term {
   claim every planned in @terms { planned.term.number() <= result.number() }
+  claim result == @start.term or any planned in @terms { planned.term == result }
 
   @terms.last()?.term else @start.term
 }

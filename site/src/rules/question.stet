@@ -19,12 +19,24 @@ pub Question is Json
 
 // The late-start courses that run this term, and whose prerequisites she has passed.
 pub fn Question.late_starts(self) -> List<Course> {
-  Course.all.filter(course => late_start(course) is not none and @student.can_join(course))
+  claim every course in result { @student.can_join(course) }
+  claim result.all_distinct(course => course)
+
+  prove Course.all.all_distinct(course => course)
+  open_late_starts(Course.all, @student)
+}
+
+fn open_late_starts(courses: [Course], student: Student) -> List<Course> {
+  claim every course in result { student.can_join(course) }
+  claim if courses.all_distinct(course => course) { result.all_distinct(course => course) }
+
+  courses.filter(course => late_start(course) is not none and student.can_join(course))
 }
 
 // A saved question may name a course twice, or one that she can't join, and those are left out.
 pub fn Question.replacements(self) -> List<Course> {
   claim every course in result { @added.has(course) and @student.can_join(course) }
+  claim result.all_distinct(course => course)
 
   @late_starts().filter(course => @added.has(course))
 }
@@ -35,6 +47,9 @@ pub fn Question.courses_after(self) -> List<Course> {
     is_kept = @student.is_taking(course) and course != @dropped
     result.has(course) == (is_kept or @replacements().has(course))
   }
+
+  // No course is counted twice.
+  claim result.all_distinct(course => course)
 
   @student.taking().filter(course => course != @dropped) + @replacements()
 }

@@ -41,6 +41,7 @@ pub fn Student.passed(self) -> List<Course> {
 // This term's courses, in the order that she listed them.
 pub fn Student.taking(self) -> List<Course> {
   claim every course: Course { result.has(course) == @is_taking(course) }
+  claim result.all_distinct(course => course)
 
   @courses.keys().filter(course => @is_taking(course))
 }
