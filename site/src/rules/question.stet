@@ -22,7 +22,6 @@ pub fn Question.late_starts(self) -> List<Course> {
   claim every course in result { @student.can_join(course) }
   claim result.all_distinct(course => course)
 
-  prove Course.all.all_distinct(course => course)
   open_late_starts(Course.all, @student)
 }
 

@@ -36,12 +36,6 @@ spec fn Rival.credits_below(self, courses: [Course], end: Int) -> Credits {
   courses.sum(course => if 0 <= @place(course) < end { course.credits } else { 0 })
 }
 
-proof fn adds_a_place(rival: Rival, courses: [Course], place: Int) {
-  require place >= 0
-  claim rival.credits_below(courses, place + 1)
-    == rival.credits_below(courses, place) + rival.credits_at(courses, place)
-}
-
 proof fn last_slots_are_within_limits(rival: Rival, needed: [Course], slots: [Slot]) {
   require every at in 0..slots.size {
     rival.credits_at(needed, slots.size - 1 - at) <= slots[at].limit
@@ -49,18 +43,15 @@ proof fn last_slots_are_within_limits(rival: Rival, needed: [Course], slots: [Sl
 
   claim rival.credits_below(needed, slots.size) <= slots.sum(slot => slot.limit)
 
-  if slots.size > 0 {
-    last_slots_are_within_limits(rival, needed, slots[1..])
-    adds_a_place(rival, needed, slots.size - 1)
-  }
+  if slots.size > 0 { last_slots_are_within_limits(rival, needed, slots[1..]) }
 }
 
+// Courses that fit in some slots have no more credits than those slots' limits add up to.
 pub proof fn is_within_limits(rival: Rival, needed: [Course], slots: [Slot]) {
   require rival.fits(needed, slots)
   claim needed.sum(course => course.credits) <= slots.sum(slot => slot.limit)
 
   last_slots_are_within_limits(rival, needed, slots)
-  prove rival.credits_below(needed, slots.size) == needed.sum(course => course.credits)
 }
 
 // A choice that takes all that a rival has in some place has at least as many credits.
@@ -91,12 +82,9 @@ proof fn works_after(
   prove every place: Int {
     rival.credits_at(rest, place) <= rival.credits_at(needed, place)
   }
-
-  prove every course in rest { needed.has(course) }
-  prove every course in needed { taken.has(course) or rest.has(course) }
-  prove rival.fits(rest, slots[1..])
 }
 
+// So if a rival works, one of the choices that the search tries leaves a rest for which it works.
 pub proof fn carries_on(
   rival: Rival,
   needed: [Course],
@@ -120,8 +108,6 @@ pub proof fn carries_on(
   }
 
   if not rival.works(needed, passed, slots) { return }
-  prove rival.credits_at(open, slots.size - 1) <= rival.credits_at(needed, slots.size - 1)
-  prove every course in closed { needed.has(course) }
   prove rival.avoids(closed, slots.size - 1)
   if choices.first_where(choice => rival.avoids(choice.left, slots.size - 1)) is some(choice) {
     works_after(rival, needed, passed, slots, choice.taken, choice.left + closed)

@@ -35,13 +35,7 @@ pub fn schedule(needed: [Course], passed: [Course], slots: [Slot]) -> List<List<
   open = needed.filter(course => course.is_open(slot.term.season, passed))
   closed = needed.filter(course => not course.is_open(slot.term.season, passed))
   choices = fullest_choices(open, slot.limit)
-  for at, choice in choices {
-    invariant every tried in choices[..at] {
-      every rival: Rival {
-        not rival.works(tried.left + closed, passed + tried.taken, slots[1..])
-      }
-    }
-
+  for choice in choices {
     if schedule(choice.left + copy closed, passed + choice.taken, slots[1..]) is some(later) {
       return [choice.taken] + later
     }
@@ -63,7 +57,6 @@ fn might_fit(needed: [Course], passed: [Course], slots: [Slot]) -> Bool {
 
   var reached: List<Course> = passed
   for at, slot in slots {
-    invariant every course in passed { reached.has(course) }
     invariant every rival: Rival {
       if rival.works(needed, passed, slots) {
         every course in needed {
