@@ -90,3 +90,21 @@ test "clicking and typing at random breaks nothing" {
   set_time_limit(120s)
   open_tab("/").run_random_steps(80)
 }
+
+test "every part of the page agrees about the last day of her stay" {
+  tab = open_tab("/")
+  tab.click("Drop World Art")
+  for (day, late_terms) in [("2029-05-14", 0), ("2029-05-13", 1)] {
+    tab.click("Edit record")
+    tab.type("Last day of your permitted stay", day)
+    tab.click("Save record")
+    expect tab.count(css(".verdict .fails")) == late_terms
+    expect tab.count(css(".next-steps .pill")) == late_terms
+    expect tab.count(css(".beyond:not(.none)")) == late_terms
+    tab.click("Table")
+    expect tab.texts(css("tbody td")).count(cell => cell.ends_with("your stay")) == late_terms
+    tab.click("Map")
+  }
+
+  expect tab.has_text(css(".later-terms > p"), "Even if you keep the course")
+}

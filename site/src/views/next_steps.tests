@@ -50,3 +50,13 @@ test "the copied message has her figures and her request" {
     """
   expect tab.is_visible("Message copied")
 }
+
+test "a request for an extension gives both dates, and only the credits that count" {
+  tab = open_tab("/")
+  tab.click("Add Public Speaking")
+  expect tab.has_text(css(".next-steps ol"), "you'd have to leave by 31 May 2029")
+  message = tab.texts(css("blockquote"))[0]
+  expect message.contains("I would add Public Speaking in its place.")
+  expect message.contains("My credits that count would be 12, of the 12 needed.")
+  expect message.contains("I would like to request an extension of my stay to 14 May 2030.")
+}

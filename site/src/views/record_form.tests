@@ -115,3 +115,13 @@ test "a form that's open keeps to its own student while another tab changes thin
   other.click("Noor")
   expect summary(other).contains(" 112 credits")
 }
+
+test "saying that it's her first term opens the first-term exception" {
+  tab = open_tab("/")
+  tab.click("Drop Statistics")
+  tab.click("First-term difficulty")
+  tab.click("Edit record")
+  tab.click("This is my first term at the college")
+  tab.click("Save record")
+  expect tab.texts(css(".verdict h2")) == ["Don't drop Statistics until you have 1 approval."]
+}

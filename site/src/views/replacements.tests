@@ -78,3 +78,12 @@ test "it says so when nothing helps" {
   expect tab.is_visible("A summer session wouldn't bring graduation any sooner.")
   expect not tab.is_visible("Try it")
 }
+
+test "listing another class clears the replacements, which might no longer fit" {
+  tab = open_tab("/")
+  tab.click("Add Directed Research")
+  tab.click("Add Printmaking")
+  tab.type("Add a course", "choir")
+  tab.press("enter")
+  expect tab.texts(css(".verdict .figure"))[0] == "10 of 12 needed"
+}

@@ -52,3 +52,19 @@ test "a traced course that leaves the map doesn't leave the rest faded" {
   tab.click("Remove World Art")
   expect tab.count(css(".faded")) == 0
 }
+
+test "a line runs from each prerequisite's card to the next one's" {
+  tab = open_tab("/")
+  expect tab.texts(css(".beyond")) == ["Stay ends 31 May 2029"]
+  expect tab.count(css(".map > svg path:not(.wait)")) == 4
+
+  tab.click("Networks, Spring 2028")
+  from = tab.bounding_box("Operating Systems, Fall 2027")
+  to = tab.bounding_box("Networks, Spring 2028")
+  expect (tab.bounding_box(css(".map > svg path")).x - (from.x + from.width)).abs() < 3.0
+  expect from.x < to.x
+
+  // Linear Algebra is two columns to the left of Machine Learning, and one row below it.
+  tab.click("Linear Algebra, Fall 2027")
+  expect tab.attribute(css(".map > svg path"), "d") == "M 1.94 2.5 C 2.5 2.5 2.5 1.5 3.06 1.5"
+}

@@ -31,3 +31,10 @@ test "a first-term exception is only something to ask for, and only in a first t
   tab.click("First-term difficulty")
   expect explanation(tab).ends_with("you don't have one until it's approved.")
 }
+
+test "credits over the cap are drawn to the same scale as those that count" {
+  tab = open_tab("/")
+  counted = tab.bounding_box(css("[aria-label='Drop it'] .online"))
+  excess = tab.bounding_box(css("[aria-label='Drop it'] .excess"))
+  expect (counted.width - excess.width).abs() < 1.0
+}
