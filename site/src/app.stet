@@ -1,6 +1,7 @@
 // Can I Drop This Course: the page's frame, and the order of its parts.
 import icons { Icon }
 import widgets/toasts
+import widgets/tooltips
 import ./rules/answer { Answer }
 import ./rules/plan { Plan }
 import ./session
@@ -37,6 +38,7 @@ view Page() {
     </div>
   </main>
   <toasts.ToastList/>
+  <tooltips.Tooltips/>
 }
 
 // The bar stays in sight, so it repeats the verdict for someone who has scrolled away from it.

@@ -68,7 +68,7 @@ view Bar(label: Str, load: Load, marked: [Course], unsure: [Course] = []) {
           class.marked={marked.has(share.class.course)}
           class.unsure={unsure.has(share.class.course)}
           style.width="{percent(share.counted)}%"
-          title={share.class.course.label()}
+          data-tip={share.class.course.label()}
         >
           <b>{share.class.course.title}</b>
           <small>
@@ -80,7 +80,7 @@ view Bar(label: Str, load: Load, marked: [Course], unsure: [Course] = []) {
       for share in load.shares key share.class.course {
         excess = share.class.course.credits - share.counted
         if excess == 0 { continue }
-        <li class="excess" style.width="{percent(excess)}%" title={share.class.course.label()}>
+        <li class="excess" style.width="{percent(excess)}%" data-tip={share.class.course.label()}>
           <b>{share.class.course.title}</b>
           <small>{credits_text(excess)} <i>" over cap"</i></small>
         </li>

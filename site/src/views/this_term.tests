@@ -1,4 +1,4 @@
-import test_tabs { BrowserTab, css, open_tab }
+import test_tabs { BrowserTab, css, open_tab, role, wait }
 
 with test_tabs
 
@@ -37,4 +37,11 @@ test "credits over the cap are drawn to the same scale as those that count" {
   counted = tab.bounding_box(css("[aria-label='Drop it'] .online"))
   excess = tab.bounding_box(css("[aria-label='Drop it'] .excess"))
   expect (counted.width - excess.width).abs() < 1.0
+}
+
+test "resting on a block names its course, since a narrow one cuts the title short" {
+  tab = open_tab("/")
+  tab.hover(css(".bar .marked"))
+  wait(1s)
+  expect tab.texts(role(:tooltip)) == ["CS 240 Algorithms"]
 }
