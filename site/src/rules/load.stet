@@ -23,6 +23,13 @@ pub spec fn credits_that_count(classes: [Class]) -> Credits {
   in_person_credits(classes) + min(online_credits(classes), online_cap)
 }
 
+// Losing some of her classes never gives her more credits that count.
+pub proof fn losing_never_helps(classes: [Class], lost: [Course]) {
+  spec left = classes.filter(class => not lost.has(class.course))
+  claim credits_that_count(left) <= credits_that_count(classes)
+  claim if lost.is_empty() { left == classes }
+}
+
 pub data Load { shares: List<Share>, enrolled: Credits, counted: Credits }
 
 // The online classes use up the cap in the order that they're listed.

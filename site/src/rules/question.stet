@@ -1,9 +1,9 @@
 // What a student is asking: the course that she'd drop, and what she's ready to do about it.
 import json { Json }
 import ../college/catalog { Course, late_start }
-import ../college/policy { full_time }
+import ../college/policy { full_time, term_limit }
 import ./exceptions { Exception }
-import ./load { Class, load_of }
+import ./load { Class, credits_that_count, load_of }
 import ./student { Problem, Status, Student }
 
 // `added` has the late-start courses that she'd take in place of the dropped one.
@@ -19,14 +19,21 @@ pub Question is Json
 
 // The late-start courses that run this term, and whose prerequisites she has passed.
 pub fn Question.late_starts(self) -> List<Course> {
-  claim every course in result { @student.can_join(course) }
+  claim every course: Course {
+    result.has(course) == (late_start(course) is not none and @student.can_join(course))
+  }
+
   claim result.all_distinct(course => course)
 
   open_late_starts(Course.all, @student)
 }
 
 fn open_late_starts(courses: [Course], student: Student) -> List<Course> {
-  claim every course in result { student.can_join(course) }
+  claim every course: Course {
+    result.has(course)
+      == (courses.has(course) and late_start(course) is not none and student.can_join(course))
+  }
+
   claim if courses.all_distinct(course => course) { result.all_distinct(course => course) }
 
   courses.filter(course => late_start(course) is not none and student.can_join(course))
@@ -34,7 +41,11 @@ fn open_late_starts(courses: [Course], student: Student) -> List<Course> {
 
 // A saved question may name a course twice, or one that she can't join, and those are left out.
 pub fn Question.replacements(self) -> List<Course> {
-  claim every course in result { @added.has(course) and @student.can_join(course) }
+  claim every course: Course {
+    result.has(course)
+      == (@added.has(course) and late_start(course) is not none and @student.can_join(course))
+  }
+
   claim result.all_distinct(course => course)
 
   @late_starts().filter(course => @added.has(course))
@@ -54,21 +65,52 @@ pub fn Question.courses_after(self) -> List<Course> {
 }
 
 pub fn Question.classes_after(self) -> List<Class> {
+  claim result.map(class => class.course) == @courses_after()
+  claim every class in result { class.is_online == @student.attends_online(class.course) }
+
   @courses_after().map(course => @student.class_in(course))
 }
 
 // The replacements that she can't join until an instructor agrees.
 pub fn Question.awaiting_consent(self) -> List<Course> {
+  claim every course: Course {
+    result.has(course) == (@replacements().has(course) and late_start(course) == :by_consent)
+  }
+
   @replacements().filter(course => late_start(course) == :by_consent)
+}
+
+// Nobody can refuse her a class that she's already in, or one that's open to all.
+spec fn Question.is_sure_of(self, course: Course) -> Bool {
+  @student.is_taking(course) or late_start(course) == :open
 }
 
 // Whether she'd be full time even if every instructor refused.
 pub fn Question.is_surely_full_time(self) -> Bool {
+  spec classes = @classes_after()
+  spec is_full_time = credits_that_count(classes) >= full_time
+  claim result
+    == (credits_that_count(classes.filter(class => @is_sure_of(class.course))) >= full_time)
+
+  // A refusal never helps, and with nothing to refuse this is just being full time.
+  claim if result { is_full_time }
+  claim if @awaiting_consent().is_empty() { result == is_full_time }
+
   unsure = @awaiting_consent()
+  prove every class in classes { @courses_after().has(class.course) }
+  prove every class in classes { @is_sure_of(class.course) == not unsure.has(class.course) }
+  prove classes.filter(class => @is_sure_of(class.course))
+    == classes.filter(class => not unsure.has(class.course))
+  proof load.losing_never_helps(classes, unsure)
   load_of(@classes_after().filter(class => not unsure.has(class.course))).counted >= full_time
 }
 
 pub fn Question.problems(self) -> List<Problem> {
+  claim result.is_empty()
+    == (@student.taking().all(course => @student.is_ready_for(course))
+      and @student.taking().sum(course => course.credits) <= term_limit
+      and @courses_after().sum(course => course.credits) <= term_limit)
+
   now = @student.problems_with(@student.taking())
   if now.is_empty() { @student.problems_with(@courses_after()) } else { now }
 }

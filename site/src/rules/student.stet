@@ -34,6 +34,7 @@ pub type Problem = not_running(Course) | lacks_prerequisite(Course, Course) | ov
 
 pub fn Student.passed(self) -> List<Course> {
   claim every course: Course { result.has(course) == (@courses.get(course) == :passed) }
+  claim result.all_distinct(course => course)
 
   @courses.keys().filter(course => @courses.get(course) == :passed)
 }
@@ -46,31 +47,76 @@ pub fn Student.taking(self) -> List<Course> {
   @courses.keys().filter(course => @is_taking(course))
 }
 
-pub fn Student.classes(self) -> List<Class> { @taking().map(course => @class_in(course)) }
+pub fn Student.classes(self) -> List<Class> {
+  claim result.map(class => class.course) == @taking()
+  claim every class in result { class.is_online == @attends_online(class.course) }
+
+  @taking().map(course => @class_in(course))
+}
 
 // A course that's only online is online, whatever the record says.
+pub spec fn Student.attends_online(self, course: Course) -> Bool {
+  match course.sections {
+    :online => true
+    :campus | :either => @courses.get(course) is some(:online)
+  }
+}
+
 pub fn Student.class_in(self, course: Course) -> Class {
+  claim result.course == course and result.is_online == @attends_online(course)
+
   Class { course, is_online: @courses.get(course) == :online or course.sections == :online }
 }
 
 pub fn Student.is_taking(self, course: Course) -> Bool {
+  claim result == (@courses.has(course) and @courses.get(course) != :passed)
+
   @courses.get(course) is some(:in_person | :online)
 }
 
-pub fn Student.earned(self) -> Credits { total_credits(@passed()) + @other_credits }
+pub fn Student.earned(self) -> Credits {
+  claim result == @other_credits + @passed().sum(course => course.credits)
+
+  total_credits(@passed()) + @other_credits
+}
+
+// The course runs this term, and she passed all of its prerequisites in earlier ones.
+pub spec fn Student.is_ready_for(self, course: Course) -> Bool {
+  course.runs_in(@term.season)
+    and every earlier in prerequisites(course) { @courses.get(earlier) == :passed }
+}
 
 // Whether she could join this course this term, if she had room for it.
 pub fn Student.can_join(self, course: Course) -> Bool {
+  claim result == (@courses.get(course) is none and @is_ready_for(course))
+
   not @courses.has(course) and course.is_open(@term.season, @passed())
 }
 
 // Where she'll stand if these are the courses that she finishes this term.
 pub fn Student.standing_after(self, finished: [Course]) -> Standing {
+  claim result.major == @major and result.term == @term
+  claim every course: Course {
+    result.passed.has(course) == (@courses.get(course) == :passed or finished.has(course))
+  }
+
+  // Every course counts in full toward the degree, online or not, and none counts twice.
+  claim result.credits == @earned() + finished.sum(course => course.credits)
+  claim result.credits == @other_credits + result.passed.sum(course => course.credits)
+  claim if finished.all_distinct(course => course)
+      and finished.all(course => @courses.get(course) != :passed) {
+    result.passed.all_distinct(course => course)
+  }
+
   passed = @passed() + finished
   Standing { major: @major, term: @term, credits: total_credits(passed) + @other_credits, passed }
 }
 
 pub fn Student.problems_with(self, taken: [Course]) -> List<Problem> {
+  claim result.is_empty()
+    == (taken.all(course => @is_ready_for(course))
+      and taken.sum(course => course.credits) <= term_limit)
+
   var problems = List<Problem>()
   for course in taken {
     if not course.runs_in(@term.season) { problems.push(:not_running(course)) }

@@ -1,0 +1,19 @@
+import ../college/examples { mei }
+
+fn without_algorithms(added: List<Course>) -> Question {
+  Question { student: mei(), dropped: :cs_240, added }
+}
+
+test "a replacement makes her surely full time only if nobody can refuse it" {
+  expect without_algorithms([:comm_130]).is_surely_full_time()
+  expect without_algorithms([:comm_130, :cs_295]).is_surely_full_time()
+  expect not without_algorithms([:cs_295]).is_surely_full_time()
+  expect not without_algorithms([:art_125, :cs_295]).is_surely_full_time()
+}
+
+test "a class that she's already in needs no consent, even if it's ticked as a replacement" {
+  var question = without_algorithms([:cs_295])
+  question.student.courses[:cs_295] = :in_person
+  _ = question.student.courses.swap_remove(:arth_110)
+  expect question.awaiting_consent().is_empty() and question.is_surely_full_time()
+}
