@@ -32,6 +32,27 @@ pub type Answer {
     == (credits_that_count(@classes) >= full_time
       and fits_stay(@plan, @question.student.stay_ends)
       and are_all_open(@question.replacements()))
+  // It's no just when she's under full time and has no grounds to ask for that. So in every other
+  // case it's to ask first.
+  claim (@verdict is :no)
+    == (credits_that_count(@classes) < full_time
+      and not (@question.exception is some(grounds) and has_grounds(self, grounds)))
+  // What it says about this term is true of these classes.
+  claim (@enrollment is :enough) == (credits_that_count(@classes) >= full_time)
+  claim (@enrollment is :barred(_)) == (@verdict is :no)
+  claim if @enrollment is :may_ask(grounds) { @question.exception == grounds }
+  claim if @enrollment is :barred(obstacle) {
+    obstacle.is_real(
+      @classes,
+      @question.exception,
+      @question.student.is_first_term,
+      @plan.terms.is_empty(),
+    )
+  }
+  // She's sent to ask for just what she needs, and for each thing once.
+  claim every approval: Approval { @approvals.has(approval) == is_needed(self, approval) }
+  claim @approvals.all_distinct(approval => approval)
+  claim if @verdict is not :no { @approvals.is_empty() == (@verdict is :yes) }
   // She's never left to go under full time, or to overstay, without being told what to ask for.
   claim credits_that_count(@classes) >= full_time
     or @verdict is :no
@@ -41,6 +62,22 @@ pub type Answer {
   claim every course in @question.replacements() {
     late_start(course) != :by_consent or @approvals.has(:consent(course))
   }
+
+spec fn has_grounds(found: Answer, grounds: Exception) -> Bool {
+  grounds.covers(found.classes, found.question.student.is_first_term, found.plan.terms.is_empty())
+}
+
+spec fn is_needed(found: Answer, approval: Approval) -> Bool {
+  question = found.question
+  match approval {
+    :consent(course) => question.replacements().has(course) and late_start(course) == :by_consent
+    :reduced_load(grounds) => credits_that_count(found.classes) < full_time
+      and question.exception == grounds
+      and has_grounds(found, grounds)
+    :extension(until) =>
+      until == found.plan.last_term().last_day() and until > question.student.stay_ends
+  }
+}
 
 spec fn are_all_open(replacements: [Course]) -> Bool {
   replacements.all(course => late_start(course) != :by_consent)
@@ -86,8 +123,15 @@ fn approvals_for(
     result.has(:consent(course)) == (replacements.has(course) and late_start(course) == :by_consent)
   }
 
-  claim if this_term is :may_ask(grounds) { result.has(:reduced_load(grounds)) }
-  claim fits or result.has(:extension(plan.last_term().last_day()))
+  claim every grounds: Exception {
+    result.has(:reduced_load(grounds)) == (this_term == :may_ask(grounds))
+  }
+
+  claim every until: time.Date {
+    result.has(:extension(until)) == (not fits and until == plan.last_term().last_day())
+  }
+
+  claim if replacements.all_distinct(course => course) { result.all_distinct(approval => approval) }
   claim result.is_empty() == (fits and this_term is not :may_ask(_) and are_all_open(replacements))
 
   var approvals = replacements

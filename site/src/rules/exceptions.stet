@@ -18,6 +18,37 @@ pub type Obstacle =
 // There's no case for an exception that has been granted. The most that one gives is `may_ask`.
 pub type Enrollment = enough | may_ask(Exception) | barred(Obstacle)
 
+// The rule as the college states it: when these grounds let her ask to take just these classes.
+pub spec fn Exception.covers(
+  self,
+  classes: [Class],
+  is_first_term: Bool,
+  is_final_term: Bool,
+) -> Bool {
+  match self {
+    :medical => true
+    :first_term => is_first_term and credits_that_count(classes) >= half_time
+    :final_term => is_final_term and any class in classes { not class.is_online }
+  }
+}
+
+// The page gives her this obstacle as the reason for a no, so it has to be true of her.
+pub spec fn Obstacle.is_real(
+  self,
+  classes: [Class],
+  exception: Exception?,
+  is_first_term: Bool,
+  is_final_term: Bool,
+) -> Bool {
+  match self {
+    :no_exception => exception is none
+    :not_first_term => exception == :first_term and not is_first_term
+    :under_half_time => exception == :first_term and credits_that_count(classes) < half_time
+    :not_final_term => exception == :final_term and not is_final_term
+    :nothing_in_person => exception == :final_term and every class in classes { class.is_online }
+  }
+}
+
 pub fn enrollment(
   classes: [Class],
   exception: Exception?,
@@ -28,11 +59,13 @@ pub fn enrollment(
   claim (result is :enough) == (counted >= full_time)
   claim every grounds: Exception {
     (result == :may_ask(grounds))
-      == (counted < full_time and exception == grounds and match grounds {
-        :medical => true
-        :first_term => is_first_term and counted >= half_time
-        :final_term => is_final_term and any class in classes { not class.is_online }
-      })
+      == (counted < full_time
+        and exception == grounds
+        and grounds.covers(classes, is_first_term, is_final_term))
+  }
+
+  claim if result is :barred(obstacle) {
+    obstacle.is_real(classes, exception, is_first_term, is_final_term)
   }
 
   credits = load_of(classes).counted
