@@ -4,8 +4,10 @@ import ../college/catalog { Course, late_start }
 import ../college/policy { full_time }
 import ./exceptions { Enrollment, Exception, enrollment }
 import ./load { Class, credits_that_count }
-import ./plan { Plan, Standing, replan }
+import ./plan { Plan }
 import ./question { Question }
+import ./routes { cannot_finish_before }
+import ./summer { beats_every_summer, needs_summer, soonest_plan }
 
 // Something that she has to ask for, and that may be refused.
 pub type Approval = consent(Course) | reduced_load(Exception) | extension(until: time.Date)
@@ -27,6 +29,11 @@ pub type Answer {
   // The course that she drops counts for nothing, now or as a prerequisite later.
   claim not @plan.start.passed.has(@dropped)
     and every class in @classes { class.course != @dropped }
+  // The plan ends as soon as any could without a summer, or with any summer if she ticked one.
+  claim cannot_finish_before(@plan.last_term().number(), @plan.start, none)
+  claim if @question.allows_summer { beats_every_summer(@plan) }
+  // It has a summer only if she ticked one, and couldn't finish as soon without it.
+  claim if @plan.summer() is not none { @question.allows_summer and needs_summer(@plan) }
   // The answer is yes just when she depends on nobody's approval. No exception comes into this.
   claim (@verdict is :yes)
     == (credits_that_count(@classes) >= full_time
@@ -102,8 +109,7 @@ pub fn answer(question: Question) -> Answer? {
 
   classes = question.classes_after()
   start = student.standing_after(question.courses_after())
-  plan =
-    (if question.allows_summer { plan_with_summer(start) } else { none }) else replan(start, none)
+  plan = soonest_plan(start, question.allows_summer)
   this_term = enrollment(classes, question.exception, student.is_first_term, plan.terms.is_empty())
 
   approvals = approvals_for(question.replacements(), this_term, plan, student.stay_ends)
@@ -146,16 +152,4 @@ table verdict_for(this_term: Enrollment, needs_nothing: Bool) -> Verdict {
   :barred(_) | _    => :no
   :enough    | true => :yes
   _          | _    => :only_if_approved
-}
-
-// The plan that finishes soonest with one summer session, or none if no summer would help.
-pub fn plan_with_summer(start: Standing) -> Plan? {
-  claim if result is some(plan) { plan.start == start }
-
-  usual = replan(start, none)
-  ([start.term] + usual.terms.map(planned => planned.term))
-    .filter(term => term.season == :spring)
-    .map(spring => replan(start, spring.next()))
-    .filter(plan => plan.last_term().number() < usual.last_term().number())
-    .min_by(plan => plan.last_term().number())
 }

@@ -2,6 +2,7 @@ import ../college/calendar { Term }
 import ../college/catalog { prerequisites }
 import ../college/majors { Major, required_courses }
 import ./load { total_credits }
+import ./plan { replan }
 import ../college/examples { amara, mei, noor, sofia }
 import ./student { Student }
 

@@ -5,6 +5,7 @@ import ../college/majors { Major, required_courses }
 import ../college/policy { degree_credits, full_time, summer_limit, term_limit }
 import ./load { total_credits }
 import ./rivals { Rival }
+import ./routes { cannot_finish_before, is_route }
 import ./schedule { Slot }
 
 // Where a student will stand at the end of `term`, if she passes what she's taking.
@@ -34,6 +35,12 @@ pub type Plan { pub readonly start: Standing, pub readonly terms: List<PlannedTe
     previous = if at == 0 { @start.term } else { @terms[at - 1].term }
     is_next(previous, @terms[at].term)
   }
+  // It has one summer at most.
+  claim every one in @terms {
+    every other in @terms {
+      if one.term.season == :summer and other.term.season == :summer { one.term == other.term }
+    }
+  }
   // Every course falls in a term when it runs, and after all of its prerequisites.
   claim schedule.is_allowed(loads_of(@terms), @start.passed, slots_of(@terms))
   // She's full time in every spring and fall, even her last, and is never over a term's limit. So
@@ -48,7 +55,9 @@ pub type Plan { pub readonly start: Standing, pub readonly terms: List<PlannedTe
 
 spec fn loads_of(terms: [PlannedTerm]) -> [List<Course>] { terms.map(planned => planned.courses) }
 
-spec fn slots_of(terms: [PlannedTerm]) -> [Slot] { terms.map(planned => slot_for(planned.term)) }
+pub spec fn slots_of(terms: [PlannedTerm]) -> [Slot] {
+  terms.map(planned => slot_for(planned.term))
+}
 
 spec fn is_next(previous: Term, term: Term) -> Bool {
   term.number() == previous.number() + 1
@@ -60,20 +69,23 @@ pub fn still_needed(start: Standing) -> List<Course> {
 }
 
 // These terms are too few, however the courses are arranged in them.
-spec fn are_too_few(start: Standing, slots: [Slot]) -> Bool {
+pub spec fn are_too_few(start: Standing, slots: [Slot]) -> Bool {
   start.credits + slots.sum(slot => slot.limit) < degree_credits
     or every rival: Rival { not rival.works(still_needed(start), start.passed, slots) }
 }
 
-fn slot_for(term: Term) -> Slot { Slot { term, limit: most_credits(term) } }
+pub fn slot_for(term: Term) -> Slot { Slot { term, limit: most_credits(term) } }
 
 // `summer` is the one summer session that she's willing to attend, if there is one.
 pub fn replan(start: Standing, summer: Term?) -> Plan {
   claim result.start == start
   claim every planned in result.terms { planned.term.season != :summer or planned.term == summer }
 
+  claim is_route(slots_of(result.terms), start.term, summer)
+
   // No plan over the same terms ends sooner.
   claim every size in 0..result.terms.size { are_too_few(start, slots_of(result.terms)[..size]) }
+  claim cannot_finish_before(result.last_term().number(), start, summer)
 
   var slots = List<Slot>()
   loop {
@@ -83,6 +95,7 @@ pub fn replan(start: Standing, summer: Term?) -> Plan {
       is_next(if at == 0 { start.term } else { slots[at - 1].term }, slots[at].term)
     }
 
+    invariant is_route(slots, start.term, summer)
     invariant every size in 0..slots.size { are_too_few(start, slots[..size]) }
 
     if start.credits + slots.sum(slot => slot.limit) >= degree_credits
@@ -90,6 +103,7 @@ pub fn replan(start: Standing, summer: Term?) -> Plan {
       chosen = gentler_schedule(start, slots) else loads
       terms = with_electives(slots, chosen, degree_credits - start.credits)
       prove loads_of(terms) == chosen and slots_of(terms) == slots
+      proof routes.is_soonest(slots, start, summer)
       return Plan { start, terms }
     }
 
@@ -166,5 +180,11 @@ pub fn Plan.term_of(self, course: Course) -> Term? {
 }
 
 pub fn Plan.summer(self) -> PlannedTerm? {
+  claim every planned in @terms {
+    (planned.term.season == :summer) == (result?.term == planned.term)
+  }
+
+  claim if result is some(planned) { @terms.has(planned) and planned.term.season == :summer }
+
   @terms.first_where(planned => planned.term.season == :summer)
 }

@@ -1,10 +1,11 @@
 // The courses that she could add in place of the dropped one, and a summer that could help.
 import ../college/catalog { Course, late_start }
 import ../college/policy { full_time, term_limit }
-import ../rules/answer { Answer, fits_stay, plan_with_summer }
+import ../rules/answer { Answer, fits_stay }
 import ../rules/load { credits_text, load_of }
 import ../rules/plan { Plan, PlannedTerm }
 import ../rules/question { Question }
+import ../rules/summer { soonest_plan }
 import ../session
 import ../words { and_list }
 
@@ -70,9 +71,9 @@ view Effect(with_it: Question, without_it: Question) {
 }
 
 view Summer(answer: Answer) {
-  live sooner = plan_with_summer(answer.plan.start)
+  live sooner = soonest_plan(answer.plan.start, true)
 
-  if @sooner is some(plan) and plan.summer() is some(summer) {
+  if @sooner.summer() is some(summer) {
     <label class="option summer">
       <input
         type="checkbox"
@@ -83,7 +84,7 @@ view Summer(answer: Answer) {
       <span>
         <b>"Study in {summer.term.label()}"</b>
         <small class="effect">
-          "Take {summer_load(summer)} in the summer, and graduate in {plan.last_term().label()}."
+          "Take {summer_load(summer)} in the summer, and graduate in {@sooner.last_term().label()}."
         </small>
       </span>
     </label>

@@ -1,0 +1,27 @@
+import ../college/catalog { Course, Credits }
+import ../college/majors { required_courses }
+
+// An economics student who has passed everything but these, by the end of spring 2027.
+fn lacking(courses: [Course], credits: Credits) -> Standing {
+  passed = required_courses(:economics).filter(course => not courses.has(course))
+  Standing { major: :economics, term: Term { year: 2027, season: :spring }, passed, credits }
+}
+
+fn summer_and_end(start: Standing, allows_summer: Bool) -> (Text?, Text) {
+  plan = soonest_plan(start, allows_summer)
+  (plan.summer()?.term.label(), plan.last_term().label())
+}
+
+test "a few credits are finished in the summer, but only if she allows it" {
+  expect summer_and_end(lacking([], 115.5), true) == ("Summer 2027", "Summer 2027")
+  expect summer_and_end(lacking([], 115.5), false) == (none, "Fall 2027")
+}
+
+test "a summer that would only lighten her last term isn't planned" {
+  expect summer_and_end(lacking([], 115), true) == (none, "Fall 2027")
+}
+
+test "an early summer saves a term if its credits close the gap, and not if they fall short" {
+  expect summer_and_end(lacking([], 80), true) == ("Summer 2027", "Spring 2028")
+  expect summer_and_end(lacking([], 79), true) == (none, "Fall 2028")
+}
