@@ -53,7 +53,9 @@ pub type Plan { pub readonly start: Standing, pub readonly terms: List<PlannedTe
   claim is_permutation(loads_of(@terms).flat_map(load => load), still_needed(@start))
   claim @start.credits + @terms.sum(credits_of) >= degree_credits
 
-spec fn loads_of(terms: [PlannedTerm]) -> [List<Course>] { terms.map(planned => planned.courses) }
+pub spec fn loads_of(terms: [PlannedTerm]) -> [List<Course>] {
+  terms.map(planned => planned.courses)
+}
 
 pub spec fn slots_of(terms: [PlannedTerm]) -> [Slot] {
   terms.map(planned => slot_for(planned.term))

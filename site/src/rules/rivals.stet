@@ -4,7 +4,7 @@ import ./schedule { Choice, Slot }
 
 // Any way of placing the courses. A course's place is the number of slots that come after its own,
 // so the places stay the same as the search leaves the first slot behind.
-pub spec data Rival { places: Map<Course, Int> }
+pub spec data Rival { places: SpecMap<Course, Int> }
 
 pub spec fn Rival.place(self, course: Course) -> Int { @places.get(course) else -1 }
 
