@@ -37,6 +37,8 @@ pub fn Term.next_regular(self) -> Term {
 
 // A student who finishes in this term graduates on this day.
 pub fn Term.last_day(self) -> time.Date {
+  claim result.year == @year
+
   (month, day) = match @season {
     :spring => (5, 14)
     :summer => (8, 6)
@@ -44,4 +46,9 @@ pub fn Term.last_day(self) -> time.Date {
   }
 
   time.Date.of(@year, month, day) else panic("the term's year is out of range")
+}
+
+// So the plan that ends in the earliest term also graduates on the earliest day.
+pub proof fn later_terms_end_later(one: Term, other: Term) {
+  claim (one.number() < other.number()) == (one.last_day() < other.last_day())
 }

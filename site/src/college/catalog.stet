@@ -139,7 +139,15 @@ pub table is_in_season(offering: Offering, season: Season) -> Bool {
   _                                         | _       => false
 }
 
-pub fn Course.runs_in(self, season: Season) -> Bool { is_in_season(@runs, season) }
+pub fn Course.runs_in(self, season: Season) -> Bool {
+  claim result == match season {
+    :spring => @runs != :fall
+    :summer => @runs is :spring_summer | :all_year
+    :fall => @runs is :fall | :fall_spring | :all_year
+  }
+
+  is_in_season(@runs, season)
+}
 
 pub fn Course.label(self) -> Text { "{@code} {@title}" }
 

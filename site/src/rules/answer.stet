@@ -1,7 +1,7 @@
 // Follows a dropped course through this term and the later ones, and reaches a verdict.
 import time
 import ../college/catalog { Course, late_start }
-import ../college/policy { full_time }
+import ../college/policy { full_time, term_limit }
 import ./exceptions { Enrollment, Exception, enrollment }
 import ./load { Class, credits_that_count }
 import ./plan { Plan }
@@ -26,6 +26,11 @@ pub type Answer {
 }
   claim @question.dropped == @dropped and @classes == @question.classes_after()
   claim @plan.start == @question.student.standing_after(@question.courses_after())
+  // Each course counts once toward her degree, and this term is within its limit.
+  claim @plan.start.passed.all_distinct(course => course)
+  claim @plan.start.credits
+    == @question.student.earned() + @classes.sum(class => class.course.credits)
+  claim @classes.sum(class => class.course.credits) <= term_limit
   // The course that she drops counts for nothing, now or as a prerequisite later.
   claim not @plan.start.passed.has(@dropped)
     and every class in @classes { class.course != @dropped }
@@ -70,6 +75,17 @@ pub type Answer {
     late_start(course) != :by_consent or @approvals.has(:consent(course))
   }
 
+// A yes is safe to act on, even if everyone whom she could ask would refuse.
+pub proof fn a_yes_is_safe(found: Answer) {
+  require found.verdict is :yes
+  claim found.approvals.is_empty() and found.question.is_surely_full_time()
+  claim every planned in found.plan.terms {
+    planned.term.last_day() <= found.question.student.stay_ends
+  }
+
+  prove found.question.awaiting_consent().is_empty()
+}
+
 spec fn has_grounds(found: Answer, grounds: Exception) -> Bool {
   grounds.covers(found.classes, found.question.student.is_first_term, found.plan.terms.is_empty())
 }
@@ -92,6 +108,10 @@ spec fn are_all_open(replacements: [Course]) -> Bool {
 
 // She may be in the country on the last day of her stay, so graduating on that day fits.
 pub fn fits_stay(plan: Plan, stay_ends: time.Date) -> Bool {
+  claim result
+    == (plan.start.term.last_day() <= stay_ends
+      and every planned in plan.terms { planned.term.last_day() <= stay_ends })
+
   plan.last_term().last_day() <= stay_ends
 }
 
@@ -108,7 +128,10 @@ pub fn answer(question: Question) -> Answer? {
   if not student.is_taking(dropped) or not question.problems().is_empty() { return none }
 
   classes = question.classes_after()
-  start = student.standing_after(question.courses_after())
+  finished = question.courses_after()
+  prove finished.all(course => student.courses.get(course) != :passed)
+  start = student.standing_after(finished)
+  prove start.passed.all_distinct(course => course)
   plan = soonest_plan(start, question.allows_summer)
   this_term = enrollment(classes, question.exception, student.is_first_term, plan.terms.is_empty())
 

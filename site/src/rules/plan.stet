@@ -15,7 +15,11 @@ pub data Standing { major: Major, term: Term, passed: List<Course>, credits: Cre
 // half credits and with no prerequisites, so a plan needs to say only how many credits they fill.
 pub data PlannedTerm { term: Term, courses: List<Course>, electives: Credits }
 
-pub fn PlannedTerm.credits(self) -> Credits { total_credits(@courses) + @electives }
+pub fn PlannedTerm.credits(self) -> Credits {
+  claim result == credits_of(self)
+
+  total_credits(@courses) + @electives
+}
 
 fn fewest_credits(term: Term) -> Credits {
   if term.season == :summer { 0 } else { full_time }
@@ -49,6 +53,14 @@ pub type Plan { pub readonly start: Standing, pub readonly terms: List<PlannedTe
     planned.electives >= 0
       and fewest_credits(planned.term) <= credits_of(planned) <= most_credits(planned.term)
   }
+  // This says it again in the college's own figures, in case those two functions slip.
+  claim every planned in @terms {
+    if planned.term.season == :summer {
+      credits_of(planned) <= summer_limit
+    } else {
+      full_time <= credits_of(planned) <= term_limit
+    }
+  }
   // It finishes the degree.
   claim is_permutation(loads_of(@terms).flat_map(load => load), still_needed(@start))
   claim @start.credits + @terms.sum(credits_of) >= degree_credits
@@ -67,6 +79,13 @@ spec fn is_next(previous: Term, term: Term) -> Bool {
 }
 
 pub fn still_needed(start: Standing) -> List<Course> {
+  claim every course: Course {
+    result.has(course)
+      == (required_courses(start.major).has(course) and not start.passed.has(course))
+  }
+
+  claim result.all_distinct(course => course)
+
   required_courses(start.major).filter(course => not start.passed.has(course))
 }
 
