@@ -53,12 +53,8 @@ pub fn allow_summer(is_allowed: Bool) {
   change((edit question) => question.allows_summer = is_allowed)
 }
 
-// Takes up the replacements and the summer of a suggestion.
 pub fn adopt(suggestion: Question) {
-  change((edit question) => {
-    question.added = copy suggestion.added
-    question.allows_summer = suggestion.allows_summer
-  })
+  change((edit question) => question = question.adopting(suggestion))
 }
 
 pub fn save_record(who: Person, record: Student) {

@@ -115,32 +115,95 @@ pub fn Question.problems(self) -> List<Problem> {
   if now.is_empty() { @student.problems_with(@courses_after()) } else { now }
 }
 
+spec fn Question.is_unaided(self) -> Bool { @added.is_empty() and not @allows_summer }
+
+// The two records differ in nothing but this course.
+spec fn agree_apart_from(course: Course, one: Student, other: Student) -> Bool {
+  have_same_details(one, other) and every each: Course {
+    each == course or one.courses.get(each) == other.courses.get(each)
+  }
+}
+
+spec fn has_passed_the_same(one: Student, other: Student) -> Bool {
+  every course: Course {
+    (one.courses.get(course) == :passed) == (other.courses.get(course) == :passed)
+  }
+}
+
+spec fn have_same_details(one: Student, other: Student) -> Bool {
+  identical(one, Student { ..other, courses: one.courses })
+}
+
 // Replacements and a summer are chosen with one course in mind, so they go when that changes.
 pub fn Question.about(take self, course: Course) -> Question {
+  claim result.dropped == course and result.exception == old @exception
+  claim identical(result.student, old @student)
+  claim if old @dropped == course { identical(result, old self) } else { result.is_unaided() }
+
   if @dropped == course { return self }
   Question { student: @student, dropped: course, exception: @exception }
 }
 
 // A new class may take the room that her replacements had, so she has to choose those again.
 pub fn Question.enroll(edit self, course: Course, status: Status) {
+  require status != :passed
+  claim agree_apart_from(course, @student, old @student)
+  claim old @student.courses.get(course) == :passed or @student.courses.get(course) == status
+  claim @added == if old @student.courses.has(course) { old @added } else { [] }
+  claim identical(self, Question { ..old self, student: @student, added: @added })
+  claim has_passed_the_same(@student, old @student)
+
+  // Another tab may have just marked it as passed.
+  if @student.courses.get(course) == :passed { return }
   if not @student.is_taking(course) { @added.clear() }
   @student.courses[course] = status
 }
 
 // Takes a class off her list, as one that she was never in.
 pub fn Question.remove(edit self, course: Course) {
-  @student.courses.retain((other, _) => other != course)
+  claim agree_apart_from(course, @student, old @student) and not @student.is_taking(course)
+  claim has_passed_the_same(@student, old @student)
+  claim if old @dropped == course {
+    @dropped is none and @is_unaided() and @exception == old @exception
+  } else {
+    identical(self, Question { ..old self, student: @student })
+  }
+
+  @student.courses.retain((other, status) => other != course or status == :passed)
   if @dropped == course { self = Question { student: @student, exception: @exception } }
 }
 
 pub fn Question.with_replacement(take self, course: Course, is_added: Bool) -> Question {
+  claim identical(result, Question { ..old self, added: result.added })
+  claim every other: Course {
+    result.added.has(other) == if other == course { is_added } else { old @added.has(other) }
+  }
+
   var added = @added.filter(other => other != course)
   if is_added { added.push(course) }
   Question { ..self, added }
 }
 
+// Takes up the replacements and the summer of a suggestion.
+pub fn Question.adopting(take self, suggestion: Question) -> Question {
+  Question { ..self, added: suggestion.added, allows_summer: suggestion.allows_summer }
+}
+
 // `record` has her details and what she has passed. She stays in any class that isn't among those.
 pub fn Question.set_record(edit self, record: Student) {
+  claim have_same_details(@student, record) and has_passed_the_same(@student, record)
+  claim every course: Course {
+    if not record.courses.has(course) and old @student.is_taking(course) {
+      @student.courses.get(course) == old @student.courses.get(course)
+    } else {
+      @student.courses.get(course) == record.courses.get(course)
+    }
+  }
+
+  claim @dropped
+    == if old @dropped is some(course) and @student.is_taking(course) { old @dropped } else { none }
+  claim @exception == old @exception and @is_unaided()
+
   var student = copy record
   for course, status in @student.courses {
     if status != :passed and not student.courses.has(course) { student.courses[course] = status }

@@ -17,3 +17,11 @@ test "a class that she's already in needs no consent, even if it's ticked as a r
   _ = question.student.courses.swap_remove(:arth_110)
   expect question.awaiting_consent().is_empty() and question.is_surely_full_time()
 }
+
+// A change is made to the newest saved question, which another tab may have edited.
+test "a course that she has passed stays passed, if it's joined or removed as a class" {
+  var question = without_algorithms([])
+  question.enroll(:cs_201, :in_person)
+  question.remove(:math_210)
+  expect question == without_algorithms([])
+}

@@ -12,6 +12,9 @@ pub fn way_to_yes(question: Question) -> Answer? {
       and identical(found.question.student, question.student)
   }
 
+  // Taking up the suggestion leaves her with just the question that has this answer.
+  claim if result is some(found) { identical(question.adopting(found.question), found.question) }
+
   open = question.late_starts().filter(course => late_start(course) == :open)
   choices = subsets(open).sorted_by(courses => (courses.size, total_credits(courses)))
   for allows_summer in [false, true] {
