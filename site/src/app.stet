@@ -4,6 +4,7 @@ import widgets/toasts
 import widgets/tooltips
 import ./rules/answer { Answer }
 import ./rules/plan { Plan }
+import ./saved { Saved }
 import ./session
 import ./views/handbook { Handbook }
 import ./views/later_terms { LaterTerms }
@@ -15,6 +16,18 @@ import ./views/this_term { ThisTerm }
 import ./views/verdict { VerdictCard }
 import ./views/who { Who }
 import ./words { short_answer }
+
+// A question is thrown away only by Reset or Erase, and put back only if she presses Undo.
+claim never uses Saved.forget except [session.start_over]
+claim before Saved.restore(_, _, _) { toasts.show_with_button returned true }
+
+// Only these save anything, and each does it by one of Saved's methods.
+claim never uses Storage.set except [
+  session.change,
+  session.show,
+  session.save_record,
+  session.start_over,
+]
 
 const tagline = "A guide for international students at Alderwick, an invented college"
 

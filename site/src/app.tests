@@ -1,4 +1,4 @@
-import test_tabs { css, open_tab }
+import test_tabs { BrowserTab, css, open_tab }
 
 with test_tabs
 
@@ -66,6 +66,54 @@ test "each student keeps her own answers" {
   expect tab.is_checked("Drop Spanish I")
   tab.click("Mei")
   expect tab.is_checked("Drop World Art") and not tab.is_checked("Drop Algorithms")
+}
+
+fn situation(tab: BrowserTab) -> List<Text> {
+  tab.texts(css(".record, .classes .name, .verdict h2, .verdict dd, .next-steps li h3"))
+}
+
+fn situation_of(tab: BrowserTab, name: Str) -> List<Text> {
+  tab.click(name)
+  situation(tab)
+}
+
+test "each control changes the student who's showing, and no other" {
+  tab = open_tab("/")
+  others = ["Mei", "Amara", "Noor"]
+  before = others.map(name => situation_of(tab, name))
+  var last = situation_of(tab, "Sofia")
+  for control in [
+    "Drop Macro Theory", "Statistics is online", "Illness or injury", "Add Public Speaking",
+    "Remove Ethics", "Reset", "Undo",
+  ] {
+    tab.click(control)
+    expect situation(tab) != last
+    last = situation(tab)
+    expect others.map(name => situation_of(tab, name)) == before
+    expect situation_of(tab, "Sofia") == last
+  }
+}
+
+test "Undo puts back the student who was reset, even after she has turned to another" {
+  (tab, other) = (open_tab("/"), open_tab("/"))
+  tab.click("Drop World Art")
+  tab.click("Reset")
+  other.click("Noor")
+  other.click("Drop Choir")
+  tab.click("Undo")
+  expect other.is_checked("Drop World Art")
+  other.click("Noor")
+  expect tab.is_checked("Drop Choir")
+}
+
+const first_version: [u8] = embed "first_version.json"
+
+test "a question that was saved by the first version of the page is still read" {
+  tab = open_tab("/")
+  tab.store(:local, "can-i-drop", first_version.utf8_lossy())
+  tab.reload()
+  expect tab.texts(css(".verdict h2"))
+    == ["Yes, you can drop Algorithms if you add Public Speaking and study in Summer 2027."]
 }
 
 test "saved text that can't be read gives way to the first example" {

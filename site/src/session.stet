@@ -1,24 +1,21 @@
 // What has been entered, which is saved in the browser, and what follows from it. Each person has a
 // question of their own, so looking at an example never disturbs another.
-import json { Json }
 import storage
 import widgets/toasts
 import ./college/catalog { Course }
-import ./people { Person, first_question }
+import ./people { Person }
 import ./rules/answer as answers
 import ./rules/exceptions { Exception }
 import ./rules/plan { replan }
 import ./rules/question { Question }
 import ./rules/student { Status, Student }
+import ./saved { Saved }
 
-data Saved { person: Person = :mei, questions: Map<Person, Question> = Map() }
-Saved is Json
-
-live store = storage.slot("can-i-drop", Saved {})
+live store = storage.slot("can-i-drop", Saved())
 
 pub live person = @store.value.person
-pub live asked = @store.value.questions.get(@person) else first_question(@person)
-pub live has_own_record = @store.value.questions.has(:you)
+pub live asked = @store.value.question_of(@person)
+pub live has_own_record = @store.value.has_question(:you)
 pub live student = @asked.student
 pub live answer = answers.answer(@asked)
 
@@ -27,10 +24,10 @@ pub live kept_plan = replan(@student.standing_after(@student.taking()), none)
 
 fn change(make_change: pure fn(edit Question)) {
   who = @person
-  @store.change(saved => make_change(edit saved.questions.get_or_insert(who, first_question(who))))
+  @store.change(saved => saved.change(who, make_change))
 }
 
-pub fn show(who: Person) { @store.change(saved => saved.person = who) }
+pub fn show(who: Person) { @store.change(saved => saved.show(who)) }
 
 pub fn drop(course: Course) { change((edit question) => question = question.about(course)) }
 
@@ -58,10 +55,7 @@ pub fn adopt(suggestion: Question) {
 }
 
 pub fn save_record(who: Person, record: Student) {
-  @store.change(saved => {
-    saved.questions.get_or_insert(who, first_question(who)).set_record(record)
-    saved.person = who
-  })
+  @store.change(saved => saved.set_record(who, record))
 }
 
 // Puts an example back as it was, or erases her own record.
@@ -70,16 +64,10 @@ pub action start_over() {
 
   who = @person
   before = copy @asked
-  @store.change(saved => {
-    _ = saved.questions.swap_remove(who)
-    if who == :you { saved.person = :mei }
-  })
+  @store.change(saved => saved.forget(who))
 
   notice = if who == :you { "Your record is erased." } else { "{who.label} is back as she was." }
   if await toasts.show_with_button(notice, "Undo") {
-    @store.change(saved => {
-      saved.questions[who] = copy before
-      saved.person = who
-    })
+    @store.change(saved => saved.restore(who, before))
   }
 }

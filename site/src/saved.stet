@@ -1,0 +1,66 @@
+// What's saved in the browser: each person's question, and whose is showing.
+import json { Json }
+import ./people { Person, first_question }
+import ./rules/question { Question }
+import ./rules/student { Student }
+
+// The fields are private, so every handler has to make its change through these methods.
+pub type Saved { pub readonly person: Person = :mei, questions: Map<Person, Question> = Map() }
+  // No change reaches two people's questions, even by a method that's added later.
+  claim every method {
+    any who: Person { keeps_others(who, old self, self) }
+  }
+
+pub Saved is Json
+
+spec fn keeps_others(who: Person, before: Saved, after: Saved) -> Bool {
+  every other: Person { other == who or keeps(other, before, after) }
+}
+
+spec fn keeps(who: Person, before: Saved, after: Saved) -> Bool {
+  identical(after.questions.get(who), before.questions.get(who))
+}
+
+pub fn Saved.new() -> Saved { Saved {} }
+
+pub fn Saved.has_question(self, who: Person) -> Bool { @questions.has(who) }
+
+pub fn Saved.question_of(self, who: Person) -> Question {
+  @questions.get(who) else first_question(who)
+}
+
+pub fn Saved.show(edit self, who: Person) {
+  claim @person == who and identical(@questions, old @questions)
+
+  @person = who
+}
+
+pub fn Saved.change(edit self, who: Person, make_change: pure fn(edit Question)) {
+  claim keeps_others(who, old self, self) and @person == old @person
+
+  make_change(edit @questions.get_or_insert(who, first_question(who)))
+}
+
+pub fn Saved.set_record(edit self, who: Person, record: Student) {
+  claim keeps_others(who, old self, self) and @person == who
+
+  @questions.get_or_insert(who, first_question(who)).set_record(record)
+  @person = who
+}
+
+// Puts an example back as it was, or erases her own record.
+pub fn Saved.forget(edit self, who: Person) {
+  claim keeps_others(who, old self, self) and not @questions.has(who)
+  claim @person == if who == :you { :mei } else { old @person }
+
+  _ = @questions.swap_remove(who)
+  if who == :you { @person = :mei }
+}
+
+pub fn Saved.restore(edit self, who: Person, question: Question) {
+  claim keeps_others(who, old self, self) and @person == who
+  claim identical(@question_of(who), question)
+
+  @questions[who] = question
+  @person = who
+}
