@@ -1,9 +1,7 @@
-import ../college/calendar { Term }
-import ../college/catalog { prerequisites }
-import ../college/majors { Major, required_courses }
-import ./load { total_credits }
-import ./plan { replan }
 import ../college/examples { amara, mei, noor, sofia }
+import ../college/majors { Major }
+import ../helpers { Pick, some_student }
+import ./plan { replan }
 import ./student { Student }
 
 fn ask(
@@ -94,32 +92,6 @@ test "there's no answer about a course that she isn't taking, or past the term's
   expect answer(Question { student: mei(), dropped: :cs_101 }) is none
   expect answer(Question { student: mei(), dropped: :arth_110, added: [:res_299, :art_125] })
     is none
-}
-
-type Pick = Int where 0 <= it < 1000
-
-// This builds a student whose record is in order, by passing or joining courses that are open to
-// her.
-fn some_student(major: Major, is_fall: Bool, history: [Pick], joined: [(Pick, Bool)]) -> Student {
-  term = Term { year: 2027, season: if is_fall { :fall } else { :spring } }
-  var student = Student { ..mei(), major, term, courses: Map() }
-  for pick in history {
-    passed = student.passed()
-    ready = required_courses(major).filter(course => {
-      not passed.has(course) and prerequisites(course).all(earlier => passed.has(earlier))
-    })
-
-    if not ready.is_empty() { student.courses[ready[pick % ready.size]] = :passed }
-  }
-
-  for (pick, is_online) in joined {
-    room = 18 - total_credits(student.taking())
-    open = Course.all.filter(course => student.can_join(course) and course.credits <= room)
-    if open.is_empty() { break }
-    student.courses[open[pick % open.size]] = if is_online { :online } else { :in_person }
-  }
-
-  student
 }
 
 test "any class of any student gets an answer, and dropping it never hastens graduation" (

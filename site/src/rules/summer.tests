@@ -1,5 +1,7 @@
+import random
 import ../college/catalog { Course, Credits }
-import ../college/majors { required_courses }
+import ../college/majors { Major, required_courses }
+import ./load { total_credits }
 
 // An economics student who has passed everything but these, by the end of spring 2027.
 fn lacking(courses: [Course], credits: Credits) -> Standing {
@@ -24,4 +26,16 @@ test "a summer that would only lighten her last term isn't planned" {
 test "an early summer saves a term if its credits close the gap, and not if they fall short" {
   expect summer_and_end(lacking([], 80), true) == ("Summer 2027", "Spring 2028")
   expect summer_and_end(lacking([], 79), true) == (none, "Fall 2028")
+}
+
+// The proofs are about calls that return, so this checks that the planner does, from records that
+// the form accepts but no usual student has: any courses passed, in either season, with any
+// credits.
+test "there's a plan from any record" (major: Major, is_fall: Bool, seed: u32) {
+  var rng = random.new(seed)
+  odds = rng.below(11)
+  passed = Course.all.filter(_ => rng.below(10) < odds)
+  credits = total_credits(passed) + Credits.units(5 * rng.below(301))
+  term = Term { year: 2099, season: if is_fall { :fall } else { :spring } }
+  expect soonest_plan(Standing { major, term, passed, credits }, true).terms.size <= 10
 }

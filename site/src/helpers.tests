@@ -1,0 +1,65 @@
+// Builds students and questions for tests that generate their inputs.
+import random
+import ./college/calendar { Term }
+import ./college/catalog { Course, Credits, prerequisites }
+import ./college/examples { mei }
+import ./college/majors { Major, required_courses }
+import ./rules/exceptions { Exception }
+import ./rules/load { total_credits }
+import ./rules/plan { replan }
+import ./rules/question { Question }
+import ./rules/student { Student }
+
+pub type Pick = Int where 0 <= it < 1000
+
+// This builds a student whose record is in order, by passing or joining courses that are open to
+// her.
+pub fn some_student(major: Major, is_fall: Bool, history: [Pick], joined: [(Pick, Bool)]) -> Student {
+  term = Term { year: 2027, season: if is_fall { :fall } else { :spring } }
+  var student = Student { ..mei(), major, term, courses: Map() }
+  for pick in history {
+    passed = student.passed()
+    ready = required_courses(major).filter(course => {
+      not passed.has(course) and prerequisites(course).all(earlier => passed.has(earlier))
+    })
+
+    if not ready.is_empty() { student.courses[ready[pick % ready.size]] = :passed }
+  }
+
+  for (pick, is_online) in joined {
+    room = 18 - total_credits(student.taking())
+    open = Course.all.filter(course => student.can_join(course) and course.credits <= room)
+    if open.is_empty() { break }
+    student.courses[open[pick % open.size]] = if is_online { :online } else { :in_person }
+  }
+
+  student
+}
+
+// Generated lists are mostly short, so these choices come from a seed, to reach every year of study.
+// Her stay ends within a year or so of her usual graduation, where a drop can tip it either way.
+pub fn some_question(seed: u32) -> Question {
+  var rng = random.new(seed)
+  history = List.filled_by(rng.below(22), _ => Pick(rng.below(1000)))
+  joined = List.filled_by(3 + rng.below(4), _ => (Pick(rng.below(1000)), rng.below(4) == 0))
+  var student = some_student(Major.all[rng.below(3)], rng.below(2) == 0, history, joined)
+  student.other_credits = Credits.units(5 * rng.below(20 + 8 * history.size))
+  student.is_first_term = rng.below(3) == 0
+  usual = replan(student.standing_after(student.taking()), none).last_term().last_day()
+  student.stay_ends = usual.plus_days([-200, -1, 0, 0, 100, 220, 370][rng.below(7)]) else panic("out of range")
+
+  taking = student.taking()
+  var question = Question {
+    student,
+    dropped: taking[rng.below(taking.size)],
+    exception: Exception.all.get(rng.below(4)),
+    allows_summer: rng.below(2) == 0,
+  }
+
+  for course in question.late_starts() {
+    with_it = (copy question).with_replacement(course, true)
+    if rng.below(4) == 0 and with_it.problems().is_empty() { question = with_it }
+  }
+
+  question
+}
