@@ -14,7 +14,12 @@ pub type Pick = Int where 0 <= it < 1000
 
 // This builds a student whose record is in order, by passing or joining courses that are open to
 // her.
-pub fn some_student(major: Major, is_fall: Bool, history: [Pick], joined: [(Pick, Bool)]) -> Student {
+pub fn some_student(
+  major: Major,
+  is_fall: Bool,
+  history: [Pick],
+  joined: [(Pick, Bool)],
+) -> Student {
   term = Term { year: 2027, season: if is_fall { :fall } else { :spring } }
   var student = Student { ..mei(), major, term, courses: Map() }
   for pick in history {
@@ -36,8 +41,9 @@ pub fn some_student(major: Major, is_fall: Bool, history: [Pick], joined: [(Pick
   student
 }
 
-// Generated lists are mostly short, so these choices come from a seed, to reach every year of study.
-// Her stay ends within a year or so of her usual graduation, where a drop can tip it either way.
+// Generated lists are mostly short, so these choices come from a seed, to reach every year of
+// study. Her stay ends within a year or so of her usual graduation, where a drop can tip it either
+// way.
 pub fn some_question(seed: u32) -> Question {
   var rng = random.new(seed)
   history = List.filled_by(rng.below(22), _ => Pick(rng.below(1000)))
@@ -46,7 +52,8 @@ pub fn some_question(seed: u32) -> Question {
   student.other_credits = Credits.units(5 * rng.below(20 + 8 * history.size))
   student.is_first_term = rng.below(3) == 0
   usual = replan(student.standing_after(student.taking()), none).last_term().last_day()
-  student.stay_ends = usual.plus_days([-200, -1, 0, 0, 100, 220, 370][rng.below(7)]) else panic("out of range")
+  student.stay_ends =
+    usual.plus_days([-200, -1, 0, 0, 100, 220, 370][rng.below(7)]) else panic("out of range")
 
   taking = student.taking()
   var question = Question {

@@ -40,7 +40,13 @@ fn situation(answer: Answer) -> Text {
 fn requests(answer: Answer) -> Text {
   match answer.verdict {
     :yes => "I believe that I need no approval for this. Could you confirm that?"
-    :no => "I understand that I cannot drop it as things stand. Could we talk about my options?"
+    :no => {
+      // The figures above count her replacements, so the office has to know which aren't sure.
+      consents = answer.approvals.filter(approval => approval is :consent(_)).map(request)
+      closing =
+        "I understand that I cannot drop it as things stand. Could we talk about my options?"
+      (consents + [Text(closing)]).join(" ")
+    }
     :only_if_approved => answer.approvals.map(request).join(" ")
   }
 }

@@ -60,3 +60,13 @@ test "a request for an extension gives both dates, and only the credits that cou
   expect message.contains("My credits that count would be 12, of the 12 needed.")
   expect message.contains("I would like to request an extension of my stay to 14 May 2030.")
 }
+
+test "a message about a no still says which replacement waits for consent" {
+  tab = open_tab("/")
+  tab.click("Remove Statistics")
+  tab.click("Add Web Studio")
+  expect tab.has_text(
+    css("blockquote"),
+    "I still need the instructor's consent to join CS 295 Web Studio. I understand that I cannot drop it",
+  )
+}

@@ -45,6 +45,8 @@ test "nothing calls her full time while that waits for an instructor's consent" 
   expect tab.texts(css(".bar .unsure")) == ["Web Studio 3 if approved"]
   expect tab.texts(css("[aria-label='Web Studio, Spring 2027'] small")) == ["if approved"]
   expect tab.count(css(".effect.enough")) == 1  // Public Speaking would be enough by itself.
+  tab.click("Table")
+  expect tab.has_text(css("tbody"), "ARTH 110 World Art, CS 295 Web Studio (if approved)")
 }
 
 test "a replacement that would pass the term's limit can't be ticked" {

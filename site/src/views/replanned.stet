@@ -40,6 +40,7 @@ pub view Replanned(answer: Answer, kept: Plan) {
       :rows => <TermTable
         terms={if @is_dropped { terms_if_dropped(answer) } else { terms_if_kept(answer, kept) }}
         load={@load}
+        unsure={answer.question.awaiting_consent()}
         stay_ends={answer.question.student.stay_ends}
       />
     }

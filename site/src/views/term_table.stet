@@ -2,6 +2,7 @@
 import fields
 import time
 import extra/data_table
+import ../college/catalog { Course }
 import ../rules/load { Load, credits_text }
 import ../rules/plan { PlannedTerm }
 import ../words { date_text }
@@ -18,9 +19,10 @@ const columns = [
   data_table.column("ends", "Ends", sortable: false),
 ]
 
-// `load` is this term's, which is the only one that can have online classes.
-pub view TermTable(terms: [PlannedTerm], load: Load, stay_ends: time.Date) {
-  live rows = terms.map(planned => row_for(planned, stay_ends))
+// `load` is this term's, which is the only one that can have online classes. `unsure` has the
+// courses that wait for an instructor's consent.
+pub view TermTable(terms: [PlannedTerm], load: Load, unsure: [Course], stay_ends: time.Date) {
+  live rows = terms.map(planned => row_for(planned, unsure, stay_ends))
   live table = data_table.table(@rows, row => row.term, columns)
 
   <data_table.Table table={@table} label="Your plan, term by term" class="wrapping"/>
@@ -31,11 +33,17 @@ pub view TermTable(terms: [PlannedTerm], load: Load, stay_ends: time.Date) {
   }
 }
 
-fn row_for(planned: PlannedTerm, stay_ends: time.Date) -> Row {
+fn row_for(planned: PlannedTerm, unsure: [Course], stay_ends: time.Date) -> Row {
   last_day = planned.term.last_day()
   Row {
     term: planned.term.label(),
-    courses: planned.courses.map(course => course.label()).join(", "),
+    courses: planned.courses
+      .map(course => if unsure.has(course) {
+        "{course.label()} (if approved)"
+      } else {
+        course.label()
+      })
+      .join(", "),
     electives: credits_text(planned.electives),
     credits: credits_text(planned.credits()),
     ends: if last_day > stay_ends {

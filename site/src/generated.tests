@@ -1,0 +1,83 @@
+// Gives the page generated questions, and checks that what it says is what the rules answered.
+import json
+import test_tabs { BrowserTab, css, open_blank_tab }
+import ./college/catalog { Course, Credits }
+import ./helpers { some_question }
+import ./rules/answer { Answer, answer }
+import ./rules/load { credits_text }
+import ./saved { Saved }
+import ./words { date_text }
+
+with test_tabs
+
+// Opens the page on a generated question, and returns the answer that it should show.
+fn open_question(seed: u32) -> (BrowserTab, Answer) {
+  question = some_question(seed)
+  var saved = Saved()
+  saved.restore(:you, question)
+  tab = open_blank_tab()
+  tab.store(:local, "can-i-drop", json.encode(saved))
+  tab.visit("/")
+  (tab, answer(question) else panic("a generated question has an answer"))
+}
+
+test "the verdict, the figures and the steps are the answer's" (seed: u32) {
+  set_time_limit(120s)
+  (tab, found) = open_question(seed)
+  student = found.question.student
+  graduation = found.plan.last_term().last_day()
+  is_late = graduation > student.stay_ends
+  online = found.classes.sum(class => if class.is_online { class.course.credits.units } else { 0 })
+  counted = found.classes.sum(class => class.course.credits.units) - max(online - 30, 0)
+
+  expect tab.texts(css(".verdict h2"))[0].starts_with("Yes") == (found.verdict is :yes)
+  expect tab.has_text(css(".verdict h2"), "as things stand") == (found.verdict is :no)
+  expect tab.has_text(css(".because"), "after your permitted stay") == is_late
+
+  figures = tab.texts(css(".verdict .figure"))
+  expect figures[0] == "{credits_text(Credits.units(counted))} of 12 needed"
+  expect figures[1] == date_text(graduation)
+  expect figures[2].ends_with("short") == is_late
+
+  // The requests come first, and a no never tells her to drop the course.
+  steps = tab.texts(css(".next-steps li h3"))
+  requests = tab.texts(css(".next-steps li:has(.pill) h3"))
+  expect requests.size == found.approvals.size
+  expect steps.any(step => step.starts_with("Drop") or step.starts_with("Swap"))
+    == (found.verdict is not :no)
+  if found.verdict is not :no { expect steps[..requests.size] == requests }
+}
+
+test "the map and the table have each course of the plan in its term" (seed: u32) {
+  set_time_limit(120s)
+  (tab, found) = open_question(seed)
+  terms = [(found.plan.start.term, found.classes.map(class => class.course))]
+    + found.plan.terms.map(planned => (planned.term, planned.courses))
+  expect tab.count(css("button.course")) == terms.sum(((_, courses)) => courses.size)
+  for (term, courses) in terms {
+    for course in courses { expect tab.is_visible("{course.title}, {term.label()}") }
+  }
+
+  tab.click("Table")
+  expect tab.texts(css("tbody td:nth-child(1)")) == terms.map(((term, _)) => term.label())
+  expect tab.texts(css("tbody td:nth-child(2)")).map(cell => cell.replace(" (if approved)", ""))
+    == terms.map(((_, courses)) => courses.map(course => course.label()).join(", "))
+}
+
+test "nothing shows a consent as given while she's waiting for it" (seed: u32) {
+  set_time_limit(120s)
+  (tab, found) = open_question(seed)
+  unsure = found.question.awaiting_consent()
+  is_sure = found.question.is_surely_full_time()
+  expect tab.has_text(css(".because"), "You'd still be a full-time student.") == is_sure
+  expect tab.has_text(css(".this-term > p"), "with no exception needed") == is_sure
+  expect tab.is_visible(css(".proviso")) == not unsure.is_empty()
+  expect tab.count(css(".bar .unsure")) == unsure.size
+  expect tab.texts(css("button.course small")).count(note => note == "if approved") == unsure.size
+
+  tab.click("Table")
+  for course in Course.all.filter(each => found.question.courses_after().has(each)) {
+    expect tab.has_text(css("tbody"), "{course.label()} (if approved)") == unsure.has(course)
+    expect tab.has_text(css("blockquote"), "consent to join {course.label()}") == unsure.has(course)
+  }
+}
