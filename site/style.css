@@ -104,13 +104,19 @@ h2, h3 { font-family: var(--font-heading); letter-spacing: 0; }
   .top h1 { font-size: 1.15rem; }
 }
 
+@media screen {
+  .paper-only { display: none; }
+}
+
 /* On paper there's only her record and the findings, to take to an adviser. */
 @media print {
   body { background: none; }
   .top { position: static; }
-  .guide { display: block; }
+  .guide { display: block; padding-bottom: 0; }
   .findings { margin-top: 1rem; print-color-adjust: exact; }
-  .findings > * { break-inside: avoid; }
+  .findings > *, .findings li { break-inside: avoid; }
+  .small-print { margin-bottom: 0; }
+  .wrapping td { padding-block: 0.15rem; }
   .questions, .screen-only { display: none !important; }
 }
 

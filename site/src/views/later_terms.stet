@@ -6,7 +6,7 @@ import ../rules/load { credits_text }
 import ../rules/plan { Plan }
 import ../rules/ripple { Delay, Ripple, ripple }
 import ../words { and_list, when_it_runs }
-import ./replanned { Replanned }
+import ./replanned { PrintedPlan, Replanned }
 
 pub view LaterTerms(answer: Answer, kept: Plan) {
   live spread = ripple(answer.dropped, kept, answer.plan)
@@ -15,6 +15,7 @@ pub view LaterTerms(answer: Answer, kept: Plan) {
     <h2>"Later terms"</h2>
     <p>{summary(answer, kept, @spread)}</p>
     <Replanned answer={answer} kept={kept} key={answer.dropped}/>
+    <PrintedPlan answer={answer}/>
     if not @spread.chain.is_empty() {
       <h3>"What moves, and why"</h3>
       <ol class="chain">

@@ -17,7 +17,7 @@ pub view Replanned(answer: Answer, kept: Plan) {
   var form = Form.map
   live load = load_of(if @is_dropped { answer.classes } else { answer.question.student.classes() })
 
-  <div class="switches">
+  <div class="switches screen-only">
     <div class="segmented" role="group" aria-label="Which plan to show">
       <button aria-pressed={not @is_dropped} on.click={@is_dropped = false}>
         "If you keep it"
@@ -34,7 +34,7 @@ pub view Replanned(answer: Answer, kept: Plan) {
       view label(choice) { {choice.label} }
     </tabs.Tabs>
   </div>
-  <tabs.Panel id="plan">
+  <tabs.Panel id="plan" class="screen-only">
     match @form {
       :map => <TermMap answer={answer} kept={kept} is_dropped={@is_dropped} load={@load}/>
       :rows => <TermTable
@@ -45,4 +45,18 @@ pub view Replanned(answer: Answer, kept: Plan) {
       />
     }
   </tabs.Panel>
+}
+
+// Her requests rest on the plan without the course, so that's the one for paper, whichever she was
+// looking at. It's a table, since a long map doesn't fit across a sheet.
+pub view PrintedPlan(answer: Answer) {
+  <div class="paper-only">
+    <h3>"Your plan if you drop {answer.dropped.title}"</h3>
+    <TermTable
+      terms={terms_if_dropped(answer)}
+      load={load_of(answer.classes)}
+      unsure={answer.question.awaiting_consent()}
+      stay_ends={answer.question.student.stay_ends}
+    />
+  </div>
 }

@@ -75,10 +75,4 @@ path { fill: none; stroke: var(--thread); stroke-width: 2.5px; vector-effect: no
 .course[aria-pressed="true"] { box-shadow: 0 0 0 2px var(--foreground); }
 .faded { opacity: 0.3; }
 
-@media print {
-  .map { min-width: 0; }
-  .map > .course, .term h3 { font-size: 0.62rem; }
-  .course small { font-size: 0.55rem; }
-}
-
 p.caption { margin: 0; padding-top: 0.6rem; color: var(--muted-foreground); font-size: 0.85rem; }

@@ -1,0 +1,67 @@
+// What she takes to the office.
+import test_tabs { BrowserTab, css, open_tab }
+
+with test_tabs
+
+// These are the widths in pixels of A4 and US Letter, inside margins of three quarters of an inch.
+const sheet_widths = [650, 672]
+
+fn print(tab: BrowserTab, width: Int = 650) {
+  tab.resize(width, 960)
+  tab.set_printing(true)
+}
+
+test "the sheet has her record, the answer and what to request, and no controls" {
+  tab = open_tab("/")
+  tab.click("Illness or injury")
+  tab.click("Add Web Studio")
+  controls = css("button, input, select, .questions, .replacements, .caption")
+  expect tab.is_visible(controls)
+
+  print(tab)
+  expect not tab.is_visible(controls)
+  expect tab.texts(css(".record"))
+    == ["Computer Science, Spring 2027 45.5 credits earned · may stay until 31 May 2029"]
+  expect tab.texts(css(".verdict h2")) == ["Don't drop Algorithms until you have 2 approvals."]
+  expect tab.texts(css(".verdict .figure")) == ["12 of 12 needed", "14 May 2030", "348 days short"]
+  expect tab.is_visible("These figures hold only if you get consent to join Web Studio.")
+  expect tab.has_text(css("tbody"), "CS 295 Web Studio (if approved)")
+  expect tab.texts(css(".next-steps li:has(.pill) h3"))
+    == ["Ask for consent to join Web Studio", "Request an extension of your stay to 14 May 2030"]
+  expect tab.texts(css(".next-steps .pill")) == ["Not approved yet", "Not approved yet"]
+  expect tab.has_text(css("blockquote"), "Dear International Office,")
+  expect tab.has_text(css(".small-print"), "this isn't legal advice")
+}
+
+test "the sheet has the plan that her request rests on, whichever one she was looking at" {
+  tab = open_tab("/")
+  tab.click("If you keep it")
+  tab.click(each("Map", "Table"))
+  print(tab)
+  expect tab.is_visible("Your plan if you drop Algorithms")
+  expect tab.texts(css("tbody td:first-child")) == [
+    "Spring 2027", "Fall 2027", "Spring 2028", "Fall 2028", "Spring 2029", "Fall 2029",
+    "Spring 2030",
+  ]
+  expect tab.texts(css("tbody tr:last-child td"))
+    == ["Spring 2030", "CS 491 Capstone II", "9", "12", "14 May 2030, after your stay"]
+  expect tab.is_visible("Only 9 of this term's credits count toward full time.")
+
+  tab.set_printing(false)
+  expect tab.attribute("If you keep it", "aria-pressed") == "true"
+  expect not tab.is_visible("Your plan if you drop Algorithms")
+}
+
+test "none of the longest plan is cut off" {
+  tab = open_tab("/")
+  tab.click("Amara")
+  tab.click("Drop General Chemistry I")
+  for width in sheet_widths {
+    print(tab, width: width)
+    for part in ["html", ".verdict", ".later-terms", ".paper-only *", ".chain *", ".next-steps"] {
+      expect not tab.overflows_horizontally(css(part))
+    }
+
+    expect tab.texts(css("tbody td:first-child")).size == 10
+  }
+}
