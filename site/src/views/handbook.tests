@@ -9,6 +9,10 @@ test "the rules give the college's figures" {
   expect rules[0].starts_with(
     "You need 12 credits that count in every spring and fall. At most 3 online"
   )
+  expect rules[1].starts_with("A spring or fall holds at most 18 credits.")
+  expect rules[1].contains("has no minimum and holds at most 4.5.")
+  expect rules[2].starts_with("You need 120 credits")
+  expect rules[4].contains("as few as 6 credits that count")
   expect rules[3].contains("14 May, 6 August or 17 December")
   tab.click("Close")
   expect tab.count(css("dialog")) == 0

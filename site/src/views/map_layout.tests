@@ -1,0 +1,26 @@
+import ../helpers { some_question }
+import ../rules/answer { answer }
+import ../rules/plan { replan }
+
+test "no card hides another, and the line falls after the last term within her stay" (
+  seed: u32,
+  is_dropped: Bool,
+) {
+  question = some_question(seed)
+  student = question.student
+  found = answer(question) else panic("a generated question has an answer")
+  map = layout(found, replan(student.standing_after(student.taking()), none), is_dropped)
+
+  var places = map.cards.map(card => (card.column, card.row))
+  if is_dropped { places.push((0, 0)) }  // This is the gap that the dropped course leaves.
+  for at, column in map.columns {
+    if column.planned is some(planned) and planned.electives > 0 {
+      places.push((at, column.electives_row))
+    }
+
+    expect (at < map.within_stay) == (column.term.last_day() <= student.stay_ends)
+  }
+
+  expect Set.of(places).size == places.size
+  expect places.all(((_, row)) => row < map.rows)
+}
