@@ -117,6 +117,8 @@ pub fn replan(start: Standing, summer: Term?) -> Plan {
     }
 
     invariant is_route(slots, start.term, summer)
+
+    // A term is added only when those so far are too few, which is why the plan is the shortest.
     invariant every size in 0..slots.size { are_too_few(start, slots[..size]) }
 
     if start.credits + slots.sum(slot => slot.limit) >= degree_credits

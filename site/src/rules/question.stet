@@ -99,8 +99,6 @@ pub fn Question.is_surely_full_time(self) -> Bool {
   unsure = @awaiting_consent()
   prove every class in classes { @courses_after().has(class.course) }
   prove every class in classes { @is_sure_of(class.course) == not unsure.has(class.course) }
-  prove classes.filter(class => @is_sure_of(class.course))
-    == classes.filter(class => not unsure.has(class.course))
   proof load.losing_never_helps(classes, unsure)
   load_of(@classes_after().filter(class => not unsure.has(class.course))).counted >= full_time
 }

@@ -108,7 +108,6 @@ pub proof fn carries_on(
   }
 
   if not rival.works(needed, passed, slots) { return }
-  prove rival.avoids(closed, slots.size - 1)
   if choices.first_where(choice => rival.avoids(choice.left, slots.size - 1)) is some(choice) {
     works_after(rival, needed, passed, slots, choice.taken, choice.left + closed)
   }

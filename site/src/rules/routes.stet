@@ -43,10 +43,7 @@ proof fn agree(one: [Slot], other: [Slot], from: Term, summer: Term?, size: Int)
   require 0 <= size <= one.size and size <= other.size
   claim every at in 0..size { one[at] == other[at] }
 
-  if size > 0 {
-    agree(one, other, from, summer, size - 1)
-    prove one[size - 1].term == other[size - 1].term
-  }
+  if size > 0 { agree(one, other, from, summer, size - 1) }
 }
 
 proof fn goes_forward(slots: [Slot], from: Term, summer: Term?, at: Int) {
@@ -101,8 +98,6 @@ proof fn misses_summer(slots: [Slot], from: Term, summer: Term, end: Int) {
 
   if not is_route(slots, from, summer) or end_of(slots, from) >= end { return }
   goes_forward(slots, from, summer, slots.size)
-  prove every at in 0..slots.size { from.number() <= term_before(from, slots, at).number() }
-  prove every at in 0..slots.size { term_before(from, slots, at + 1).number() < end }
 }
 
 // A summer that's over, or that comes too late, is no better than none.

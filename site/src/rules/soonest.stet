@@ -18,33 +18,12 @@ pub proof fn no_plan_ends_sooner(found: Answer, other: Plan) {
   is_a_route(other)
   has_enough_terms(other)
   prove end_of(slots_of(other.terms), other.start.term) == other.last_term().number()
-  prove cannot_finish_before(found.plan.last_term().number(), other.start, other.summer()?.term)
 }
 
 proof fn is_a_route(plan: Plan) {
   claim is_route(slots_of(plan.terms), plan.start.term, plan.summer()?.term)
 
-  spec slots = slots_of(plan.terms)
   is_in_order(plan, plan.terms.size)
-  prove every at in 0..slots.size {
-    slots[at].term.number()
-      == number_after(term_before(plan.start.term, slots, at), plan.summer()?.term)
-  } by {
-    follows(plan, at)
-  }
-}
-
-proof fn follows(plan: Plan, at: Int) {
-  require 0 <= at < plan.terms.size
-
-  spec previous = if at == 0 { plan.start.term } else { plan.terms[at - 1].term }
-  claim plan.terms[at].term.number() == number_after(previous, plan.summer()?.term)
-
-  is_in_order(plan, plan.terms.size)
-  prove every planned in plan.terms {
-    planned.term.number() <= previous.number()
-      or planned.term.number() >= plan.terms[at].term.number()
-  }
 }
 
 proof fn is_in_order(plan: Plan, size: Int) {
@@ -62,10 +41,10 @@ proof fn has_enough_terms(plan: Plan) {
   claim not are_too_few(plan.start, slots_of(plan.terms))
 
   spec loads = loads_of(plan.terms)
-  prove still_needed(plan.start).all_distinct(course => course)
   is_a_rival(loads, still_needed(plan.start), plan.start.passed, slots_of(plan.terms))
 }
 
+// The rival that puts each course where these loads have it.
 spec fn rival_for(loads: [List<Course>], needed: [Course]) -> Rival {
   require Size.of(loads.size) is not none
   claim every course in needed { result.place(course) == place_in(loads, course) }
@@ -87,6 +66,7 @@ proof fn is_in_one_load(loads: [List<Course>]) {
   if loads.size > 0 { is_in_one_load(loads[1..]) }
 }
 
+// A rival that places each course in its load has just that load's credits in each place.
 proof fn adds_up(rival: Rival, loads: [List<Course>], place: Int) {
   require every at in 0..loads.size {
     every course in loads[at] { rival.place(course) == loads.size - 1 - at }
@@ -102,6 +82,7 @@ proof fn adds_up(rival: Rival, loads: [List<Course>], place: Int) {
   if loads.size > 0 { adds_up(rival, loads[1..], place) }
 }
 
+// So a schedule that keeps the rules is one of the rivals that the search can't miss.
 proof fn is_a_rival(loads: [List<Course>], needed: [Course], passed: [Course], slots: [Slot]) {
   require is_allowed(loads, passed, slots) and is_permutation(loads.flat_map(load => load), needed)
   require needed.all_distinct(course => course) and Size.of(loads.size) is not none
@@ -123,10 +104,6 @@ proof fn is_a_rival(loads: [List<Course>], needed: [Course], passed: [Course], s
   }
 
   prove rival.fits(needed, slots)
-  prove every course in needed {
-    0 <= rival.place(course) < slots.size
-      and loads[slots.size - 1 - rival.place(course)].has(course)
-  }
 
   prove every at in 0..loads.size {
     every course in loads[at] {

@@ -66,7 +66,6 @@ proof fn springs_are_enough(usual: Plan, springs: [Term], end: Int, summer: Term
 
   if is_in_time(summer, usual.start.term, end) {
     routes.passes_spring(slots_of(usual.terms), usual.start.term, summer, usual.terms.size)
-    prove springs.has(Term { year: summer.year, season: :spring })
   } else {
     routes.is_no_help(summer, usual.start, end)
   }
