@@ -184,6 +184,9 @@ pub fn Question.with_replacement(take self, course: Course, is_added: Bool) -> Q
 
 // Takes up the replacements and the summer of a suggestion.
 pub fn Question.adopting(take self, suggestion: Question) -> Question {
+  claim identical(result.student, old @student)
+  claim result.dropped == old @dropped and result.exception == old @exception
+
   Question { ..self, added: suggestion.added, allows_summer: suggestion.allows_summer }
 }
 
