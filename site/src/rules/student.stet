@@ -118,7 +118,10 @@ pub fn Student.problems_with(self, taken: [Course]) -> List<Problem> {
       and taken.sum(course => course.credits) <= term_limit)
 
   var problems = List<Problem>()
-  for course in taken {
+  for at, course in taken {
+    // The prover can find this by itself, but takes several times as long.
+    invariant problems.is_empty() == taken[..at].all(done => @is_ready_for(done))
+
     if not course.runs_in(@term.season) { problems.push(:not_running(course)) }
     for earlier in prerequisites(course) {
       if @courses.get(earlier) != :passed { problems.push(:lacks_prerequisite(course, earlier)) }
