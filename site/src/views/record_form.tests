@@ -96,6 +96,37 @@ test "erasing her record can be undone" {
   expect summary(tab).starts_with("Economics, Fall 2027")
 }
 
+test "Undo doesn't replace a record that she has entered since" {
+  tab = open_tab("/")
+  enter_own_record(tab)
+  tab.click("Erase")
+  tab.click("You")
+  tab.type("Last day of your permitted stay", "2032-06-30")
+  tab.click("Save record")
+  tab.click("Undo")
+  expect summary(tab).ends_with("may stay until 30 June 2032")
+  expect tab.is_visible("That wasn't undone, since it would replace what you've entered since.")
+}
+
+test "Undo doesn't replace what she has entered in another tab" {
+  (tab, other) = (open_tab("/"), open_tab("/"))
+  tab.click("Drop World Art")
+  tab.click("Reset")
+  other.click("Remove Statistics")
+  tab.click("Undo")
+  expect other.count(css(".classes li")) == 4
+}
+
+test "pressing Reset twice leaves one Undo, which has her changes" {
+  tab = open_tab("/")
+  tab.click("Drop World Art")
+  tab.click("Reset")
+  tab.click("Reset")
+  expect tab.count("Undo") == 1
+  tab.click("Undo")
+  expect tab.is_checked("Drop World Art")
+}
+
 test "resetting an example puts back its first question" {
   tab = open_tab("/")
   tab.click("Remove Algorithms")
