@@ -10,6 +10,10 @@ pub type Saved { pub readonly person: Person = :mei, questions: Map<Person, Ques
   claim every method {
     any who: Person { keeps_others(who, old self, self) }
   }
+  // What she has entered stays as it is, until she edits it or throws it away herself.
+  claim every method except [change, set_record, forget] {
+    every who: Person { not (old @questions).has(who) or keeps(who, old self, self) }
+  }
 
 pub Saved is Json
 
