@@ -14,7 +14,7 @@ with test_tabs
 fn open_question(seed: u32) -> (BrowserTab, Answer) {
   question = some_question(seed)
   var saved = Saved()
-  saved.restore(:you, question)
+  _ = saved.restore(:you, question)
   tab = open_blank_tab()
   tab.store(:local, "can-i-drop", json.encode(saved))
   tab.visit("/")

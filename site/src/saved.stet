@@ -52,19 +52,24 @@ pub fn Saved.set_record(edit self, who: Person, record: Student) {
   @person = who
 }
 
-// Puts an example back as it was, or erases her own record.
-pub fn Saved.forget(edit self, who: Person) {
+// Puts an example back as it was, or erases her own record. Returns what was thrown away.
+pub fn Saved.forget(edit self, who: Person) -> Question? {
   claim keeps_others(who, old self, self) and not @questions.has(who)
+  claim identical(result, (old @questions).get(who))
   claim @person == if who == :you { :mei } else { old @person }
 
-  _ = @questions.swap_remove(who)
   if who == :you { @person = :mei }
+  @questions.swap_remove(who)
 }
 
-pub fn Saved.restore(edit self, who: Person, question: Question) {
+// Returns false if she has entered something for this person since, which is then kept.
+pub fn Saved.restore(edit self, who: Person, question: Question) -> Bool {
   claim keeps_others(who, old self, self) and @person == who
-  claim identical(@question_of(who), question)
+  claim result == not (old @questions).has(who)
+  claim if result { identical(@question_of(who), question) }
 
-  @questions[who] = question
   @person = who
+  if @questions.has(who) { return false }
+  @questions[who] = question
+  true
 }

@@ -63,11 +63,11 @@ pub action start_over() {
   overlap if running
 
   who = @person
-  before = copy @asked
-  @store.change(saved => saved.forget(who))
-
   notice = if who == :you { "Your record is erased." } else { "{who.label} is back as she was." }
-  if await toasts.show_with_button(notice, "Undo") {
-    @store.change(saved => saved.restore(who, before))
+  forgotten = @store.change(saved => saved.forget(who)) else return toasts.show(notice)
+
+  if not await toasts.show_with_button(notice, "Undo") { return }
+  if not @store.change(saved => saved.restore(who, forgotten)) {
+    toasts.show("That wasn't undone, as it would replace what you've entered since.")
   }
 }

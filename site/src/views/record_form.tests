@@ -105,7 +105,7 @@ test "Undo doesn't replace a record that she has entered since" {
   tab.click("Save record")
   tab.click("Undo")
   expect summary(tab).ends_with("may stay until 30 June 2032")
-  expect tab.is_visible("That wasn't undone, since it would replace what you've entered since.")
+  expect tab.is_visible("That wasn't undone, as it would replace what you've entered since.")
 }
 
 test "Undo doesn't replace what she has entered in another tab" {
