@@ -127,6 +127,14 @@ test "pressing Reset twice leaves one Undo, which has her changes" {
   expect tab.is_checked("Drop World Art")
 }
 
+test "a double click on Erase doesn't go on to reset Mei" {
+  tab = open_tab("/")
+  tab.click("Drop World Art")
+  enter_own_record(tab)
+  tab.double_click("Erase")
+  expect tab.is_checked("Drop World Art")
+}
+
 test "resetting an example puts back its first question" {
   tab = open_tab("/")
   tab.click("Remove Algorithms")
