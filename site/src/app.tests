@@ -1,4 +1,6 @@
-import test_tabs { BrowserTab, css, open_tab }
+import json
+import test_tabs { BrowserTab, css, open_blank_tab, open_tab }
+import ./people { first_question }
 
 with test_tabs
 
@@ -104,6 +106,32 @@ test "Undo puts back the student who was reset, even after she has turned to ano
   expect other.is_checked("Drop World Art")
   other.click("Noor")
   expect tab.is_checked("Drop Choir")
+}
+
+// Her own record is a copy of Mei's, and both have been changed.
+fn with_two_questions(browser: Str) -> BrowserTab {
+  var saved = Saved()
+  _ = saved.restore(:mei, first_question(:mei).about(:arth_110))
+  _ = saved.restore(:you, first_question(:mei).about(:stat_200))
+  tab = open_blank_tab(browser: browser)
+  tab.store(:local, "can-i-drop", json.encode(saved))
+  tab.visit("/")
+  tab
+}
+
+// The first click can put another button under the pointer.
+test "a double click on a button saves just what one click does" {
+  set_time_limit(120s)
+  for button in [
+    "Noor", "Edit record", "Erase", "Remove Algorithms", "Remove World Art", "Try it",
+  ] {
+    (once, twice) = (with_two_questions("{button} once"), with_two_questions("{button} twice"))
+    once.click(button)
+    box = twice.bounding_box(button)
+    twice.point_at(button, box.width / 2.0, box.height / 2.0)
+    twice.double_click(button)
+    expect twice.stored(:local, "can-i-drop") == once.stored(:local, "can-i-drop")
+  }
 }
 
 const first_version: [u8] = embed "first_version.json"
