@@ -135,6 +135,13 @@ test "a double click on Erase doesn't go on to reset Mei" {
   expect tab.is_checked("Drop World Art")
 }
 
+test "the keyboard keeps its place after Erase, but not on Mei's Reset" {
+  tab = open_tab("/")
+  enter_own_record(tab)
+  tab.press_in("Erase", "enter")
+  expect tab.is_focused(css(".details"))
+}
+
 test "resetting an example puts back its first question" {
   tab = open_tab("/")
   tab.click("Remove Algorithms")

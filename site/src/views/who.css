@@ -18,7 +18,7 @@
 .people button[aria-pressed="true"] { background: var(--primary); color: var(--primary-foreground); }
 .people small { color: inherit; opacity: 0.85; }
 small { display: block; font-size: 0.78rem; }
-.details { display: flex; flex-wrap: wrap; align-items: center; gap: 0.5rem 0.75rem; }
+.details { display: flex; flex-wrap: wrap; align-items: center; gap: 0.5rem 0.75rem; outline: none; }
 .record { margin: 0; line-height: 1.3; }
 
 @media (max-width: 640px) {

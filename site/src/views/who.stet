@@ -32,7 +32,7 @@ pub view Who() {
         </button>
       }
     </div>
-    <div class="details">
+    <div class="details" tabindex="-1">
       <p class="record">
         <b>"{session.student.major.label}, {session.student.term.label()}"</b>
         <small>
@@ -43,7 +43,8 @@ pub view Who() {
       <button class="screen-only" on.click={@editing = session.person}>
         <Icon name={icons.pencil}/>"Edit record"
       </button>
-      <button class="ghost screen-only" on.click={session.start_over()}>
+      // The key makes each student's a different button, so a double click can't reach the next.
+      <button class="ghost screen-only" key={session.person} on.click={session.start_over()}>
         if session.person == :you { "Erase" } else { "Reset" }
       </button>
     </div>
