@@ -142,6 +142,16 @@ test "the keyboard keeps its place after Erase, but not on Mei's Reset" {
   expect tab.is_focused(css(".details"))
 }
 
+test "a tab that missed the erasing of her record doesn't make up another" {
+  tab = open_tab("/")
+  enter_own_record(tab)
+  tab.store(:local, "can-i-drop", `{"person":"mei","questions":[]}`, is_heard: false)
+  tab.click(each("Illness or injury", "You"))
+  expect tab.attribute("Mei", "aria-pressed") == "true"
+  tab.click("You")
+  expect tab.value("Last day of your permitted stay") == ""
+}
+
 test "resetting an example puts back its first question" {
   tab = open_tab("/")
   tab.click("Remove Algorithms")
