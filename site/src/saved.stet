@@ -14,6 +14,13 @@ pub type Saved { pub readonly person: Person = :mei, questions: Map<Person, Ques
   claim every method except [change, set_record, forget] {
     every who: Person { not (old @questions).has(who) or keeps(who, old self, self) }
   }
+  // She has a record of her own only if she entered one, and isn't shown one that she doesn't have.
+  claim every method except [set_record, restore] {
+    if @questions.has(:you) { (old @questions).has(:you) }
+  }
+  claim every method {
+    if @person == :you and old @person != :you { @questions.has(:you) }
+  }
 
 pub Saved is Json
 
