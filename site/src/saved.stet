@@ -40,15 +40,20 @@ pub fn Saved.question_of(self, who: Person) -> Question {
   @questions.get(who) else first_question(who)
 }
 
-pub fn Saved.show(edit self, who: Person) {
-  claim @person == who and identical(@questions, old @questions)
+// The examples are always there. Her own record may have been erased by another tab.
+fn Saved.knows(self, who: Person) -> Bool { who != :you or @questions.has(who) }
 
-  @person = who
+pub fn Saved.show(edit self, who: Person) {
+  claim if @knows(who) { @person == who }
+  claim identical(@questions, old @questions)
+
+  if @knows(who) { @person = who }
 }
 
 pub fn Saved.change(edit self, who: Person, make_change: pure fn(edit Question)) {
   claim keeps_others(who, old self, self) and @person == old @person
 
+  if not @knows(who) { return }
   make_change(edit @questions.get_or_insert(who, first_question(who)))
 }
 
