@@ -172,6 +172,30 @@ test "a form that's open keeps to its own student while another tab changes thin
   expect summary(other).contains(" 112 credits")
 }
 
+test "saving a form that was left open doesn't bring back a longer stay" {
+  (tab, other) = (open_tab("/"), open_tab("/"))
+  tab.click("Drop World Art")
+  tab.click("Edit record")
+  other.click("Edit record")
+  other.type("Last day of your permitted stay", "2028-05-31")
+  other.click("Save record")
+  tab.type("Credits earned outside this catalog", "20")
+  tab.click("Save record")
+  expect summary(tab).ends_with("50.5 credits earned · may stay until 31 May 2028")
+  expect tab.texts(css(".verdict h2")) == ["Don't drop World Art until you have 1 approval."]
+}
+
+test "a blank form keeps the passes that Undo brings back behind it" {
+  tab = open_tab("/")
+  enter_own_record(tab)
+  tab.click("Erase")
+  tab.click("You")
+  tab.click("Undo")
+  tab.type("Last day of your permitted stay", "2032-06-30")
+  tab.click("Save record")
+  expect summary(tab).ends_with(" 8 credits earned · may stay until 30 June 2032")
+}
+
 test "saying that it's her first term opens the first-term exception" {
   tab = open_tab("/")
   tab.click("Drop Statistics")
