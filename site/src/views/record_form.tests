@@ -1,4 +1,6 @@
+import json
 import test_tabs { BrowserTab, css, open_tab }
+import ../saved { Saved }
 
 with test_tabs
 
@@ -183,6 +185,52 @@ test "saving a form that was left open doesn't bring back a longer stay" {
   tab.click("Save record")
   expect summary(tab).ends_with("50.5 credits earned · may stay until 31 May 2028")
   expect tab.texts(css(".verdict h2")) == ["Don't drop World Art until you have 1 approval."]
+}
+
+type Field = major | term | stay | credits | first_term | new_pass | mistaken_pass | other_pass
+
+fn change(tab: BrowserTab, field: Field) {
+  match field {
+    :major => tab.type("Major", "Biochemistry")
+    :term => tab.type("Year", "2028")
+    :stay => tab.type("Last day of your permitted stay", "2028-05-31")
+    :credits => tab.type("Credits earned outside this catalog", "20")
+    :first_term => tab.click("This is my first term at the college")
+    :new_pass => tab.click("PHIL 210 Ethics")
+    :mistaken_pass => tab.click("MATH 122 Calculus II")
+    :other_pass => {
+      tab.type(css("dialog [role=combobox]"), "choir")
+      tab.click(css("[role=option]"))
+    }
+  }
+}
+
+fn saved_record(tab: BrowserTab) -> Student {
+  text = tab.stored(:local, "can-i-drop") else panic("nothing was saved")
+  (json.try_decode<Saved>(text) else panic("it can't be read")).question_of(:mei).student
+}
+
+test "two forms that are open at once save what one after the other would" {
+  set_time_limit(120s)
+  (first, second) = (each(Field.all), each(Field.all))
+  if first == second { return }
+
+  in_turn = open_tab("/", browser: "alone")
+  for field in [first, second] {
+    in_turn.click("Edit record")
+    change(in_turn, field)
+    in_turn.click("Save record")
+  }
+
+  (tab, other) = (open_tab("/"), open_tab("/"))
+  for (form, field) in [(tab, first), (other, second)] {
+    form.click("Edit record")
+    change(form, field)
+  }
+
+  tab.click("Save record")
+  other.click("Save record")
+  expect saved_record(tab) == saved_record(in_turn)
 }
 
 test "a blank form keeps the passes that Undo brings back behind it" {
