@@ -2,7 +2,7 @@
 import json { Json }
 import ./people { Person, first_question }
 import ./rules/question { Question }
-import ./rules/student { Student }
+import ./rules/student { Amendment }
 
 // The fields are private, so every handler has to make its change through these methods.
 pub type Saved { pub readonly person: Person = :mei, questions: Map<Person, Question> = Map() }
@@ -57,9 +57,10 @@ pub fn Saved.change(edit self, who: Person, make_change: pure fn(edit Question))
   make_change(edit @questions.get_or_insert(who, first_question(who)))
 }
 
-pub fn Saved.set_record(edit self, who: Person, record: Student) {
+pub fn Saved.set_record(edit self, who: Person, form: Amendment) {
   claim keeps_others(who, old self, self) and @person == who
 
+  record = if @knows(who) { @question_of(who).student.amended(form) } else { copy form.entered }
   @questions.get_or_insert(who, first_question(who)).set_record(record)
   @person = who
 }

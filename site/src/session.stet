@@ -8,7 +8,7 @@ import ./rules/answer as answers
 import ./rules/exceptions { Exception }
 import ./rules/plan { replan }
 import ./rules/question { Question }
-import ./rules/student { Status, Student }
+import ./rules/student { Amendment, Status }
 import ./saved { Saved }
 
 live store = storage.slot("can-i-drop", Saved())
@@ -54,8 +54,8 @@ pub fn adopt(suggestion: Question) {
   change((edit question) => question = question.adopting(suggestion))
 }
 
-pub fn save_record(who: Person, record: Student) {
-  @store.change(saved => saved.set_record(who, record))
+pub fn save_record(who: Person, form: Amendment) {
+  @store.change(saved => saved.set_record(who, form))
 }
 
 // Puts an example back as it was, or erases her own record.

@@ -4,7 +4,7 @@ import ../college/catalog { Course, late_start }
 import ../college/policy { full_time, term_limit }
 import ./exceptions { Exception }
 import ./load { Class, credits_that_count, load_of }
-import ./student { Problem, Status, Student }
+import ./student { Problem, Status, Student, has_passed_the_same, have_same_details }
 
 // `added` has the late-start courses that she'd take in place of the dropped one.
 pub data Question {
@@ -120,16 +120,6 @@ spec fn agree_apart_from(course: Course, one: Student, other: Student) -> Bool {
   have_same_details(one, other) and every each: Course {
     each == course or one.courses.get(each) == other.courses.get(each)
   }
-}
-
-spec fn has_passed_the_same(one: Student, other: Student) -> Bool {
-  every course: Course {
-    (one.courses.get(course) == :passed) == (other.courses.get(course) == :passed)
-  }
-}
-
-spec fn have_same_details(one: Student, other: Student) -> Bool {
-  identical(one, Student { ..other, courses: one.courses })
 }
 
 // Replacements and a summer are chosen with one course in mind, so they go when that changes.

@@ -112,6 +112,60 @@ pub fn Student.standing_after(self, finished: [Course]) -> Standing {
   Standing { major: @major, term: @term, credits: total_credits(passed) + @other_credits, passed }
 }
 
+pub spec fn has_passed_the_same(one: Student, other: Student) -> Bool {
+  every course: Course {
+    (one.courses.get(course) == :passed) == (other.courses.get(course) == :passed)
+  }
+}
+
+pub spec fn have_same_details(one: Student, other: Student) -> Bool {
+  identical(one, Student { ..other, courses: one.courses })
+}
+
+// The form for her record would show these two alike.
+pub spec fn look_alike(one: Student, other: Student) -> Bool {
+  have_same_details(one, other) and has_passed_the_same(one, other)
+}
+
+// A form that was saved. `opened` is the record that it began with, and is none for a blank form.
+pub data Amendment { opened: Student?, entered: Student }
+
+// Makes just the changes that she made in the form, since this record may be newer than the one
+// that it opened with. Like the form's, the result has her details and her passes, and no classes.
+pub fn Student.amended(self, form: Amendment) -> Student {
+  claim every course: Course { not result.is_taking(course) }
+
+  // If nothing was saved meanwhile she gets what she entered, and an untouched form undoes nothing.
+  claim if form.opened is some(was) and look_alike(was, self) { look_alike(result, form.entered) }
+  claim if form.opened is some(was) and look_alike(was, form.entered) { look_alike(result, self) }
+
+  (opened, entered) = (form.opened, form.entered)
+  Student {
+    major: latest(opened?.major, entered.major, @major),
+    term: latest(opened?.term, entered.term, @term),
+    is_first_term: latest(opened?.is_first_term, entered.is_first_term, @is_first_term),
+    stay_ends: latest(opened?.stay_ends, entered.stay_ends, @stay_ends),
+    other_credits: latest(opened?.other_credits, entered.other_credits, @other_credits),
+    courses: latest_passes(opened?.passed() else [], entered.passed(), @passed()),
+  }
+}
+
+fn latest_passes(opened: [Course], entered: [Course], saved: [Course]) -> Map<Course, Status> {
+  claim every course: Course {
+    is_touched = opened.has(course) != entered.has(course)
+    is_passed = if is_touched { entered.has(course) } else { saved.has(course) }
+    result.get(course) == if is_passed { some(Status.passed) } else { none }
+  }
+
+  kept = saved.filter(course => entered.has(course) or not opened.has(course))
+  ticked = entered.filter(course => not opened.has(course))
+  Map.of(kept + ticked, course => (course, Status.passed))
+}
+
+fn latest<T: Equal + Copy>(opened: T?, entered: T, saved: T) -> T {
+  if opened == entered { saved } else { entered }
+}
+
 pub fn Student.problems_with(self, taken: [Course]) -> List<Problem> {
   claim result.is_empty()
     == (taken.all(course => @is_ready_for(course))

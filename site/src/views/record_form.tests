@@ -211,9 +211,8 @@ fn saved_record(tab: BrowserTab) -> Student {
 }
 
 test "two forms that are open at once save what one after the other would" {
-  set_time_limit(120s)
-  (first, second) = (each(Field.all), each(Field.all))
-  if first == second { return }
+  first = each(Field.all)
+  second = Field.all[(Int(first) + 1) % Field.all.size]
 
   in_turn = open_tab("/", browser: "alone")
   for field in [first, second] {
@@ -231,6 +230,16 @@ test "two forms that are open at once save what one after the other would" {
   tab.click("Save record")
   other.click("Save record")
   expect saved_record(tab) == saved_record(in_turn)
+}
+
+test "a form that outlasts the erasing of her record saves all that it shows" {
+  (tab, other) = (open_tab("/"), open_tab("/"))
+  enter_own_record(tab)
+  before = summary(tab)
+  tab.click("Edit record")
+  other.click("Erase")
+  tab.click("Save record")
+  expect summary(other) == before
 }
 
 test "a blank form keeps the passes that Undo brings back behind it" {

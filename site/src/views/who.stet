@@ -2,19 +2,27 @@
 import icons { Icon }
 import ../people { Person }
 import ../rules/load { credits_text }
+import ../rules/student { Amendment, Student }
 import ../session
 import ../words { date_text }
 import ./record_form { RecordForm }
 
+// Whose record the form has, and how it was when the form opened.
+data Editing { person: Person, opened: Student? }
+
 pub view Who() {
-  var editing: Person? = none
+  var editing: Editing? = none
 
   fn choose(person: Person) {
     if person == :you and not session.has_own_record {
-      @editing = person
+      @editing = Editing { person, opened: none }
     } else {
       session.show(person)
     }
+  }
+
+  fn edit_record() {
+    @editing = Editing { person: session.person, opened: session.student }
   }
 
   <section class="who" aria-label="Student">
@@ -40,7 +48,7 @@ pub view Who() {
           "may stay until {date_text(session.student.stay_ends)}"
         </small>
       </p>
-      <button class="screen-only" on.click={@editing = session.person}>
+      <button class="screen-only" on.click={edit_record()}>
         <Icon name={icons.pencil}/>"Edit record"
       </button>
       // The key makes each student's a different button, so a double click can't reach the next.
@@ -49,11 +57,11 @@ pub view Who() {
       </button>
     </div>
   </section>
-  if @editing is some(person) {
+  if @editing is some(editing) {
     <RecordForm
-      first={if person == session.person { session.student } else { none }}
+      first={editing.opened}
       on.save={
-        session.save_record(person, value)
+        session.save_record(editing.person, Amendment { opened: editing.opened, entered: value })
         @editing = none
       }
       on.close={@editing = none}
