@@ -73,6 +73,16 @@ test "replacements don't carry over to another course" {
   expect not tab.is_checked("Add Public Speaking")
 }
 
+test "correcting her record keeps the replacement and the summer that she chose" {
+  tab = open_tab("/")
+  tab.click("Try it")
+  tab.click("Edit record")
+  tab.type("Last day of your permitted stay", "2029-06-30")
+  tab.click("Save record")
+  expect headline(tab)
+    == "Yes, you can drop Algorithms if you add Public Speaking and study in Summer 2027."
+}
+
 test "it says so when nothing helps" {
   tab = open_tab("/")
   tab.click("Amara")
