@@ -193,7 +193,16 @@ pub fn Question.set_record(edit self, record: Student) {
 
   claim @dropped
     == if old @dropped is some(course) and @student.is_taking(course) { old @dropped } else { none }
-  claim @exception == old @exception and @is_unaided()
+  claim @exception == old @exception
+
+  // Her choices stand for as long as they're about the same course and term, and are open to her.
+  claim if @dropped is not none and @student.term == old @student.term {
+    @allows_summer == old @allows_summer and every course: Course {
+      @added.has(course) == (old @added.has(course) and @student.can_join(course))
+    }
+  } else {
+    @is_unaided()
+  }
 
   var student = copy record
   for course, status in @student.courses {
