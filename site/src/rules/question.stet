@@ -210,5 +210,10 @@ pub fn Question.set_record(edit self, record: Student) {
   }
 
   dropped = if @dropped is some(course) and student.is_taking(course) { @dropped } else { none }
-  self = Question { student, dropped, exception: @exception }
+  if dropped is some(_) and student.term == @student.term {
+    @added = @added.filter(course => student.can_join(course))
+    @student = student
+  } else {
+    self = Question { student, dropped, exception: @exception }
+  }
 }

@@ -63,7 +63,7 @@ test "canceling leaves the record as it was, and saving a longer stay changes th
   expect tab.value("Last day of your permitted stay") == "2029-05-31"
   tab.type("Last day of your permitted stay", "2030-05-14")
   tab.click("Save record")
-  expect tab.texts(css(".verdict .figure")) == ["9 of 12 needed", "14 May 2030", "0 days to spare"]
+  expect tab.texts(css(".verdict .figure")) == ["12 of 12 needed", "14 May 2030", "0 days to spare"]
 }
 
 test "a record that contradicts her classes gets no answer, and says why" {
