@@ -49,6 +49,21 @@ test "nothing calls her full time while that waits for an instructor's consent" 
   expect tab.has_text(css("tbody"), "ARTH 110 World Art, CS 295 Web Studio (if approved)")
 }
 
+test "nothing says that she graduates in time while that waits for an instructor's consent" {
+  tab = open_tab("/")
+  tab.click("Noor")
+  tab.click("Remove Choir")
+  expect tab.has_text(css(".because"), "You'd graduate after your permitted stay ends.")
+
+  // Its four credits take her from 119 to 123.
+  tab.click("Add Directed Research")
+  expect tab.has_text(css(".because"), "With consent, graduation fits your permitted stay.")
+  expect tab.has_text(
+    css(".later-terms > p"),
+    "You'd still graduate in Spring 2027. That assumes you get consent to join Directed Research.",
+  )
+}
+
 test "a replacement that would pass the term's limit can't be ticked" {
   tab = open_tab("/")
   tab.click("Add Directed Research")
