@@ -5,14 +5,16 @@ import ./college/catalog { Course, Credits }
 import ./helpers { some_question }
 import ./rules/answer { Answer, answer }
 import ./rules/load { credits_text }
+import ./rules/plan { slot_for }
+import ./rules/question { Question }
+import ./rules/student { OtherCredits }
 import ./saved { Saved }
 import ./words { date_text }
 
 with test_tabs
 
-// Opens the page on a generated question, and returns the answer that it should show.
-fn open_question(seed: u32) -> (BrowserTab, Answer) {
-  question = some_question(seed)
+// Opens the page on a question, and returns the answer that it should show.
+fn open_question(question: Question) -> (BrowserTab, Answer) {
   var saved = Saved()
   _ = saved.restore(:you, question)
   tab = open_blank_tab()
@@ -23,7 +25,7 @@ fn open_question(seed: u32) -> (BrowserTab, Answer) {
 
 test "the verdict, the figures and the steps are the answer's" (seed: u32) {
   set_time_limit(120s)
-  (tab, found) = open_question(seed)
+  (tab, found) = open_question(some_question(seed))
   student = found.question.student
   graduation = found.plan.last_term().last_day()
   is_late = graduation > student.stay_ends
@@ -50,7 +52,7 @@ test "the verdict, the figures and the steps are the answer's" (seed: u32) {
 
 test "the map and the table have each course of the plan in its term" (seed: u32) {
   set_time_limit(120s)
-  (tab, found) = open_question(seed)
+  (tab, found) = open_question(some_question(seed))
   terms = [(found.plan.start.term, found.classes.map(class => class.course))]
     + found.plan.terms.map(planned => (planned.term, planned.courses))
   expect tab.count(css("button.course")) == terms.sum(((_, courses)) => courses.size)
@@ -66,7 +68,7 @@ test "the map and the table have each course of the plan in its term" (seed: u32
 
 test "nothing shows a consent as given while she's waiting for it" (seed: u32) {
   set_time_limit(120s)
-  (tab, found) = open_question(seed)
+  (tab, found) = open_question(some_question(seed))
   unsure = found.question.awaiting_consent()
   is_sure = found.question.is_surely_full_time()
   expect tab.has_text(css(".because"), "You'd still be a full-time student.") == is_sure
@@ -80,4 +82,34 @@ test "nothing shows a consent as given while she's waiting for it" (seed: u32) {
     expect tab.has_text(css("tbody"), "{course.label()} (if approved)") == unsure.has(course)
     expect tab.has_text(css("blockquote"), "consent to join {course.label()}") == unsure.has(course)
   }
+}
+
+// She needs every credit of her plan, some of which wait for consent, and has no day to spare.
+fn resting_on_consent(seed: u32) -> Question? {
+  var question = some_question(seed)
+  question.added = [:res_299]
+  found = try answer(question)
+  if question.awaiting_consent().is_empty() { return none }
+
+  room = found.plan.terms.sum(planned => slot_for(planned.term).limit)
+  spare = found.plan.start.credits + room - 120
+  question.student.other_credits = try OtherCredits.of(question.student.other_credits - spare)
+  question.student.stay_ends = found.plan.last_term().last_day()
+  question
+}
+
+test "a graduation that a refusal would delay is never given without the consent" (seed: u32) {
+  set_time_limit(120s)
+  question = resting_on_consent(seed) else return
+  (tab, found) = open_question(question)
+  refused = answer(Question { ..question, added: [] }) else panic("it has an answer with fewer")
+
+  // A summer can make up the credits.
+  if refused.plan.last_term() == found.plan.last_term() { return }
+
+  // The verdict's first sentence is about this term, so a consent that's named there won't do.
+  (_, about_graduation) = tab.texts(css(".because"))[0].cut('.')
+  others =
+    tab.texts(css(".verdict .proviso, .later-terms > p:first-of-type, .option.summer, blockquote"))
+  for text in [Text(about_graduation else "")] + others { expect text.contains("consent") }
 }
