@@ -5,7 +5,7 @@ import ../rules/answer { Answer, fits_stay }
 import ../rules/load { credits_text }
 import ../rules/plan { Plan }
 import ../rules/ripple { Delay, Ripple, ripple }
-import ../words { and_list, when_it_runs }
+import ../words { and_list, titles, when_it_runs }
 import ./replanned { PrintedPlan, Replanned }
 
 pub view LaterTerms(answer: Answer, kept: Plan) {
@@ -48,6 +48,11 @@ fn summary(answer: Answer, kept: Plan, spread: Ripple) -> Text {
     )
   } else {
     sentences.push("Graduation moves from {was.label()} to {now.label()}.")
+  }
+
+  unsure = answer.question.awaiting_consent()
+  if not unsure.is_empty() {
+    sentences.push("That assumes you get consent to join {titles(unsure)}.")
   }
 
   if not fits_stay(kept, answer.question.student.stay_ends) {

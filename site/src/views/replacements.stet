@@ -84,7 +84,8 @@ view Summer(answer: Answer) {
       <span>
         <b>"Study in {summer.term.label()}"</b>
         <small class="effect">
-          "Take {summer_load(summer)} in the summer, and graduate in {@sooner.last_term().label()}."
+          "Take {summer_load(summer)} in the summer, and graduate in {@sooner.last_term().label()}"
+          if answer.question.awaiting_consent().is_empty() { "." } else { ", with consent." }
         </small>
       </span>
     </label>

@@ -67,10 +67,12 @@ fn because(answer: Answer) -> Text {
     :barred(_) => "You'd be under full time, and the exception that you chose doesn't cover it."
   }
 
-  if fits_stay(answer.plan, answer.question.student.stay_ends) {
+  if not fits_stay(answer.plan, answer.question.student.stay_ends) {
+    "{this_term} You'd graduate after your permitted stay ends."
+  } else if answer.question.awaiting_consent().is_empty() {
     "{this_term} Graduation fits your permitted stay."
   } else {
-    "{this_term} You'd graduate after your permitted stay ends."
+    "{this_term} With consent, graduation fits your permitted stay."
   }
 }
 
