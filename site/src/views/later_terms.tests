@@ -43,3 +43,19 @@ test "an elective has no chain, but its credits can still cost a term" {
   tab.click("Remove Choir")
   expect story(tab).ends_with("so graduation moves from Spring 2027 to Fall 2027.")
 }
+
+test "a summer that would help her either way isn't put down to the drop" {
+  tab = open_tab("/")
+  tab.click("Sofia")
+  tab.click("Edit record")
+  tab.type("Credits earned outside this catalog", "31")
+  tab.type("Last day of your permitted stay", "2028-12-31")
+  tab.click("Save record")
+
+  // She needs 55 more credits with Ethics and 58 without. Three terms hold 54, and a summer 4.5.
+  tab.click("Try it")
+  expect tab.texts(css(".verdict h2")) == ["Yes, you can drop Ethics if you study in Summer 2027."]
+  expect story(tab).ends_with("You'd still graduate in Fall 2028.")
+  expect tab.texts(css(".verdict dd"))[2..4]
+    == ["17 December 2028", "The same if you keep it and study in Summer 2027"]
+}
