@@ -3,7 +3,6 @@ import icons { Icon }
 import widgets/toasts
 import widgets/tooltips
 import ./rules/answer { Answer }
-import ./rules/plan { Plan }
 import ./saved { Saved }
 import ./session
 import ./views/handbook { Handbook }
@@ -39,7 +38,7 @@ view Page() {
     <div class="questions"><Questions/></div>
     <div class="findings" id="answer">
       if session.answer is some(answer) {
-        <Findings answer={answer} kept={session.kept_plan}/>
+        <Findings answer={answer}/>
       } else {
         <NoAnswer question={session.asked}/>
       }
@@ -75,10 +74,12 @@ view TopBar() {
   if @is_reading { <Handbook on.close={@is_reading = false}/> }
 }
 
-view Findings(answer: Answer, kept: Plan) {
-  <VerdictCard answer={answer} kept={kept}/>
+view Findings(answer: Answer) {
+  live kept = answer.plan_if_kept()
+
+  <VerdictCard answer={answer} kept={@kept}/>
   <ThisTerm answer={answer}/>
-  <LaterTerms answer={answer} kept={kept}/>
-  <Replacements answer={answer} kept={kept}/>
+  <LaterTerms answer={answer} kept={@kept}/>
+  <Replacements answer={answer} kept={@kept}/>
   <NextSteps answer={answer}/>
 }

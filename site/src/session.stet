@@ -6,7 +6,6 @@ import ./college/catalog { Course }
 import ./people { Person }
 import ./rules/answer as answers
 import ./rules/exceptions { Exception }
-import ./rules/plan { replan }
 import ./rules/question { Question }
 import ./rules/student { Amendment, Status }
 import ./saved { Saved }
@@ -18,9 +17,6 @@ pub live asked = @store.value.question_of(@person)
 pub live has_own_record = @store.value.has_question(:you)
 pub live student = @asked.student
 pub live answer = answers.answer(@asked)
-
-// The plan that she'd have if she dropped nothing.
-pub live kept_plan = replan(@student.standing_after(@student.taking()), none)
 
 fn change(make_change: pure fn(edit Question)) {
   who = @person

@@ -86,6 +86,18 @@ pub proof fn a_yes_is_safe(found: Answer) {
   prove found.question.awaiting_consent().is_empty()
 }
 
+// The plan that she'd have if she dropped nothing, to compare with the answer's.
+pub fn Answer.plan_if_kept(self) -> Plan {
+  claim result.start == @question.student.standing_after(@question.student.taking())
+
+  // The comparison is fair: this plan may use a summer just when the answer's does.
+  claim cannot_finish_before(result.last_term().number(), result.start, none)
+  claim if @plan.summer() is none { result.summer() is none } else { beats_every_summer(result) }
+
+  student = @question.student
+  soonest_plan(student.standing_after(student.taking()), false)
+}
+
 spec fn has_grounds(found: Answer, grounds: Exception) -> Bool {
   grounds.covers(found.classes, found.question.student.is_first_term, found.plan.terms.is_empty())
 }

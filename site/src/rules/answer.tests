@@ -1,6 +1,6 @@
 import ../college/examples { amara, mei, noor, sofia }
 import ../college/majors { Major }
-import ../helpers { Pick, some_student }
+import ../helpers { Pick, some_question, some_student }
 import ./plan { replan }
 import ./student { Student }
 
@@ -120,4 +120,9 @@ test "any class of any student gets an answer, and dropping it never hastens gra
     expect (found.enrollment is :enough) == (in_person + min(online, 30) >= 120)
     expect found.plan.start.credits.units == student.earned().units + in_person + online
   }
+}
+
+test "dropping a course and adding none never looks quicker than keeping it" (seed: u32) {
+  found = answer(Question { ..some_question(seed), added: [] }) else panic("no answer")
+  expect found.plan.last_term().number() >= found.plan_if_kept().last_term().number()
 }

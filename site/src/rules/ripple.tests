@@ -1,7 +1,6 @@
 import ../college/majors { required_courses }
 import ../helpers { some_question }
 import ./answer { answer }
-import ./plan { replan }
 
 test "every course that moves later is listed once, and the chain follows prerequisites" (
   seed: u32,
@@ -9,7 +8,7 @@ test "every course that moves later is listed once, and the chain follows prereq
   question = some_question(seed)
   student = question.student
   found = answer(question) else panic("a generated question has an answer")
-  kept = replan(student.standing_after(student.taking()), none)
+  kept = found.plan_if_kept()
   Ripple { chain, others } = ripple(found.dropped, kept, found.plan)
 
   var moved = List<Delay>()

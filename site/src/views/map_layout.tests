@@ -1,6 +1,5 @@
 import ../helpers { some_question }
 import ../rules/answer { answer }
-import ../rules/plan { replan }
 
 test "no card hides another, and the line falls after the last term within her stay" (
   seed: u32,
@@ -9,7 +8,7 @@ test "no card hides another, and the line falls after the last term within her s
   question = some_question(seed)
   student = question.student
   found = answer(question) else panic("a generated question has an answer")
-  map = layout(found, replan(student.standing_after(student.taking()), none), is_dropped)
+  map = layout(found, found.plan_if_kept(), is_dropped)
 
   var places = map.cards.map(card => (card.column, card.row))
   if is_dropped { places.push((0, 0)) }  // This is the gap that the dropped course leaves.
