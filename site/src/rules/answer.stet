@@ -95,7 +95,7 @@ pub fn Answer.plan_if_kept(self) -> Plan {
   claim if @plan.summer() is none { result.summer() is none } else { beats_every_summer(result) }
 
   student = @question.student
-  soonest_plan(student.standing_after(student.taking()), false)
+  soonest_plan(student.standing_after(student.taking()), @plan.summer() is not none)
 }
 
 spec fn has_grounds(found: Answer, grounds: Exception) -> Bool {

@@ -100,6 +100,7 @@ view Figures(answer: Answer, kept: Plan) {
       <dd>
         if graduation == kept_graduation { "The same" } else { {date_text(kept_graduation)} }
         " if you keep it"
+        if kept.summer() is some(summer) { " and study in {summer.term.label()}" }
       </dd>
     </div>
     <div class.fails={spare_days < 0}>
