@@ -59,3 +59,14 @@ test "a summer that would help her either way isn't put down to the drop" {
   expect tab.texts(css(".verdict dd"))[2..4]
     == ["17 December 2028", "The same if you keep it and study in Summer 2027"]
 }
+
+test "a course that moves only to even out her terms isn't said to wait for the dropped one" {
+  tab = open_tab("/")
+  tab.click("Amara")
+  tab.click("Drop Academic Writing")
+
+  // She'd retake it in Fall 2028, which is still in time for Ethics in Spring 2029.
+  expect tab.texts(css(".chain b")) == ["Academic Writing", "Research Writing"]
+  expect tab.texts(css(".chain ins")) == ["Fall 2028", "Spring 2029"]
+  expect tab.texts(css(".others")) == ["The new plan also moves Ethics to Fall 2029."]
+}
