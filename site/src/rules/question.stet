@@ -210,7 +210,7 @@ pub fn Question.set_record(edit self, record: Student) {
   }
 
   dropped = if @dropped is some(course) and student.is_taking(course) { @dropped } else { none }
-  if dropped is some(_) and student.term == @student.term {
+  if dropped is not none and student.term == @student.term {
     @added = @added.filter(course => student.can_join(course))
     @student = student
   } else {
