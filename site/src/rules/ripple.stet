@@ -5,7 +5,7 @@ import ./plan { Plan }
 
 pub data Delay { key course: Course, from: Term, to: Term }
 
-// `chain` starts with the dropped course, and each course in it is a prerequisite of the next. It's
+// `chain` starts with the dropped course, and each course in it holds up the next. It's
 // empty if the degree doesn't require that course. `others` has the rest of the delays.
 pub data Ripple { chain: List<Delay>, others: List<Delay> }
 
@@ -48,6 +48,7 @@ fn longest_chain(first: Delay, all: [Delay]) -> List<Delay> {
 
   chains = all
     .filter(delay => prerequisites(delay.course).has(first.course))
+    .filter(delay => delay.from.number() <= first.to.number())
     .map(delay => longest_chain(delay, all))
   [first] + (chains.max_by(chain => (chain[chain.size - 1].to.number(), chain.size)) else [])
 }
