@@ -262,3 +262,10 @@ test "saying that it's her first term opens the first-term exception" {
   tab.click("Save record")
   expect tab.texts(css(".verdict h2")) == ["Don't drop Statistics until you have 1 approval."]
 }
+
+test "the field for other courses keeps its name, whatever is chosen in it" {
+  tab = open_tab("/")
+  tab.click("Edit record")
+  change(tab, :other_pass)
+  expect tab.name_of(css("dialog [role=combobox]")) == "Other catalog courses that you've passed"
+}
