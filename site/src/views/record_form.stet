@@ -104,9 +104,10 @@ view PassedCourses(required: [Course], edit passed: List<Course>) {
       }
     </div>
   </fieldset>
-  <label>
-    "Other catalog courses that you've passed"
+  <div class="other-courses">
+    <label for="other-courses">"Other catalog courses that you've passed"</label>
     <MultiSelect
+      id="other-courses"
       chosen={@passed.filter(course => @others.has(course)).map(option_for)}
       options={@others
         .filter(course => text_search.contains(course.label(), @typed))
@@ -114,7 +115,7 @@ view PassedCourses(required: [Course], edit passed: List<Course>) {
       on.search={@typed = value}
       on.change={set_others(value)}
     />
-  </label>
+  </div>
 }
 
 fn option_for(course: Course) -> Option { Option { value: course.name, label: course.label() } }
