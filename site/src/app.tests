@@ -96,6 +96,16 @@ test "each control changes the student who's showing, and no other" {
   }
 }
 
+test "a control changes the student who's showing, even if another tab has turned to another" {
+  tab = open_tab("/")
+  tab.store(:local, "can-i-drop", `{"person":"noor","questions":[]}`, is_heard: false)
+  tab.click("Illness or injury")
+  tab.click("Noor")
+  expect tab.is_checked("None of these")
+  tab.click("Mei")
+  expect tab.is_checked("Illness or injury")
+}
+
 test "Undo puts back the student who was reset, even after she has turned to another" {
   (tab, other) = (open_tab("/"), open_tab("/"))
   tab.click("Drop World Art")

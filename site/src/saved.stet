@@ -2,7 +2,7 @@
 import json { Json }
 import ./people { Person, first_question }
 import ./rules/question { Question }
-import ./rules/student { Amendment }
+import ./rules/student { Amendment, look_alike }
 
 // The fields are private, so every handler has to make its change through these methods.
 pub type Saved { pub readonly person: Person = :mei, questions: Map<Person, Question> = Map() }
@@ -37,6 +37,8 @@ pub fn Saved.new() -> Saved { Saved {} }
 pub fn Saved.has_question(self, who: Person) -> Bool { @questions.has(who) }
 
 pub fn Saved.question_of(self, who: Person) -> Question {
+  claim if @questions.get(who) is some(question) { identical(result, question) }
+
   @questions.get(who) else first_question(who)
 }
 
@@ -59,6 +61,10 @@ pub fn Saved.change(edit self, who: Person, make_change: pure fn(edit Question))
 
 pub fn Saved.set_record(edit self, who: Person, form: Amendment) {
   claim keeps_others(who, old self, self) and @person == who
+  claim look_alike(
+    @question_of(who).student,
+    if old @knows(who) { (old @question_of(who)).student.amended(form) } else { form.entered },
+  )
 
   record = if @knows(who) { @question_of(who).student.amended(form) } else { copy form.entered }
   @questions.get_or_insert(who, first_question(who)).set_record(record)

@@ -95,7 +95,13 @@ pub spec fn are_too_few(start: Standing, slots: [Slot]) -> Bool {
     or every rival: Rival { not rival.works(still_needed(start), start.passed, slots) }
 }
 
-pub fn slot_for(term: Term) -> Slot { Slot { term, limit: most_credits(term) } }
+pub fn slot_for(term: Term) -> Slot {
+  // "As soon as possible" is measured in these, so a lower limit would weaken those claims unseen.
+  claim result.term == term
+  claim result.limit == if term.season == :summer { summer_limit } else { term_limit }
+
+  Slot { term, limit: most_credits(term) }
+}
 
 // `summer` is the one summer session that she's willing to attend, if there is one.
 pub fn replan(start: Standing, summer: Term?) -> Plan {

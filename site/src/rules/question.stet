@@ -176,6 +176,7 @@ pub fn Question.with_replacement(take self, course: Course, is_added: Bool) -> Q
 pub fn Question.adopting(take self, suggestion: Question) -> Question {
   claim identical(result.student, old @student)
   claim result.dropped == old @dropped and result.exception == old @exception
+  claim result.added == suggestion.added and result.allows_summer == suggestion.allows_summer
 
   Question { ..self, added: suggestion.added, allows_summer: suggestion.allows_summer }
 }

@@ -24,6 +24,8 @@ pub fn schedule(needed: [Course], passed: [Course], slots: [Slot]) -> List<List<
   claim if result is some(loads) { is_allowed(loads, passed, slots) }
   claim if result is some(loads) { is_permutation(loads.flat_map(load => load), needed) }
 
+  claim terminates
+
   // It gives up only if there's no way at all.
   claim if result is none {
     every rival: Rival { not rival.works(needed, passed, slots) }
