@@ -5,8 +5,8 @@ import ./plan { Plan }
 
 pub data Delay { key course: Course, from: Term, to: Term }
 
-// `chain` starts with the dropped course, and each course in it holds up the next. It's
-// empty if the degree doesn't require that course. `others` has the rest of the delays.
+// `chain` starts with the dropped course, and each course in it holds up the next. It's empty if
+// the degree doesn't require that course. `others` has the rest of the delays.
 pub data Ripple { chain: List<Delay>, others: List<Delay> }
 
 // No course after the first could have stayed where it was, since it needs the one before it, and

@@ -23,7 +23,6 @@ pub spec fn is_allowed(loads: [List<Course>], passed: [Course], slots: [Slot]) -
 pub fn schedule(needed: [Course], passed: [Course], slots: [Slot]) -> List<List<Course>>? {
   claim if result is some(loads) { is_allowed(loads, passed, slots) }
   claim if result is some(loads) { is_permutation(loads.flat_map(load => load), needed) }
-
   claim terminates
 
   // It gives up only if there's no way at all.
