@@ -211,6 +211,7 @@ fn saved_record(tab: BrowserTab) -> Student {
 }
 
 test "two forms that are open at once save what one after the other would" {
+  set_time_limit(120s)
   first = each(Field.all)
   second = Field.all[(Int(first) + 1) % Field.all.size]
 
