@@ -1,26 +1,19 @@
 // Gives the page generated questions, and checks that what it says is what the rules answered.
-import json
-import test_tabs { BrowserTab, css, open_blank_tab }
+import test_tabs { BrowserTab, css }
 import ./college/catalog { Course, Credits }
-import ./helpers { some_question }
+import ./helpers { open_on, some_question }
 import ./rules/answer { Answer, answer }
 import ./rules/load { credits_text }
 import ./rules/plan { slot_for }
 import ./rules/question { Question }
 import ./rules/student { OtherCredits }
-import ./saved { Saved }
 import ./words { date_text }
 
 with test_tabs
 
 // Opens the page on a question, and returns the answer that it should show.
 fn open_question(question: Question) -> (BrowserTab, Answer) {
-  var saved = Saved()
-  _ = saved.restore(:you, question)
-  tab = open_blank_tab()
-  tab.store(:local, "can-i-drop", json.encode(saved))
-  tab.visit("/")
-  (tab, answer(question) else panic("a generated question has an answer"))
+  (open_on(question), answer(question) else panic("a generated question has an answer"))
 }
 
 test "the verdict, the figures and the steps are the answer's" (seed: u32) {

@@ -1,5 +1,7 @@
 // Builds students and questions for tests that generate their inputs.
+import json
 import random
+import test_tabs { BrowserTab, open_blank_tab }
 import ./college/calendar { Term }
 import ./college/catalog { Course, Credits, prerequisites }
 import ./college/examples { mei }
@@ -9,6 +11,7 @@ import ./rules/load { total_credits }
 import ./rules/plan { replan }
 import ./rules/question { Question }
 import ./rules/student { Student }
+import ./saved { Saved }
 
 pub type Pick = Int where 0 <= it < 1000
 
@@ -69,4 +72,14 @@ pub fn some_question(seed: u32) -> Question {
   }
 
   question
+}
+
+// Opens the page with this as her own question.
+pub fn open_on(question: Question) -> BrowserTab {
+  var saved = Saved()
+  _ = saved.restore(:you, question)
+  tab = open_blank_tab()
+  tab.store(:local, "can-i-drop", json.encode(saved))
+  tab.visit("/")
+  tab
 }

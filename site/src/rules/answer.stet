@@ -26,6 +26,12 @@ pub type Answer {
 }
   claim @question.dropped == @dropped and @classes == @question.classes_after()
   claim @plan.start == @question.student.standing_after(@question.courses_after())
+  // No figure rests on a section that she didn't state, whether she keeps the course or drops it.
+  claim every course: Course {
+    if @question.student.is_taking(course) or @question.replacements().has(course) {
+      @question.student.has_known_section(course)
+    }
+  }
   // Each course counts once toward her degree, and this term is within its limit.
   claim @plan.start.passed.all_distinct(course => course)
   claim @plan.start.credits

@@ -13,7 +13,8 @@ pub type Year = Int where 2000 <= it <= 2099, "Give a year from 2000 to 2099."
 pub type OtherCredits = Credits
   where 0 <= it <= 150 and it.units % 5 == 0, "Give whole or half credits, from 0 to 150."
 
-pub type Status = passed | in_person | online
+// A class is `listed` while she has said only that she's taking it.
+pub type Status = passed | listed | in_person | online
 pub Status is Json
 
 // A course has just one status, so it can't be counted twice, or be both passed and in progress.
@@ -71,7 +72,12 @@ pub fn Student.class_in(self, course: Course) -> Class {
 pub fn Student.is_taking(self, course: Course) -> Bool {
   claim result == (@courses.has(course) and @courses.get(course) != :passed)
 
-  @courses.get(course) is some(:in_person | :online)
+  @courses.get(course) is some(:listed | :in_person | :online)
+}
+
+// She has said which section she's in, or there's only one.
+pub spec fn Student.has_known_section(self, course: Course) -> Bool {
+  course.sections != :either or @courses.get(course) is some(:in_person | :online)
 }
 
 pub fn Student.earned(self) -> Credits {

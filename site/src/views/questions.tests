@@ -1,4 +1,10 @@
 import test_tabs { BrowserTab, css, open_tab }
+import ../college/calendar { Season, Term }
+import ../college/catalog { prerequisites }
+import ../college/examples { mei }
+import ../helpers { open_on }
+import ../rules/question { Question }
+import ../rules/student { Status, Student }
 
 with test_tabs
 
@@ -33,4 +39,25 @@ test "there's no answer until she says which section a newly listed class is" {
   expect outcome(tab) == ["Yes", "14 of 12 needed"]
   tab.click("Ethics is online")
   expect outcome(tab) == ["No", "11 of 12 needed"]
+}
+
+// Opens the page on a student who is in Choir, might drop it, and is ready for this course.
+fn ready_for(course: Course) -> BrowserTab {
+  season = if course.runs_in(:spring) { Season.spring } else { :fall }
+  var courses = Map.of(prerequisites(course), earlier => (earlier, Status.passed))
+  courses[:mus_105] = :in_person
+  student = Student { ..mei(), term: Term { year: 2027, season }, courses }
+  open_on(Question { student, dropped: :mus_105 })
+}
+
+test "listing a course holds back the answer just when there's something to ask about it" {
+  set_time_limit(120s)
+  course = each(Course.all.filter(other => other != :mus_105))
+  tab = ready_for(course)
+  list_class(tab, course.label())
+  expect tab.is_visible("Remove {course.title}")
+
+  is_asked = course.sections == :either
+  expect tab.is_visible(css(any_answer)) == not is_asked
+  expect waiting_for(tab) == if is_asked { [course.title] } else { [] }
 }
