@@ -35,7 +35,7 @@ test "an exception turns a no into something to ask for, and never into a yes" {
 
 test "a class counts once it's in person" {
   tab = open_tab("/")
-  tab.click("World Art is online")
+  tab.click("World Art is in person")
   expect tab.texts(css(".verdict .figure"))[0] == "12 of 12 needed"
 }
 
@@ -152,6 +152,7 @@ test "a question that was saved by the first version of the page is still read" 
   tab.reload()
   expect tab.texts(css(".verdict h2"))
     == ["Yes, you can drop Algorithms if you add Public Speaking and study in Summer 2027."]
+  expect tab.is_checked("Statistics is in person") and tab.is_checked("Databases is online")
 }
 
 test "saved text that can't be read gives way to the first example" {

@@ -31,7 +31,7 @@ pub fn claim_exception(grounds: Exception?) {
   change((edit question) => question.exception = grounds)
 }
 
-// Enrolls her in a course, or moves her to its other section.
+// Lists a class, or records what she says about it.
 pub fn enroll(course: Course, status: Status) {
   change((edit question) => question.enroll(course, status))
 }

@@ -131,6 +131,9 @@ pub table late_start(course: Course) -> LateStart? {
   else                => none
 }
 
+// A replacement is chosen with one tick, so it can't have two sections to choose between.
+claim every course: Course { late_start(course) is none or course.sections != :either }
+
 pub table is_in_season(offering: Offering, season: Season) -> Bool {
   :fall or :fall_spring                     | :fall   => true
   :spring or :spring_summer or :fall_spring | :spring => true

@@ -133,17 +133,20 @@ pub fn fits_stay(plan: Plan, stay_ends: time.Date) -> Bool {
   plan.last_term().last_day() <= stay_ends
 }
 
-// There's no answer until she has chosen one of her classes, and her record makes sense.
+// There's no answer until she has chosen one of her classes, has said all that's asked about each
+// of them, and has a record that makes sense.
 pub fn answer(question: Question) -> Answer? {
   claim if result is some(found) { identical(found.question, question) }
   claim (result is not none)
     == (question.dropped is some(course)
       and question.student.is_taking(course)
+      and question.student.unsettled().is_empty()
       and question.problems().is_empty())
 
   student = question.student
   dropped = try question.dropped
   if not student.is_taking(dropped) or not question.problems().is_empty() { return none }
+  if not student.unsettled().is_empty() { return none }
 
   classes = question.classes_after()
   finished = question.courses_after()

@@ -33,6 +33,9 @@ pub Student is Json
 // Something that the college wouldn't have let her enroll in, so the record must be mistaken.
 pub type Problem = not_running(Course) | lacks_prerequisite(Course, Course) | over_limit(Credits)
 
+// What she has yet to say about a class that she has listed.
+pub type Unknown = section
+
 pub fn Student.passed(self) -> List<Course> {
   claim every course: Course { result.has(course) == (@courses.get(course) == :passed) }
   claim result.all_distinct(course => course)
@@ -78,6 +81,25 @@ pub fn Student.is_taking(self, course: Course) -> Bool {
 // She has said which section she's in, or there's only one.
 pub spec fn Student.has_known_section(self, course: Course) -> Bool {
   course.sections != :either or @courses.get(course) is some(:in_person | :online)
+}
+
+pub fn Student.unknown_about(self, course: Course) -> Unknown? {
+  claim (result is none) == @has_known_section(course)
+
+  if course.sections == :either and @courses.get(course) is not some(:in_person | :online) {
+    return :section
+  }
+
+  none
+}
+
+// The classes that an answer has to wait for.
+pub fn Student.unsettled(self) -> List<Course> {
+  claim every course: Course {
+    result.has(course) == (@is_taking(course) and not @has_known_section(course))
+  }
+
+  @taking().filter(course => @unknown_about(course) is not none)
 }
 
 pub fn Student.earned(self) -> Credits {

@@ -2,10 +2,11 @@
 import ../college/policy { term_limit }
 import ../rules/load { credits_text }
 import ../rules/question { Question }
-import ../rules/student { Problem }
+import ../rules/student { Problem, Unknown }
 
 pub view NoAnswer(question: Question) {
   problems = question.problems()
+  unsettled = question.student.unsettled()
 
   <section class="panel no-answer" role="status">
     if not problems.is_empty() {
@@ -21,12 +22,24 @@ pub view NoAnswer(question: Question) {
       <p>
         "Add every course that you're taking under question 1, including the one that you might drop."
       </p>
-    } else {
+    } else if unsettled.is_empty() {
       <h2>"Which course might you drop?"</h2>
       <p>"When all of your courses are listed, choose one under question 2."</p>
     }
+    if not unsettled.is_empty() {
+      <h2>"The answer is waiting for {unsettled.size.with_noun("class", "classes")}"</h2>
+      <p>"A guess could mislead you, so please answer under question 1."</p>
+      <ul class="waiting">
+        for course in unsettled {
+          unknown = question.student.unknown_about(course) else continue
+          <li><b>{course.title}</b> ": {what_to_ask(unknown)}"</li>
+        }
+      </ul>
+    }
   </section>
 }
+
+table what_to_ask(unknown: Unknown) -> Str { :section => "are you taking it in person or online?" }
 
 fn explain(problem: Problem, question: Question) -> Text {
   match problem {

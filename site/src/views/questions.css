@@ -20,9 +20,11 @@ h2 .number {
 .classes { margin: 0 0 0.5rem; padding: 0; list-style: none; outline: none; }
 .classes li { display: flex; align-items: center; gap: 0.5rem; padding: 0.25rem 0; }
 .classes li + li { border-top: 1px solid var(--border); }
-.online { display: flex; align-items: center; gap: 0.35rem; font-weight: 400; }
-.online input { margin: 0; }
-.online, .fixed { color: var(--muted-foreground); font-size: 0.8rem; }
+.classes .unsettled { margin-inline: -0.4rem; padding-inline: 0.4rem; background: color-mix(in oklab, var(--caution) 12%, transparent); }
+.name .ask { color: var(--caution); font-size: 0.85rem; font-weight: 600; }
+.sections label { display: flex; align-items: center; gap: 0.35rem; min-height: 24px; font: inherit; }
+.sections input { margin: 0; }
+.sections, .fixed { color: var(--muted-foreground); font-size: 0.8rem; }
 section :global(input[role="combobox"]) { width: 100%; }
 
 .choice {

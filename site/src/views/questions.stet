@@ -7,6 +7,7 @@ import ../college/policy { term_limit }
 import ../rules/answer { answer }
 import ../rules/exceptions { Exception }
 import ../rules/load { Class, credits_text, total_credits }
+import ../rules/student { Status }
 import ../session
 import ../words { short_answer }
 
@@ -32,21 +33,18 @@ pub view Questions() {
 
 view ClassRow(class: Class) {
   live course = class.course
+  live unknown = session.student.unknown_about(@course)
 
-  <li>
+  <li class.unsettled={@unknown is not none}>
     <span class="name">
       {@course.title} <small>"{@course.code} · {credits_text(@course.credits)} cr"</small>
+      if @unknown == :section { <small class="ask">"In person or online?"</small> }
     </span>
     if @course.sections == :either {
-      <label class="online">
-        <input
-          type="checkbox"
-          aria-label="{@course.title} is online"
-          checked={class.is_online}
-          on.change={session.enroll(@course, if checked { :online } else { :in_person })}
-        />
-        "Online"
-      </label>
+      <div class="sections" role="radiogroup" aria-label="Your section of {@course.title}">
+        <SectionChoice course={@course} status={:in_person} label="In person"/>
+        <SectionChoice course={@course} status={:online} label="Online"/>
+      </div>
     } else {
       <small class="fixed">
         if class.is_online { "Online" } else { "In person" }
@@ -60,6 +58,19 @@ view ClassRow(class: Class) {
       <Icon name={icons.x}/>
     </button>
   </li>
+}
+
+view SectionChoice(course: Course, status: Status, label: Str) {
+  <label>
+    <input
+      type="radio"
+      name="section-{course.name}"
+      aria-label="{course.title} is {label.lower_ascii()}"
+      checked={session.student.courses.get(course) == status}
+      on.change={session.enroll(course, status)}
+    />
+    {label}
+  </label>
 }
 
 view AddCourse() {
@@ -79,7 +90,7 @@ view AddCourse() {
     no_options="No such course is open to you this term. Check your record's passed courses."
     on.input={@typed = value}
     on.pick={
-      session.enroll(value, :in_person)
+      session.enroll(value, :listed)
       @typed = ""
     }
   >

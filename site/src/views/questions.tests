@@ -41,6 +41,30 @@ test "there's no answer until she says which section a newly listed class is" {
   expect outcome(tab) == ["No", "11 of 12 needed"]
 }
 
+test "the answer waits for the section of the class to drop too, and for hers alone" {
+  tab = open_tab("/")
+  tab.click("Remove Statistics")
+  list_class(tab, "statistics")
+  tab.click("Drop Statistics")
+  expect tab.count(css(any_answer)) == 0 and waiting_for(tab) == ["Statistics"]
+
+  tab.click("Sofia")
+  expect tab.is_checked("Statistics is in person") and outcome(tab) == ["Yes", "14 of 12 needed"]
+  tab.click("Mei")
+  expect not tab.is_checked("Statistics is in person") and waiting_for(tab) == ["Statistics"]
+}
+
+test "a class that it's waiting for is named even beside a problem in her record" {
+  tab = open_tab("/")
+  tab.click("Remove World Art")
+  list_class(tab, "ethics")
+  tab.click("Edit record")
+  tab.type("This term", "Fall")
+  tab.click("Save record")
+  expect tab.texts(css(".no-answer li"))
+    == ["Algorithms doesn't run in Fall 2027.", "Ethics: are you taking it in person or online?"]
+}
+
 // Opens the page on a student who is in Choir, might drop it, and is ready for this course.
 fn ready_for(course: Course) -> BrowserTab {
   season = if course.runs_in(:spring) { Season.spring } else { :fall }

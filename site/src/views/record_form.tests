@@ -30,6 +30,7 @@ test "she enters her own record and courses, and gets an answer" {
     tab.press("enter")
   }
 
+  tab.click("Statistics is in person")
   expect tab.is_visible("Which course might you drop?")
   tab.click("Drop Micro Theory")
 

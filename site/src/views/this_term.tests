@@ -16,7 +16,7 @@ test "the bars show which credits count, before and after" {
 
 test "twelve credits that count end exactly on the line" {
   tab = open_tab("/")
-  tab.click("World Art is online")
+  tab.click("World Art is in person")
   last = tab.bounding_box(css("[aria-label='Drop it'] li:last-child"))
   expect (last.x + last.width - tab.bounding_box(css(".minimum")).x).abs() < 1.0
 }
