@@ -65,6 +65,40 @@ test "a class that it's waiting for is named even beside a problem in her record
     == ["Algorithms doesn't run in Fall 2027.", "Ethics: are you taking it in person or online?"]
 }
 
+fn mei_listing_web_studio() -> BrowserTab {
+  tab = open_tab("/")
+  tab.click("Remove World Art")
+  list_class(tab, "web studio")
+  tab.click("Drop Research Writing")
+  tab
+}
+
+test "a listed course that needs consent is hers only once she says that she's enrolled" {
+  tab = mei_listing_web_studio()
+  expect tab.count(css(any_answer)) == 0 and waiting_for(tab) == ["Web Studio"]
+
+  tab.click("Yes, I'm enrolled in Web Studio")
+  expect outcome(tab) == ["Yes", "13 of 12 needed"]
+  for is_printing in [false, true] {
+    tab.set_printing(is_printing)
+    expect tab.texts(css(".verdict .premise"))
+      == ["This answer takes you as enrolled in Web Studio, as you said."]
+  }
+}
+
+test "if she isn't enrolled, it leaves her list and can be tried as a replacement" {
+  tab = mei_listing_web_studio()
+  tab.click("No, I'm not enrolled in Web Studio")
+  expect tab.count("Remove Web Studio") == 0 and outcome(tab) == ["No", "10 of 12 needed"]
+  expect tab.has_text(css(".turned-away"), "Web Studio is off your list")
+  expect tab.attribute("Possible replacements", "href") == "#replacements"
+
+  tab.click("Add Web Studio")
+  expect outcome(tab) == ["Ask first", "13 of 12 needed"]
+  expect tab.texts(css(".next-steps li:has(.pill) h3")) == ["Ask for consent to join Web Studio"]
+  expect tab.count(css(".premise, .turned-away p")) == 0
+}
+
 // Opens the page on a student who is in Choir, might drop it, and is ready for this course.
 fn ready_for(course: Course) -> BrowserTab {
   season = if course.runs_in(:spring) { Season.spring } else { :fall }
