@@ -32,6 +32,12 @@ pub type Answer {
       @question.student.has_known_section(course)
     }
   }
+  // Nor on a consent, unless she said that she's enrolled or is sent to ask for it.
+  claim every course: Course {
+    if @question.student.is_taking(course) or @question.replacements().has(course) {
+      @question.student.has_known_place(course) or @approvals.has(:consent(course))
+    }
+  }
   // Each course counts once toward her degree, and this term is within its limit.
   claim @plan.start.passed.all_distinct(course => course)
   claim @plan.start.credits

@@ -2,7 +2,7 @@
 import json { Json }
 import time
 import ../college/calendar { Term }
-import ../college/catalog { Course, Credits, prerequisites }
+import ../college/catalog { Course, Credits, late_start, prerequisites }
 import ../college/majors { Major }
 import ../college/policy { term_limit }
 import ./load { Class, total_credits }
@@ -13,8 +13,9 @@ pub type Year = Int where 2000 <= it <= 2099, "Give a year from 2000 to 2099."
 pub type OtherCredits = Credits
   where 0 <= it <= 150 and it.units % 5 == 0, "Give whole or half credits, from 0 to 150."
 
-// A class is `listed` while she has said only that she's taking it.
-pub type Status = passed | listed | in_person | online
+// A class is `listed` while she has said only that she's taking it. It's `admitted` if it needs
+// consent and she has said that she's already enrolled. Such a course has just one section.
+pub type Status = passed | listed | in_person | online | admitted
 pub Status is Json
 
 // A course has just one status, so it can't be counted twice, or be both passed and in progress.
@@ -75,12 +76,17 @@ pub fn Student.class_in(self, course: Course) -> Class {
 pub fn Student.is_taking(self, course: Course) -> Bool {
   claim result == (@courses.has(course) and @courses.get(course) != :passed)
 
-  @courses.get(course) is some(:listed | :in_person | :online)
+  @courses.get(course) is some(:listed | :in_person | :online | :admitted)
 }
 
 // She has said which section she's in, or there's only one.
 pub spec fn Student.has_known_section(self, course: Course) -> Bool {
   course.sections != :either or @courses.get(course) is some(:in_person | :online)
+}
+
+// She has said that she's already enrolled, or the course needs nobody's consent.
+pub spec fn Student.has_known_place(self, course: Course) -> Bool {
+  late_start(course) != :by_consent or @courses.get(course) == :admitted
 }
 
 pub fn Student.unknown_about(self, course: Course) -> Unknown? {

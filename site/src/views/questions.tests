@@ -1,6 +1,6 @@
 import test_tabs { BrowserTab, css, open_tab }
 import ../college/calendar { Season, Term }
-import ../college/catalog { prerequisites }
+import ../college/catalog { late_start, prerequisites }
 import ../college/examples { mei }
 import ../helpers { open_on }
 import ../rules/question { Question }
@@ -112,10 +112,10 @@ test "listing a course holds back the answer just when there's something to ask 
   set_time_limit(120s)
   course = each(Course.all.filter(other => other != :mus_105))
   tab = ready_for(course)
-  list_class(tab, course.label())
+  list_class(tab, course.code)
   expect tab.is_visible("Remove {course.title}")
 
-  is_asked = course.sections == :either
+  is_asked = course.sections == :either or late_start(course) == :by_consent
   expect tab.is_visible(css(any_answer)) == not is_asked
   expect waiting_for(tab) == if is_asked { [course.title] } else { [] }
 }
