@@ -155,6 +155,16 @@ test "a question that was saved by the first version of the page is still read" 
   expect tab.is_checked("Statistics is in person") and tab.is_checked("Databases is online")
 }
 
+test "a course that needs consent, saved by the first version, starts as unanswered" {
+  tab = open_tab("/")
+  old_text = first_version.utf8_lossy().replace(`["arth_110","online"]`, `["cs_295","in_person"]`)
+  tab.store(:local, "can-i-drop", old_text)
+  tab.reload()
+  expect tab.count(css(".verdict")) == 0 and tab.texts(css(".waiting b")) == ["Web Studio"]
+  tab.click("Yes, I'm enrolled in Web Studio")
+  expect tab.texts(css(".verdict .figure"))[0] == "15 of 12 needed"
+}
+
 test "saved text that can't be read gives way to the first example" {
   tab = open_tab("/")
   tab.click("Drop World Art")

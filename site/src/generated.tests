@@ -67,6 +67,11 @@ test "nothing shows a consent as given while she's waiting for it" (seed: u32) {
   expect tab.has_text(css(".because"), "You'd still be a full-time student.") == is_sure
   expect tab.has_text(css(".this-term > p"), "with no exception needed") == is_sure
   expect tab.is_visible(css(".proviso")) == not unsure.is_empty()
+  for course in [Course.cs_295, :res_299] {
+    expect tab.texts(css(".premise")).any(text => text.contains(course.title))
+      == found.question.student.is_taking(course)
+  }
+
   expect tab.count(css(".bar .unsure")) == unsure.size
   expect tab.texts(css("button.course small")).count(note => note == "if approved") == unsure.size
 

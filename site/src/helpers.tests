@@ -3,7 +3,7 @@ import json
 import random
 import test_tabs { BrowserTab, open_blank_tab }
 import ./college/calendar { Term }
-import ./college/catalog { Course, Credits, prerequisites }
+import ./college/catalog { Course, Credits, late_start, prerequisites }
 import ./college/examples { mei }
 import ./college/majors { Major, required_courses }
 import ./rules/exceptions { Exception }
@@ -38,7 +38,14 @@ pub fn some_student(
     room = 18 - total_credits(student.taking())
     open = Course.all.filter(course => student.can_join(course) and course.credits <= room)
     if open.is_empty() { break }
-    student.courses[open[pick % open.size]] = if is_online { :online } else { :in_person }
+    course = open[pick % open.size]
+    student.courses[course] = if late_start(course) == :by_consent {
+      :admitted
+    } else if is_online {
+      :online
+    } else {
+      :in_person
+    }
   }
 
   student

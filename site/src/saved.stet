@@ -1,5 +1,6 @@
 // What's saved in the browser: each person's question, and whose is showing.
 import json { Json }
+import ./college/catalog { Course }
 import ./people { Person, first_question }
 import ./rules/question { Question }
 import ./rules/student { Amendment, look_alike }
@@ -65,6 +66,14 @@ pub fn Saved.set_record(edit self, who: Person, form: Amendment) {
     @question_of(who).student,
     if old @knows(who) { (old @question_of(who)).student.amended(form) } else { form.entered },
   )
+
+  // Saving her record neither answers a question about a class nor forgets her answer.
+  claim if old @questions.get(who) is some(was) {
+    every course: Course {
+      now = @question_of(who).student
+      if now.is_taking(course) { now.courses.get(course) == was.student.courses.get(course) }
+    }
+  }
 
   record = if @knows(who) { @question_of(who).student.amended(form) } else { copy form.entered }
   @questions.get_or_insert(who, first_question(who)).set_record(record)

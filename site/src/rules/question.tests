@@ -13,7 +13,7 @@ test "a replacement makes her surely full time only if nobody can refuse it" {
 
 test "a class that she's already in needs no consent, even if it's ticked as a replacement" {
   var question = without_algorithms([:cs_295])
-  question.student.courses[:cs_295] = :in_person
+  question.student.courses[:cs_295] = :admitted
   _ = question.student.courses.swap_remove(:arth_110)
   expect question.awaiting_consent().is_empty() and question.is_surely_full_time()
 }

@@ -35,7 +35,7 @@ pub Student is Json
 pub type Problem = not_running(Course) | lacks_prerequisite(Course, Course) | over_limit(Credits)
 
 // What she has yet to say about a class that she has listed.
-pub type Unknown = section
+pub type Unknown = section | consent
 
 pub fn Student.passed(self) -> List<Course> {
   claim every course: Course { result.has(course) == (@courses.get(course) == :passed) }
@@ -90,22 +90,31 @@ pub spec fn Student.has_known_place(self, course: Course) -> Bool {
 }
 
 pub fn Student.unknown_about(self, course: Course) -> Unknown? {
-  claim (result is none) == @has_known_section(course)
+  claim (result is none) == (@has_known_section(course) and @has_known_place(course))
 
   if course.sections == :either and @courses.get(course) is not some(:in_person | :online) {
     return :section
   }
 
+  if late_start(course) == :by_consent and @courses.get(course) != :admitted { return :consent }
   none
 }
 
 // The classes that an answer has to wait for.
 pub fn Student.unsettled(self) -> List<Course> {
   claim every course: Course {
-    result.has(course) == (@is_taking(course) and not @has_known_section(course))
+    result.has(course)
+      == (@is_taking(course) and not (@has_known_section(course) and @has_known_place(course)))
   }
 
   @taking().filter(course => @unknown_about(course) is not none)
+}
+
+// The classes that need consent, and are hers only because she says that she's enrolled.
+pub fn Student.admitted_to(self) -> List<Course> {
+  claim every course: Course { result.has(course) == (@courses.get(course) == :admitted) }
+
+  @taking().filter(course => @courses.get(course) == :admitted)
 }
 
 pub fn Student.earned(self) -> Credits {

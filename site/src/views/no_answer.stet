@@ -39,7 +39,10 @@ pub view NoAnswer(question: Question) {
   </section>
 }
 
-table what_to_ask(unknown: Unknown) -> Str { :section => "are you taking it in person or online?" }
+table what_to_ask(unknown: Unknown) -> Str {
+  :section => "are you taking it in person or online?"
+  :consent => "it needs the instructor's consent. Are you already enrolled in it?"
+}
 
 fn explain(problem: Problem, question: Question) -> Text {
   match problem {

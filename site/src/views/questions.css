@@ -18,10 +18,12 @@ h2 .number {
 .name small { display: block; color: var(--muted-foreground); font-size: 0.76rem; font-weight: 400; }
 
 .classes { margin: 0 0 0.5rem; padding: 0; list-style: none; outline: none; }
-.classes li { display: flex; align-items: center; gap: 0.5rem; padding: 0.25rem 0; }
+.classes li { display: flex; flex-wrap: wrap; align-items: center; gap: 0.25rem 0.5rem; padding: 0.25rem 0; }
 .classes li + li { border-top: 1px solid var(--border); }
 .classes .unsettled { margin-inline: -0.4rem; padding-inline: 0.4rem; background: color-mix(in oklab, var(--caution) 12%, transparent); }
-.name .ask { color: var(--caution); font-size: 0.85rem; font-weight: 600; }
+.classes .ask { flex: 100%; margin: 0; color: var(--caution); font-size: 0.85rem; font-weight: 600; }
+.enrolled { display: flex; flex: 100%; flex-wrap: wrap; gap: 0.35rem 0.5rem; padding-bottom: 0.25rem; }
+.turned-away p { margin: 0 0 0.6rem; font-size: 0.85rem; }
 .sections label { display: flex; align-items: center; gap: 0.35rem; min-height: 24px; font: inherit; }
 .sections input { margin: 0; }
 .sections, .fixed { color: var(--muted-foreground); font-size: 0.8rem; }

@@ -14,9 +14,7 @@ import ../words { short_answer }
 pub view Questions() {
   <section>
     <h2><span class="number">"1"</span>"What are you taking this term?"</h2>
-    <ul class="classes" tabindex="-1">
-      for class in session.student.classes() key class.course { <ClassRow class={class}/> }
-    </ul>
+    <Classes key={session.person}/>
     <AddCourse key={session.person}/>
   </section>
   <fieldset>
@@ -31,7 +29,39 @@ pub view Questions() {
   </fieldset>
 }
 
-view ClassRow(class: Class) {
+view Classes() {
+  var turned_away: Course? = none
+
+  fn turn_away(course: Course) {
+    session.remove(course)
+    @turned_away = course
+  }
+
+  <ul class="classes" tabindex="-1">
+    for class in session.student.classes() key class.course {
+      <ClassRow class={class} on.not_enrolled={turn_away(class.course)}/>
+    }
+  </ul>
+  <div class="turned-away" role="status">
+    if @turned_away is some(course) { <ToReplacements course={course}/> }
+  </div>
+}
+
+// This goes once she has listed the course again, or ticked it as a replacement.
+view ToReplacements(course: Course) {
+  if session.student.is_taking(course) or session.asked.added.has(course) { return }
+
+  <p>
+    "{course.title} is off your list. To see what joining a course would do, tick it under "
+    if session.answer is none {
+      "Possible replacements, which come with your answer."
+    } else {
+      <a href="#replacements">"Possible replacements"</a> "."
+    }
+  </p>
+}
+
+view ClassRow(class: Class, on.not_enrolled) {
   live course = class.course
   live unknown = session.student.unknown_about(@course)
 
@@ -48,6 +78,7 @@ view ClassRow(class: Class) {
     } else {
       <small class="fixed">
         if class.is_online { "Online" } else { "In person" }
+        if session.student.admitted_to().has(@course) { ", enrolled" }
       </small>
     }
     <button
@@ -57,6 +88,25 @@ view ClassRow(class: Class) {
     >
       <Icon name={icons.x}/>
     </button>
+    if @unknown == :consent {
+      <div class="enrolled">
+        <p class="ask">"It needs the instructor's consent. Are you already enrolled in it?"</p>
+        <button
+          class="small"
+          aria-label="Yes, I'm enrolled in {@course.title}"
+          on.click={session.enroll(@course, :admitted)}
+        >
+          "Yes, I'm enrolled"
+        </button>
+        <button
+          class="small"
+          aria-label="No, I'm not enrolled in {@course.title}"
+          on.click={on.not_enrolled()}
+        >
+          "No, I'm not"
+        </button>
+      </div>
+    }
   </li>
 }
 

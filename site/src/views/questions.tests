@@ -99,6 +99,68 @@ test "if she isn't enrolled, it leaves her list and can be tried as a replacemen
   expect tab.count(css(".premise, .turned-away p")) == 0
 }
 
+test "the answer waits for a course that needs consent, even if it's the one to drop" {
+  tab = mei_listing_web_studio()
+  tab.click("Drop Web Studio")
+  expect tab.count(css(any_answer)) == 0 and waiting_for(tab) == ["Web Studio"]
+  tab.click("No, I'm not enrolled in Web Studio")
+  expect tab.is_visible("Which course might you drop?")
+  expect tab.has_text(css(".turned-away"), "Possible replacements, which come with your answer.")
+}
+
+fn reload_and_save_record(tab: BrowserTab) {
+  tab.reload()
+  tab.click("Edit record")
+  tab.click("This is my first term at the college")
+  tab.click("Save record")
+}
+
+test "open questions outlast a reload and a save of her record, and so do her answers" {
+  tab = mei_listing_web_studio()
+  tab.click("Remove Databases")
+  list_class(tab, "ethics")
+  reload_and_save_record(tab)
+  expect tab.count(css(any_answer)) == 0 and waiting_for(tab) == ["Web Studio", "Ethics"]
+
+  tab.click("Ethics is online")
+  tab.click("Yes, I'm enrolled in Web Studio")
+  reload_and_save_record(tab)
+  expect tab.is_checked("Ethics is online") and outcome(tab) == ["Yes", "13 of 12 needed"]
+}
+
+test "a class that's removed or marked as passed is asked about afresh when it's listed again" {
+  tab = mei_listing_web_studio()
+  tab.click("Yes, I'm enrolled in Web Studio")
+  tab.click("Remove Web Studio")
+  for _ in 0..2 {
+    tab.click("Edit record")
+    tab.click("CS 250 Databases")
+    tab.click("Save record")
+  }
+
+  list_class(tab, "web studio")
+  list_class(tab, "databases")
+  expect waiting_for(tab) == ["Web Studio", "Databases"]
+}
+
+test "a question that's opened in one tab holds back the answer in another" {
+  other = open_tab("/")
+  tab = mei_listing_web_studio()
+  expect other.count(css(any_answer)) == 0
+  other.click("Yes, I'm enrolled in Web Studio")
+  expect outcome(tab) == ["Yes", "13 of 12 needed"]
+}
+
+// The new row appears about where the option was.
+test "a double click on a course to list doesn't go on to answer for her" {
+  tab = open_tab("/")
+  tab.click("Remove World Art")
+  tab.type("Add a course", "web studio")
+  tab.point_at(css("[role=option]"), 40.0, 25.0)
+  tab.double_click(css("[role=option]"))
+  expect waiting_for(tab) == ["Web Studio"]
+}
+
 // Opens the page on a student who is in Choir, might drop it, and is ready for this course.
 fn ready_for(course: Course) -> BrowserTab {
   season = if course.runs_in(:spring) { Season.spring } else { :fall }

@@ -13,7 +13,7 @@ pub view Replacements(answer: Answer, kept: Plan) {
   live is_late = answer.plan.last_term().number() > kept.last_term().number()
     or not fits_stay(answer.plan, answer.question.student.stay_ends)
 
-  <section class="panel replacements screen-only">
+  <section class="panel replacements screen-only" id="replacements">
     <h2>"Possible replacements"</h2>
     <p>
       "These courses start in the middle of the term. Tick any of them, and the whole answer follows."

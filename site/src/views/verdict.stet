@@ -10,6 +10,7 @@ import ../words { and_list, conditions, date_text, short_answer, titles }
 
 pub view VerdictCard(answer: Answer, kept: Plan) {
   unsure = answer.question.awaiting_consent()
+  admitted = answer.question.student.admitted_to()
 
   <section class="verdict" tabindex="-1" data-verdict={answer.verdict}>
     <header>
@@ -20,6 +21,9 @@ pub view VerdictCard(answer: Answer, kept: Plan) {
       <span class="stamp" key={answer.verdict} aria-hidden="true">{short_answer(answer)}</span>
     </header>
     <Figures answer={answer} kept={kept}/>
+    if not admitted.is_empty() {
+      <p class="premise">"This answer takes you as enrolled in {titles(admitted)}, as you said."</p>
+    }
     if not unsure.is_empty() {
       <p class="proviso">"These figures hold only if you get consent to join {titles(unsure)}."</p>
     }
