@@ -6,7 +6,7 @@ import ./rules/answer { Answer, answer }
 import ./rules/load { credits_text }
 import ./rules/plan { slot_for }
 import ./rules/question { Question }
-import ./rules/student { OtherCredits }
+import ./rules/student { OtherCredits, Student }
 import ./words { date_text }
 
 with test_tabs
@@ -41,6 +41,42 @@ test "the verdict, the figures and the steps are the answer's" (seed: u32) {
   expect steps.any(step => step.starts_with("Drop") or step.starts_with("Swap"))
     == (found.verdict is not :no)
   if found.verdict is not :no { expect steps[..requests.size] == requests }
+}
+
+// Her credits are counted here in tenths, straight from her record.
+fn counted_if_kept(student: Student) -> Int {
+  var in_person = 0, online = 0
+  for course, status in student.courses {
+    if status == :passed { continue }
+    if status == :online or course == :geog_140 {
+      online += course.credits.units
+    } else {
+      in_person += course.credits.units
+    }
+  }
+
+  in_person + min(online, 30)
+}
+
+test "each part of an answer says that she's under full time already, just when she is" (
+  seed: u32,
+) {
+  set_time_limit(120s)
+  (tab, found) = open_question(some_question(seed))
+  counted = counted_if_kept(found.question.student)
+  (is_under, figure) = (counted < 120, credits_text(Credits.units(counted)))
+
+  expect tab.has_text(css(".verdict"), "under full time already: only {figure} of") == is_under
+  expect tab.has_text(css(".verdict"), "Keeping {found.dropped.title} doesn't fix") == is_under
+  expect tab.has_text(css(".next-steps ol"), "See the International Office now") == is_under
+  expect tab.has_text(css("blockquote"), "even with this course, only {figure} of") == is_under
+
+  // No sentence anywhere takes her to be full time now.
+  sentences = tab.screen().replace("\n", ".").split('.').list()
+  about_full_time = sentences.filter(text => text.replace("-", " ").contains("full time"))
+  expect not is_under or not about_full_time.any(text => {
+    ["still be", "stay full", "remain"].any(words => text.contains(words))
+  })
 }
 
 test "the map and the table have each course of the plan in its term" (seed: u32) {
