@@ -34,8 +34,9 @@ test "the verdict, the figures and the steps are the answer's" (seed: u32) {
   expect figures[1] == date_text(graduation)
   expect figures[2].ends_with("short") == is_late
 
-  // The requests come first, and a no never tells her to drop the course.
-  steps = tab.texts(css(".next-steps li h3"))
+  // The requests come first, unless she has to see the office now. A no never tells her to drop it.
+  var steps = tab.texts(css(".next-steps li h3"))
+  if counted_if_kept(student) < 120 { expect steps.remove(0) == "See the International Office now" }
   requests = tab.texts(css(".next-steps li:has(.pill) h3"))
   expect requests.size == found.approvals.size
   expect steps.any(step => step.starts_with("Drop") or step.starts_with("Swap"))
@@ -100,7 +101,10 @@ test "nothing shows a consent as given while she's waiting for it" (seed: u32) {
   (tab, found) = open_question(some_question(seed))
   unsure = found.question.awaiting_consent()
   is_sure = found.question.is_surely_full_time()
-  expect tab.has_text(css(".because"), "You'd still be a full-time student.") == is_sure
+  is_under = counted_if_kept(found.question.student) < 120
+  reason = tab.texts(css(".because"))[0]
+  expect reason.contains("You'd still be a full-time student.") == (is_sure and not is_under)
+  expect reason.contains("You'd become a full-time student.") == (is_sure and is_under)
   expect tab.has_text(css(".this-term > p"), "with no exception needed") == is_sure
   expect tab.is_visible(css(".proviso")) == not unsure.is_empty()
   for course in [Course.cs_295, :res_299] {

@@ -1,9 +1,9 @@
 // Follows a dropped course through this term and the later ones, and reaches a verdict.
 import time
-import ../college/catalog { Course, late_start }
+import ../college/catalog { Course, Credits, late_start }
 import ../college/policy { full_time, term_limit }
 import ./exceptions { Enrollment, Exception, enrollment }
-import ./load { Class, credits_that_count }
+import ./load { Class, credits_that_count, load_of }
 import ./plan { Plan }
 import ./question { Question }
 import ./routes { cannot_finish_before }
@@ -108,6 +108,16 @@ pub fn Answer.plan_if_kept(self) -> Plan {
 
   student = @question.student
   soonest_plan(student.standing_after(student.taking()), @plan.summer() is not none)
+}
+
+// Her credits that count if she drops nothing, when even those are under full time.
+pub fn Answer.already_under(self) -> Credits? {
+  spec counted = credits_that_count(@question.student.classes())
+  claim (result is not none) == (counted < full_time)
+  claim if result is some(credits) { credits == counted }
+
+  credits = load_of(@question.student.classes()).counted
+  if credits < full_time { credits } else { none }
 }
 
 spec fn has_grounds(found: Answer, grounds: Exception) -> Bool {

@@ -25,6 +25,11 @@ fn situation(answer: Answer) -> Text {
   student = answer.question.student
   replacements = answer.question.replacements()
   var text = "I study {student.major.label}, and I am thinking of dropping {answer.dropped.label()} in {student.term.label()}."
+  if answer.already_under() is some(credits) {
+    text.add(" I am under full time already:")
+    text.add(" even with this course, only {credits_text(credits)} of my credits count.")
+  }
+
   if not replacements.is_empty() {
     text.add(" I would add {titles(replacements)} in its place.")
   }

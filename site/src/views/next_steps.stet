@@ -11,13 +11,19 @@ import ./letter { grounds_text, letter }
 pub view NextSteps(answer: Answer) {
   title = answer.dropped.title
   replacements = answer.question.replacements()
+  is_under = answer.already_under() is not none
 
   <section class="panel next-steps">
     <h2>"Before you act"</h2>
     <p>{introduction(answer)}</p>
     <ol>
+      if is_under {
+        <Step title="See the International Office now">
+          "You're under full time already, whether or not you drop {title}."
+        </Step>
+      }
       if answer.verdict is :no {
-        <Step title="Find a way to stay full time">
+        <Step title="Find a way to {if is_under { "reach" } else { "stay" }} full time">
           "Add a replacement that counts, or ask the International Office if an exception fits you."
         </Step>
       }
@@ -44,13 +50,18 @@ pub view NextSteps(answer: Answer) {
 }
 
 fn introduction(answer: Answer) -> Text {
-  match answer.verdict {
+  is_under = answer.already_under() is not none
+  advice = match answer.verdict {
     :yes => "You don't need anyone's approval for this."
     :only_if_approved => {
       "Keep going to {answer.dropped.title} until you have every approval in writing. Any request can be refused."
     }
+    :no if is_under =>
+      "Keep going to {answer.dropped.title}, but that alone doesn't make you full time."
     :no => "Keep going to {answer.dropped.title}. The first step here has to be settled before any other."
   }
+
+  if is_under { "{advice} The first step here can't wait." } else { advice }
 }
 
 view Step(title: Str, children: view(), is_request: Bool = false) {

@@ -16,6 +16,7 @@ test "every approval comes before the drop, and none is shown as granted" {
   tab.click("Remove Statistics")
   tab.click("Add Web Studio")
   expect steps(tab) == [
+    "See the International Office now",
     "Ask for consent to join Web Studio",
     "Request a reduced course load for illness or injury",
     "Request an extension of your stay to 14 May 2030",

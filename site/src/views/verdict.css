@@ -35,6 +35,8 @@ h2 { margin: 0; font-size: 1.9rem; line-height: 1.15; }
 
 @keyframes press { from { opacity: 0; scale: 1.7; } }
 
+.already-under { margin: 0; padding: 0.8rem 1.5rem; border-block: 2px solid var(--bad); color: var(--bad); }
+
 dl { display: grid; grid-template-columns: repeat(3, 1fr); gap: 0; margin: 0; }
 dl > div { padding: 1rem 1.5rem; }
 dl > div + div { border-left: 1px solid var(--border); }
@@ -63,7 +65,7 @@ footer p { margin: 0; }
   header { flex-direction: column-reverse; align-items: start; gap: 0.9rem; padding: 1.25rem; }
   h2 { font-size: 1.5rem; }
   .stamp { font-size: 1.1rem; }
-  footer, .premise, .proviso { padding-inline: 1.25rem; }
+  footer, .already-under, .premise, .proviso { padding-inline: 1.25rem; }
   dl { grid-template-columns: 1fr; }
   dl > div { padding: 0.7rem 1.25rem; }
   dl > div + div { border-left: 0; border-top: 1px solid var(--border); }

@@ -20,6 +20,15 @@ pub view VerdictCard(answer: Answer, kept: Plan) {
       </div>
       <span class="stamp" key={answer.verdict} aria-hidden="true">{short_answer(answer)}</span>
     </header>
+    <div role="status">
+      if answer.already_under() is some(credits) {
+        <p class="already-under">
+          <b>"You're under full time already: "</b>
+          "only {credits_text(credits)} of your credits count, and you need {credits_text(full_time)}. "
+          "Keeping {answer.dropped.title} doesn't fix that."
+        </p>
+      }
+    </div>
     <Figures answer={answer} kept={kept}/>
     if not admitted.is_empty() {
       <p class="premise">"This answer takes you as enrolled in {titles(admitted)}, as you said."</p>
@@ -65,6 +74,7 @@ fn because(answer: Answer) -> Text {
   this_term = match answer.enrollment {
     :enough if not answer.question.is_surely_full_time() =>
       "You'd be full time only with an instructor's consent."
+    :enough if answer.already_under() is not none => "You'd become a full-time student."
     :enough => "You'd still be a full-time student."
     :may_ask(_) => "You'd be under full time, which needs an approved exception."
     :barred(:no_exception) => "You'd be under full time, which puts your student status at risk."
