@@ -1,0 +1,33 @@
+import test_tabs { BrowserTab, css, open_tab }
+
+with test_tabs
+
+fn end_stay(tab: BrowserTab, day: Str) {
+  tab.click("Edit record")
+  tab.type("Last day of your permitted stay", day)
+  tab.click("Save record")
+}
+
+test "a stay that ended before her term is a problem in her record" {
+  tab = open_tab("/")
+  tab.click("Drop World Art")
+  end_stay(tab, "2026-12-17")
+  expect tab.count(css(".verdict, .pill, blockquote")) == 0
+  expect tab.texts(css(".no-answer li")) == [
+    "Your permitted stay ends on 17 December 2026, before Spring 2027 begins. Check that date. If it's right, see the International Office at once.",
+  ]
+
+  end_stay(tab, "2026-12-18")
+  expect tab.texts(css(".stamp")) == ["Ask first"]
+  expect tab.texts(css(".next-steps li:has(.pill) h3"))
+    == ["Request an extension of your stay to 14 May 2029"]
+}
+
+test "the term before a fall is the summer" {
+  tab = open_tab("/")
+  tab.click("Amara")
+  end_stay(tab, "2027-08-06")
+  expect tab.count(css(".verdict")) == 0 and tab.has_text(css(".no-answer li"), "6 August 2027")
+  end_stay(tab, "2027-08-07")
+  expect tab.count(css(".verdict")) == 1
+}
