@@ -1,5 +1,6 @@
 // Follows a dropped course through this term and the later ones, and reaches a verdict.
 import time
+import ../college/calendar { Term }
 import ../college/catalog { Course, Credits, late_start }
 import ../college/policy { full_time, term_limit }
 import ./exceptions { Enrollment, Exception, enrollment }
@@ -36,6 +37,12 @@ pub type Answer {
   claim every course: Course {
     if @question.student.is_taking(course) or @question.replacements().has(course) {
       @question.student.has_known_place(course) or @approvals.has(:consent(course))
+    }
+  }
+  // Her stay wasn't over by the end of any earlier term.
+  claim every earlier: Term {
+    if earlier.number() < @question.student.term.number() {
+      earlier.last_day() < @question.student.stay_ends
     }
   }
   // Each course counts once toward her degree, and this term is within its limit.
