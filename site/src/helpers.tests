@@ -53,7 +53,7 @@ pub fn some_student(
 
 // Generated lists are mostly short, so these choices come from a seed, to reach every year of
 // study. Her stay ends within a year or so of her usual graduation, where a drop can tip it either
-// way.
+// way, but isn't over already.
 pub fn some_question(seed: u32) -> Question {
   var rng = random.new(seed)
   history = List.filled_by(rng.below(22), _ => Pick(rng.below(1000)))
@@ -62,8 +62,9 @@ pub fn some_question(seed: u32) -> Question {
   student.other_credits = Credits.units(5 * rng.below(20 + 8 * history.size))
   student.is_first_term = rng.below(3) == 0
   usual = replan(student.standing_after(student.taking()), none).last_term().last_day()
-  student.stay_ends =
-    usual.plus_days([-200, -1, 0, 0, 100, 220, 370][rng.below(7)]) else panic("out of range")
+  near = usual.plus_days([-200, -1, 0, 0, 100, 220, 370][rng.below(7)]) else panic("out of range")
+  earliest = student.term.previous().last_day().plus_days(1) else panic("out of range")
+  student.stay_ends = if near < earliest { earliest } else { near }
 
   taking = student.taking()
   var question = Question {

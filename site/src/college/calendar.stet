@@ -28,6 +28,16 @@ pub fn Term.next(self) -> Term {
   }
 }
 
+pub fn Term.previous(self) -> Term {
+  claim result.number() == @number() - 1
+
+  match @season {
+    :spring => Term { year: @year - 1, season: :fall }
+    :summer => Term { year: @year, season: :spring }
+    :fall => Term { year: @year, season: :summer }
+  }
+}
+
 // The next spring or fall. Those are the terms in which a student has to be enrolled.
 pub fn Term.next_regular(self) -> Term {
   claim result.season != :summer and result.number() > @number()

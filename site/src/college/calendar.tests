@@ -4,6 +4,8 @@ expect spring.next().label() == "Summer 2027"
 expect spring.next_regular().label() == "Fall 2027"
 expect spring.next().next_regular().label() == "Fall 2027"
 expect spring.next_regular().next_regular().label() == "Spring 2028"
+expect spring.previous().label() == "Fall 2026"
+expect spring.next_regular().previous().label() == "Summer 2027"
 
 expect "{spring.last_day()}" == "2027-05-14"
 expect "{spring.next().last_day()}" == "2027-08-06"

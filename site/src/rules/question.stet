@@ -105,7 +105,8 @@ pub fn Question.is_surely_full_time(self) -> Bool {
 
 pub fn Question.problems(self) -> List<Problem> {
   claim result.is_empty()
-    == (@student.taking().all(course => @student.is_ready_for(course))
+    == (@student.stay_ends > @student.term.previous().last_day()
+      and @student.taking().all(course => @student.is_ready_for(course))
       and @student.taking().sum(course => course.credits) <= term_limit
       and @courses_after().sum(course => course.credits) <= term_limit)
 

@@ -32,7 +32,11 @@ pub data Student {
 pub Student is Json
 
 // Something that the college wouldn't have let her enroll in, so the record must be mistaken.
-pub type Problem = not_running(Course) | lacks_prerequisite(Course, Course) | over_limit(Credits)
+pub type Problem =
+  | stay_over
+  | not_running(Course)
+  | lacks_prerequisite(Course, Course)
+  | over_limit(Credits)
 
 // What she has yet to say about a class that she has listed.
 pub type Unknown = section | consent
@@ -211,7 +215,8 @@ fn latest<T: Equal + Copy>(opened: T?, entered: T, saved: T) -> T {
 
 pub fn Student.problems_with(self, taken: [Course]) -> List<Problem> {
   claim result.is_empty()
-    == (taken.all(course => @is_ready_for(course))
+    == (@stay_ends > @term.previous().last_day()
+      and taken.all(course => @is_ready_for(course))
       and taken.sum(course => course.credits) <= term_limit)
 
   var problems = List<Problem>()
@@ -227,5 +232,8 @@ pub fn Student.problems_with(self, taken: [Course]) -> List<Problem> {
 
   enrolled = total_credits(taken)
   if enrolled > term_limit { problems.push(:over_limit(enrolled)) }
+
+  // This is the most urgent, so it goes first.
+  if @stay_ends <= @term.previous().last_day() { problems.insert(0, :stay_over) }
   problems
 }

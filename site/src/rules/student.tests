@@ -30,3 +30,9 @@ test "a course that's only online can't be counted as in person" {
   student.courses[:geog_140] = :in_person
   expect student.class_in(:geog_140).is_online
 }
+
+test "a term that's past, a first term with passes and a pass without its prerequisites are fine" {
+  var student = Student { ..mei(), term: Term { year: 2020, season: :spring }, is_first_term: true }
+  _ = student.courses.swap_remove(:cs_101)
+  expect problems(student).is_empty()
+}

@@ -3,6 +3,7 @@ import ../college/policy { term_limit }
 import ../rules/load { credits_text }
 import ../rules/question { Question }
 import ../rules/student { Problem, Unknown }
+import ../words { date_text }
 
 pub view NoAnswer(question: Question) {
   problems = question.problems()
@@ -46,6 +47,10 @@ table what_to_ask(unknown: Unknown) -> Str {
 
 fn explain(problem: Problem, question: Question) -> Text {
   match problem {
+    :stay_over => {
+      (day, term) = (date_text(question.student.stay_ends), question.student.term.label())
+      "Your permitted stay ends on {day}, before {term} begins. Check that date. If it's right, see the International Office at once."
+    }
     :not_running(course) => "{course.title} doesn't run in {question.student.term.label()}."
     :lacks_prerequisite(course, earlier) =>
       "{course.title} needs {earlier.title}, which isn't marked as passed."

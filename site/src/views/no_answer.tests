@@ -31,3 +31,11 @@ test "the term before a fall is the summer" {
   end_stay(tab, "2027-08-07")
   expect tab.count(css(".verdict")) == 1
 }
+
+test "a stay that's over is named before she has listed any class" {
+  tab = open_tab("/")
+  tab.click("You")
+  tab.type("Last day of your permitted stay", "2020-01-01")
+  tab.click("Save record")
+  expect tab.has_text(css(".no-answer li"), "Your permitted stay ends on 1 January 2020")
+}
