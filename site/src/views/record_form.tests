@@ -271,3 +271,26 @@ test "the field for other courses keeps its name, whatever is chosen in it" {
   change(tab, :other_pass)
   expect tab.name_of(css("dialog [role=combobox]")) == "Other catalog courses that you've passed"
 }
+
+const discard_question = "Discard your changes?"
+
+test "Escape closes an untouched form, and asks first about one that she has changed" {
+  tab = open_tab("/")
+  before = summary(tab)
+  tab.click("Edit record")
+  tab.press("escape")
+  expect tab.count(css("dialog")) == 0
+
+  tab.click("Edit record")
+  tab.click("MATH 220 Linear Algebra")
+  tab.press("escape")
+  expect tab.is_visible(discard_question)
+  tab.click("Keep editing")
+  expect tab.is_checked("MATH 220 Linear Algebra")
+
+  tab.press("escape")
+  tab.click("Discard")
+  expect tab.count(css("dialog")) == 0 and summary(tab) == before
+  tab.click("Edit record")
+  expect not tab.is_checked("MATH 220 Linear Algebra")
+}
