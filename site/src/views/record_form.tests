@@ -294,3 +294,41 @@ test "Escape closes an untouched form, and asks first about one that she has cha
   tab.click("Edit record")
   expect not tab.is_checked("MATH 220 Linear Algebra")
 }
+
+test "Escape asks about a change to any field, in her record or in a blank one" {
+  set_time_limit(120s)
+  tab = open_tab("/")
+  tab.click(each("Edit record", "You"))
+  change(tab, each(Field.all))
+  tab.focus("Save record")
+  tab.press("escape")
+  expect tab.is_visible(discard_question)
+}
+
+test "Escape asks about a change that couldn't be saved yet" {
+  (field, text) = each(
+    ("This term", "Fall"),
+    ("Year", "20"),
+    ("Year", ""),
+    ("Last day of your permitted stay", ""),
+    ("Credits earned outside this catalog", "1.2"),
+  )
+
+  tab = open_tab("/")
+  tab.click("Edit record")
+  tab.type(field, text)
+  tab.press("escape")
+  expect tab.is_visible(discard_question)
+}
+
+test "Escape closes a blank form, or one that she has put back as it was" {
+  tab = open_tab("/")
+  tab.click("You")
+  tab.press("escape")
+  expect tab.count(css("dialog")) == 0
+
+  tab.click("Edit record")
+  for _ in 0..2 { tab.click("CS 101 Programming I") }
+  tab.press("escape")
+  expect tab.count(css("dialog")) == 0
+}
