@@ -1,5 +1,6 @@
 // Can I Drop This Course: the page's frame, and the order of its parts.
 import icons { Icon }
+import widgets/dialog
 import widgets/toasts
 import widgets/tooltips
 import ./rules/answer { Answer }
@@ -49,6 +50,7 @@ view Page() {
       </p>
     </div>
   </main>
+  <dialog.ConfirmDialog/>
   <toasts.ToastList/>
   <tooltips.Tooltips/>
 }

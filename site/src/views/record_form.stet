@@ -9,59 +9,109 @@ import ../college/catalog { Course }
 import ../college/majors { Major, required_courses }
 import ../rules/student { OtherCredits, Status, Student, Year }
 
+// What the form holds. A field that's blank or invalid is none.
+data Draft {
+  major: Major,
+  season: Season,
+  year: Year?,
+  is_first_term: Bool,
+  stay_ends: time.Date?,
+  other_credits: OtherCredits?,
+  passed: List<Course>,
+}
+
+fn draft_of(first: Student?) -> Draft {
+  term = first?.term else term_today()
+  Draft {
+    major: first?.major else :computer_science,
+    season: term.season,
+    year: Year.of(term.year),
+    is_first_term: first?.is_first_term else false,
+    stay_ends: first?.stay_ends,
+    other_credits: first?.other_credits else 0,
+    passed: first?.passed() else [],
+  }
+}
+
+// The order in which she ticked her passes doesn't matter.
+fn Draft.is_like(self, other: Draft) -> Bool {
+  Set.of(@passed) == Set.of(other.passed) and Draft { ..self, passed: other.passed } == other
+}
+
 // `first` is the record to start from, and is none for a new one.
 pub view RecordForm(first: Student?, on.save: Student, on.close) {
-  var major = first?.major else Major.computer_science
-  var season = (first?.term else term_today()).season
-  var year = Year.of((first?.term else term_today()).year)
-  var is_first_term = first?.is_first_term else false
-  var stay_ends: time.Date? = first?.stay_ends
-  var other_credits: OtherCredits? = first?.other_credits else 0
-  var passed: List<Course> = first?.passed() else []
+  var opened = draft_of(first)
+  var draft = @opened
+
+  // A date field has no value until it's complete, so only her keys show that she has begun one.
+  var has_typed_in_date = false
+  live is_changed = not @draft.is_like(@opened) or (@has_typed_in_date and @draft.stay_ends is none)
 
   // The browser won't send the form while a required field is blank or invalid.
   fn save() {
     on.save(Student {
-      major: @major,
-      term: Term { year: @year else return, season: @season },
-      is_first_term: @is_first_term,
-      stay_ends: @stay_ends else return,
-      other_credits: @other_credits else return,
-      courses: Map.of(@passed, course => (course, Status.passed)),
+      major: @draft.major,
+      term: Term { year: @draft.year else return, season: @draft.season },
+      is_first_term: @draft.is_first_term,
+      stay_ends: @draft.stay_ends else return,
+      other_credits: @draft.other_credits else return,
+      courses: Map.of(@draft.passed, course => (course, Status.passed)),
     })
   }
 
-  <dialog.AlertDialog class="record-form" aria-label="Your record" on.close={on.close()}>
+  action escape() {
+    skip if running
+
+    if not @is_changed { return on.close() }
+    is_discarded = await dialog.confirm(
+      "Discard your changes?",
+      detail: "What you changed in this form hasn't been saved.",
+      accept: "Discard",
+      decline: "Keep editing",
+      is_destructive: true,
+    )
+
+    if is_discarded { await on.close() }
+  }
+
+  <dialog.AlertDialog class="record-form" aria-label="Your record" on.close={escape()}>
     <form on.submit={save()}>
       <h2>"Your record"</h2>
       <div class="fields">
         <label>
           "Major"
-          <select value={edit @major}>
+          <select value={edit @draft.major}>
             for choice in Major.all { <option value={choice.name}>{choice.label}</option> }
           </select>
         </label>
         <label>
           "This term"
-          <select value={edit @season}>
+          <select value={edit @draft.season}>
             for choice in [Season.spring, :fall] {
               <option value={choice.name}>{choice.label}</option>
             }
           </select>
         </label>
-        <label>"Year" <input inputmode="numeric" required value={edit @year}/></label>
+        <label>"Year" <input inputmode="numeric" required value={edit @draft.year}/></label>
         <label>
-          "Last day of your permitted stay" <input type="date" required value={edit @stay_ends}/>
+          "Last day of your permitted stay"
+          <input
+            type="date"
+            required
+            value={edit @draft.stay_ends}
+            on.keydown={if event.key.to_int() is not none { @has_typed_in_date = true }}
+          />
         </label>
         <label class="wide">
           "Credits earned outside this catalog"
-          <input inputmode="decimal" required value={edit @other_credits}/>
+          <input inputmode="decimal" required value={edit @draft.other_credits}/>
         </label>
       </div>
       <label>
-        <input type="checkbox" checked={edit @is_first_term}/>"This is my first term at the college"
+        <input type="checkbox" checked={edit @draft.is_first_term}/>
+        "This is my first term at the college"
       </label>
-      <PassedCourses required={required_courses(@major)} passed={edit @passed}/>
+      <PassedCourses required={required_courses(@draft.major)} passed={edit @draft.passed}/>
       <footer>
         <button type="button" on.click={on.close()}>"Cancel"</button>
         <button class="primary">"Save record"</button>

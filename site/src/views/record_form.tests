@@ -332,3 +332,33 @@ test "Escape closes a blank form, or one that she has put back as it was" {
   tab.press("escape")
   expect tab.count(css("dialog")) == 0
 }
+
+// Chromium lets a page refuse only so many presses in a row, and then sends one to both dialogs.
+// Measuring a button makes this run there.
+test "pressing Escape again and again never discards her changes" {
+  tab = open_tab("/")
+  tab.click("Edit record")
+  tab.click("MATH 220 Linear Algebra")
+  for _ in 0..7 { tab.press("escape") }
+  tab.click("Keep editing")
+  expect tab.bounding_box("Save record").width > 0.0
+  tab.click("Save record")
+  expect summary(tab).contains(" 48.5 credits earned")
+}
+
+test "Escape asks about a date that she has only begun to type" {
+  tab = open_tab("/")
+  tab.click("You")
+  tab.press_in("Last day of your permitted stay", "1")
+  tab.press("escape")
+  expect tab.is_visible(discard_question)
+}
+
+test "a reload discards an unsaved form" {
+  tab = open_tab("/")
+  tab.click("Edit record")
+  change(tab, :credits)
+  tab.reload()
+  tab.click("Edit record")
+  expect tab.value("Credits earned outside this catalog") == "15.0"
+}
