@@ -36,3 +36,30 @@ test "she's told that her saved entries couldn't be read, and can remove them" {
   tab.reload()
   expect not tab.is_visible(notice)
 }
+
+type Move = damage | save | reload | remove | erase
+
+// A save that follows damage sets another copy aside, so there may be several.
+test "the notice shows for just as long as the browser has any text that couldn't be read" {
+  set_time_limit(120s)
+  history: List<Move> = [:damage, :save, :damage, :save, :damage]
+  moves = history[..each(1..=5)] + [each(Move.all), Move.reload]
+  (tab, other) = (open_tab("/"), open_tab("/"))
+  var is_kept = false
+  for at, move in moves {
+    match move {
+      :damage => tab.store(:local, "can-i-drop", "2031-01-15, copy {at}")
+      :save => tab.click("Noor")
+      :reload => tab.reload()
+      :remove => tab.click(offer)
+      :erase => {
+        enter_own_record(tab, "2032-06-30")
+        tab.click("Erase")
+      }
+    }
+
+    is_kept = move == :damage or (is_kept and move is :save | :reload)
+    expect has_damaged_text(tab) == is_kept
+    expect tab.is_visible(notice) == is_kept and other.is_visible(notice) == is_kept
+  }
+}
