@@ -21,12 +21,13 @@ import ./words { short_answer }
 claim never uses Saved.forget except [session.start_over]
 claim before Saved.restore(_, _, _) { toasts.show_with_button returned true }
 
-// Only these save anything, and each does it by one of Saved's methods.
+// Only these change what's stored. Four save by one of Saved's methods, and the last only removes.
 claim never uses Storage.set except [
   session.change,
   session.show,
   session.save_record,
   session.start_over,
+  session.remove_unreadable_text,
 ]
 
 const tagline = "A guide for international students at Alderwick, an invented college"

@@ -10,13 +10,25 @@ import ./rules/question { Question }
 import ./rules/student { Amendment, Status }
 import ./saved { Saved }
 
-live store = storage.slot("can-i-drop", Saved())
+const store_key = "can-i-drop"
+
+// Before the slot saves over text that it can't read, it copies that here. Any later copy has a
+// number after this key.
+const copy_key = "can-i-drop.unread"
+
+live store = storage.slot(store_key, Saved())
+
+// This is only watched, and never saved to.
+live first_copy = storage.slot(copy_key, "", from_text: as_it_is)
+
+fn as_it_is(text: Str) -> Text? { Text(text) }
 
 pub live person = @store.value.person
 pub live asked = @store.value.question_of(@person)
 pub live has_own_record = @store.value.has_question(:you)
 pub live student = @asked.student
 pub live answer = answers.answer(@asked)
+pub live has_unreadable_text = @store.is_unreadable or @first_copy.found is not none
 
 fn change(make_change: pure fn(edit Question)) {
   who = @person
@@ -54,13 +66,27 @@ pub fn save_record(who: Person, form: Amendment) {
   @store.change(saved => saved.set_record(who, form))
 }
 
-// Puts an example back as it was, or erases her own record.
+pub fn remove_unreadable_text() {
+  claim before Storage.set(_, _, text) { text is none }
+
+  // Another tab may have saved over it, with entries that have to stay.
+  @store.read_again()
+  for name in Storage.keys(:local) {
+    if name.starts_with(copy_key) or (name == store_key and @store.is_unreadable) {
+      _ = Storage.set(:local, name, none)
+    }
+  }
+}
+
+// Puts an example back as it was, or erases her own record and any text that couldn't be read.
 pub action start_over() {
   overlap if running
 
   who = @person
   notice = if who == :you { "Your record is erased." } else { "{who.label} is back as she was." }
-  forgotten = @store.change(saved => saved.forget(who)) else return toasts.show(notice)
+  thrown_away = @store.change(saved => saved.forget(who))
+  if who == :you { remove_unreadable_text() }
+  forgotten = thrown_away else return toasts.show(notice)
 
   if not await toasts.show_with_button(notice, "Undo") { return }
   if not @store.change(saved => saved.restore(who, forgotten)) {

@@ -1,4 +1,6 @@
-.who { display: flex; flex-wrap: wrap; align-items: center; gap: 0.75rem; grid-column: 1 / -1; }
+.who { display: flex; flex-wrap: wrap; align-items: center; gap: 0.75rem; grid-column: 1 / -1; outline: none; }
+.unreadable { display: flex; flex: 100%; flex-wrap: wrap; align-items: center; gap: 0.5rem 1rem; }
+.unreadable p { flex: 1 1 20rem; margin: 0; }
 .lead { flex: none; margin-right: 0.3rem; color: var(--muted-foreground); font-size: 0.9rem; }
 .people { display: flex; align-items: center; gap: 0.4rem; margin-right: auto; max-width: 100%; padding: 2px; overflow-x: auto; }
 

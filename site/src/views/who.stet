@@ -25,7 +25,8 @@ pub view Who() {
     @editing = Editing { person: session.person, opened: session.student }
   }
 
-  <section class="who" aria-label="Student">
+  <section class="who" aria-label="Student" tabindex="-1">
+    if session.has_unreadable_text { <Unreadable/> }
     <div class="people screen-only" role="group" aria-label="Whose question to show">
       <span class="lead">"Answer for"</span>
       for person in Person.all {
@@ -67,4 +68,14 @@ pub view Who() {
       on.close={@editing = none}
     />
   }
+}
+
+view Unreadable() {
+  <div class="unreadable alert warning screen-only" role="alert">
+    <p>
+      <b>"Your saved entries couldn't be read."</b>
+      " They aren't used here, but this browser has a copy, which may mention an illness or other private details."
+    </p>
+    <button on.click={session.remove_unreadable_text()}>"Remove the unreadable copy"</button>
+  </div>
 }

@@ -63,3 +63,32 @@ test "the notice shows for just as long as the browser has any text that couldn'
     expect tab.is_visible(notice) == is_kept and other.is_visible(notice) == is_kept
   }
 }
+
+test "removing the copy keeps what she has entered since, and Reset doesn't remove it" {
+  tab = open_tab("/")
+  damage_own_record(tab)
+  tab.click("Reset")
+  enter_own_record(tab, "2032-06-30")
+  expect has_damaged_text(tab)
+  tab.click(offer)
+  tab.reload()
+  expect not has_damaged_text(tab) and tab.has_text(css(".record"), "30 June 2032")
+}
+
+test "a tab that missed a new save doesn't remove that as unreadable" {
+  tab = open_tab("/")
+  damage_own_record(tab)
+  tab.store(:local, "can-i-drop", `{"person":"noor","questions":[]}`, is_heard: false)
+  tab.click(offer)
+  tab.reload()
+  expect tab.attribute("Noor", "aria-pressed") == "true"
+}
+
+test "a tab that missed the damage removes it on Erase, and gives notice of it on any other save" {
+  tab = open_tab("/")
+  enter_own_record(tab, "2032-06-30")
+  tab.store(:local, "can-i-drop", "2031-01-15", is_heard: false)
+  is_erased = each(true, false)
+  tab.click(if is_erased { "Erase" } else { "Noor" })
+  expect has_damaged_text(tab) == not is_erased and tab.is_visible(notice) == not is_erased
+}
