@@ -27,8 +27,10 @@ claim never uses Storage.set except [
   session.show,
   session.save_record,
   session.start_over,
-  session.remove_unreadable_text,
+  session.remove_copies,
 ]
+
+claim never uses session.remove_copies except [session.remove_unreadable_text]
 
 const tagline = "A guide for international students at Alderwick, an invented college"
 

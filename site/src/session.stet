@@ -67,12 +67,16 @@ pub fn save_record(who: Person, form: Amendment) {
 }
 
 pub fn remove_unreadable_text() {
-  claim before Storage.set(_, _, text) { text is none }
-
   // Another tab may have saved over it, with entries that have to stay.
   @store.read_again()
+  remove_copies(@store.is_unreadable)
+}
+
+pub fn remove_copies(with_original: Bool) {
+  claim before Storage.set(_, name, text) { text is none and (name != store_key or with_original) }
+
   for name in Storage.keys(:local) {
-    if name.starts_with(copy_key) or (name == store_key and @store.is_unreadable) {
+    if name.starts_with(copy_key) or (name == store_key and with_original) {
       _ = Storage.set(:local, name, none)
     }
   }
