@@ -1,4 +1,4 @@
-// The college's terms, which end on the same three dates every year.
+// The college's terms, which have the same deadlines and last days every year.
 import json { Json }
 import time
 
@@ -56,6 +56,24 @@ pub fn Term.last_day(self) -> time.Date {
   }
 
   time.Date.of(@year, month, day) else panic("the term's year is out of range")
+}
+
+// A late start can still be joined on this day. A record is never for a summer, which has none.
+pub fn Term.last_day_to_join(self) -> time.Date {
+  require @season != :summer
+  claim result < @last_day_to_drop()
+
+  (month, day) = if @season == :spring { (3, 26) } else { (10, 29) }
+  time.Date { year: @year, month, day }
+}
+
+// A course can still be dropped on this day, without asking the Dean.
+pub fn Term.last_day_to_drop(self) -> time.Date {
+  require @season != :summer
+  claim result < @last_day()
+
+  (month, day) = if @season == :spring { (4, 16) } else { (11, 19) }
+  time.Date { year: @year, month, day }
 }
 
 // So the plan that ends in the earliest term also graduates on the earliest day.

@@ -10,3 +10,9 @@ expect spring.next_regular().previous().label() == "Summer 2027"
 expect "{spring.last_day()}" == "2027-05-14"
 expect "{spring.next().last_day()}" == "2027-08-06"
 expect "{spring.next_regular().last_day()}" == "2027-12-17"
+
+expect "{spring.last_day_to_join()} {spring.last_day_to_drop()}" == "2027-03-26 2027-04-16"
+
+const fall = Term { year: 2030, season: :fall }
+
+expect "{fall.last_day_to_join()} {fall.last_day_to_drop()}" == "2030-10-29 2030-11-19"

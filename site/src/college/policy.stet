@@ -1,4 +1,4 @@
-// The college's limits on enrollment.
+// The college's limits on enrollment, and how long its approvals take.
 import ./catalog { Credits }
 
 // An international student needs this many credits that count, in each spring and fall.
@@ -13,3 +13,9 @@ pub const degree_credits: Credits = 120
 
 // The fewest credits that a student with first-term difficulties can be allowed.
 pub const half_time: Credits = 6
+
+// Each wait is in calendar days, from sending a request to having its answer.
+pub const consent_wait = 3
+pub const reduced_load_wait = 10
+pub const extension_wait = 21
+pub const late_drop_wait = 14

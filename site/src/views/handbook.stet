@@ -1,6 +1,7 @@
 // The college's rules and its catalog, for her to check the answer against.
 import fields
 import icons { Icon }
+import time
 import extra/data_table { DataTable }
 import widgets/dialog
 import widgets/tabs
@@ -8,7 +9,8 @@ import ../college/calendar { Season, Term }
 import ../college/catalog { Course, Credits, late_start, prerequisites }
 import ../college/majors { required_courses }
 import ../college/policy {
-  degree_credits, full_time, half_time, online_cap, summer_limit, term_limit,
+  consent_wait, degree_credits, extension_wait, full_time, half_time, late_drop_wait, online_cap,
+  reduced_load_wait, summer_limit, term_limit,
 }
 import ../rules/load { credits_text }
 import ../rules/student { Student }
@@ -76,6 +78,19 @@ view Rules() {
       "The International Office approves reduced loads and extensions. Some late-start courses need the instructor's consent. "
       "You need each approval in writing before you drop anything, and this page never assumes that you have one."
     </Rule>
+    <Rule name="Deadlines">
+      "The last day to join a late start is {each_year(term => term.last_day_to_join())}. "
+      "The last day to drop is {each_year(term => term.last_day_to_drop())}. "
+      "The day itself is in time. Your form is due on the last day to join if it adds a replacement, and otherwise on the last day to drop."
+    </Rule>
+    <Rule name="Waits">
+      "Consent takes {consent_wait} calendar days, a reduced load {reduced_load_wait}, an extension {extension_wait} and a late drop {late_drop_wait}. "
+      "Requests run side by side. Each has to be back by the day that your form is due, and an extension by the last day of your stay too."
+    </Rule>
+    <Rule name="Late drops">
+      "If you'd be too late, are ill or injured, and add no replacement, you may ask the Dean for a late drop. "
+      "Your form is then due on the term's last day."
+    </Rule>
   </dl>
 }
 
@@ -84,6 +99,12 @@ view Rule(name: Str, children: view()) {
 }
 
 fn term_end(season: Season) -> Text { day_and_month(Term { year: 2027, season }.last_day()) }
+
+fn each_year(deadline: fn(Term) -> time.Date) -> Text {
+  spring = deadline(Term { year: 2027, season: :spring })
+  fall = deadline(Term { year: 2027, season: :fall })
+  "{day_and_month(spring)} in spring and {day_and_month(fall)} in fall"
+}
 
 data Entry {
   course: Text,

@@ -18,6 +18,19 @@ test "the rules give the college's figures" {
   expect tab.count(css("dialog")) == 0
 }
 
+test "the rules give the deadlines and the waits" {
+  tab = open_tab("/")
+  tab.click("Rules and catalog")
+  rules = tab.texts(css("dialog dd"))
+  expect rules[6].starts_with(
+    "The last day to join a late start is 26 March in spring and 29 October in fall. The last day to drop is 16 April in spring and 19 November in fall."
+  )
+  expect rules[7].starts_with(
+    "Consent takes 3 calendar days, a reduced load 10, an extension 21 and a late drop 14."
+  )
+  expect rules[8].contains("you may ask the Dean for a late drop")
+}
+
 test "the catalog can be searched, and says where she stands" {
   tab = open_tab("/")
   tab.click("Rules and catalog")
