@@ -1,5 +1,6 @@
 import json
 import test_tabs { BrowserTab, css, open_blank_tab, open_tab }
+import ./helpers { start_clock_at }
 import ./people { first_question }
 
 with test_tabs
@@ -153,6 +154,15 @@ test "a question that was saved by the first version of the page is still read" 
   expect tab.texts(css(".verdict h2"))
     == ["Yes, you can drop Algorithms if you add Public Speaking and study in Summer 2027."]
   expect tab.is_checked("Statistics is in person") and tab.is_checked("Databases is online")
+}
+
+test "a question that was saved without a day starts at its student's first day, or today" {
+  (name, day) = each(("mei", "1 March 2027"), ("amara", "4 October 2027"), ("you", "11 March 2027"))
+  start_clock_at("2027-03-11T12:00:00Z")
+  tab = open_tab("/")
+  tab.store(:local, "can-i-drop", first_version.utf8_lossy().replace(`"mei"`, "\"{name}\""))
+  tab.reload()
+  expect tab.texts(css(".verdict .day")) == ["This answer is for {day}."]
 }
 
 test "a course that needs consent, saved by the first version, starts as unanswered" {

@@ -1,7 +1,9 @@
 // Builds students and questions for tests that generate their inputs.
 import json
 import random
+import tasks
 import test_tabs { BrowserTab, open_blank_tab }
+import time
 import ./college/calendar { Term }
 import ./college/catalog { Course, Credits, late_start, prerequisites }
 import ./college/examples { mei }
@@ -12,6 +14,13 @@ import ./rules/plan { replan }
 import ./rules/question { Question }
 import ./rules/student { Student }
 import ./saved { Saved }
+
+pub fn date(text: Str) -> time.Date { time.Date.parse(text) else panic("not a date") }
+
+// This is in good time for each of the examples.
+pub const first_of_march = time.Date { year: 2027, month: 3, day: 1 }
+
+pub const day_field = "When would you start?"
 
 pub type Pick = Int where 0 <= it < 1000
 
@@ -72,6 +81,7 @@ pub fn some_question(seed: u32) -> Question {
     dropped: taking[rng.below(taking.size)],
     exception: Exception.all.get(rng.below(4)),
     allows_summer: rng.below(2) == 0,
+    day: first_of_march,
   }
 
   for course in question.late_starts() {
@@ -80,6 +90,11 @@ pub fn some_question(seed: u32) -> Question {
   }
 
   question
+}
+
+// Sets the device's clock, which otherwise starts on 1 March 2027. No tab may have been opened yet.
+pub fn start_clock_at(moment: Str) {
+  _ = tasks.sleep((time.parse(moment) else panic("not a moment")) - Clock.now())
 }
 
 // Opens the page with this as her own question.

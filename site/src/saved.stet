@@ -1,7 +1,8 @@
 // What's saved in the browser: each person's question, and whose is showing.
 import json { Json }
+import time
 import ./college/catalog { Course }
-import ./people { Person, first_question }
+import ./people { Person, day_of, first_question }
 import ./rules/question { Question }
 import ./rules/student { Amendment, look_alike }
 
@@ -41,6 +42,25 @@ pub fn Saved.question_of(self, who: Person) -> Question {
   claim if @questions.get(who) is some(question) { identical(result, question) }
 
   @questions.get(who) else first_question(who)
+}
+
+// The question to answer, which is the saved one with her day settled.
+pub fn Saved.question_on(self, who: Person, today: time.Date) -> Question {
+  spec picked = @question_of(who).day
+  claim identical(result, Question { ..@question_of(who), day: result.day })
+
+  // Her own record is never answered for a day that has passed.
+  claim result.day is some(day) and (who != :you or day >= today)
+
+  // Otherwise a day that she picked stands. Without one, her own record is for today.
+  claim if picked is some(day) and (who != :you or day >= today) {
+    result.day == day
+  } else {
+    who != :you or result.day == today
+  }
+
+  question = @question_of(who)
+  Question { ..question, day: day_of(who, question.day, today) }
 }
 
 // The examples are always there. Her own record may have been erased by another tab.

@@ -1,6 +1,8 @@
 // What has been entered, which is saved in the browser, and what follows from it. Each person has a
 // question of their own, so looking at an example never disturbs another.
+import locale
 import storage
+import time
 import widgets/toasts
 import ./college/catalog { Course }
 import ./people { Person }
@@ -23,8 +25,15 @@ live first_copy = storage.slot(copy_key, "", from_text: as_it_is)
 
 fn as_it_is(text: Str) -> Text? { Text(text) }
 
+var today = local_today()
+
+pub fn local_today() -> time.Date {
+  locale.local_date(Clock.now()) else panic("the device's clock is out of range")
+}
+
 pub live person = @store.value.person
-pub live asked = @store.value.question_of(@person)
+pub live asked = @store.value.question_on(@person, @today)
+pub live picked_day = @store.value.question_of(@person).day
 pub live has_own_record = @store.value.has_question(:you)
 pub live student = @asked.student
 pub live answer = answers.answer(@asked)
@@ -42,6 +51,8 @@ pub fn drop(course: Course) { change((edit question) => question = question.abou
 pub fn claim_exception(grounds: Exception?) {
   change((edit question) => question.exception = grounds)
 }
+
+pub fn pick_day(day: time.Date) { change((edit question) => question.day = day) }
 
 // Lists a class, or records what she says about it.
 pub fn enroll(course: Course, status: Status) {

@@ -18,6 +18,7 @@ pub type Verdict = yes | only_if_approved | no
 pub type Answer {
   pub readonly question: Question,
   pub readonly dropped: Course,
+  pub readonly day: time.Date,
   // Her classes this term, and her plan for the later ones, if she drops the course.
   pub readonly classes: List<Class>,
   pub readonly plan: Plan,
@@ -25,7 +26,8 @@ pub type Answer {
   pub readonly approvals: List<Approval>,
   pub readonly verdict: Verdict,
 }
-  claim @question.dropped == @dropped and @classes == @question.classes_after()
+  claim @question.dropped == @dropped and @question.day == @day
+  claim @classes == @question.classes_after()
   claim @plan.start == @question.student.standing_after(@question.courses_after())
   // No figure rests on a section that she didn't state, whether she keeps the course or drops it.
   claim every course: Course {
@@ -156,18 +158,19 @@ pub fn fits_stay(plan: Plan, stay_ends: time.Date) -> Bool {
   plan.last_term().last_day() <= stay_ends
 }
 
-// There's no answer until she has chosen one of her classes, has said all that's asked about each
-// of them, and has a record that makes sense.
+// There's no answer until she has a day, has chosen one of her classes, has said all that's asked
+// about each of them, and has a record that makes sense.
 pub fn answer(question: Question) -> Answer? {
   claim if result is some(found) { identical(found.question, question) }
   claim (result is not none)
     == (question.dropped is some(course)
+      and question.day is not none
       and question.student.is_taking(course)
       and question.student.unsettled().is_empty()
       and question.problems().is_empty())
 
   student = question.student
-  dropped = try question.dropped
+  (dropped, day) = (try question.dropped, try question.day)
   if not student.is_taking(dropped) or not question.problems().is_empty() { return none }
   if not student.unsettled().is_empty() { return none }
 
@@ -181,7 +184,7 @@ pub fn answer(question: Question) -> Answer? {
 
   approvals = approvals_for(question.replacements(), this_term, plan, student.stay_ends)
   verdict = verdict_for(this_term, approvals.is_empty())
-  Answer { question, dropped, classes, plan, enrollment: this_term, approvals, verdict }
+  Answer { question, dropped, day, classes, plan, enrollment: this_term, approvals, verdict }
 }
 
 // These are in the order that she should ask for them.

@@ -1,6 +1,6 @@
 import ../college/examples { amara, mei, noor, sofia }
 import ../college/majors { Major }
-import ../helpers { Pick, some_question, some_student }
+import ../helpers { Pick, date, first_of_march, some_question, some_student }
 import ./plan { replan }
 import ./student { Student }
 
@@ -10,11 +10,11 @@ fn ask(
   added: List<Course> = [],
   exception: Exception? = none,
   allows_summer: Bool = false,
+  day: time.Date = first_of_march,
 ) -> Answer {
-  answer(Question { student, dropped, added, exception, allows_summer }) else panic("no answer")
+  question = Question { student, dropped, added, exception, allows_summer, day }
+  answer(question) else panic("no answer")
 }
-
-fn date(text: Str) -> time.Date { time.Date.parse(text) else panic("not a date") }
 
 test "dropping an online class that didn't count is safe" {
   expect ask(mei(), :arth_110).verdict == :yes
@@ -89,9 +89,10 @@ test "a summer that wouldn't help isn't planned" {
 }
 
 test "there's no answer about a course that she isn't taking, or past the term's limit" {
-  expect answer(Question { student: mei(), dropped: :cs_101 }) is none
-  expect answer(Question { student: mei(), dropped: :arth_110, added: [:res_299, :art_125] })
-    is none
+  question = Question { student: mei(), dropped: :arth_110, day: first_of_march }
+  expect answer(question) is not none
+  expect answer(Question { ..question, dropped: :cs_101 }) is none
+  expect answer(Question { ..question, added: [:res_299, :art_125] }) is none
 }
 
 test "any class of any student gets an answer, and dropping it never hastens graduation" (

@@ -1,18 +1,21 @@
 // What a student is asking: the course that she'd drop, and what she's ready to do about it.
 import json { Json }
+import time
 import ../college/catalog { Course, late_start }
 import ../college/policy { full_time, term_limit }
 import ./exceptions { Exception }
 import ./load { Class, credits_that_count, load_of }
 import ./student { Problem, Status, Student, has_passed_the_same, have_same_details }
 
-// `added` has the late-start courses that she'd take in place of the dropped one.
+// `added` has the late-start courses that she'd take in place of the dropped one. `day` is when
+// she'd start. What's saved is only a day that she picked, and `Saved.question_on` settles it.
 pub data Question {
   student: Student,
   dropped: Course? = none,
   added: List<Course> = [],
   exception: Exception? = none,
   allows_summer: Bool = false,
+  day: time.Date? = none,
 }
 
 pub Question is Json
@@ -126,11 +129,11 @@ spec fn agree_apart_from(course: Course, one: Student, other: Student) -> Bool {
 // Replacements and a summer are chosen with one course in mind, so they go when that changes.
 pub fn Question.about(take self, course: Course) -> Question {
   claim result.dropped == course and result.exception == old @exception
-  claim identical(result.student, old @student)
+  claim identical(result.student, old @student) and result.day == old @day
   claim if old @dropped == course { identical(result, old self) } else { result.is_unaided() }
 
   if @dropped == course { return self }
-  Question { student: @student, dropped: course, exception: @exception }
+  Question { student: @student, dropped: course, exception: @exception, day: @day }
 }
 
 // A new class may take the room that her replacements had, so she has to choose those again.
@@ -153,13 +156,15 @@ pub fn Question.remove(edit self, course: Course) {
   claim agree_apart_from(course, @student, old @student) and not @student.is_taking(course)
   claim has_passed_the_same(@student, old @student)
   claim if old @dropped == course {
-    @dropped is none and @is_unaided() and @exception == old @exception
+    @dropped is none and @is_unaided() and @exception == old @exception and @day == old @day
   } else {
     identical(self, Question { ..old self, student: @student })
   }
 
   @student.courses.retain((other, status) => other != course or status == :passed)
-  if @dropped == course { self = Question { student: @student, exception: @exception } }
+  if @dropped == course {
+    self = Question { student: @student, exception: @exception, day: @day }
+  }
 }
 
 pub fn Question.with_replacement(take self, course: Course, is_added: Bool) -> Question {
@@ -175,7 +180,7 @@ pub fn Question.with_replacement(take self, course: Course, is_added: Bool) -> Q
 
 // Takes up the replacements and the summer of a suggestion.
 pub fn Question.adopting(take self, suggestion: Question) -> Question {
-  claim identical(result.student, old @student)
+  claim identical(result.student, old @student) and result.day == old @day
   claim result.dropped == old @dropped and result.exception == old @exception
   claim result.added == suggestion.added and result.allows_summer == suggestion.allows_summer
 
@@ -195,7 +200,7 @@ pub fn Question.set_record(edit self, record: Student) {
 
   claim @dropped
     == if old @dropped is some(course) and @student.is_taking(course) { old @dropped } else { none }
-  claim @exception == old @exception
+  claim @exception == old @exception and @day == old @day
 
   // Her choices stand for as long as they're about the same course and term, and are open to her.
   claim if @dropped is not none and @student.term == old @student.term {
@@ -216,6 +221,6 @@ pub fn Question.set_record(edit self, record: Student) {
     @added = @added.filter(course => student.can_join(course))
     @student = student
   } else {
-    self = Question { student, dropped, exception: @exception }
+    self = Question { student, dropped, exception: @exception, day: @day }
   }
 }

@@ -1,9 +1,9 @@
 import ../college/examples { amara, mei, noor }
-import ../helpers { some_question }
+import ../helpers { first_of_march, some_question }
 import ./student { Student }
 
 fn remedy(student: Student, dropped: Course) -> (List<Course>, Bool)? {
-  found = try way_to_yes(Question { student, dropped })
+  found = try way_to_yes(Question { student, dropped, day: first_of_march })
   (found.question.added, found.question.allows_summer)
 }
 

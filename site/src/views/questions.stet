@@ -1,4 +1,4 @@
-// The three questions.
+// The four questions.
 import icons { Icon }
 import text_search
 import widgets/combobox
@@ -10,6 +10,7 @@ import ../rules/load { Class, credits_text, total_credits }
 import ../rules/student { Status }
 import ../session
 import ../words { short_answer }
+import ./start_day { StartDay }
 
 pub view Questions() {
   <section>
@@ -27,6 +28,10 @@ pub view Questions() {
     <ExceptionChoice grounds={none}/>
     for grounds in Exception.all { <ExceptionChoice grounds={grounds}/> }
   </fieldset>
+  <section>
+    <h2><span class="number">"4"</span>"When would you start?"</h2>
+    <StartDay key={session.person}/>
+  </section>
 }
 
 view Classes() {

@@ -1,5 +1,4 @@
 // The form for a student's record. Nothing changes until it's saved.
-import locale
 import text_search
 import time
 import widgets/combobox { MultiSelect, Option }
@@ -8,6 +7,7 @@ import ../college/calendar { Season, Term }
 import ../college/catalog { Course }
 import ../college/majors { Major, required_courses }
 import ../rules/student { OtherCredits, Status, Student, Year }
+import ../session
 
 // What the form holds. A field that's blank or invalid is none.
 data Draft {
@@ -121,7 +121,7 @@ pub view RecordForm(first: Student?, on.save: Student, on.close) {
 }
 
 fn term_today() -> Term {
-  today = locale.local_date(Clock.now()) else panic("the device's clock is out of range")
+  today = session.local_today()
   Term { year: today.year, season: if today.month <= 5 { :spring } else { :fall } }
 }
 

@@ -15,6 +15,7 @@ pub view VerdictCard(answer: Answer, kept: Plan) {
   <section class="verdict" tabindex="-1" data-verdict={answer.verdict}>
     <header>
       <div role="status">
+        <p class="day">"This answer is for {date_text(answer.day)}."</p>
         <h2>{headline(answer)}</h2>
         <p class="because">{because(answer)}</p>
       </div>

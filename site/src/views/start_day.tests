@@ -1,0 +1,90 @@
+import test_tabs { BrowserTab, css, open_tab, wait }
+import ../helpers { day_field, open_on, start_clock_at }
+import ../people { first_question }
+
+with test_tabs
+
+fn is_for(tab: BrowserTab, day: Str) -> Bool {
+  tab.texts(css(".verdict .day")) == ["This answer is for {day}."]
+}
+
+test "the examples ignore the clock, and go back to their first days on Reset" {
+  start_clock_at("2027-11-20T12:00:00Z")
+  tab = open_tab("/")
+  for (name, field, day) in [
+    ("Mei", "2027-03-01", "1 March 2027"),
+    ("Amara", "2027-10-04", "4 October 2027"),
+    ("Sofia", "2027-03-01", "1 March 2027"),
+    ("Noor", "2027-03-01", "1 March 2027"),
+  ] {
+    tab.click(name)
+    expect is_for(tab, day) and tab.value(day_field) == field
+    tab.type(day_field, "2026-02-03")
+    expect is_for(tab, "3 February 2026") and tab.count(css(".passed")) == 0
+    tab.click("Reset")
+    expect is_for(tab, day) and tab.value(day_field) == field
+  }
+}
+
+test "each student's day is saved, and outlasts her other edits" {
+  (other, tab) = (open_tab("/"), open_tab("/"))
+  tab.type(day_field, "2027-03-09")
+  for control in ["Try it", "Drop World Art", "Remove World Art", "Drop Databases", "Edit record"] {
+    tab.click(control)
+  }
+
+  tab.type("Year", "2028")
+  for control in ["Save record", "Reset", "Undo", "Sofia"] { tab.click(control) }
+  expect is_for(tab, "1 March 2027")
+  tab.click("Mei")
+  tab.reload()
+  expect is_for(tab, "9 March 2027") and other.value(day_field) == "2027-03-09"
+
+  other.type(day_field, "2027-03-10")
+  expect is_for(tab, "10 March 2027") and tab.value(day_field) == "2027-03-10"
+}
+
+test "a blank or unfinished date changes nothing" {
+  tab = open_tab("/")
+  tab.type(day_field, "2027-03-09")
+  saved = tab.stored(:local, "can-i-drop")
+  tab.type(day_field, each("", "0002-03-09", "0202-03-09"))
+  expect is_for(tab, "9 March 2027") and tab.stored(:local, "can-i-drop") == saved
+  tab.focus("Edit record")
+  expect tab.value(day_field) == "2027-03-09"
+}
+
+test "her own record is for the day that she picked, until that has passed" {
+  tab = open_on(first_question(:sofia))
+  expect is_for(tab, "1 March 2027")
+  tab.type(day_field, "2027-04-10")
+  tab.reload()
+  expect is_for(tab, "10 April 2027") and tab.count(css(".passed")) == 0
+  tab.close()
+
+  wait(24h * 42)
+  later = open_tab("/")
+  expect is_for(later, "12 April 2027") and later.value(day_field) == "2027-04-12"
+  later.type(day_field, "2027-04-05")
+  expect is_for(later, "12 April 2027")
+  expect later.texts(css(".passed")) == ["5 April 2027 has passed, so your day is today."]
+  later.focus("Edit record")
+  expect later.value(day_field) == "2027-04-12"
+}
+
+test "she can type a later day a key at a time, though it goes by one that has passed" {
+  start_clock_at("2027-04-12T12:00:00Z")
+  tab = open_on(first_question(:sofia))
+  tab.type(day_field, "2027-04-14")
+  tab.focus("Edit record")
+  tab.focus(day_field)
+  for key in "04152027".chars { tab.press("{key}") }
+  expect is_for(tab, "15 April 2027") and tab.value(day_field) == "2027-04-15"
+}
+
+test "the printout says which day it's for" {
+  tab = open_tab("/")
+  tab.type(day_field, "2027-03-09")
+  tab.set_printing(true)
+  expect is_for(tab, "9 March 2027")
+}
