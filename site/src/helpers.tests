@@ -98,10 +98,11 @@ pub fn start_clock_at(moment: Str) {
 }
 
 // Opens the page with this as her own question.
-pub fn open_on(question: Question) -> BrowserTab {
+pub fn open_on(question: Question, zone: Str = "UTC") -> BrowserTab {
   var saved = Saved()
   _ = saved.restore(:you, question)
   tab = open_blank_tab()
+  tab.set_time_zone(zone)
   tab.store(:local, "can-i-drop", json.encode(saved))
   tab.visit("/")
   tab

@@ -27,6 +27,15 @@ fn as_it_is(text: Str) -> Text? { Text(text) }
 
 var today = local_today()
 
+// One long wait until midnight would miss it if the device slept, or its clock or zone changed. So
+// this looks as each second begins.
+task keep_up_with_clock {
+  loop {
+    await sleep(Duration.from_ms(1000 - Clock.now().ms().floor_mod(1000)))
+    @today = local_today()
+  }
+}
+
 pub fn local_today() -> time.Date {
   locale.local_date(Clock.now()) else panic("the device's clock is out of range")
 }

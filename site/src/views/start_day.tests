@@ -72,6 +72,32 @@ test "her own record is for the day that she picked, until that has passed" {
   expect later.value(day_field) == "2027-04-12"
 }
 
+test "her own record keeps up with her device's local date, with no reload" {
+  // Each of these is 23:50 on 16 April there.
+  (zone, moment) = each(
+    ("UTC", "2027-04-16T23:50:00Z"),
+    ("America/Los_Angeles", "2027-04-17T06:50:00Z"),
+    ("Asia/Kathmandu", "2027-04-16T18:05:00Z"),
+  )
+
+  start_clock_at(moment)
+  tab = open_on(first_question(:sofia), zone: zone)
+  wait(9m)
+  expect is_for(tab, "16 April 2027")
+  wait(1m)
+  expect is_for(tab, "17 April 2027") and tab.value(day_field) == "2027-04-17"
+  tab.click("Sofia")
+  expect is_for(tab, "1 March 2027")
+}
+
+test "taking up a suggestion doesn't save today as a day that she picked" {
+  start_clock_at("2027-03-09T23:59:00Z")
+  tab = open_on(first_question(:mei))
+  tab.click("Try it")
+  wait(1m)
+  expect is_for(tab, "10 March 2027") and tab.count(css(".passed")) == 0
+}
+
 test "she can type a later day a key at a time, though it goes by one that has passed" {
   start_clock_at("2027-04-12T12:00:00Z")
   tab = open_on(first_question(:sofia))
