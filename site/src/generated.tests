@@ -13,7 +13,7 @@ with test_tabs
 
 // Opens the page on a question, and returns the answer that it should show.
 fn open_question(question: Question) -> (BrowserTab, Answer) {
-  (open_on(question), answer(question) else panic("a generated question has an answer"))
+  (open_on(question, who: :mei), answer(question) else panic("a generated question has an answer"))
 }
 
 test "the verdict, the figures and the steps are the answer's" (seed: u32) {

@@ -8,6 +8,7 @@ import ./college/calendar { Term }
 import ./college/catalog { Course, Credits, late_start, prerequisites }
 import ./college/examples { mei }
 import ./college/majors { Major, required_courses }
+import ./people { Person }
 import ./rules/exceptions { Exception }
 import ./rules/load { total_credits }
 import ./rules/plan { replan }
@@ -81,7 +82,7 @@ pub fn some_question(seed: u32) -> Question {
     dropped: taking[rng.below(taking.size)],
     exception: Exception.all.get(rng.below(4)),
     allows_summer: rng.below(2) == 0,
-    day: first_of_march,
+    day: if student.stay_ends < first_of_march { student.stay_ends } else { first_of_march },
   }
 
   for course in question.late_starts() {
@@ -97,10 +98,10 @@ pub fn start_clock_at(moment: Str) {
   _ = tasks.sleep((time.parse(moment) else panic("not a moment")) - Clock.now())
 }
 
-// Opens the page with this as her own question.
-pub fn open_on(question: Question, zone: Str = "UTC") -> BrowserTab {
+// Opens the page with this as someone's question. Only an example's can be for a day that's past.
+pub fn open_on(question: Question, who: Person = :you, zone: Str = "UTC") -> BrowserTab {
   var saved = Saved()
-  _ = saved.restore(:you, question)
+  _ = saved.restore(who, question)
   tab = open_blank_tab()
   tab.set_time_zone(zone)
   tab.store(:local, "can-i-drop", json.encode(saved))

@@ -41,7 +41,8 @@ pub type Answer {
       @question.student.has_known_place(course) or @approvals.has(:consent(course))
     }
   }
-  // Her stay wasn't over by the end of any earlier term.
+  // Her stay isn't over by her day, and wasn't by the end of any earlier term.
+  claim @day <= @question.student.stay_ends
   claim every earlier: Term {
     if earlier.number() < @question.student.term.number() {
       earlier.last_day() < @question.student.stay_ends

@@ -109,12 +109,18 @@ pub fn Question.is_surely_full_time(self) -> Bool {
 pub fn Question.problems(self) -> List<Problem> {
   claim result.is_empty()
     == (@student.stay_ends > @student.term.previous().last_day()
+      and not (@day is some(day) and day > @student.stay_ends)
       and @student.taking().all(course => @student.is_ready_for(course))
       and @student.taking().sum(course => course.credits) <= term_limit
       and @courses_after().sum(course => course.credits) <= term_limit)
 
-  now = @student.problems_with(@student.taking())
-  if now.is_empty() { @student.problems_with(@courses_after()) } else { now }
+  var problems = @student.problems_with(@student.taking())
+  if problems.is_empty() { problems = @student.problems_with(@courses_after()) }
+  if @day is some(day) and day > @student.stay_ends and not problems.has(:stay_over) {
+    problems.insert(0, :stay_over)
+  }
+
+  problems
 }
 
 spec fn Question.is_unaided(self) -> Bool { @added.is_empty() and not @allows_summer }

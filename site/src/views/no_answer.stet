@@ -48,8 +48,14 @@ table what_to_ask(unknown: Unknown) -> Str {
 fn explain(problem: Problem, question: Question) -> Text {
   match problem {
     :stay_over => {
-      (day, term) = (date_text(question.student.stay_ends), question.student.term.label())
-      "Your permitted stay ends on {day}, before {term} begins. Check that date. If it's right, see the International Office at once."
+      (stay_ends, term) = (question.student.stay_ends, question.student.term)
+      mismatch = if question.day is some(day) and stay_ends > term.previous().last_day() {
+        "before the day that you'd start, {date_text(day)}. Check those dates. If they're right"
+      } else {
+        "before {term.label()} begins. Check that date. If it's right"
+      }
+
+      "Your permitted stay ends on {date_text(stay_ends)}, {mismatch}, see the International Office at once."
     }
     :not_running(course) => "{course.title} doesn't run in {question.student.term.label()}."
     :lacks_prerequisite(course, earlier) =>

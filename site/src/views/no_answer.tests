@@ -1,4 +1,5 @@
 import test_tabs { BrowserTab, css, open_tab }
+import ../helpers { day_field }
 
 with test_tabs
 
@@ -18,6 +19,7 @@ test "a stay that ended before her term is a problem in her record" {
   ]
 
   end_stay(tab, "2026-12-18")
+  tab.type(day_field, "2026-11-27")
   expect tab.texts(css(".stamp")) == ["Ask first"]
   expect tab.texts(css(".next-steps li:has(.pill) h3"))
     == ["Request an extension of your stay to 14 May 2029"]
@@ -26,10 +28,24 @@ test "a stay that ended before her term is a problem in her record" {
 test "the term before a fall is the summer" {
   tab = open_tab("/")
   tab.click("Amara")
+  tab.type(day_field, "2027-07-01")
   end_stay(tab, "2027-08-06")
   expect tab.count(css(".verdict")) == 0 and tab.has_text(css(".no-answer li"), "6 August 2027")
   end_stay(tab, "2027-08-07")
   expect tab.count(css(".verdict")) == 1
+}
+
+test "a stay that ends before her day is the same problem" {
+  tab = open_tab("/")
+  tab.click("Drop World Art")
+  end_stay(tab, "2027-03-22")
+  tab.type(day_field, "2027-03-22")
+  expect tab.count(css(".verdict")) == 1
+  tab.type(day_field, "2027-03-23")
+  expect tab.count(css(".verdict, .pill, blockquote")) == 0
+  expect tab.texts(css(".no-answer li")) == [
+    "Your permitted stay ends on 22 March 2027, before the day that you'd start, 23 March 2027. Check those dates. If they're right, see the International Office at once.",
+  ]
 }
 
 test "a stay that's over is named before she has listed any class" {
