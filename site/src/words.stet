@@ -1,5 +1,6 @@
 // Small pieces of English that several views use.
 import time
+import ./college/calendar { Term }
 import ./college/catalog { Course }
 import ./rules/answer { Answer }
 
@@ -21,6 +22,10 @@ pub fn and_list(items: [Text]) -> Text {
 pub fn titles(courses: [Course]) -> Text { and_list(courses.map(course => Text(course.title))) }
 
 pub fn when_it_runs(course: Course) -> Text { "Runs in {course.runs.label.lower_ascii()}." }
+
+pub fn joining_is_over(term: Term) -> Text {
+  "The last day to join a late start was {date_text(term.last_day_to_join())}."
+}
 
 // What she has to do herself for the answer to hold.
 pub fn conditions(answer: Answer) -> List<Text> {

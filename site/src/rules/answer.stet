@@ -48,6 +48,10 @@ pub type Answer {
       earlier.last_day() < @question.student.stay_ends
     }
   }
+  // After the last day to join, nothing counts but the classes that she's already in.
+  claim if @day > @question.student.term.last_day_to_join() {
+    every class in @classes { @question.student.is_taking(class.course) }
+  }
   // Each course counts once toward her degree, and this term is within its limit.
   claim @plan.start.passed.all_distinct(course => course)
   claim @plan.start.credits

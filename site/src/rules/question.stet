@@ -42,8 +42,14 @@ fn open_late_starts(courses: [Course], student: Student) -> List<Course> {
   courses.filter(course => late_start(course) is not none and student.can_join(course))
 }
 
+pub fn Question.is_too_late_to_join(self) -> Bool {
+  claim result == (@day is some(day) and day > @student.term.last_day_to_join())
+
+  @day is some(day) and @student.term.last_day_to_join() < day
+}
+
 // A saved question may name a course twice, or one that she can't join, and those are left out.
-pub fn Question.replacements(self) -> List<Course> {
+fn Question.ticked(self) -> List<Course> {
   claim every course: Course {
     result.has(course)
       == (@added.has(course) and late_start(course) is not none and @student.can_join(course))
@@ -52,6 +58,26 @@ pub fn Question.replacements(self) -> List<Course> {
   claim result.all_distinct(course => course)
 
   @late_starts().filter(course => @added.has(course))
+}
+
+// The ticked courses that count.
+pub fn Question.replacements(self) -> List<Course> {
+  claim every course: Course {
+    result.has(course) == (@ticked().has(course) and not @is_too_late_to_join())
+  }
+
+  claim result.all_distinct(course => course)
+
+  if @is_too_late_to_join() { [] } else { @ticked() }
+}
+
+// These keep their ticks, and count again if she moves her day back.
+pub fn Question.lapsed(self) -> List<Course> {
+  claim every course: Course {
+    result.has(course) == (@ticked().has(course) and not @replacements().has(course))
+  }
+
+  if @is_too_late_to_join() { @ticked() } else { [] }
 }
 
 // Her courses once she has dropped one and joined its replacements.

@@ -15,8 +15,18 @@ pub fn way_to_yes(question: Question) -> Answer? {
   // Taking up the suggestion leaves her with just the question that has this answer.
   claim if result is some(found) { identical(question.adopting(found.question), found.question) }
 
+  // No replacement is suggested after the last day to join.
+  claim if result is some(found) and question.is_too_late_to_join() {
+    found.question.added.is_empty()
+  }
+
   open = question.late_starts().filter(course => late_start(course) == :open)
-  choices = subsets(open).sorted_by(courses => (courses.size, total_credits(courses)))
+  choices: List<List<Course>> = if question.is_too_late_to_join() {
+    [[]]
+  } else {
+    subsets(open).sorted_by(courses => (courses.size, total_credits(courses)))
+  }
+
   for allows_summer in [false, true] {
     for added in choices {
       changed = Question { ..copy question, added, allows_summer }

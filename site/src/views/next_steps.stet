@@ -24,7 +24,11 @@ pub view NextSteps(answer: Answer) {
       }
       if answer.verdict is :no {
         <Step title="Find a way to {if is_under { "reach" } else { "stay" }} full time">
-          "Add a replacement that counts, or ask the International Office if an exception fits you."
+          if answer.question.is_too_late_to_join() {
+            "It's too late to add a replacement. Ask the International Office if an exception fits you."
+          } else {
+            "Add a replacement that counts, or ask the International Office if an exception fits you."
+          }
         </Step>
       }
       for at, approval in answer.approvals key at {

@@ -9,7 +9,7 @@ import ../rules/exceptions { Exception }
 import ../rules/load { Class, credits_text, total_credits }
 import ../rules/student { Status }
 import ../session
-import ../words { short_answer }
+import ../words { joining_is_over, short_answer }
 import ./start_day { StartDay }
 
 pub view Questions() {
@@ -57,11 +57,16 @@ view ToReplacements(course: Course) {
   if session.student.is_taking(course) or session.asked.added.has(course) { return }
 
   <p>
-    "{course.title} is off your list. To see what joining a course would do, tick it under "
-    if session.answer is none {
-      "Possible replacements, which come with your answer."
+    "{course.title} is off your list. "
+    if session.asked.is_too_late_to_join() {
+      {joining_is_over(session.student.term)}
     } else {
-      <a href="#replacements">"Possible replacements"</a> "."
+      "To see what joining a course would do, tick it under "
+      if session.answer is none {
+        "Possible replacements, which come with your answer."
+      } else {
+        <a href="#replacements">"Possible replacements"</a> "."
+      }
     }
   </p>
 }

@@ -2,7 +2,7 @@ import test_tabs { BrowserTab, css, open_tab }
 import ../college/calendar { Season, Term }
 import ../college/catalog { late_start, prerequisites }
 import ../college/examples { mei }
-import ../helpers { open_on }
+import ../helpers { day_field, open_on }
 import ../rules/question { Question }
 import ../rules/student { Status, Student }
 
@@ -97,6 +97,14 @@ test "if she isn't enrolled, it leaves her list and can be tried as a replacemen
   expect outcome(tab) == ["Ask first", "13 of 12 needed"]
   expect tab.texts(css(".next-steps li:has(.pill) h3")) == ["Ask for consent to join Web Studio"]
   expect tab.count(css(".premise, .turned-away p")) == 0
+}
+
+test "she isn't sent to the replacements after the last day to join" {
+  tab = mei_listing_web_studio()
+  tab.type(day_field, "2027-03-27")
+  tab.click("No, I'm not enrolled in Web Studio")
+  expect tab.texts(css(".turned-away"))
+    == ["Web Studio is off your list. The last day to join a late start was 26 March 2027."]
 }
 
 test "the answer waits for a course that needs consent, even if it's the one to drop" {

@@ -7,7 +7,7 @@ import ../rules/plan { Plan, PlannedTerm }
 import ../rules/question { Question }
 import ../rules/summer { soonest_plan }
 import ../session
-import ../words { and_list }
+import ../words { and_list, joining_is_over }
 
 pub view Replacements(answer: Answer, kept: Plan) {
   live is_late = answer.plan.last_term().number() > kept.last_term().number()
@@ -16,7 +16,12 @@ pub view Replacements(answer: Answer, kept: Plan) {
   <section class="panel replacements screen-only" id="replacements">
     <h2>"Possible replacements"</h2>
     <p>
-      "These courses start in the middle of the term. Tick any of them, and the whole answer follows."
+      "These courses start in the middle of the term. "
+      if answer.question.is_too_late_to_join() {
+        {joining_is_over(answer.question.student.term)}
+      } else {
+        "Tick any of them, and the whole answer follows."
+      }
     </p>
     <div class="options">
       for course in answer.question.late_starts() {
@@ -38,13 +43,17 @@ view LateStart(course: Course, question: Question) {
       aria-label="Add {course.title}"
       aria-describedby="effect-{course.name}"
       checked={@is_added}
-      disabled={not @has_room}
+      disabled={question.is_too_late_to_join() or not @has_room}
       on.change={session.set_replacement(course, checked)}
     />
     <span id="effect-{course.name}">
       <b>{course.title}</b>
       <small>"{course.code} · {credits_text(course.credits)} cr · {course.sections.label}"</small>
-      if @has_room {
+      if question.is_too_late_to_join() {
+        <small class="effect">
+          if @is_added { "Lapsed, so it doesn't count" } else { "Too late to join" }
+        </small>
+      } else if @has_room {
         <Effect with_it={@with_it} without_it={question.with_replacement(course, false)}/>
       } else {
         <small class="effect">"Over the {credits_text(term_limit)}-credit limit"</small>

@@ -1,4 +1,5 @@
 import test_tabs { BrowserTab, css, open_tab }
+import ../helpers { day_field }
 
 with test_tabs
 
@@ -113,4 +114,40 @@ test "listing another class clears the replacements, which might no longer fit" 
   tab.type("Add a course", "choir")
   tab.press("enter")
   expect tab.texts(css(".verdict .figure"))[0] == "10 of 12 needed"
+}
+
+test "a replacement lapses after the last day to join, and moving her day back restores it" {
+  tab = open_tab("/")
+  tab.click("Try it")
+  for day in ["2027-03-26", "2027-03-27", "2027-03-26"] {
+    tab.type(day_field, day)
+    tab.reload()
+    expect tab.is_checked("Add Public Speaking")
+    if day == "2027-03-26" {
+      expect headline(tab).starts_with("Yes") and tab.count(css(".lapsed")) == 0
+      expect tab.texts(css(".verdict .figure"))[0] == "12 of 12 needed"
+      expect tab.count(css(".options input:disabled")) == 1  // Directed Research is over the limit.
+      continue
+    }
+
+    expect headline(tab) == "Don't drop Algorithms as things stand."
+    expect tab.texts(css(".verdict .figure"))[0] == "9 of 12 needed"
+    expect tab.has_text(css(".because"), "You'd be under full time")
+    expect tab.texts(css(".verdict .lapsed"))
+      == ["Public Speaking has lapsed. The last day to join a late start was 26 March 2027."]
+    expect tab.count(css(".options input:disabled")) == 6 and not tab.is_visible("Try it")
+    expect tab.texts(css(".options .effect"))[..2]
+      == ["Too late to join", "Lapsed, so it doesn't count"]
+    expect tab.has_text(css(".next-steps ol"), "It's too late to add a replacement.")
+    expect not tab.has_text(css("blockquote"), "Public Speaking")
+  }
+}
+
+test "a lapsed replacement needs no consent, and no other is suggested" {
+  tab = open_tab("/")
+  for control in ["Drop Statistics", "Add Web Studio", "Add Swimming"] { tab.click(control) }
+  expect tab.is_visible("Try it") and tab.count(css(".next-steps .pill, .proviso")) == 2
+  tab.type(day_field, "2027-03-27")
+  expect not tab.is_visible("Try it") and tab.count(css(".next-steps .pill, .proviso")) == 0
+  expect tab.has_text(css(".lapsed"), "Web Studio and Swimming have lapsed.")
 }

@@ -6,11 +6,12 @@ import ../rules/load { credits_text, load_of }
 import ../rules/plan { Plan }
 import ../rules/remedies { way_to_yes }
 import ../session
-import ../words { and_list, conditions, date_text, short_answer, titles }
+import ../words { and_list, conditions, date_text, joining_is_over, short_answer, titles }
 
 pub view VerdictCard(answer: Answer, kept: Plan) {
   unsure = answer.question.awaiting_consent()
   admitted = answer.question.student.admitted_to()
+  lapsed = answer.question.lapsed()
 
   <section class="verdict" tabindex="-1" data-verdict={answer.verdict}>
     <header>
@@ -33,6 +34,12 @@ pub view VerdictCard(answer: Answer, kept: Plan) {
     <Figures answer={answer} kept={kept}/>
     if not admitted.is_empty() {
       <p class="premise">"This answer takes you as enrolled in {titles(admitted)}, as you said."</p>
+    }
+    if not lapsed.is_empty() {
+      <p class="lapsed">
+        "{titles(lapsed)} {if lapsed.size == 1 { "has" } else { "have" }} lapsed. "
+        {joining_is_over(answer.question.student.term)}
+      </p>
     }
     if not unsure.is_empty() {
       <p class="proviso">"These figures hold only if you get consent to join {titles(unsure)}."</p>
