@@ -86,5 +86,5 @@ view Findings(answer: Answer) {
   <ThisTerm answer={answer}/>
   <LaterTerms answer={answer} kept={@kept}/>
   <Replacements answer={answer} kept={@kept}/>
-  <NextSteps answer={answer}/>
+  <NextSteps answer={answer} kept={@kept}/>
 }

@@ -38,7 +38,7 @@ test "the verdict, the figures and the steps are the answer's" (seed: u32) {
   var steps = tab.texts(css(".next-steps li h3"))
   if counted_if_kept(student) < 120 { expect steps.remove(0) == "See the International Office now" }
   requests = tab.texts(css(".next-steps li:has(.pill) h3"))
-  expect requests.size == found.approvals.size
+  expect requests.size == if found.day > found.last_start { 0 } else { found.approvals.size }
   expect steps.any(step => step.starts_with("Drop") or step.starts_with("Swap"))
     == (found.verdict is not :no)
   if found.verdict is not :no { expect steps[..requests.size] == requests }

@@ -3,15 +3,13 @@ import time
 import ../college/calendar { Term }
 import ../college/catalog { Course, Credits, late_start }
 import ../college/policy { full_time, term_limit }
+import ./approvals { Approval, is_in_time, last_day_to_start }
 import ./exceptions { Enrollment, Exception, enrollment }
 import ./load { Class, credits_that_count, load_of }
 import ./plan { Plan }
 import ./question { Question }
 import ./routes { cannot_finish_before }
 import ./summer { beats_every_summer, needs_summer, soonest_plan }
-
-// Something that she has to ask for, and that may be refused.
-pub type Approval = consent(Course) | reduced_load(Exception) | extension(until: time.Date)
 
 pub type Verdict = yes | only_if_approved | no
 
@@ -23,7 +21,11 @@ pub type Answer {
   pub readonly classes: List<Class>,
   pub readonly plan: Plan,
   pub readonly enrollment: Enrollment,
+  // What the drop would need, whether or not there's still time to ask.
   pub readonly approvals: List<Approval>,
+  // The day that her form is due, and the last day on which she can start.
+  pub readonly due: time.Date,
+  pub readonly last_start: time.Date,
   pub readonly verdict: Verdict,
 }
   claim @question.dropped == @dropped and @question.day == @day
@@ -35,7 +37,7 @@ pub type Answer {
       @question.student.has_known_section(course)
     }
   }
-  // Nor on a consent, unless she said that she's enrolled or is sent to ask for it.
+  // Nor on a consent, unless she said that she's enrolled or it's listed as one that she needs.
   claim every course: Course {
     if @question.student.is_taking(course) or @question.replacements().has(course) {
       @question.student.has_known_place(course) or @approvals.has(:consent(course))
@@ -65,19 +67,26 @@ pub type Answer {
   claim if @question.allows_summer { beats_every_summer(@plan) }
   // It has a summer only if she ticked one, and couldn't finish as soon without it.
   claim if @plan.summer() is not none { @question.allows_summer and needs_summer(@plan) }
-  // The answer is yes just when she depends on nobody's approval. No exception comes into this.
+  // She can start on any day up to her last, and on none after it.
+  claim @due == usual_due(@question)
+  claim every start: time.Date {
+    (start <= @last_start) == is_in_time(start, @approvals, @due, @question.student.stay_ends)
+  }
+  // The answer is yes just when she's in time and depends on nobody's approval. No exception comes
+  // into this.
   claim (@verdict is :yes)
     == (credits_that_count(@classes) >= full_time
       and fits_stay(@plan, @question.student.stay_ends)
-      and are_all_open(@question.replacements()))
-  // It's no just when she's under full time and has no grounds to ask for that. So in every other
-  // case it's to ask first.
-  claim (@verdict is :no)
-    == (credits_that_count(@classes) < full_time
-      and not (@question.exception is some(grounds) and has_grounds(self, grounds)))
+      and are_all_open(@question.replacements())
+      and @day <= usual_due(@question))
+  // It's no just when she's too late, or is under full time and has no grounds to ask for that. So
+  // in every other case it's to ask first.
+  claim (@verdict is :no) == (@day > @last_start or @enrollment is :barred(_))
   // What it says about this term is true of these classes.
   claim (@enrollment is :enough) == (credits_that_count(@classes) >= full_time)
-  claim (@enrollment is :barred(_)) == (@verdict is :no)
+  claim (@enrollment is :barred(_))
+    == (credits_that_count(@classes) < full_time
+      and not (@question.exception is some(grounds) and has_grounds(self, grounds)))
   claim if @enrollment is :may_ask(grounds) { @question.exception == grounds }
   claim if @enrollment is :barred(obstacle) {
     obstacle.is_real(
@@ -87,13 +96,13 @@ pub type Answer {
       @plan.terms.is_empty(),
     )
   }
-  // She's sent to ask for just what she needs, and for each thing once.
+  // The approvals are just what she needs, each once.
   claim every approval: Approval { @approvals.has(approval) == is_needed(self, approval) }
   claim @approvals.all_distinct(approval => approval)
   claim if @verdict is not :no { @approvals.is_empty() == (@verdict is :yes) }
-  // She's never left to go under full time, or to overstay, without being told what to ask for.
+  // She's never left to go under full time, or to overstay, without the approval that it takes.
   claim credits_that_count(@classes) >= full_time
-    or @verdict is :no
+    or @enrollment is :barred(_)
     or (@question.exception is some(grounds) and @approvals.has(:reduced_load(grounds)))
   claim fits_stay(@plan, @question.student.stay_ends)
     or @approvals.has(:extension(@plan.last_term().last_day()))
@@ -110,6 +119,27 @@ pub proof fn a_yes_is_safe(found: Answer) {
   }
 
   prove found.question.awaiting_consent().is_empty()
+}
+
+pub fn Answer.is_too_late(self) -> Bool {
+  claim result == not is_in_time(@day, @approvals, @due, @question.student.stay_ends)
+
+  @day > @last_start
+}
+
+// What she's sent to ask for.
+pub fn Answer.requests(self) -> List<Approval> {
+  claim if @is_too_late() { result.is_empty() and @verdict is :no } else { result == @approvals }
+
+  if @is_too_late() { [] } else { @approvals }
+}
+
+pub fn Answer.ask_by(self, approval: Approval) -> time.Date {
+  claim every start: time.Date {
+    (start <= result) == approval.is_back_in_time(start, @due, @question.student.stay_ends)
+  }
+
+  approval.ask_by(@due, @question.student.stay_ends)
 }
 
 // The plan that she'd have if she dropped nothing, to compare with the answer's.
@@ -132,6 +162,14 @@ pub fn Answer.already_under(self) -> Credits? {
 
   credits = load_of(@question.student.classes()).counted
   if credits < full_time { credits } else { none }
+}
+
+spec fn usual_due(question: Question) -> time.Date {
+  if any course: Course { question.replacements().has(course) } {
+    question.student.term.last_day_to_join()
+  } else {
+    question.student.term.last_day_to_drop()
+  }
 }
 
 spec fn has_grounds(found: Answer, grounds: Exception) -> Bool {
@@ -187,9 +225,24 @@ pub fn answer(question: Question) -> Answer? {
   plan = soonest_plan(start, question.allows_summer)
   this_term = enrollment(classes, question.exception, student.is_first_term, plan.terms.is_empty())
 
-  approvals = approvals_for(question.replacements(), this_term, plan, student.stay_ends)
-  verdict = verdict_for(this_term, approvals.is_empty())
-  Answer { question, dropped, day, classes, plan, enrollment: this_term, approvals, verdict }
+  replacements = question.replacements()
+  approvals = approvals_for(replacements, this_term, plan, student.stay_ends)
+  term = student.term
+  due = if replacements.is_empty() { term.last_day_to_drop() } else { term.last_day_to_join() }
+  last_start = last_day_to_start(approvals, due, student.stay_ends)
+  verdict = verdict_for(day > last_start, this_term, approvals.is_empty())
+  Answer {
+    question,
+    dropped,
+    day,
+    classes,
+    plan,
+    enrollment: this_term,
+    approvals,
+    due,
+    last_start,
+    verdict,
+  }
 }
 
 // These are in the order that she should ask for them.
@@ -223,8 +276,9 @@ fn approvals_for(
   approvals
 }
 
-table verdict_for(this_term: Enrollment, needs_nothing: Bool) -> Verdict {
-  :barred(_) | _    => :no
-  :enough    | true => :yes
-  _          | _    => :only_if_approved
+table verdict_for(is_too_late: Bool, this_term: Enrollment, needs_nothing: Bool) -> Verdict {
+  true | _          | _    => :no
+  _    | :barred(_) | _    => :no
+  _    | :enough    | true => :yes
+  _    | _          | _    => :only_if_approved
 }

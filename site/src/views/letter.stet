@@ -1,6 +1,7 @@
 // A draft of her message to the International Office.
 import ../college/policy { full_time }
-import ../rules/answer { Answer, Approval }
+import ../rules/answer { Answer }
+import ../rules/approvals { Approval }
 import ../rules/exceptions { Exception }
 import ../rules/load { credits_text, load_of }
 import ../words { date_text, titles }
@@ -45,6 +46,15 @@ fn situation(answer: Answer) -> Text {
 fn requests(answer: Answer) -> Text {
   match answer.verdict {
     :yes => "I believe that I need no approval for this. Could you confirm that?"
+    :no if answer.is_too_late() => {
+      unsure = answer.question.awaiting_consent().map(course => {
+        "My figures assume consent to join {course.label()}, which I do not have."
+      })
+
+      closing =
+        "I understand that I am too late to drop it as things stand, since my last day to start was {date_text(answer.last_start)}. Could we talk about my options?"
+      (unsure + [closing]).join(" ")
+    }
     :no => {
       // The figures above count her replacements, so the office has to know which aren't sure.
       consents = answer.approvals.filter(approval => approval is :consent(_)).map(request)

@@ -3,12 +3,14 @@ import browser
 import icons { Icon }
 import time
 import widgets/toasts
-import ../rules/answer { Answer, Approval }
+import ../rules/answer { Answer, fits_stay }
+import ../rules/approvals { Approval }
 import ../rules/exceptions { Exception }
+import ../rules/plan { Plan }
 import ../words { date_text, titles }
 import ./letter { grounds_text, letter }
 
-pub view NextSteps(answer: Answer) {
+pub view NextSteps(answer: Answer, kept: Plan) {
   title = answer.dropped.title
   replacements = answer.question.replacements()
   is_under = answer.already_under() is not none
@@ -22,7 +24,16 @@ pub view NextSteps(answer: Answer) {
           "You're under full time already, whether or not you drop {title}."
         </Step>
       }
-      if answer.verdict is :no {
+      if answer.is_too_late() {
+        <Step title="Take this to the International Office">
+          "Tell them that you've missed your last day to start, and ask what you can still do."
+        </Step>
+        if not fits_stay(kept, answer.question.student.stay_ends) {
+          <Step title="Raise your stay with the International Office">
+            "It ends on {date_text(answer.question.student.stay_ends)}, and you'd graduate after that even if you keep {title}."
+          </Step>
+        }
+      } else if answer.verdict is :no {
         <Step title="Find a way to {if is_under { "reach" } else { "stay" }} full time">
           if answer.question.is_too_late_to_join() {
             "It's too late to add a replacement. Ask the International Office if an exception fits you."
@@ -31,7 +42,7 @@ pub view NextSteps(answer: Answer) {
           }
         </Step>
       }
-      for at, approval in answer.approvals key at {
+      for at, approval in answer.requests() key at {
         <Request approval={approval} stay_ends={answer.question.student.stay_ends}/>
       }
       if answer.verdict is not :no {
@@ -62,6 +73,7 @@ fn introduction(answer: Answer) -> Text {
     }
     :no if is_under =>
       "Keep going to {answer.dropped.title}, but that alone doesn't make you full time."
+    :no if answer.is_too_late() => "Keep going to {answer.dropped.title}."
     :no => "Keep going to {answer.dropped.title}. The first step here has to be settled before any other."
   }
 

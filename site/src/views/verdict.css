@@ -18,7 +18,8 @@ header {
 
 h2 { margin: 0; font-size: 1.9rem; line-height: 1.15; }
 .day { margin: 0 0 0.3rem; color: var(--tone); font-size: 0.9rem; font-weight: 600; }
-.because { margin: 0.5rem 0 0; max-width: 56ch; }
+.missed, .because { margin: 0.5rem 0 0; max-width: 56ch; }
+.missed { font-weight: 600; }
 
 .stamp {
   flex: none;

@@ -6,7 +6,9 @@ import ../rules/load { credits_text, load_of }
 import ../rules/plan { Plan }
 import ../rules/remedies { way_to_yes }
 import ../session
-import ../words { and_list, conditions, date_text, joining_is_over, short_answer, titles }
+import ../words {
+  and_list, approval_name, conditions, date_text, joining_is_over, short_answer, titles,
+}
 
 pub view VerdictCard(answer: Answer, kept: Plan) {
   unsure = answer.question.awaiting_consent()
@@ -18,6 +20,7 @@ pub view VerdictCard(answer: Answer, kept: Plan) {
       <div role="status">
         <p class="day">"This answer is for {date_text(answer.day)}."</p>
         <h2>{headline(answer)}</h2>
+        if answer.is_too_late() { <p class="missed">{what_she_missed(answer)}</p> }
         <p class="because">{because(answer)}</p>
       </div>
       <span class="stamp" key={answer.verdict} aria-hidden="true">{short_answer(answer)}</span>
@@ -55,6 +58,8 @@ view WayToYes(answer: Answer) {
     if @way is some(found) {
       <p><b>"There's a way that needs no approval: "</b> {suggestion(found)}</p>
       <button class="primary screen-only" on.click={session.adopt(found.question)}>"Try it"</button>
+    } else if answer.is_too_late() {
+      <p>"No late-start course or summer session gives a yes in time."</p>
     } else {
       <p>"No late-start course or summer session makes this drop safe without an approval."</p>
     }
@@ -69,12 +74,39 @@ fn suggestion(found: Answer) -> Text {
 fn headline(answer: Answer) -> Text {
   title = answer.dropped.title
   match answer.verdict {
+    :no if answer.is_too_late() => "It's too late to drop {title} as things stand."
     :no => "Don't drop {title} as things stand."
     :only_if_approved => {
       "Don't drop {title} until you have {answer.approvals.size.with_noun("approval", "approvals")}."
     }
     :yes if conditions(answer).is_empty() => "Yes, you can drop {title}."
     :yes => "Yes, you can drop {title} if you {and_list(conditions(answer))}."
+  }
+}
+
+fn what_she_missed(answer: Answer) -> Text {
+  why = match answer.approvals.first_where(each => answer.ask_by(each) == answer.last_start) {
+    none => "That was {due_day_name(answer)}."
+    some(approval) => {
+      needed_by = approval.needed_by(answer.due, answer.question.student.stay_ends)
+      limit = if needed_by == answer.due {
+        due_day_name(answer)
+      } else {
+        "the last day of your stay"
+      }
+
+      "It takes {approval.wait()} days to get {approval_name(approval)}, and you'd need it by {date_text(needed_by)}, {limit}."
+    }
+  }
+
+  "Your last day to start was {date_text(answer.last_start)}. {why} See the International Office."
+}
+
+fn due_day_name(answer: Answer) -> Str {
+  if answer.question.replacements().is_empty() {
+    "the last day to drop"
+  } else {
+    "the last day to join a late start"
   }
 }
 

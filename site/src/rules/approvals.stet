@@ -1,0 +1,60 @@
+// What she may have to ask for, and how soon she has to start to have it back in time.
+import time
+import ../college/catalog { Course }
+import ../college/policy { consent_wait, extension_wait, reduced_load_wait }
+import ./exceptions { Exception }
+
+// Something that she has to ask for, and that may be refused.
+pub type Approval = consent(Course) | reduced_load(Exception) | extension(until: time.Date)
+
+pub fn Approval.wait(self) -> Int {
+  match self {
+    :consent(_) => consent_wait
+    :reduced_load(_) => reduced_load_wait
+    :extension(_) => extension_wait
+  }
+}
+
+// The day by which she has to have the approval.
+pub fn Approval.needed_by(self, due: time.Date, stay_ends: time.Date) -> time.Date {
+  if self is :extension(_) and stay_ends < due { stay_ends } else { due }
+}
+
+// Asked for on `start`, it's back by the due day, and an extension is back within her stay too.
+pub spec fn Approval.is_back_in_time(
+  self,
+  start: time.Date,
+  due: time.Date,
+  stay_ends: time.Date,
+) -> Bool {
+  back = start.day_number() + @wait()
+  back <= due.day_number() and (self is not :extension(_) or back <= stay_ends.day_number())
+}
+
+pub fn Approval.ask_by(self, due: time.Date, stay_ends: time.Date) -> time.Date {
+  claim every start: time.Date { (start <= result) == @is_back_in_time(start, due, stay_ends) }
+
+  @needed_by(due, stay_ends).plus_days(-@wait()) else panic("the year is out of range")
+}
+
+// Requests run side by side, so each has only its own wait.
+pub spec fn is_in_time(
+  start: time.Date,
+  approvals: [Approval],
+  due: time.Date,
+  stay_ends: time.Date,
+) -> Bool {
+  start <= due and every approval in approvals { approval.is_back_in_time(start, due, stay_ends) }
+}
+
+pub fn last_day_to_start(approvals: [Approval], due: time.Date, stay_ends: time.Date) -> time.Date {
+  claim every start: time.Date { (start <= result) == is_in_time(start, approvals, due, stay_ends) }
+
+  var last = due
+  for approval in approvals {
+    ask_by = approval.ask_by(due, stay_ends)
+    if ask_by < last { last = ask_by }
+  }
+
+  last
+}

@@ -1,0 +1,115 @@
+// What each part of the page says once she has missed her last day to start.
+import test_tabs { BrowserTab, css, open_tab, wait }
+import ../helpers { day_field, open_on, start_clock_at }
+import ../people { first_question }
+
+with test_tabs
+
+fn verdict_on(tab: BrowserTab, day: Str) -> Text {
+  tab.type(day_field, day)
+  tab.texts(css(".stamp")).join("")
+}
+
+fn missed(tab: BrowserTab) -> Text { tab.texts(css(".verdict .missed")).join("") }
+
+fn steps(tab: BrowserTab) -> List<Text> { tab.texts(css(".next-steps li h3")) }
+
+const to_the_office = "Take this to the International Office"
+
+test "Sofia can drop Ethics on the last day to drop, and nothing after it" {
+  tab = open_tab("/")
+  tab.click("Sofia")
+  expect verdict_on(tab, "2027-04-16") == "Yes" and missed(tab) == ""
+  expect verdict_on(tab, "2027-04-17") == "No"
+  expect tab.texts(css(".verdict h2")) == ["It's too late to drop Ethics as things stand."]
+  expect missed(tab)
+    == "Your last day to start was 16 April 2027. That was the last day to drop. See the International Office."
+  expect tab.texts(css(".drop .pill")) == List.filled(5, Text("No"))
+  expect tab.texts(css(".verdict footer"))
+    == ["No late-start course or summer session gives a yes in time."]
+  expect steps(tab) == [to_the_office]
+  expect tab.has_text(
+    css("blockquote"),
+    "I am too late to drop it as things stand, since my last day to start was 16 April 2027.",
+  )
+}
+
+test "when it's too late to get consent, an open late start is still a way to a yes" {
+  tab = open_tab("/")
+  tab.click("Drop Research Writing")
+  tab.click("Add Web Studio")
+  expect verdict_on(tab, "2027-03-23") == "Ask first"
+  expect verdict_on(tab, "2027-03-24") == "No"
+  expect missed(tab).starts_with(
+    "Your last day to start was 23 March 2027. It takes 3 days to get consent to join Web Studio, and you'd need it by 26 March 2027, the last day to join a late start."
+  )
+  expect steps(tab) == [to_the_office]
+  expect tab.has_text(css("blockquote"), "consent to join CS 295 Web Studio, which I do not have.")
+  expect tab.has_text(css(".verdict footer"), "no approval: add Public Speaking.")
+  tab.click("Try it")
+  expect tab.texts(css(".stamp")) == ["Yes, if…"]
+}
+
+test "Amara is too late once a reduced load can't be back by the last day to drop" {
+  tab = open_tab("/")
+  tab.click("Amara")
+  tab.click("First-term difficulty")
+  expect verdict_on(tab, "2027-11-09") == "Ask first"
+  expect tab.has_text(css("main"), "You can ask for an exception")
+  expect verdict_on(tab, "2027-11-10") == "No"
+  expect missed(tab).starts_with(
+    "Your last day to start was 9 November 2027. It takes 10 days to get a reduced load, and you'd need it by 19 November 2027, the last day to drop."
+  )
+  expect steps(tab) == [to_the_office]
+  for offer in ["late drop", "You can ask for an exception", "I would like to request"] {
+    expect not tab.has_text(css("main"), offer)
+  }
+}
+
+test "an extension has to be back within her stay, which she's told to raise" {
+  tab = open_tab("/")
+  tab.click("Drop World Art")
+  tab.click("Edit record")
+  tab.type("Last day of your permitted stay", "2027-03-22")
+  tab.click("Save record")
+  expect tab.texts(css(".stamp")) == ["Ask first"]
+  for day in ["2027-03-02", "2027-03-22"] {
+    expect verdict_on(tab, day) == "No"
+    expect missed(tab).starts_with(
+      "Your last day to start was 1 March 2027. It takes 21 days to get an extension, and you'd need it by 22 March 2027, the last day of your stay."
+    )
+    expect steps(tab) == [to_the_office, "Raise your stay with the International Office"]
+  }
+}
+
+test "a too-late no gives her other reasons too, and says if she's under full time already" {
+  tab = open_tab("/")
+  expect verdict_on(tab, "2027-03-27") == "No" and missed(tab).contains("to get an extension")
+  expect tab.texts(css(".because")) == [
+    "You'd be under full time, which puts your student status at risk. You'd graduate after your permitted stay ends.",
+  ]
+
+  // Her stay is long enough if she keeps Algorithms.
+  expect steps(tab) == [to_the_office]
+  tab.click("Statistics is online")
+  expect steps(tab) == ["See the International Office now", to_the_office]
+  expect tab.has_text(css(".verdict"), "You're under full time already")
+}
+
+test "a past term is accepted, and is too late" {
+  tab = open_tab("/")
+  for control in ["Sofia", "Edit record"] { tab.click(control) }
+  tab.type("Year", "2020")
+  tab.click("Save record")
+  expect missed(tab).starts_with("Your last day to start was 16 April 2020.")
+}
+
+test "her own yes becomes a no overnight, and Sofia's doesn't" {
+  start_clock_at("2027-04-16T23:50:00Z")
+  tab = open_on(first_question(:sofia))
+  expect tab.texts(css(".stamp, .day")) == ["This answer is for 16 April 2027.", "Yes"]
+  wait(20m)
+  expect tab.texts(css(".stamp, .day")) == ["This answer is for 17 April 2027.", "No"]
+  tab.click("Sofia")
+  expect tab.texts(css(".stamp, .day")) == ["This answer is for 1 March 2027.", "Yes"]
+}
