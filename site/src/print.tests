@@ -29,6 +29,12 @@ test "the sheet has her record, the answer and what to request, and no controls"
   expect tab.texts(css(".next-steps li:has(.pill) h3"))
     == ["Ask for consent to join Web Studio", "Request an extension of your stay to 14 May 2030"]
   expect tab.texts(css(".next-steps .pill")) == ["Not approved yet", "Not approved yet"]
+  expect tab.texts(css(".verdict .time-left, .next-steps .when")) == [
+    "Your last day to start is 5 March 2027, with 4 days left.",
+    "Ask by 23 March 2027",
+    "Ask by 5 March 2027",
+    "Form due 26 March 2027",
+  ]
   expect tab.has_text(css("blockquote"), "Dear International Office,")
   expect tab.has_text(css(".small-print"), "this isn't legal advice")
 }

@@ -40,6 +40,7 @@ fn situation(answer: Answer) -> Text {
   if answer.plan.summer() is some(summer) { text.add(" I would study in {summer.term.label()}.") }
   text.add(" I could graduate on {date_text(answer.plan.last_term().last_day())},")
   text.add(" and my permitted stay ends on {date_text(student.stay_ends)}.")
+  text.add(" The due day for my form is {date_text(answer.due)}.")
   text
 }
 

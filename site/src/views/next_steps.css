@@ -27,6 +27,7 @@ li::before {
 }
 
 h3 { margin: 0; font: 700 1rem/1.5rem var(--font-sans); }
+.when { font-size: 0.85rem; font-weight: 600; color: var(--thread); }
 li p { flex-basis: 100%; margin: 0; color: var(--muted-foreground); }
 
 .letter { padding: 0.9rem 1.25rem 1.1rem; border-radius: var(--radius); background: var(--paper); }

@@ -43,7 +43,11 @@ pub view NextSteps(answer: Answer, kept: Plan) {
         </Step>
       }
       for at, approval in answer.requests() key at {
-        <Request approval={approval} stay_ends={answer.question.student.stay_ends}/>
+        <Request
+          approval={approval}
+          ask_by={answer.ask_by(approval)}
+          stay_ends={answer.question.student.stay_ends}
+        />
       }
       if answer.verdict is not :no {
         if answer.plan.summer() is some(summer) {
@@ -52,9 +56,9 @@ pub view NextSteps(answer: Answer, kept: Plan) {
           </Step>
         }
         if replacements.is_empty() {
-          <Step title="Drop {title}">"Hand the drop form to the Registrar."</Step>
+          <Step title="Drop {title}" due={answer.due}>"Hand the drop form to the Registrar."</Step>
         } else {
-          <Step title="Swap {title} for {titles(replacements)}">
+          <Step title="Swap {title} for {titles(replacements)}" due={answer.due}>
             "Put both changes on one form for the Registrar, so that there's no gap between them."
           </Step>
         }
@@ -80,30 +84,33 @@ fn introduction(answer: Answer) -> Text {
   if is_under { "{advice} The first step here can't wait." } else { advice }
 }
 
-view Step(title: Str, children: view(), is_request: Bool = false) {
+// A step that has an `ask_by` day is a request.
+view Step(title: Str, children: view(), ask_by: time.Date? = none, due: time.Date? = none) {
   <li>
     <h3>{title}</h3>
-    if is_request {
+    if ask_by is some(day) {
       <span class="pill" data-verdict="only_if_approved">"Not approved yet"</span>
+      <span class="when">"Ask by {date_text(day)}"</span>
     }
+    if due is some(day) { <span class="when">"Form due {date_text(day)}"</span> }
     <p>children()</p>
   </li>
 }
 
-view Request(approval: Approval, stay_ends: time.Date) {
+view Request(approval: Approval, ask_by: time.Date, stay_ends: time.Date) {
   match approval {
-    :consent(course) => <Step title="Ask for consent to join {course.title}" is_request={true}>
+    :consent(course) => <Step title="Ask for consent to join {course.title}" ask_by={ask_by}>
       "Its instructor decides. Until then you have no place in it, and its credits aren't yours."
     </Step>
     :reduced_load(grounds) => <Step
       title="Request a reduced course load {grounds_text(grounds)}"
-      is_request={true}
+      ask_by={ask_by}
     >
       "The International Office decides. Bring {evidence(grounds)}. It covers this term only."
     </Step>
     :extension(until) => <Step
       title="Request an extension of your stay to {date_text(until)}"
-      is_request={true}
+      ask_by={ask_by}
     >
       "The International Office decides. Bring this plan and proof of funds for the extra time. "
       "Without it, you'd have to leave by {date_text(stay_ends)} with no degree."

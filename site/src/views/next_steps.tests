@@ -1,4 +1,5 @@
 import test_tabs { BrowserTab, css, open_tab }
+import ../helpers { day_field }
 
 with test_tabs
 
@@ -41,7 +42,7 @@ test "the copied message has her figures and her request" {
   expect tab.copied() == """
     Dear International Office,
 
-    I study Economics, and I am thinking of dropping SPAN 101 Spanish I in Spring 2027. My credits that count would be 8, of the 12 needed. I could graduate on 14 May 2027, and my permitted stay ends on 31 May 2027.
+    I study Economics, and I am thinking of dropping SPAN 101 Spanish I in Spring 2027. My credits that count would be 8, of the 12 needed. I could graduate on 14 May 2027, and my permitted stay ends on 31 May 2027. The due day for my form is 16 April 2027.
 
     I would like to request a reduced course load for a final term.
 
@@ -70,4 +71,70 @@ test "a message about a no still says which replacement waits for consent" {
     css("blockquote"),
     "I still need the instructor's consent to join CS 295 Web Studio. I understand that I cannot drop it",
   )
+}
+
+// Her time left, and then the day of each step that has one.
+fn days(tab: BrowserTab) -> List<Text> { tab.texts(css(".verdict .time-left, .next-steps .when")) }
+
+test "a yes gives her last day to start, the days left and the form's due day" {
+  tab = open_tab("/")
+  tab.click("Sofia")
+  for (day, left) in [("03-01", "46 days"), ("04-15", "1 day"), ("04-16", "0 days")] {
+    tab.type(day_field, "2027-{day}")
+    expect days(tab)
+      == ["Your last day to start is 16 April 2027, with {left} left.", "Form due 16 April 2027"]
+  }
+}
+
+test "each request has its own ask-by day, and the earliest is her last day to start" {
+  tab = open_tab("/")
+  expect days(tab) == ["Ask by 26 March 2027"]  // A no has no time left, and no form.
+  tab.click("Illness or injury")
+  expect steps(tab)[0].contains("reduced course load") and steps(tab)[1].contains("extension")
+  expect days(tab) == [
+    "Your last day to start is 26 March 2027, with 25 days left.",
+    "Ask by 6 April 2027",
+    "Ask by 26 March 2027",
+    "Form due 16 April 2027",
+  ]
+
+  tab.click("Amara")
+  tab.click("First-term difficulty")
+  expect days(tab) == [
+    "Your last day to start is 9 November 2027, with 36 days left.",
+    "Ask by 9 November 2027",
+    "Form due 19 November 2027",
+  ]
+}
+
+test "any replacement brings the form forward to the last day to join" {
+  tab = open_tab("/")
+  tab.click("Drop Research Writing")
+  tab.click("Add Web Studio")
+  tab.type(day_field, "2027-03-23")
+  expect days(tab) == [
+    "Your last day to start is 23 March 2027, with 0 days left.",
+    "Ask by 23 March 2027",
+    "Form due 26 March 2027",
+  ]
+  expect tab.has_text(css("blockquote"), "The due day for my form is 26 March 2027.")
+
+  // This one is over the online cap, but she'd still have to join it.
+  tab.click("Drop World Art")
+  tab.click("Add Maps and Cities")
+  expect days(tab)
+    == ["Your last day to start is 26 March 2027, with 3 days left.", "Form due 26 March 2027"]
+}
+
+test "an extension counts back from the end of a stay that's before the due day" {
+  tab = open_tab("/")
+  tab.click("Drop World Art")
+  tab.click("Edit record")
+  tab.type("Last day of your permitted stay", "2027-03-22")
+  tab.click("Save record")
+  expect days(tab) == [
+    "Your last day to start is 1 March 2027, with 0 days left.",
+    "Ask by 1 March 2027",
+    "Form due 16 April 2027",
+  ]
 }

@@ -65,6 +65,7 @@ test "her own record is for the day that she picked, until that has passed" {
   wait(24h * 42)
   later = open_tab("/")
   expect is_for(later, "12 April 2027") and later.value(day_field) == "2027-04-12"
+  expect later.has_text(css(".time-left"), "with 4 days left")
   later.type(day_field, "2027-04-05")
   expect is_for(later, "12 April 2027")
   expect later.texts(css(".passed")) == ["5 April 2027 has passed, so your day is today."]

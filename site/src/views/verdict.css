@@ -18,8 +18,8 @@ header {
 
 h2 { margin: 0; font-size: 1.9rem; line-height: 1.15; }
 .day { margin: 0 0 0.3rem; color: var(--tone); font-size: 0.9rem; font-weight: 600; }
-.missed, .because { margin: 0.5rem 0 0; max-width: 56ch; }
-.missed { font-weight: 600; }
+.missed, .because, .time-left { margin: 0.5rem 0 0; max-width: 56ch; }
+.missed, .time-left { font-weight: 600; }
 
 .stamp {
   flex: none;
@@ -61,7 +61,7 @@ footer {
   border-top: 1px solid var(--border);
 }
 
-footer p { margin: 0; }
+footer p { flex: 1 1 20rem; margin: 0; }
 
 @media (max-width: 640px) {
   header { flex-direction: column-reverse; align-items: start; gap: 0.9rem; padding: 1.25rem; }

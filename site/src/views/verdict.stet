@@ -22,6 +22,12 @@ pub view VerdictCard(answer: Answer, kept: Plan) {
         <h2>{headline(answer)}</h2>
         if answer.is_too_late() { <p class="missed">{what_she_missed(answer)}</p> }
         <p class="because">{because(answer)}</p>
+        if answer.verdict is not :no {
+          days_left = time.days_between(answer.day, answer.last_start)
+          <p class="time-left">
+            "Your last day to start is {date_text(answer.last_start)}, with {days_left.with_noun("day", "days")} left."
+          </p>
+        }
       </div>
       <span class="stamp" key={answer.verdict} aria-hidden="true">{short_answer(answer)}</span>
     </header>
@@ -56,7 +62,10 @@ view WayToYes(answer: Answer) {
 
   <footer>
     if @way is some(found) {
-      <p><b>"There's a way that needs no approval: "</b> {suggestion(found)}</p>
+      <p>
+        <b>"There's a way that needs no approval: "</b>
+        "{suggestion(found)} Its last day is {date_text(found.last_start)}."
+      </p>
       <button class="primary screen-only" on.click={session.adopt(found.question)}>"Try it"</button>
     } else if answer.is_too_late() {
       <p>"No late-start course or summer session gives a yes in time."</p>
