@@ -30,6 +30,7 @@ pub fn joining_is_over(term: Term) -> Text {
 
 pub fn approval_name(approval: Approval) -> Text {
   match approval {
+    :late_drop => "a late drop"
     :consent(course) => "consent to join {course.title}"
     :reduced_load(_) => "a reduced load"
     :extension(_) => "an extension"

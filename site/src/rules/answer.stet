@@ -68,7 +68,12 @@ pub type Answer {
   // It has a summer only if she ticked one, and couldn't finish as soon without it.
   claim if @plan.summer() is not none { @question.allows_summer and needs_summer(@plan) }
   // She can start on any day up to her last, and on none after it.
-  claim @due == usual_due(@question)
+  claim @due
+    == if @approvals.has(:late_drop) {
+      @question.student.term.last_day()
+    } else {
+      usual_due(@question)
+    }
   claim every start: time.Date {
     (start <= @last_start) == is_in_time(start, @approvals, @due, @question.student.stay_ends)
   }
@@ -99,6 +104,7 @@ pub type Answer {
   // The approvals are just what she needs, each once.
   claim every approval: Approval { @approvals.has(approval) == is_needed(self, approval) }
   claim @approvals.all_distinct(approval => approval)
+  claim if @approvals.has(:late_drop) { @approvals.first() == :late_drop }
   claim if @verdict is not :no { @approvals.is_empty() == (@verdict is :yes) }
   // She's never left to go under full time, or to overstay, without the approval that it takes.
   claim credits_that_count(@classes) >= full_time
@@ -126,6 +132,8 @@ pub fn Answer.is_too_late(self) -> Bool {
 
   @day > @last_start
 }
+
+pub fn Answer.needs_late_drop(self) -> Bool { @approvals.has(:late_drop) }
 
 // What she's sent to ask for.
 pub fn Answer.requests(self) -> List<Approval> {
@@ -179,6 +187,14 @@ spec fn has_grounds(found: Answer, grounds: Exception) -> Bool {
 spec fn is_needed(found: Answer, approval: Approval) -> Bool {
   question = found.question
   match approval {
+    :late_drop => question.exception == :medical
+      and question.replacements().is_empty()
+      and not is_in_time(
+        found.day,
+        found.approvals.filter(other => other != :late_drop),
+        question.student.term.last_day_to_drop(),
+        question.student.stay_ends,
+      )
     :consent(course) => question.replacements().has(course) and late_start(course) == :by_consent
     :reduced_load(grounds) => credits_that_count(found.classes) < full_time
       and question.exception == grounds
@@ -226,9 +242,15 @@ pub fn answer(question: Question) -> Answer? {
   this_term = enrollment(classes, question.exception, student.is_first_term, plan.terms.is_empty())
 
   replacements = question.replacements()
-  approvals = approvals_for(replacements, this_term, plan, student.stay_ends)
+  var approvals = approvals_for(replacements, this_term, plan, student.stay_ends)
   term = student.term
-  due = if replacements.is_empty() { term.last_day_to_drop() } else { term.last_day_to_join() }
+  var due = if replacements.is_empty() { term.last_day_to_drop() } else { term.last_day_to_join() }
+  may_drop_late = question.exception == :medical and replacements.is_empty()
+  if may_drop_late and day > last_day_to_start(approvals, due, student.stay_ends) {
+    approvals.insert(0, :late_drop)
+    due = term.last_day()
+  }
+
   last_start = last_day_to_start(approvals, due, student.stay_ends)
   verdict = verdict_for(day > last_start, this_term, approvals.is_empty())
   Answer {
@@ -265,6 +287,7 @@ fn approvals_for(
     result.has(:extension(until)) == (not fits and until == plan.last_term().last_day())
   }
 
+  claim not result.has(:late_drop)
   claim if replacements.all_distinct(course => course) { result.all_distinct(approval => approval) }
   claim result.is_empty() == (fits and this_term is not :may_ask(_) and are_all_open(replacements))
 

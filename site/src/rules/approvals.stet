@@ -1,14 +1,15 @@
 // What she may have to ask for, and how soon she has to start to have it back in time.
 import time
 import ../college/catalog { Course }
-import ../college/policy { consent_wait, extension_wait, reduced_load_wait }
+import ../college/policy { consent_wait, extension_wait, late_drop_wait, reduced_load_wait }
 import ./exceptions { Exception }
 
 // Something that she has to ask for, and that may be refused.
-pub type Approval = consent(Course) | reduced_load(Exception) | extension(until: time.Date)
+pub type Approval = late_drop | consent(Course) | reduced_load(Exception) | extension(until: time.Date)
 
 pub fn Approval.wait(self) -> Int {
   match self {
+    :late_drop => late_drop_wait
     :consent(_) => consent_wait
     :reduced_load(_) => reduced_load_wait
     :extension(_) => extension_wait

@@ -40,7 +40,12 @@ fn situation(answer: Answer) -> Text {
   if answer.plan.summer() is some(summer) { text.add(" I would study in {summer.term.label()}.") }
   text.add(" I could graduate on {date_text(answer.plan.last_term().last_day())},")
   text.add(" and my permitted stay ends on {date_text(student.stay_ends)}.")
-  text.add(" The due day for my form is {date_text(answer.due)}.")
+  if answer.needs_late_drop() {
+    text.add(" With a late drop, the due day for my form would be {date_text(answer.due)}.")
+  } else {
+    text.add(" The due day for my form is {date_text(answer.due)}.")
+  }
+
   text
 }
 
@@ -69,6 +74,7 @@ fn requests(answer: Answer) -> Text {
 
 fn request(approval: Approval) -> Text {
   match approval {
+    :late_drop => "I still need to ask the Dean for a late drop, for illness or injury."
     :consent(course) => "I still need the instructor's consent to join {course.label()}."
     :reduced_load(grounds) =>
       "I would like to request a reduced course load {grounds_text(grounds)}."

@@ -56,7 +56,10 @@ pub view NextSteps(answer: Answer, kept: Plan) {
           </Step>
         }
         if replacements.is_empty() {
-          <Step title="Drop {title}" due={answer.due}>"Hand the drop form to the Registrar."</Step>
+          <Step title="Drop {title}" due={answer.due}>
+            "Hand the drop form to the Registrar."
+            if answer.needs_late_drop() { " That due day holds only if you get the late drop." }
+          </Step>
         } else {
           <Step title="Swap {title} for {titles(replacements)}" due={answer.due}>
             "Put both changes on one form for the Registrar, so that there's no gap between them."
@@ -99,6 +102,9 @@ view Step(title: Str, children: view(), ask_by: time.Date? = none, due: time.Dat
 
 view Request(approval: Approval, ask_by: time.Date, stay_ends: time.Date) {
   match approval {
+    :late_drop => <Step title="Ask the Dean for a late drop" ask_by={ask_by}>
+      "The Dean decides. You can ask because of illness or injury. Without it, you can't drop in time."
+    </Step>
     :consent(course) => <Step title="Ask for consent to join {course.title}" ask_by={ask_by}>
       "Its instructor decides. Until then you have no place in it, and its credits aren't yours."
     </Step>

@@ -113,3 +113,58 @@ test "her own yes becomes a no overnight, and Sofia's doesn't" {
   tab.click("Sofia")
   expect tab.texts(css(".stamp, .day")) == ["This answer is for 1 March 2027.", "Yes"]
 }
+
+fn days(tab: BrowserTab) -> List<Text> { tab.texts(css(".next-steps .when")) }
+
+test "with illness she may ask for a late drop, even if she's full time" {
+  tab = open_tab("/")
+  for control in ["Sofia", "Illness or injury"] { tab.click(control) }
+  expect verdict_on(tab, "2027-04-16") == "Yes" and not tab.has_text(css("main"), "late drop")
+  expect verdict_on(tab, "2027-04-17") == "Ask first"
+  expect tab.texts(css(".verdict h2")) == ["Don't drop Ethics until you have 1 approval."]
+  expect tab.texts(css(".verdict .figure"))[0] == "14 of 12 needed"
+  expect tab.texts(css(".time-left")) == [
+    "There's only time if the Dean allows a late drop. Your last day to start is 30 April 2027, with 13 days left.",
+  ]
+  expect tab.texts(css(".drop .pill")) == List.filled(5, Text("Ask first"))
+  expect steps(tab) == ["Ask the Dean for a late drop", "Drop Ethics"]
+  expect tab.texts(css(".next-steps .pill")) == ["Not approved yet"]
+  expect days(tab) == ["Ask by 30 April 2027", "Form due 14 May 2027"]
+  message = tab.texts(css("blockquote"))[0]
+  expect message.contains("With a late drop, the due day for my form would be 14 May 2027.")
+  expect message.contains("I still need to ask the Dean for a late drop")
+
+  expect verdict_on(tab, "2027-04-30") == "Ask first"
+  expect verdict_on(tab, "2027-05-01") == "No" and steps(tab) == [to_the_office]
+  expect missed(tab).starts_with(
+    "Even with a late drop, your last day to start was 30 April 2027. It takes 14 days to get a late drop, and you'd need it by 14 May 2027, the last day of term."
+  )
+}
+
+test "a late drop comes first, and her other ask-by days are counted afresh" {
+  tab = open_tab("/")
+  tab.click("Illness or injury")
+  expect verdict_on(tab, "2027-03-26") == "Ask first" and steps(tab).size == 3
+  expect verdict_on(tab, "2027-03-27") == "Ask first"
+  expect steps(tab) == [
+    "Ask the Dean for a late drop",
+    "Request a reduced course load for illness or injury",
+    "Request an extension of your stay to 14 May 2030",
+    "Drop Algorithms",
+  ]
+  expect days(tab)
+    == ["Ask by 30 April 2027", "Ask by 4 May 2027", "Ask by 23 April 2027", "Form due 14 May 2027"]
+
+  expect verdict_on(tab, "2027-04-23") == "Ask first"
+  expect verdict_on(tab, "2027-04-24") == "No" and steps(tab) == [to_the_office]
+  expect missed(tab).contains("was 23 April 2027. It takes 21 days to get an extension")
+  expect not tab.has_text(css("blockquote"), "request")
+}
+
+test "there's no late drop while a replacement counts, but there is once it has lapsed" {
+  tab = open_tab("/")
+  for control in ["Illness or injury", "Add Public Speaking"] { tab.click(control) }
+  expect verdict_on(tab, "2027-03-26") == "No" and not tab.has_text(css("main"), "late drop")
+  expect verdict_on(tab, "2027-03-27") == "Ask first"
+  expect steps(tab)[0] == "Ask the Dean for a late drop"
+}

@@ -25,6 +25,7 @@ pub view VerdictCard(answer: Answer, kept: Plan) {
         if answer.verdict is not :no {
           days_left = time.days_between(answer.day, answer.last_start)
           <p class="time-left">
+            if answer.needs_late_drop() { "There's only time if the Dean allows a late drop. " }
             "Your last day to start is {date_text(answer.last_start)}, with {days_left.with_noun("day", "days")} left."
           </p>
         }
@@ -108,11 +109,14 @@ fn what_she_missed(answer: Answer) -> Text {
     }
   }
 
-  "Your last day to start was {date_text(answer.last_start)}. {why} See the International Office."
+  whose = if answer.needs_late_drop() { "Even with a late drop, your" } else { "Your" }
+  "{whose} last day to start was {date_text(answer.last_start)}. {why} See the International Office."
 }
 
 fn due_day_name(answer: Answer) -> Str {
-  if answer.question.replacements().is_empty() {
+  if answer.needs_late_drop() {
+    "the last day of term"
+  } else if answer.question.replacements().is_empty() {
     "the last day to drop"
   } else {
     "the last day to join a late start"
