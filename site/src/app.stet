@@ -13,6 +13,7 @@ import ./views/no_answer { NoAnswer }
 import ./views/questions { Questions }
 import ./views/replacements { Replacements }
 import ./views/this_term { ThisTerm }
+import ./views/timeline { Timeline }
 import ./views/verdict { VerdictCard }
 import ./views/who { Who }
 import ./words { short_answer }
@@ -83,6 +84,7 @@ view Findings(answer: Answer) {
   live kept = answer.plan_if_kept()
 
   <VerdictCard answer={answer} kept={@kept}/>
+  <Timeline answer={answer}/>
   <ThisTerm answer={answer}/>
   <LaterTerms answer={answer} kept={@kept}/>
   <Replacements answer={answer} kept={@kept}/>

@@ -1,6 +1,6 @@
 import json
 import test_tabs { BrowserTab, css, open_blank_tab, open_tab }
-import ./helpers { start_clock_at }
+import ./helpers { day_field, start_clock_at }
 import ./people { first_question }
 
 with test_tabs
@@ -190,6 +190,8 @@ test "the page fits a phone, even with the longest plan" {
   tab.click("Amara")
   tab.click("Drop General Chemistry I")
   tab.click("Illness or injury")
+  expect not tab.overflows_horizontally(css("html"))
+  tab.type(day_field, "2027-11-20")
   expect not tab.overflows_horizontally(css("html"))
 }
 

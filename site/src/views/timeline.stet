@@ -1,0 +1,58 @@
+// Her day, the ask-by days and the deadlines, in order along a line.
+import time
+import ../rules/answer { Answer }
+import ../words { approval_name, date_text }
+
+type Kind = her_day | ask_by | deadline | form
+data Mark { day: time.Date, kind: Kind, label: Text }
+
+pub view Timeline(answer: Answer) {
+  marks = marks_for(answer)
+  days = Set.of(marks.map(mark => mark.day)).keys().sorted()
+
+  <section class="panel timeline">
+    <h2>"Your dates"</h2>
+    <ol>
+      for at, day in days key at {
+        // Each day has room for its words, and the rest of the line is shared out to scale.
+        <li
+          class.hers={day == answer.day}
+          class.gone={day < answer.day}
+          style.flex-grow={time.days_between(day, days.get(at + 1) else day)}
+        >
+          <b>{date_text(day)}</b>
+          for row, mark in marks.filter(each => each.day == day) key row {
+            <span data-kind={mark.kind}>{mark.label}</span>
+          }
+          if day < answer.day { <i>"Passed"</i> }
+        </li>
+      }
+    </ol>
+  </section>
+}
+
+fn marks_for(answer: Answer) -> List<Mark> {
+  (term, stay_ends) = (answer.question.student.term, answer.question.student.stay_ends)
+  var marks: List<Mark> = [Mark { day: answer.day, kind: :her_day, label: "Your day" }]
+  for approval in answer.approvals {
+    // Once she's too late there's nothing to ask for, so only the days that she missed are drawn.
+    day = answer.ask_by(approval)
+    if answer.is_too_late() and day >= answer.day { continue }
+    marks.push(Mark { day, kind: :ask_by, label: "Last day to ask for {approval_name(approval)}" })
+    if approval.needed_by(answer.due, stay_ends) != answer.due {
+      marks.push(deadline(stay_ends, "Last day of your stay"))
+    }
+  }
+
+  marks.push(deadline(term.last_day_to_join(), "Last day to join a late start"))
+  marks.push(deadline(term.last_day_to_drop(), "Last day to drop"))
+  if answer.needs_late_drop() { marks.push(deadline(term.last_day(), "Last day of term")) }
+  if answer.verdict is not :no {
+    label = if answer.needs_late_drop() { "Form due, with a late drop" } else { "Form due" }
+    marks.push(Mark { day: answer.due, kind: :form, label })
+  }
+
+  marks
+}
+
+fn deadline(day: time.Date, label: Str) -> Mark { Mark { day, kind: :deadline, label } }
