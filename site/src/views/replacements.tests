@@ -75,7 +75,7 @@ test "the suggested way gives a yes, in place of whatever she had ticked" {
   tab = open_tab("/")
   tab.click("Add Web Studio")
   expect tab.texts(css(".verdict footer p")) == [
-    "There's a way that needs no approval: add Public Speaking and study in Summer 2027. Its last day is 26 March 2027.",
+    "There's a way that needs no approval: add Public Speaking and study in Summer 2027. The last day to start that way is 26 March 2027.",
   ]
   tab.click("Try it")
   expect tab.texts(css(".top .pill")) == ["Algorithms: Yes, if…"]

@@ -65,7 +65,7 @@ view WayToYes(answer: Answer) {
     if @way is some(found) {
       <p>
         <b>"There's a way that needs no approval: "</b>
-        "{suggestion(found)} Its last day is {date_text(found.last_start)}."
+        "{suggestion(found)} The last day to start that way is {date_text(found.last_start)}."
       </p>
       <button class="primary screen-only" on.click={session.adopt(found.question)}>"Try it"</button>
     } else if answer.is_too_late() {
