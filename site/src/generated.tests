@@ -1,5 +1,6 @@
 // Gives the page generated questions, and checks that what it says is what the rules answered.
 import test_tabs { BrowserTab, css }
+import time
 import ./college/catalog { Course, Credits }
 import ./helpers { open_on, some_question }
 import ./rules/answer { Answer, answer }
@@ -42,6 +43,23 @@ test "the verdict, the figures and the steps are the answer's" (seed: u32) {
   expect steps.any(step => step.starts_with("Drop") or step.starts_with("Swap"))
     == (found.verdict is not :no)
   if found.verdict is not :no { expect steps[..requests.size] == requests }
+  expect_dates(tab, found)
+}
+
+fn expect_dates(tab: BrowserTab, found: Answer) {
+  (last_start, due) = (date_text(found.last_start), date_text(found.due))
+  expect tab.texts(css(".verdict .day")) == ["This answer is for {date_text(found.day)}."]
+  expect tab.has_text(css(".verdict"), "day to start was {last_start}.") == found.is_too_late()
+  left = time.days_between(found.day, found.last_start)
+  expect tab.has_text(css(".verdict"), "day to start is {last_start}, with {left} day")
+    == (found.verdict is not :no)
+
+  var days = found.requests().map(approval => "Ask by {date_text(found.ask_by(approval))}")
+  if found.verdict is not :no { days.push("Form due {due}") }
+  expect tab.texts(css(".next-steps .when")) == days
+  expect tab.has_text(css("blockquote"), "{due}.")
+  expect tab.has_text(css("blockquote"), "late drop") == found.approvals.has(:late_drop)
+  expect tab.texts(css(".timeline b")).has(last_start)
 }
 
 // Her credits are counted here in tenths, straight from her record.

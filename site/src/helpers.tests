@@ -82,13 +82,20 @@ pub fn some_question(seed: u32) -> Question {
     dropped: taking[rng.below(taking.size)],
     exception: Exception.all.get(rng.below(4)),
     allows_summer: rng.below(2) == 0,
-    day: if student.stay_ends < first_of_march { student.stay_ends } else { first_of_march },
   }
 
   for course in question.late_starts() {
     with_it = (copy question).with_replacement(course, true)
     if rng.below(4) == 0 and with_it.problems().is_empty() { question = with_it }
   }
+
+  // Half of them start in good time, and the rest on any day around the deadlines that's in her stay.
+  (last_to_join, stay_ends) = (student.term.last_day_to_join().day_number(), student.stay_ends.day_number())
+  question.day = time.Date.from_day_number(if rng.below(2) == 0 {
+    min(last_to_join, stay_ends) - 25
+  } else {
+    min(last_to_join - 22 + rng.below(66), stay_ends)
+  })
 
   question
 }

@@ -5,7 +5,11 @@ import ../college/policy { consent_wait, extension_wait, late_drop_wait, reduced
 import ./exceptions { Exception }
 
 // Something that she has to ask for, and that may be refused.
-pub type Approval = late_drop | consent(Course) | reduced_load(Exception) | extension(until: time.Date)
+pub type Approval =
+  | late_drop
+  | consent(Course)
+  | reduced_load(Exception)
+  | extension(until: time.Date)
 
 pub fn Approval.wait(self) -> Int {
   match self {
@@ -49,7 +53,9 @@ pub spec fn is_in_time(
 }
 
 pub fn last_day_to_start(approvals: [Approval], due: time.Date, stay_ends: time.Date) -> time.Date {
-  claim every start: time.Date { (start <= result) == is_in_time(start, approvals, due, stay_ends) }
+  claim every start: time.Date {
+    (start <= result) == is_in_time(start, approvals, due, stay_ends)
+  }
 
   var last = due
   for approval in approvals {
