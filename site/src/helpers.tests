@@ -89,13 +89,17 @@ pub fn some_question(seed: u32) -> Question {
     if rng.below(4) == 0 and with_it.problems().is_empty() { question = with_it }
   }
 
-  // Half of them start in good time, and the rest on any day around the deadlines that's in her stay.
-  (last_to_join, stay_ends) = (student.term.last_day_to_join().day_number(), student.stay_ends.day_number())
-  question.day = time.Date.from_day_number(if rng.below(2) == 0 {
-    min(last_to_join, stay_ends) - 25
-  } else {
-    min(last_to_join - 22 + rng.below(66), stay_ends)
-  })
+  // Half of them start in good time, and the rest on any day around the deadlines that's in her
+  // stay.
+  (last_to_join, stay_ends) =
+    (student.term.last_day_to_join().day_number(), student.stay_ends.day_number())
+  question.day = time.Date.from_day_number(
+    if rng.below(2) == 0 {
+      min(last_to_join, stay_ends) - 25
+    } else {
+      min(last_to_join - 22 + rng.below(66), stay_ends)
+    }
+  )
 
   question
 }

@@ -31,6 +31,7 @@ pub type Answer {
   claim @question.dropped == @dropped and @question.day == @day
   claim @classes == @question.classes_after()
   claim @plan.start == @question.student.standing_after(@question.courses_after())
+  claim @plan.start.term == @question.student.term
   // No figure rests on a section that she didn't state, whether she keeps the course or drops it.
   claim every course: Course {
     if @question.student.is_taking(course) or @question.replacements().has(course) {
@@ -50,9 +51,10 @@ pub type Answer {
       earlier.last_day() < @question.student.stay_ends
     }
   }
-  // After the last day to join, nothing counts but the classes that she's already in.
-  claim if @day > @question.student.term.last_day_to_join() {
-    every class in @classes { @question.student.is_taking(class.course) }
+  // A class that she isn't in yet counts only up to the last day to join, when her form is due.
+  claim every class in @classes {
+    @question.student.is_taking(class.course)
+      or (@due == @question.student.term.last_day_to_join() and @day <= @due)
   }
   // Each course counts once toward her degree, and this term is within its limit.
   claim @plan.start.passed.all_distinct(course => course)
@@ -127,6 +129,47 @@ pub proof fn a_yes_is_safe(found: Answer) {
   prove found.question.awaiting_consent().is_empty()
 }
 
+// If she starts on her day, she can carry out anything but a no. This has the waits in the
+// college's own figures, and doesn't rest on the due day or on her last day to start.
+pub proof fn it_can_be_carried_out(found: Answer) {
+  require found.verdict is not :no
+
+  spec student = found.question.student
+  spec start = found.day.day_number()
+
+  // She hands in her form as soon as the slowest approval is back.
+  spec slowest = if any until: time.Date { found.approvals.has(:extension(until)) } {
+    21
+  } else if found.approvals.has(:late_drop) {
+    14
+  } else if any grounds: Exception { found.approvals.has(:reduced_load(grounds)) } {
+    10
+  } else if any course: Course { found.approvals.has(:consent(course)) } {
+    3
+  } else {
+    0
+  }
+
+  spec hands_in = start + slowest
+  claim hands_in <= student.term.last_day().day_number()
+  claim hands_in <= student.term.last_day_to_drop().day_number() or found.approvals.has(:late_drop)
+  claim every class in found.classes {
+    student.is_taking(class.course) or hands_in <= student.term.last_day_to_join().day_number()
+  }
+
+  // Her stay doesn't run out while she waits.
+  claim hands_in <= student.stay_ends.day_number()
+
+  spec graduation = found.plan.last_term().last_day()
+  prove is_in_time(found.day, found.approvals, found.due, student.stay_ends)
+  if found.approvals.has(:extension(graduation)) {
+    prove start + 21 <= student.stay_ends.day_number()
+  } else {
+    prove student.term.last_day() <= student.stay_ends
+    proof time.epoch_day_is_monotonic(student.stay_ends, student.term.last_day())
+  }
+}
+
 pub fn Answer.is_too_late(self) -> Bool {
   claim result == not is_in_time(@day, @approvals, @due, @question.student.stay_ends)
 
@@ -173,11 +216,17 @@ pub fn Answer.already_under(self) -> Credits? {
 }
 
 spec fn usual_due(question: Question) -> time.Date {
-  if any course: Course { question.replacements().has(course) } {
-    question.student.term.last_day_to_join()
-  } else {
-    question.student.term.last_day_to_drop()
-  }
+  term = question.student.term
+  if question.replacements().is_empty() { term.last_day_to_drop() } else { term.last_day_to_join() }
+}
+
+// She has chosen illness, has no replacement that counts, and would otherwise be too late.
+spec fn calls_for_late_drop(question: Question, day: time.Date, approvals: [Approval]) -> Bool {
+  student = question.student
+  others = approvals.filter(approval => approval != :late_drop)
+  question.exception == :medical
+    and question.replacements().is_empty()
+    and not is_in_time(day, others, student.term.last_day_to_drop(), student.stay_ends)
 }
 
 spec fn has_grounds(found: Answer, grounds: Exception) -> Bool {
@@ -187,14 +236,7 @@ spec fn has_grounds(found: Answer, grounds: Exception) -> Bool {
 spec fn is_needed(found: Answer, approval: Approval) -> Bool {
   question = found.question
   match approval {
-    :late_drop => question.exception == :medical
-      and question.replacements().is_empty()
-      and not is_in_time(
-        found.day,
-        found.approvals.filter(other => other != :late_drop),
-        question.student.term.last_day_to_drop(),
-        question.student.stay_ends,
-      )
+    :late_drop => calls_for_late_drop(question, found.day, found.approvals)
     :consent(course) => question.replacements().has(course) and late_start(course) == :by_consent
     :reduced_load(grounds) => credits_that_count(found.classes) < full_time
       and question.exception == grounds
@@ -235,23 +277,39 @@ pub fn answer(question: Question) -> Answer? {
 
   classes = question.classes_after()
   finished = question.courses_after()
+  prove finished.sum(course => course.credits) <= term_limit
+  prove classes.sum(class => class.course.credits) == finished.sum(course => course.credits)
   prove finished.all(course => student.courses.get(course) != :passed)
   start = student.standing_after(finished)
   prove start.passed.all_distinct(course => course)
   plan = soonest_plan(start, question.allows_summer)
   this_term = enrollment(classes, question.exception, student.is_first_term, plan.terms.is_empty())
 
-  replacements = question.replacements()
-  var approvals = approvals_for(replacements, this_term, plan, student.stay_ends)
-  term = student.term
-  var due = if replacements.is_empty() { term.last_day_to_drop() } else { term.last_day_to_join() }
-  may_drop_late = question.exception == :medical and replacements.is_empty()
-  if may_drop_late and day > last_day_to_start(approvals, due, student.stay_ends) {
-    approvals.insert(0, :late_drop)
-    due = term.last_day()
+  usual = approvals_for(question.replacements(), this_term, plan, student.stay_ends)
+  (approvals, due) = allowing_for_late_drop(question, day, usual)
+  prove every course: Course {
+    approvals.has(:consent(course))
+      == (question.replacements().has(course) and late_start(course) == :by_consent)
+  }
+
+  prove every grounds: Exception {
+    approvals.has(:reduced_load(grounds))
+      == (credits_that_count(classes) < full_time
+        and question.exception == grounds
+        and grounds.covers(classes, student.is_first_term, plan.terms.is_empty()))
+  }
+
+  prove every until: time.Date {
+    approvals.has(:extension(until))
+      == (until == plan.last_term().last_day() and until > student.stay_ends)
   }
 
   last_start = last_day_to_start(approvals, due, student.stay_ends)
+  prove if usual.is_empty() {
+    (approvals.is_empty() and day <= last_start) == (day <= usual_due(question))
+  }
+
+  prove if approvals.is_empty() { usual.is_empty() }
   verdict = verdict_for(day > last_start, this_term, approvals.is_empty())
   Answer {
     question,
@@ -264,6 +322,34 @@ pub fn answer(question: Question) -> Answer? {
     due,
     last_start,
     verdict,
+  }
+}
+
+// Returns her approvals, with a late drop if she needs one and may ask, and her form's due day.
+fn allowing_for_late_drop(
+  question: Question,
+  day: time.Date,
+  usual: List<Approval>,
+) -> (List<Approval>, time.Date) {
+  require not usual.has(:late_drop)
+  spec is_late = result.0.has(:late_drop)
+  claim is_late == calls_for_late_drop(question, day, result.0)
+  claim result.1 == if is_late { question.student.term.last_day() } else { usual_due(question) }
+  claim if is_late { result.0.first() == :late_drop } else { result.0 == usual }
+  claim every other: Approval {
+    other == :late_drop or result.0.has(other) == usual.has(other)
+  }
+
+  claim if is_late and usual.is_empty() { day > usual_due(question) }
+  claim if usual.all_distinct(each => each) { result.0.all_distinct(each => each) }
+
+  term = question.student.term
+  if not question.replacements().is_empty() { return (usual, term.last_day_to_join()) }
+  last_start = last_day_to_start(usual, term.last_day_to_drop(), question.student.stay_ends)
+  if day > last_start and question.exception == :medical {
+    ([Approval.late_drop] + usual, term.last_day())
+  } else {
+    (usual, term.last_day_to_drop())
   }
 }
 

@@ -140,8 +140,12 @@ pub fn Question.problems(self) -> List<Problem> {
       and @student.taking().sum(course => course.credits) <= term_limit
       and @courses_after().sum(course => course.credits) <= term_limit)
 
-  var problems = @student.problems_with(@student.taking())
-  if problems.is_empty() { problems = @student.problems_with(@courses_after()) }
+  now = @student.problems_with(@student.taking())
+  prove if now.is_empty() {
+    @courses_after().all(course => @student.is_ready_for(course))
+  }
+
+  var problems = if now.is_empty() { @student.problems_with(@courses_after()) } else { now }
   if @day is some(day) and day > @student.stay_ends and not problems.has(:stay_over) {
     problems.insert(0, :stay_over)
   }

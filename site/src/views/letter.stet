@@ -57,8 +57,7 @@ fn requests(answer: Answer) -> Text {
         "My figures assume consent to join {course.label()}, which I do not have."
       })
 
-      closing =
-        "I understand that I am too late to drop it as things stand, since my last day to start was {date_text(answer.last_start)}. Could we talk about my options?"
+      closing = "I understand that I am too late to drop it as things stand, since my last day to start was {date_text(answer.last_start)}. Could we talk about my options?"
       (unsure + [closing]).join(" ")
     }
     :no => {
