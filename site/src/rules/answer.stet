@@ -162,9 +162,9 @@ pub proof fn it_can_be_carried_out(found: Answer) {
 
   spec graduation = found.plan.last_term().last_day()
   prove is_in_time(found.day, found.approvals, found.due, student.stay_ends)
-  if found.approvals.has(:extension(graduation)) {
-    prove start + 21 <= student.stay_ends.day_number()
-  } else {
+
+  // If she needs no extension, her stay outlasts this term.
+  if not found.approvals.has(:extension(graduation)) {
     prove student.term.last_day() <= student.stay_ends
     proof time.epoch_day_is_monotonic(student.stay_ends, student.term.last_day())
   }

@@ -118,6 +118,8 @@ pub fn replan(start: Standing, summer: Term?) -> Plan {
   loop {
     invariant every slot in slots { slot == slot_for(slot.term) }
     invariant every slot in slots { slot.term.season != :summer or slot.term == summer }
+
+    // The terms so far run on from this one, with no spring or fall left out.
     invariant every at in 0..slots.size {
       is_next(if at == 0 { start.term } else { slots[at - 1].term }, slots[at].term)
     }
