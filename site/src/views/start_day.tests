@@ -109,6 +109,22 @@ test "she can type a later day a key at a time, though it goes by one that has p
   expect is_for(tab, "15 April 2027") and tab.value(day_field) == "2027-04-15"
 }
 
+test "she can rub out part of a date, and then finish it or leave it" {
+  tab = open_tab("/")
+  tab.focus(day_field)
+  for key in ["right", "backspace"] { tab.press(key) }
+  expect is_for(tab, "1 March 2027") and tab.value(day_field) == ""
+  if each(true, false) {
+    for key in "182".chars { tab.press("{key}") }
+    expect is_for(tab, "18 March 2027") and tab.value(day_field) == "0002-03-18"
+    for key in "026".chars { tab.press("{key}") }
+    expect is_for(tab, "18 March 2026")
+  } else {
+    tab.focus("Edit record")
+    expect is_for(tab, "1 March 2027") and tab.value(day_field) == "2027-03-01"
+  }
+}
+
 test "the printout says which day it's for" {
   tab = open_tab("/")
   tab.type(day_field, "2027-03-09")
