@@ -144,6 +144,7 @@ test "nothing shows a consent as given while she's waiting for it" (seed: u32) {
 fn resting_on_consent(seed: u32) -> Question? {
   var question = some_question(seed)
   question.added = [:res_299]
+  if question.is_too_late_to_join() { question.day = question.student.term.last_day_to_join() }
   found = try answer(question)
   if question.awaiting_consent().is_empty() { return none }
 
