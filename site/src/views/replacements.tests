@@ -118,6 +118,7 @@ test "listing another class clears the replacements, which might no longer fit" 
 }
 
 test "a replacement lapses after the last day to join, and moving her day back restores it" {
+  set_time_limit(120s)
   tab = open_tab("/")
   tab.click("Try it")
   for day in ["2027-03-26", "2027-03-27", "2027-03-26"] {

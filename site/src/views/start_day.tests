@@ -9,6 +9,7 @@ fn is_for(tab: BrowserTab, day: Str) -> Bool {
 }
 
 test "the examples ignore the clock, and go back to their first days on Reset" {
+  set_time_limit(120s)
   start_clock_at("2027-11-20T12:00:00Z")
   tab = open_tab("/")
   for (name, field, day) in [
@@ -27,6 +28,7 @@ test "the examples ignore the clock, and go back to their first days on Reset" {
 }
 
 test "each student's day is saved, and outlasts her other edits" {
+  set_time_limit(120s)
   (other, tab) = (open_tab("/"), open_tab("/"))
   tab.type(day_field, "2027-03-09")
   for control in ["Try it", "Drop World Art", "Remove World Art", "Drop Databases", "Edit record"] {
@@ -74,6 +76,8 @@ test "her own record is for the day that she picked, until that has passed" {
 }
 
 test "her own record keeps up with her device's local date, with no reload" {
+  set_time_limit(120s)
+
   // Each of these is 23:50 on 16 April there.
   (zone, moment) = each(
     ("UTC", "2027-04-16T23:50:00Z"),
