@@ -41,6 +41,9 @@ test "credits over the cap are drawn to the same scale as those that count" {
 
 test "resting on a block names its course, since a narrow one cuts the title short" {
   tab = open_tab("/")
+
+  // A scroll hides a tooltip, and hovering would have to scroll if the bar were below the window.
+  tab.resize(1280, 1400)
   tab.hover(css(".bar .marked"))
   wait(1s)
   expect tab.texts(role(:tooltip)) == ["CS 240 Algorithms"]
