@@ -17,7 +17,7 @@ pub fn letter(answer: Answer) -> Text {
     "Dear International Office,",
     situation(answer),
     requests(answer),
-    "I will stay in the course until I hear from you in writing.",
+    promise(answer),
     "Thank you,",
   ].join("\n\n")
 }
@@ -79,4 +79,10 @@ fn request(approval: Approval) -> Text {
       "I would like to request a reduced course load {grounds_text(grounds)}."
     :extension(until) => "I would like to request an extension of my stay to {date_text(until)}."
   }
+}
+
+// A yes needs no reply, and waiting for one could make her late.
+fn promise(answer: Answer) -> Text {
+  if answer.verdict is :yes { return "I will hand in my form by {date_text(answer.due)}." }
+  "I will stay in the course until I hear from you in writing."
 }

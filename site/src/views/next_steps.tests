@@ -73,6 +73,22 @@ test "a message about a no still says which replacement waits for consent" {
   )
 }
 
+test "the message for a yes promises her form by the due day, and any other promises to wait" {
+  tab = open_tab("/")
+  (message, to_wait) = (css("blockquote"), "I will stay in the course until I hear from you")
+  expect tab.has_text(message, to_wait) and not tab.has_text(message, "hand in")
+  tab.click("Try it")
+  expect tab.has_text(message, "I will hand in my form by 26 March 2027.")
+
+  tab.click("Sofia")
+  tab.type(day_field, "2027-04-16")
+  expect tab.has_text(message, "I will hand in my form by 16 April 2027.")
+  expect not tab.has_text(message, to_wait)
+  tab.click("Illness or injury")
+  tab.type(day_field, "2027-04-17")
+  expect tab.has_text(message, to_wait) and not tab.has_text(message, "hand in")
+}
+
 // Her time left, and then the day of each step that has one.
 fn days(tab: BrowserTab) -> List<Text> { tab.texts(css(".verdict .time-left, .next-steps .when")) }
 
