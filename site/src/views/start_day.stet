@@ -2,6 +2,13 @@
 import ../session
 import ../words { date_text }
 
+const field_id = "her-day"
+
+pub fn go_to_day_field() {
+  Window.focus(field_id)
+  Window.scroll_into_view(field_id)
+}
+
 pub view StartDay() {
   // Typing 15 passes through the 1st, which may have passed. So the field has a var of its own, and
   // isn't put back to her day until she leaves it.
@@ -22,6 +29,7 @@ pub view StartDay() {
   }
 
   <input
+    id={field_id}
     type="date"
     max="9999-12-31"
     aria-label="When would you start?"

@@ -129,9 +129,26 @@ test "she can rub out part of a date, and then finish it or leave it" {
   }
 }
 
-test "the printout says which day it's for" {
+fn shows_day_field(tab: BrowserTab, height: Int) -> Bool {
+  (field, bar) = (tab.bounding_box(day_field), tab.bounding_box(css(".top")))
+  questions = tab.bounding_box(css(".questions"))
+  field.y >= max(bar.y + bar.height, questions.y)
+    and field.y + field.height <= min(F64(height), questions.y + questions.height)
+}
+
+test "Change brings the field for her day into sight, with the focus in it" {
+  (width, height) = each((1360, 768), (320, 640))
+  tab = open_tab("/")
+  tab.resize(width, height)
+  expect not shows_day_field(tab, height)
+  tab.click("Change")
+  expect tab.is_focused(day_field) and shows_day_field(tab, height)
+}
+
+test "the printout says which day it's for, without Change" {
   tab = open_tab("/")
   tab.type(day_field, "2027-03-09")
+  expect tab.is_visible("Change")
   tab.set_printing(true)
-  expect is_for(tab, "9 March 2027")
+  expect is_for(tab, "9 March 2027") and not tab.is_visible("Change")
 }

@@ -9,6 +9,7 @@ import ../session
 import ../words {
   and_list, approval_name, conditions, date_text, joining_is_over, short_answer, titles,
 }
+import ./start_day { go_to_day_field }
 
 pub view VerdictCard(answer: Answer, kept: Plan) {
   unsure = answer.question.awaiting_consent()
@@ -18,7 +19,12 @@ pub view VerdictCard(answer: Answer, kept: Plan) {
   <section class="verdict" tabindex="-1" data-verdict={answer.verdict}>
     <header>
       <div role="status">
-        <p class="day">"This answer is for {date_text(answer.day)}."</p>
+        <div class="dateline">
+          <p class="day" id="answer-day">"This answer is for {date_text(answer.day)}."</p>
+          <button class="link screen-only" aria-describedby="answer-day" on.click={go_to_day_field()}>
+            "Change"
+          </button>
+        </div>
         <h2>{headline(answer)}</h2>
         if answer.is_too_late() { <p class="missed">{what_she_missed(answer)}</p> }
         <p class="because">{because(answer)}</p>
