@@ -101,7 +101,7 @@ h2, h3 { font-family: var(--font-heading); letter-spacing: 0; }
   .panel { padding: 1rem; }
   .guide { grid-template-columns: minmax(0, 1fr); padding: 1rem; }
   .top { gap: 0.25rem; padding: 0 0.5rem 0 1rem; }
-  .top h1 { font-size: 1.15rem; }
+  .top h1 { font-size: 1.15rem; line-height: 1.1; white-space: normal; }
 }
 
 @media screen {

@@ -195,6 +195,17 @@ test "the page fits a phone, even with the longest plan" {
   expect not tab.overflows_horizontally(css("html"))
 }
 
+test "nothing spills sideways on the narrowest phone, or in the narrowest window with two columns" {
+  tab = open_tab("/")
+  tab.click("Illness or injury")
+  for width in [320, 641, 901, 1040] {
+    tab.resize(width, 768)
+    for part in ["html", ".top", ".chain", ".chain li"] {
+      expect not tab.overflows_horizontally(css(part))
+    }
+  }
+}
+
 test "clicking and typing at random breaks nothing" {
   set_time_limit(120s)
   open_tab("/").run_random_steps(80)

@@ -1,5 +1,5 @@
 h3 { margin: 1.25rem 0 0.25rem; font-size: 1.1rem; }
-.chain { margin: 0 0 0.75rem; padding: 0; list-style: none; }
+.chain { margin: 0 0 0.75rem; padding: 0; list-style: none; container-type: inline-size; }
 
 .chain li {
   position: relative;
@@ -26,6 +26,7 @@ h3 { margin: 1.25rem 0 0.25rem; font-size: 1.1rem; }
 del { background: none; }
 ins { background: none; color: var(--thread); font-weight: 700; text-decoration: none; }
 
-@media (max-width: 640px) {
+/* It has little room on a phone, and also beside the questions in a small window. */
+@container (max-width: 575px) {
   .chain li { grid-template-columns: 1fr; }
 }
