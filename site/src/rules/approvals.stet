@@ -1,4 +1,5 @@
 // What she may have to ask for, and how soon she has to start to have it back in time.
+import json { Json }
 import time
 import ../college/catalog { Course }
 import ../college/policy { consent_wait, extension_wait, late_drop_wait, reduced_load_wait }
@@ -10,6 +11,12 @@ pub type Approval =
   | consent(Course)
   | reduced_load(Exception)
   | extension(until: time.Date)
+
+pub Approval is Json
+
+// What she sends: a request for one approval, in order to drop one course.
+pub data Request { dropped: Course, approval: Approval }
+pub Request is Json
 
 pub fn Approval.wait(self) -> Int {
   match self {

@@ -1,14 +1,18 @@
 // What a student is asking: the course that she'd drop, and what she's ready to do about it.
 import json { Json }
 import time
+import ../college/calendar { Term }
 import ../college/catalog { Course, late_start }
 import ../college/policy { full_time, term_limit }
+import ./approvals { Approval, Request }
 import ./exceptions { Exception }
 import ./load { Class, credits_that_count, load_of }
 import ./student { Problem, Status, Student, has_passed_the_same, have_same_details }
 
 // `added` has the late-start courses that she'd take in place of the dropped one. `day` is when
 // she'd start. What's saved is only a day that she picked, and `Saved.question_on` settles it.
+// `sent` has her marks: the day on which she sent each request, including those that don't apply
+// now.
 pub data Question {
   student: Student,
   dropped: Course? = none,
@@ -16,6 +20,7 @@ pub data Question {
   exception: Exception? = none,
   allows_summer: Bool = false,
   day: time.Date? = none,
+  sent: Map<Request, time.Date> = Map(),
 }
 
 pub Question is Json
@@ -153,6 +158,21 @@ pub fn Question.problems(self) -> List<Problem> {
   problems
 }
 
+// The day on which she asked for this approval, if she had by her day.
+pub fn Question.sent_on(self, approval: Approval) -> time.Date? {
+  // A mark stands only for its own course and its own request.
+  claim every sent: time.Date {
+    (result == sent)
+      == (@dropped is some(dropped)
+        and @sent.get(Request { dropped, approval }) == sent
+        and @day is some(day)
+        and sent <= day)
+  }
+
+  sent = try @sent.get(Request { dropped: try @dropped, approval })
+  if sent <= try @day { sent } else { none }
+}
+
 spec fn Question.is_unaided(self) -> Bool { @added.is_empty() and not @allows_summer }
 
 // The two records differ in nothing but this course.
@@ -166,10 +186,11 @@ spec fn agree_apart_from(course: Course, one: Student, other: Student) -> Bool {
 pub fn Question.about(take self, course: Course) -> Question {
   claim result.dropped == course and result.exception == old @exception
   claim identical(result.student, old @student) and result.day == old @day
+  claim identical(result.sent, old @sent)
   claim if old @dropped == course { identical(result, old self) } else { result.is_unaided() }
 
   if @dropped == course { return self }
-  Question { student: @student, dropped: course, exception: @exception, day: @day }
+  Question { ..self, dropped: course, added: [], allows_summer: false }
 }
 
 // A new class may take the room that her replacements had, so she has to choose those again.
@@ -190,7 +211,7 @@ pub fn Question.enroll(edit self, course: Course, status: Status) {
 // Takes a class off her list, as one that she was never in.
 pub fn Question.remove(edit self, course: Course) {
   claim agree_apart_from(course, @student, old @student) and not @student.is_taking(course)
-  claim has_passed_the_same(@student, old @student)
+  claim has_passed_the_same(@student, old @student) and identical(@sent, old @sent)
   claim if old @dropped == course {
     @dropped is none and @is_unaided() and @exception == old @exception and @day == old @day
   } else {
@@ -199,7 +220,7 @@ pub fn Question.remove(edit self, course: Course) {
 
   @student.courses.retain((other, status) => other != course or status == :passed)
   if @dropped == course {
-    self = Question { student: @student, exception: @exception, day: @day }
+    self = Question { ..self, dropped: none, added: [], allows_summer: false }
   }
 }
 
@@ -219,8 +240,29 @@ pub fn Question.adopting(take self, suggestion: Question) -> Question {
   claim identical(result.student, old @student) and result.day == old @day
   claim result.dropped == old @dropped and result.exception == old @exception
   claim result.added == suggestion.added and result.allows_summer == suggestion.allows_summer
+  claim identical(result.sent, old @sent)
 
   Question { ..self, added: suggestion.added, allows_summer: suggestion.allows_summer }
+}
+
+// `term` is the one that she was looking at, which another tab may have just changed.
+pub fn Question.mark_sent(edit self, request: Request, term: Term, day: time.Date) {
+  claim identical(self, Question { ..old self, sent: @sent })
+  claim every other: Request {
+    is_marked = other == request and term == @student.term
+    @sent.get(other) == if is_marked { some(day) } else { (old @sent).get(other) }
+  }
+
+  if term == @student.term { @sent[request] = day }
+}
+
+pub fn Question.unmark(edit self, request: Request) {
+  claim identical(self, Question { ..old self, sent: @sent })
+  claim every other: Request {
+    @sent.get(other) == if other == request { none } else { (old @sent).get(other) }
+  }
+
+  _ = @sent.swap_remove(request)
 }
 
 // `record` has her details and what she has passed. She stays in any class that isn't among those.
@@ -237,6 +279,11 @@ pub fn Question.set_record(edit self, record: Student) {
   claim @dropped
     == if old @dropped is some(course) and @student.is_taking(course) { old @dropped } else { none }
   claim @exception == old @exception and @day == old @day
+  claim if @student.term == old @student.term {
+    identical(@sent, old @sent)
+  } else {
+    @sent.size == 0
+  }
 
   // Her choices stand for as long as they're about the same course and term, and are open to her.
   claim if @dropped is not none and @student.term == old @student.term {
@@ -252,11 +299,12 @@ pub fn Question.set_record(edit self, record: Student) {
     if status != :passed and not student.courses.has(course) { student.courses[course] = status }
   }
 
+  if student.term != @student.term { @sent = Map() }
   dropped = if @dropped is some(course) and student.is_taking(course) { @dropped } else { none }
   if dropped is not none and student.term == @student.term {
     @added = @added.filter(course => student.can_join(course))
     @student = student
   } else {
-    self = Question { student, dropped, exception: @exception, day: @day }
+    self = Question { ..self, student, dropped, added: [], allows_summer: false }
   }
 }
