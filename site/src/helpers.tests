@@ -9,6 +9,8 @@ import ./college/catalog { Course, Credits, late_start, prerequisites }
 import ./college/examples { mei }
 import ./college/majors { Major, required_courses }
 import ./people { Person }
+import ./rules/answer { answer }
+import ./rules/approvals { Approval, Request }
 import ./rules/exceptions { Exception }
 import ./rules/load { total_credits }
 import ./rules/plan { replan }
@@ -100,6 +102,23 @@ pub fn some_question(seed: u32) -> Question {
       min(last_to_join - 22 + rng.below(66), stay_ends)
     }
   )
+
+  question
+}
+
+// Marks most of what she might need, mostly around the ask-by days. Some marks are for
+// another course, and some are dated after her day.
+pub fn with_some_marks(take question: Question, seed: u32) -> Question {
+  var rng = random.new(seed ^ 0x5e27)
+  (term, taking) = (question.student.term, question.student.taking())
+  early = answer(Question { ..copy question, day: date("2000-01-01") }) else return question
+  for approval in [Approval.late_drop] + early.approvals {
+    if rng.below(4) == 0 { continue }
+    dropped = if rng.below(5) == 0 { taking[rng.below(taking.size)] } else { early.dropped }
+    offset = if rng.below(2) == 0 { rng.below(10) - 30 } else { rng.below(66) - 24 }
+    day = term.last_day_to_join().plus_days(offset) else panic("out of range")
+    question.mark_sent(Request { dropped, approval }, term, day)
+  }
 
   question
 }

@@ -3,7 +3,8 @@ import time
 import ../college/calendar { Term }
 import ../college/catalog { Course, Credits, late_start }
 import ../college/policy { full_time, term_limit }
-import ./approvals { Approval, is_in_time, last_day_to_start }
+import ./approvals { Approval }
+import ./deadlines { is_in_time, last_day_to_start, was_sent_in_time }
 import ./exceptions { Enrollment, Exception, enrollment }
 import ./load { Class, credits_that_count, load_of }
 import ./plan { Plan }
@@ -77,7 +78,7 @@ pub type Answer {
       usual_due(@question)
     }
   claim every start: time.Date {
-    (start <= @last_start) == is_in_time(start, @approvals, @due, @question.student.stay_ends)
+    (start <= @last_start) == is_in_time(@question, start, @approvals, @due)
   }
   // The answer is yes just when she's in time and depends on nobody's approval. No exception comes
   // into this.
@@ -161,7 +162,7 @@ pub proof fn it_can_be_carried_out(found: Answer) {
   claim hands_in <= student.stay_ends.day_number()
 
   spec graduation = found.plan.last_term().last_day()
-  prove is_in_time(found.day, found.approvals, found.due, student.stay_ends)
+  prove is_in_time(found.question, found.day, found.approvals, found.due)
 
   // If she needs no extension, her stay outlasts this term.
   if not found.approvals.has(:extension(graduation)) {
@@ -171,7 +172,7 @@ pub proof fn it_can_be_carried_out(found: Answer) {
 }
 
 pub fn Answer.is_too_late(self) -> Bool {
-  claim result == not is_in_time(@day, @approvals, @due, @question.student.stay_ends)
+  claim result == not is_in_time(@question, @day, @approvals, @due)
 
   @day > @last_start
 }
@@ -185,12 +186,15 @@ pub fn Answer.requests(self) -> List<Approval> {
   if @is_too_late() { [] } else { @approvals }
 }
 
-pub fn Answer.ask_by(self, approval: Approval) -> time.Date {
-  claim every start: time.Date {
-    (start <= result) == approval.is_back_in_time(start, @due, @question.student.stay_ends)
+pub fn Answer.ask_by(self, approval: Approval) -> time.Date? {
+  claim (result is none) == was_sent_in_time(@question, approval, @due)
+  claim if result is some(last) {
+    every start: time.Date {
+      (start <= last) == approval.is_back_in_time(start, @due, @question.student.stay_ends)
+    }
   }
 
-  approval.ask_by(@due, @question.student.stay_ends)
+  deadlines.ask_by(@question, approval, @due)
 }
 
 // The plan that she'd have if she dropped nothing, to compare with the answer's.
@@ -222,11 +226,10 @@ spec fn usual_due(question: Question) -> time.Date {
 
 // She has chosen illness, has no replacement that counts, and would otherwise be too late.
 spec fn calls_for_late_drop(question: Question, day: time.Date, approvals: [Approval]) -> Bool {
-  student = question.student
   others = approvals.filter(approval => approval != :late_drop)
   question.exception == :medical
     and question.replacements().is_empty()
-    and not is_in_time(day, others, student.term.last_day_to_drop(), student.stay_ends)
+    and not is_in_time(question, day, others, question.student.term.last_day_to_drop())
 }
 
 spec fn has_grounds(found: Answer, grounds: Exception) -> Bool {
@@ -304,7 +307,7 @@ pub fn answer(question: Question) -> Answer? {
       == (until == plan.last_term().last_day() and until > student.stay_ends)
   }
 
-  last_start = last_day_to_start(approvals, due, student.stay_ends)
+  last_start = last_day_to_start(question, approvals, due)
   prove if usual.is_empty() {
     (approvals.is_empty() and day <= last_start) == (day <= usual_due(question))
   }
@@ -345,7 +348,7 @@ fn allowing_for_late_drop(
 
   term = question.student.term
   if not question.replacements().is_empty() { return (usual, term.last_day_to_join()) }
-  last_start = last_day_to_start(usual, term.last_day_to_drop(), question.student.stay_ends)
+  last_start = last_day_to_start(question, usual, term.last_day_to_drop())
   if day > last_start and question.exception == :medical {
     ([Approval.late_drop] + usual, term.last_day())
   } else {

@@ -1,6 +1,7 @@
 import ../college/examples { amara, mei, noor, sofia }
 import ../college/majors { Major }
 import ../helpers { Pick, date, first_of_march, some_question, some_student }
+import ./approvals { Request }
 import ./plan { replan }
 import ./student { Student }
 
@@ -126,4 +127,37 @@ test "any class of any student gets an answer, and dropping it never hastens gra
 test "dropping a course and adding none never looks quicker than keeping it" (seed: u32) {
   found = answer(Question { ..some_question(seed), added: [] }) else panic("no answer")
   expect found.plan.last_term().number() >= found.plan_if_kept().last_term().number()
+}
+
+// Mei is ill, and sent the request for her extension on this day.
+fn with_extension_sent(sent: Str, day: Str, added: List<Course> = []) -> Answer {
+  var question = Question {
+    student: mei(),
+    dropped: :cs_240,
+    added,
+    exception: :medical,
+    day: date(day),
+  }
+
+  request = Request { dropped: :cs_240, approval: :extension(date("2030-05-14")) }
+  question.mark_sent(request, mei().term, date(sent))
+  answer(question) else panic("no answer")
+}
+
+test "a sent request is still needed, but no longer counts toward her last day to start" {
+  found = with_extension_sent("2027-03-26", "2027-03-27")
+  expect found.verdict == :only_if_approved and found.last_start == date("2027-04-06")
+  expect found.approvals == [:reduced_load(:medical), :extension(date("2030-05-14"))]
+}
+
+test "a request that can't be back by the last day to drop doesn't do away with a late drop" {
+  found = with_extension_sent("2027-03-27", "2027-03-27")
+  expect found.needs_late_drop() and found.last_start == date("2027-04-30")
+}
+
+test "she's too late if a replacement makes her form due before an answer can be back" {
+  in_time = with_extension_sent("2027-03-05", "2027-03-20", added: [:comm_130])
+  expect in_time.verdict == :only_if_approved and in_time.last_start == date("2027-03-26")
+  late = with_extension_sent("2027-03-06", "2027-03-20", added: [:comm_130])
+  expect late.verdict == :no and late.last_start == date("2027-03-05")
 }

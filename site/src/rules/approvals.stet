@@ -27,6 +27,12 @@ pub fn Approval.wait(self) -> Int {
   }
 }
 
+pub fn Approval.expected_by(self, sent: time.Date) -> time.Date {
+  claim result.day_number() == sent.day_number() + @wait()
+
+  sent.plus_days(@wait()) else panic("the year is out of range")
+}
+
 // The day by which she has to have the approval.
 pub fn Approval.needed_by(self, due: time.Date, stay_ends: time.Date) -> time.Date {
   if self is :extension(_) and stay_ends < due { stay_ends } else { due }
@@ -47,28 +53,4 @@ pub fn Approval.ask_by(self, due: time.Date, stay_ends: time.Date) -> time.Date 
   claim every start: time.Date { (start <= result) == @is_back_in_time(start, due, stay_ends) }
 
   @needed_by(due, stay_ends).plus_days(-@wait()) else panic("the year is out of range")
-}
-
-// Requests run side by side, so each has only its own wait.
-pub spec fn is_in_time(
-  start: time.Date,
-  approvals: [Approval],
-  due: time.Date,
-  stay_ends: time.Date,
-) -> Bool {
-  start <= due and every approval in approvals { approval.is_back_in_time(start, due, stay_ends) }
-}
-
-pub fn last_day_to_start(approvals: [Approval], due: time.Date, stay_ends: time.Date) -> time.Date {
-  claim every start: time.Date {
-    (start <= result) == is_in_time(start, approvals, due, stay_ends)
-  }
-
-  var last = due
-  for approval in approvals {
-    ask_by = approval.ask_by(due, stay_ends)
-    if ask_by < last { last = ask_by }
-  }
-
-  last
 }

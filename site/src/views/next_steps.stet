@@ -100,7 +100,7 @@ view Step(title: Str, children: view(), ask_by: time.Date? = none, due: time.Dat
   </li>
 }
 
-view Request(approval: Approval, ask_by: time.Date, stay_ends: time.Date) {
+view Request(approval: Approval, ask_by: time.Date?, stay_ends: time.Date) {
   match approval {
     :late_drop => <Step title="Ask the Dean for a late drop" ask_by={ask_by}>
       "The Dean decides. You can ask because of illness or injury. Without it, you can't drop in time."

@@ -36,7 +36,7 @@ fn marks_for(answer: Answer) -> List<Mark> {
   var marks: List<Mark> = [Mark { day: answer.day, kind: :her_day, label: "Your day" }]
   for approval in answer.approvals {
     // Once she's too late there's nothing to ask for, so only the days that she missed are drawn.
-    day = answer.ask_by(approval)
+    day = answer.ask_by(approval) else continue
     if answer.is_too_late() and day >= answer.day { continue }
     marks.push(Mark { day, kind: :ask_by, label: "Last day to ask for {approval_name(approval)}" })
     if approval.needed_by(answer.due, stay_ends) != answer.due {
