@@ -4,6 +4,7 @@ import widgets/dialog
 import widgets/toasts
 import widgets/tooltips
 import ./rules/answer { Answer }
+import ./rules/question { Question }
 import ./saved { Saved }
 import ./session
 import ./views/handbook { Handbook }
@@ -22,9 +23,13 @@ import ./words { short_answer }
 claim never uses Saved.forget except [session.start_over]
 claim before Saved.restore(_, _, _) { toasts.show_with_button returned true }
 
+// A request is marked only by its tick, and unmarked only once she has confirmed that.
+claim never uses Question.mark_sent except [session.mark_sent]
+claim before Question.unmark(_, _) { dialog.confirm returned true }
+
 // Only these change what's stored. Four save by one of Saved's methods, and the last only removes.
 claim never uses Storage.set except [
-  session.change,
+  session.change_for,
   session.show,
   session.save_record,
   session.start_over,

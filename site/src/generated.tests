@@ -54,7 +54,8 @@ fn expect_dates(tab: BrowserTab, found: Answer) {
   expect tab.has_text(css(".verdict"), "day to start is {last_start}, with {left} day")
     == (found.verdict is not :no)
 
-  var days = found.requests().filter_map(each => found.ask_by(each)).map(day => "Ask by {date_text(day)}")
+  var days =
+    found.requests().filter_map(each => found.ask_by(each)).map(day => "Ask by {date_text(day)}")
   if found.verdict is not :no { days.push("Form due {due}") }
   expect tab.texts(css(".next-steps .when")) == days
   expect tab.has_text(css("blockquote"), "{due}.")

@@ -3,14 +3,17 @@
 import locale
 import storage
 import time
+import widgets/dialog
 import widgets/toasts
 import ./college/catalog { Course }
 import ./people { Person }
 import ./rules/answer as answers
+import ./rules/approvals { Approval, Request }
 import ./rules/exceptions { Exception }
 import ./rules/question { Question }
 import ./rules/student { Amendment, Status }
 import ./saved { Saved }
+import ./words { approval_name }
 
 const store_key = "can-i-drop"
 
@@ -48,8 +51,9 @@ pub live student = @asked.student
 pub live answer = answers.answer(@asked)
 pub live has_unreadable_text = @store.is_unreadable or @first_copy.found is not none
 
-fn change(make_change: pure fn(edit Question)) {
-  who = @person
+fn change(make_change: pure fn(edit Question)) { change_for(@person, make_change) }
+
+fn change_for(who: Person, make_change: pure fn(edit Question)) {
   @store.change(saved => saved.change(who, make_change))
 }
 
@@ -80,6 +84,29 @@ pub fn allow_summer(is_allowed: Bool) {
 
 pub fn adopt(suggestion: Question) {
   change((edit question) => question = question.adopting(suggestion))
+}
+
+// The mark is for the answer that she was shown, even if another tab has since saved other choices.
+pub fn mark_sent(shown: answers.Answer, approval: Approval) {
+  @today = local_today()
+  day = if @person == :you { @today } else { shown.day }
+  request = Request { dropped: shown.dropped, approval }
+  change((edit question) => question.mark_sent(request, shown.question.student.term, day))
+}
+
+pub action ask_to_unmark(request: Request) {
+  skip if running
+
+  who = @person
+  is_sure = await dialog.confirm(
+    "Mark this as not sent?",
+    detail: "The day that you asked for {approval_name(request.approval)} will be forgotten, and it may be too late to send it now.",
+    accept: "Mark as not sent",
+    decline: "Keep it",
+    is_destructive: true,
+  )
+
+  if is_sure { change_for(who, (edit question) => question.unmark(request)) }
 }
 
 pub fn save_record(who: Person, form: Amendment) {

@@ -36,7 +36,9 @@ pub spec fn is_in_time(
 }
 
 pub fn last_day_to_start(question: Question, approvals: [Approval], due: time.Date) -> time.Date {
-  claim every start: time.Date { (start <= result) == is_in_time(question, start, approvals, due) }
+  claim every start: time.Date {
+    (start <= result) == is_in_time(question, start, approvals, due)
+  }
 
   var last = due
   for approval in approvals {

@@ -4,10 +4,11 @@ import icons { Icon }
 import time
 import widgets/toasts
 import ../rules/answer { Answer, fits_stay }
-import ../rules/approvals { Approval }
+import ../rules/approvals { Approval, Request }
 import ../rules/exceptions { Exception }
 import ../rules/plan { Plan }
-import ../words { date_text, titles }
+import ../session
+import ../words { approval_name, date_text, titles }
 import ./letter { grounds_text, letter }
 
 pub view NextSteps(answer: Answer, kept: Plan) {
@@ -42,12 +43,8 @@ pub view NextSteps(answer: Answer, kept: Plan) {
           }
         </Step>
       }
-      for at, approval in answer.requests() key at {
-        <Request
-          approval={approval}
-          ask_by={answer.ask_by(approval)}
-          stay_ends={answer.question.student.stay_ends}
-        />
+      for approval in answer.requests() key approval {
+        <RequestStep answer={answer} approval={approval}/>
       }
       if answer.verdict is not :no {
         if answer.plan.summer() is some(summer) {
@@ -87,40 +84,66 @@ fn introduction(answer: Answer) -> Text {
   if is_under { "{advice} The first step here can't wait." } else { advice }
 }
 
-// A step that has an `ask_by` day is a request.
-view Step(title: Str, children: view(), ask_by: time.Date? = none, due: time.Date? = none) {
+view Step(title: Str, children: view(), due: time.Date? = none) {
   <li>
     <h3>{title}</h3>
-    if ask_by is some(day) {
-      <span class="pill" data-verdict="only_if_approved">"Not approved yet"</span>
-      <span class="when">"Ask by {date_text(day)}"</span>
-    }
     if due is some(day) { <span class="when">"Form due {date_text(day)}"</span> }
     <p>children()</p>
   </li>
 }
 
-view Request(approval: Approval, ask_by: time.Date?, stay_ends: time.Date) {
+view RequestStep(answer: Answer, approval: Approval) {
+  live sent = answer.question.sent_on(approval)
+
+  fn tick(is_sent: Bool) {
+    if is_sent {
+      session.mark_sent(answer, approval)
+    } else {
+      session.ask_to_unmark(Request { dropped: answer.dropped, approval })
+    }
+  }
+
+  <li>
+    <h3>{request_title(approval)}</h3>
+    <span class="pill" data-verdict="only_if_approved">"Not approved yet"</span>
+    if answer.ask_by(approval) is some(day) { <span class="when">"Ask by {date_text(day)}"</span> }
+    if @sent is some(day) {
+      expected = approval.expected_by(day)
+      <span class="when">"Sent on {date_text(day)}, answer expected by {date_text(expected)}"</span>
+      if answer.day > expected {
+        <p class="chase">"The answer was due before your day. If you haven't had it, chase it."</p>
+      }
+    }
+    <p>{request_advice(approval, answer.question.student.stay_ends)}</p>
+    <label class="sent screen-only">
+      <input
+        type="checkbox"
+        aria-label="I've sent this request for {approval_name(approval)}"
+        checked={@sent is not none}
+        on.change={tick(checked)}
+      />
+      "I've sent this"
+    </label>
+  </li>
+}
+
+fn request_title(approval: Approval) -> Text {
   match approval {
-    :late_drop => <Step title="Ask the Dean for a late drop" ask_by={ask_by}>
-      "The Dean decides. You can ask because of illness or injury. Without it, you can't drop in time."
-    </Step>
-    :consent(course) => <Step title="Ask for consent to join {course.title}" ask_by={ask_by}>
+    :late_drop => "Ask the Dean for a late drop"
+    :consent(course) => "Ask for consent to join {course.title}"
+    :reduced_load(grounds) => "Request a reduced course load {grounds_text(grounds)}"
+    :extension(until) => "Request an extension of your stay to {date_text(until)}"
+  }
+}
+
+fn request_advice(approval: Approval, stay_ends: time.Date) -> Text {
+  match approval {
+    :late_drop => "The Dean decides. You can ask because of illness or injury. Without it, you can't drop in time."
+    :consent(_) =>
       "Its instructor decides. Until then you have no place in it, and its credits aren't yours."
-    </Step>
-    :reduced_load(grounds) => <Step
-      title="Request a reduced course load {grounds_text(grounds)}"
-      ask_by={ask_by}
-    >
+    :reduced_load(grounds) =>
       "The International Office decides. Bring {evidence(grounds)}. It covers this term only."
-    </Step>
-    :extension(until) => <Step
-      title="Request an extension of your stay to {date_text(until)}"
-      ask_by={ask_by}
-    >
-      "The International Office decides. Bring this plan and proof of funds for the extra time. "
-      "Without it, you'd have to leave by {date_text(stay_ends)} with no degree."
-    </Step>
+    :extension(_) => "The International Office decides. Bring this plan and proof of funds for the extra time. Without it, you'd have to leave by {date_text(stay_ends)} with no degree."
   }
 }
 

@@ -21,7 +21,11 @@ pub view VerdictCard(answer: Answer, kept: Plan) {
       <div role="status">
         <div class="dateline">
           <p class="day" id="answer-day">"This answer is for {date_text(answer.day)}."</p>
-          <button class="link screen-only" aria-describedby="answer-day" on.click={go_to_day_field()}>
+          <button
+            class="link screen-only"
+            aria-describedby="answer-day"
+            on.click={go_to_day_field()}
+          >
             "Change"
           </button>
         </div>

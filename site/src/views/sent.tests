@@ -1,0 +1,178 @@
+// What each part of the page says once she has ticked a request as sent.
+import test_tabs { BrowserTab, css, open_tab, wait }
+import ../helpers { day_field, open_on }
+import ../people { first_question }
+import ../rules/question { Question }
+
+with test_tabs
+
+const reduced_load = "I've sent this request for a reduced load"
+const extension = "I've sent this request for an extension"
+const late_drop = "I've sent this request for a late drop"
+const consent = "I've sent this request for consent to join Web Studio"
+
+fn open_after(controls: [Str]) -> BrowserTab {
+  tab = open_tab("/")
+  for control in controls { tab.click(control) }
+  tab
+}
+
+fn verdict(tab: BrowserTab) -> Text { tab.texts(css(".stamp")).join("") }
+
+fn verdict_on(tab: BrowserTab, day: Str) -> Text {
+  tab.type(day_field, day)
+  verdict(tab)
+}
+
+fn has_left(tab: BrowserTab, days: Int, until: Str) -> Bool {
+  tab.has_text(css(".time-left"), "Your last day to start is {until} 2027, with {days} days left.")
+}
+
+// The days that her requests show.
+fn days(tab: BrowserTab) -> List<Text> { tab.texts(css(".next-steps li:has(.pill) .when")) }
+
+fn sent(day: Str, expected: Str) -> Text {
+  "Sent on {day} 2027, answer expected by {expected} 2027"
+}
+
+test "Amara's request in October keeps her in time until her form is due" {
+  tab = open_after(["Amara", "First-term difficulty", reduced_load])
+  tab.reload()
+  expect verdict(tab) == "Ask first" and tab.is_checked(reduced_load)
+  expect days(tab) == [sent("4 October", "14 October")] and has_left(tab, 46, "19 November")
+  expect tab.texts(css(".next-steps .pill")) == ["Not approved yet"]
+
+  for (day, is_chased) in [("2027-10-14", false), ("2027-10-15", true)] {
+    tab.type(day_field, day)
+    expect tab.has_text(css(".next-steps ol"), "chase it") == is_chased
+  }
+
+  expect verdict_on(tab, "2027-11-10") == "Ask first" and has_left(tab, 9, "19 November")
+  expect tab.texts(css(".next-steps .pill")) == ["Not approved yet"]
+  expect verdict_on(tab, "2027-11-20") == "No"
+  expect tab.has_text(css(".missed"), "was 19 November 2027. That was the last day to drop.")
+}
+
+test "a mark is kept while she tries other grounds or another course, until Reset" {
+  set_time_limit(120s)
+  tab = open_after(["Amara", "First-term difficulty", reduced_load])
+  tab.type(day_field, "2027-11-10")
+  tab.click("Illness or injury")
+  expect verdict(tab) == "Ask first" and not tab.is_checked(reduced_load)
+  expect days(tab) == ["Ask by 3 December 2027", "Ask by 7 December 2027"]
+
+  for control in ["First-term difficulty", "Drop Academic Writing"] { tab.click(control) }
+  expect verdict(tab) == "No" and tab.has_text(css(".verdict h2"), "too late")
+  expect tab.texts(css("#preview-math_121")) == ["Ask first"]
+  tab.click("Drop Calculus I")
+  expect days(tab) == [sent("4 October", "14 October")]
+
+  for control in ["Reset", "First-term difficulty"] { tab.click(control) }
+  expect days(tab) == ["Ask by 9 November 2027"] and not tab.is_checked(reduced_load)
+}
+
+test "an extension that Mei sent in time spares her a late drop" {
+  tab = open_after(["Illness or injury", extension])
+  expect days(tab) == ["Ask by 6 April 2027", sent("1 March", "22 March")]
+  expect has_left(tab, 36, "6 April")
+
+  two_approvals = "Don't drop Algorithms until you have 2 approvals."
+  expect verdict_on(tab, "2027-03-27") == "Ask first" and has_left(tab, 10, "6 April")
+  expect tab.is_visible(two_approvals) and not tab.has_text(css("main"), "late drop")
+  tab.click(reduced_load)
+  expect verdict(tab) == "Ask first" and has_left(tab, 20, "16 April")
+  expect tab.is_visible(two_approvals)
+}
+
+test "a late drop that Sofia has sent lasts until the last day of term" {
+  tab = open_after(["Sofia", "Illness or injury"])
+  tab.type(day_field, "2027-04-17")
+  tab.click(late_drop)
+  expect days(tab) == [sent("17 April", "1 May")]
+  expect verdict_on(tab, "2027-05-14") == "Ask first" and has_left(tab, 0, "14 May")
+  expect verdict_on(tab, "2027-05-15") == "No"
+}
+
+test "a mark after her day is ignored, and unticking asks first" {
+  tab = open_after(["Drop Research Writing", "Add Web Studio"])
+  tab.type(day_field, "2027-03-23")
+  tab.click(consent)
+  expect days(tab) == [sent("23 March", "26 March")]
+  tab.type(day_field, "2027-03-22")
+  expect days(tab) == ["Ask by 23 March 2027"] and not tab.is_checked(consent)
+  expect verdict_on(tab, "2027-03-24") == "Ask first" and has_left(tab, 2, "26 March")
+  expect tab.is_visible("These figures hold only if you get consent to join Web Studio.")
+
+  before = tab.stored(:local, "can-i-drop")
+  tab.click(consent)
+  if each(true, false) { tab.click("Keep it") } else { tab.press("escape") }
+  expect tab.is_checked(consent) and tab.stored(:local, "can-i-drop") == before
+  tab.click(consent)
+  tab.click("Mark as not sent")
+  expect verdict(tab) == "No" and tab.has_text(css(".verdict h2"), "too late")
+}
+
+fn own_record_like_meis() -> BrowserTab {
+  open_on(Question { ..first_question(:mei), dropped: :stat_200, exception: :medical })
+}
+
+test "her own mark is for today, whatever day she picked, and is hers alone" {
+  tab = own_record_like_meis()
+  tab.type(day_field, "2027-03-10")
+  tab.click(reduced_load)
+  expect days(tab) == [sent("1 March", "11 March")]
+  tab.close()
+
+  wait(24h * 40)
+  later = open_tab("/")
+  expect later.is_visible("This answer is for 10 April 2027.") and has_left(later, 6, "16 April")
+  expect later.is_visible("Don't drop Statistics until you have 1 approval.")
+  for control in ["Mei", "Drop Statistics", "Illness or injury"] { later.click(control) }
+  expect days(later) == ["Ask by 6 April 2027"]
+}
+
+test "a change of term clears her marks, even if she changes it back" {
+  tab = own_record_like_meis()
+  tab.click(reduced_load)
+  for year in ["2028", "2027"] {
+    tab.click("Edit record")
+    tab.type("Year", year)
+    tab.click("Save record")
+  }
+
+  expect days(tab) == ["Ask by 6 April 2027"]
+}
+
+test "a tick is for the request that she saw, even if another tab has chosen another course" {
+  tab = open_after(["Illness or injury"])
+  saved = tab.stored(:local, "can-i-drop") else panic("nothing was saved")
+  elsewhere = saved.replace(`"dropped":"cs_240"`, `"dropped":"stat_200"`)
+  tab.store(:local, "can-i-drop", elsewhere, is_heard: false)
+  tab.click(reduced_load)
+  expect tab.is_checked("Drop Statistics") and not tab.is_checked(reduced_load)
+  tab.click("Drop Algorithms")
+  expect tab.is_checked(reduced_load)
+}
+
+test "unticking is for the student whom she asked about, even if another tab has turned away" {
+  tab = open_after(["Illness or injury", reduced_load, "Noor", "Final term", reduced_load, "Mei"])
+  other = open_tab("/")
+  tab.click(reduced_load)
+  other.click("Noor")
+  tab.click("Mark as not sent")
+  expect tab.is_checked("Final term") and tab.is_checked(reduced_load)
+  tab.click("Mei")
+  expect not tab.is_checked(reduced_load)
+}
+
+// Her extension then needs no late drop, so that step goes and the others move up.
+test "a double click marks just the one request" {
+  tab = open_on(Question { ..first_question(:mei), exception: :medical })
+  tab.type(day_field, "2027-03-27")
+  tab.focus(extension)
+  box = tab.bounding_box(extension)
+  tab.point_at(extension, box.width / 2.0, box.height / 2.0)
+  tab.double_click(extension)
+  tab.reload()
+  expect days(tab) == ["Ask by 6 April 2027", sent("1 March", "22 March")]
+}
