@@ -4,6 +4,7 @@ import ../rules/answer { Answer }
 import ../rules/approvals { Approval }
 import ../rules/exceptions { Exception }
 import ../rules/load { credits_text, load_of }
+import ../rules/question { Question }
 import ../words { date_text, titles }
 
 pub table grounds_text(grounds: Exception) -> Str {
@@ -50,34 +51,51 @@ fn situation(answer: Answer) -> Text {
 }
 
 fn requests(answer: Answer) -> Text {
+  question = answer.question
   match answer.verdict {
     :yes => "I believe that I need no approval for this. Could you confirm that?"
     :no if answer.is_too_late() => {
-      unsure = answer.question.awaiting_consent().map(course => {
+      sent = answer.approvals.filter_map(approval => sent_request(approval, question))
+      unsure = question.awaiting_consent().map(course => {
         "My figures assume consent to join {course.label()}, which I do not have."
       })
 
       closing = "I understand that I am too late to drop it as things stand, since my last day to start was {date_text(answer.last_start)}. Could we talk about my options?"
-      (unsure + [closing]).join(" ")
+      (sent + unsure + [closing]).join(" ")
     }
     :no => {
       // The figures above count her replacements, so the office has to know which aren't sure.
-      consents = answer.approvals.filter(approval => approval is :consent(_)).map(request)
+      told = answer.approvals
+        .filter(approval => approval is :consent(_) or question.sent_on(approval) is not none)
+        .map(approval => request(approval, question))
       closing =
         "I understand that I cannot drop it as things stand. Could we talk about my options?"
-      (consents + [Text(closing)]).join(" ")
+      (told + [Text(closing)]).join(" ")
     }
-    :only_if_approved => answer.approvals.map(request).join(" ")
+    :only_if_approved => answer.approvals.map(approval => request(approval, question)).join(" ")
   }
 }
 
-fn request(approval: Approval) -> Text {
+fn request(approval: Approval, question: Question) -> Text {
+  if sent_request(approval, question) is some(text) { return text }
   match approval {
-    :late_drop => "I still need to ask the Dean for a late drop, for illness or injury."
-    :consent(course) => "I still need the instructor's consent to join {course.label()}."
-    :reduced_load(grounds) =>
-      "I would like to request a reduced course load {grounds_text(grounds)}."
-    :extension(until) => "I would like to request an extension of my stay to {date_text(until)}."
+    :late_drop => "I still need to ask the Dean for {subject(approval)}."
+    :consent(_) => "I still need {subject(approval)}."
+    :reduced_load(_) | :extension(_) => "I would like to request {subject(approval)}."
+  }
+}
+
+fn sent_request(approval: Approval, question: Question) -> Text? {
+  day = try question.sent_on(approval)
+  "On {date_text(day)}, I sent my request for {subject(approval)}. It is not approved yet."
+}
+
+fn subject(approval: Approval) -> Text {
+  match approval {
+    :late_drop => "a late drop, for illness or injury"
+    :consent(course) => "the instructor's consent to join {course.label()}"
+    :reduced_load(grounds) => "a reduced course load {grounds_text(grounds)}"
+    :extension(until) => "an extension of my stay to {date_text(until)}"
   }
 }
 

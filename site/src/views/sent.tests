@@ -1,6 +1,6 @@
 // What each part of the page says once she has ticked a request as sent.
 import test_tabs { BrowserTab, css, open_tab, wait }
-import ../helpers { day_field, open_on }
+import ../helpers { date, day_field, open_on }
 import ../people { first_question }
 import ../rules/question { Question }
 
@@ -175,4 +175,52 @@ test "a double click marks just the one request" {
   tab.double_click(extension)
   tab.reload()
   expect days(tab) == ["Ask by 6 April 2027", sent("1 March", "22 March")]
+}
+
+// The paragraph of her message that has her requests.
+fn asks(tab: BrowserTab) -> Text {
+  tab.click("Copy message")
+  (tab.copied() else panic("nothing was copied")).split_text("\n\n").list()[2]
+}
+
+const sent_for_extension = "On 1 March 2027, I sent my request for an extension of my stay to 14 May 2030. It is not approved yet."
+
+test "her message says when she sent a request, and still asks for the others" {
+  tab = open_after(["Illness or injury", extension])
+  expect asks(tab)
+    == "I would like to request a reduced course load for illness or injury. {sent_for_extension}"
+  expect tab.has_text(css("blockquote"), "I will stay in the course until I hear from you")
+  expect tab.has_text(css(".this-term"), "You can ask for an exception")
+  tab.click(reduced_load)
+  expect not tab.has_text(css("blockquote"), "I would like")
+  expect tab.has_text(css(".this-term"), "You've asked for an exception, but you don't have one")
+}
+
+test "the message for a no says what she sent too, even once she's too late" {
+  tab = open_after([extension])
+  expect asks(tab).starts_with("{sent_for_extension} I understand that I cannot drop it")
+  expect verdict_on(tab, "2027-04-17") == "No" and tab.count(css(".next-steps input")) == 0
+  expect asks(tab).starts_with("{sent_for_extension} I understand that I am too late")
+}
+
+test "she's told why, if a replacement makes her form due before an answer is expected" {
+  tab = open_after(["Illness or injury"])
+  tab.type(day_field, "2027-03-20")
+  for control in [extension, "Add Public Speaking"] { tab.click(control) }
+  expect verdict(tab) == "No"
+    and tab.texts(css(".missed")) == [
+      "Your last day to start was 5 March 2027. It takes 21 days to get an extension, and you'd need it by 26 March 2027, the last day to join a late start. You sent your request on 20 March 2027, so its answer isn't expected until 10 April 2027. See the International Office.",
+    ]
+}
+
+test "a stay isn't taken as extended because she has sent for that" {
+  var question = first_question(:mei).about(:arth_110)
+  question.student.stay_ends = date("2027-03-22")
+  tab = open_on(question, who: :mei)
+  proviso = "That holds only if you get the extension"
+  expect not tab.has_text(css(".time-left"), proviso)
+  tab.click(extension)
+  expect has_left(tab, 46, "16 April") and tab.has_text(css(".time-left"), proviso)
+  expect verdict_on(tab, "2027-03-22") == "Ask first"
+  expect verdict_on(tab, "2027-03-23") == "" and tab.is_visible(css(".no-answer"))
 }

@@ -40,6 +40,8 @@ fn enrollment_text(answer: Answer, counted: Credits) -> Text {
       "That's enough only if you get the consent that you need."
     :enough => "That's enough, with no exception needed."
     :may_ask(_) if answer.is_too_late() => "{short}, which needs an approved exception."
+    :may_ask(grounds) if answer.question.sent_on(:reduced_load(grounds)) is not none =>
+      "{short}. You've asked for an exception, but you don't have one until it's approved."
     :may_ask(_) =>
       "{short}. You can ask for an exception, but you don't have one until it's approved."
     :barred(:no_exception) => "{short}."

@@ -37,6 +37,9 @@ pub view VerdictCard(answer: Answer, kept: Plan) {
           <p class="time-left">
             if answer.needs_late_drop() { "There's only time if the Dean allows a late drop. " }
             "Your last day to start is {date_text(answer.last_start)}, with {days_left.with_noun("day", "days")} left."
+            if answer.last_start > answer.question.student.stay_ends {
+              " That holds only if you get the extension, since your stay ends before then."
+            }
           </p>
         }
       </div>
@@ -115,7 +118,13 @@ fn what_she_missed(answer: Answer) -> Text {
         "the last day of your stay"
       }
 
-      "It takes {approval.wait()} days to get {approval_name(approval)}, and you'd need it by {date_text(needed_by)}, {limit}."
+      var text = "It takes {approval.wait()} days to get {approval_name(approval)}, and you'd need it by {date_text(needed_by)}, {limit}."
+      if answer.question.sent_on(approval) is some(sent) {
+        text.add(" You sent your request on {date_text(sent)},")
+        text.add(" so its answer isn't expected until {date_text(approval.expected_by(sent))}.")
+      }
+
+      text
     }
   }
 
