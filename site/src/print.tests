@@ -39,6 +39,27 @@ test "the sheet has her record, the answer and what to request, and no controls"
   expect tab.has_text(css(".small-print"), "this isn't legal advice")
 }
 
+test "the sheet says when she sent a request and when to expect its answer, without the tick" {
+  tab = open_tab("/")
+  tab.click("Illness or injury")
+  tab.click("I've sent this request for an extension")
+  expect tab.has_text(css(".next-steps"), "I've sent this")
+
+  print(tab)
+  expect not tab.is_visible(css("input")) and not tab.has_text(css(".next-steps"), "I've sent this")
+  expect tab.texts(css(".next-steps .pill, .next-steps .when")) == [
+    "Not approved yet",
+    "Ask by 6 April 2027",
+    "Not approved yet",
+    "Sent on 1 March 2027, answer expected by 22 March 2027",
+    "Form due 16 April 2027",
+  ]
+  expect tab.texts(css(".timeline li"))[..2] == [
+    "1 March 2027 Your day Request sent for an extension",
+    "22 March 2027 Answer expected about an extension",
+  ]
+}
+
 test "the sheet has the plan that her request rests on, whichever one she was looking at" {
   tab = open_tab("/")
   tab.click("If you keep it")

@@ -102,7 +102,7 @@ pub action ask_to_unmark(request: Request) {
     "Mark this as not sent?",
     detail: "The day that you asked for {approval_name(request.approval)} will be forgotten, and it may be too late to send it now.",
     accept: "Mark as not sent",
-    decline: "Keep it",
+    decline: "Leave as sent",
     is_destructive: true,
   )
 

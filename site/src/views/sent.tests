@@ -105,7 +105,7 @@ test "a mark after her day is ignored, and unticking asks first" {
 
   before = tab.stored(:local, "can-i-drop")
   tab.click(consent)
-  if each(true, false) { tab.click("Keep it") } else { tab.press("escape") }
+  if each(true, false) { tab.click("Leave as sent") } else { tab.press("escape") }
   expect tab.is_checked(consent) and tab.stored(:local, "can-i-drop") == before
   tab.click(consent)
   tab.click("Mark as not sent")

@@ -1,4 +1,4 @@
-.timeline { --line: light-dark(#24476f, #9db8d6); container-type: inline-size; }
+.line { --line: light-dark(#24476f, #9db8d6); container-type: inline-size; }
 ol { display: flex; margin: 0.9rem 0 0; padding: 0; list-style: none; }
 
 li {
@@ -37,6 +37,10 @@ li:last-child { border-color: transparent; }
 b { font-size: 0.88rem; }
 [data-kind="her_day"], [data-kind="form"] { color: var(--line); font-weight: 700; }
 [data-kind="ask_by"] { color: var(--thread); }
+[data-kind="sent"] { color: var(--caution); }
+
+/* A line with too many days to go across is made narrow. */
+.crowded { max-width: 575px; }
 
 /* Where it's narrow, as on a phone, the line runs down the side. */
 @container (max-width: 575px) {

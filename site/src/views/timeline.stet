@@ -1,10 +1,12 @@
-// Her day, the ask-by days and the deadlines, in order along a line.
+// Her day, the days of her requests and the deadlines, in order along a line.
 import time
 import ../rules/answer { Answer }
 import ../words { approval_name, date_text }
 
-type Kind = her_day | ask_by | deadline | form
+type Kind = her_day | ask_by | sent | deadline | form
 data Mark { day: time.Date, kind: Kind, label: Text }
+
+const most_days_across = 7
 
 pub view Timeline(answer: Answer) {
   marks = marks_for(answer)
@@ -12,22 +14,27 @@ pub view Timeline(answer: Answer) {
 
   <section class="panel timeline">
     <h2>"Your dates"</h2>
-    <ol>
-      for at, day in days key at {
-        // Each day has room for its words, and the rest of the line is shared out to scale.
-        <li
-          class.hers={day == answer.day}
-          class.gone={day < answer.day}
-          style.flex-grow={time.days_between(day, days.get(at + 1) else day)}
-        >
-          <b>{date_text(day)}</b>
-          for row, mark in marks.filter(each => each.day == day) key row {
-            <span data-kind={mark.kind}>{mark.label}</span>
-          }
-          if day < answer.day { <i>"Passed"</i> }
-        </li>
-      }
-    </ol>
+    <div class="line" class.crowded={days.size > most_days_across}>
+      <ol>
+        for at, day in days key at {
+          here = marks.filter(mark => mark.day == day)
+
+          // Each day has room for its words, and the rest of the line is shared out to scale.
+          <li
+            class.hers={day == answer.day}
+            class.gone={day < answer.day}
+            style.flex-grow={time.days_between(day, days.get(at + 1) else day)}
+          >
+            <b>{date_text(day)}</b>
+            for row, mark in here key row {
+              <span data-kind={mark.kind}>{mark.label}</span>
+            }
+            // Under a request that she has sent, this word could be read as its answer.
+            if day < answer.day and here.any(mark => mark.kind != :sent) { <i>"Passed"</i> }
+          </li>
+        }
+      </ol>
+    </div>
   </section>
 }
 
@@ -35,10 +42,22 @@ fn marks_for(answer: Answer) -> List<Mark> {
   (term, stay_ends) = (answer.question.student.term, answer.question.student.stay_ends)
   var marks: List<Mark> = [Mark { day: answer.day, kind: :her_day, label: "Your day" }]
   for approval in answer.approvals {
-    // Once she's too late there's nothing to ask for, so only the days that she missed are drawn.
-    day = answer.ask_by(approval) else continue
-    if answer.is_too_late() and day >= answer.day { continue }
-    marks.push(Mark { day, kind: :ask_by, label: "Last day to ask for {approval_name(approval)}" })
+    name = approval_name(approval)
+    if answer.question.sent_on(approval) is some(day) {
+      marks.push(Mark { day, kind: :sent, label: "Request sent for {name}" })
+      marks.push(Mark {
+        day: approval.expected_by(day),
+        kind: :sent,
+        label: "Answer expected about {name}",
+      })
+    }
+
+    if answer.ask_by(approval) is some(day) {
+      // Once she's too late there's nothing to ask for, so only the days that she missed are drawn.
+      if answer.is_too_late() and day >= answer.day { continue }
+      marks.push(Mark { day, kind: :ask_by, label: "Last day to ask for {name}" })
+    }
+
     if approval.needed_by(answer.due, stay_ends) != answer.due {
       marks.push(deadline(stay_ends, "Last day of your stay"))
     }
