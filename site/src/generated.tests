@@ -2,7 +2,7 @@
 import test_tabs { BrowserTab, css }
 import time
 import ./college/catalog { Course, Credits }
-import ./helpers { open_on, some_question }
+import ./helpers { open_on, some_question, with_some_marks }
 import ./rules/answer { Answer, answer }
 import ./rules/load { credits_text }
 import ./rules/plan { slot_for }
@@ -17,9 +17,14 @@ fn open_question(question: Question) -> (BrowserTab, Answer) {
   (open_on(question, who: :mei), answer(question) else panic("a generated question has an answer"))
 }
 
+// Half of them have sent some requests.
+fn maybe_marked(seed: u32) -> Question {
+  if seed % 2 == 0 { some_question(seed) } else { with_some_marks(some_question(seed), seed) }
+}
+
 test "the verdict, the figures and the steps are the answer's" (seed: u32) {
   set_time_limit(120s)
-  (tab, found) = open_question(some_question(seed))
+  (tab, found) = open_question(maybe_marked(seed))
   student = found.question.student
   graduation = found.plan.last_term().last_day()
   is_late = graduation > student.stay_ends
@@ -54,13 +59,25 @@ fn expect_dates(tab: BrowserTab, found: Answer) {
   expect tab.has_text(css(".verdict"), "day to start is {last_start}, with {left} day")
     == (found.verdict is not :no)
 
-  var days =
-    found.requests().filter_map(each => found.ask_by(each)).map(day => "Ask by {date_text(day)}")
+  var days = found.requests().map(approval => match found.question.sent_on(approval) {
+    some(day) =>
+      "Sent on {date_text(day)}, answer expected by {date_text(approval.expected_by(day))}"
+    none => "Ask by {date_text(found.ask_by(approval) else panic("it wasn't sent"))}"
+  })
+
   if found.verdict is not :no { days.push("Form due {due}") }
   expect tab.texts(css(".next-steps .when")) == days
   expect tab.has_text(css("blockquote"), "{due}.")
   expect tab.has_text(css("blockquote"), "late drop") == found.approvals.has(:late_drop)
   expect tab.texts(css(".timeline b")).has(last_start)
+
+  for approval in found.approvals {
+    sent = found.question.sent_on(approval) else continue
+    expect tab.has_text(css("blockquote"), "On {date_text(sent)}, I sent my request")
+    expect tab.texts(css(".timeline b")).has(date_text(approval.expected_by(sent)))
+  }
+
+  expect tab.texts(css(".next-steps .pill")) == found.requests().map(_ => Text("Not approved yet"))
 }
 
 // Her credits are counted here in tenths, straight from her record.
@@ -117,7 +134,7 @@ test "the map and the table have each course of the plan in its term" (seed: u32
 
 test "nothing shows a consent as given while she's waiting for it" (seed: u32) {
   set_time_limit(120s)
-  (tab, found) = open_question(some_question(seed))
+  (tab, found) = open_question(maybe_marked(seed))
   unsure = found.question.awaiting_consent()
   is_sure = found.question.is_surely_full_time()
   is_under = counted_if_kept(found.question.student) < 120

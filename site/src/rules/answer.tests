@@ -1,6 +1,6 @@
 import ../college/examples { amara, mei, noor, sofia }
 import ../college/majors { Major }
-import ../helpers { Pick, date, first_of_march, some_question, some_student }
+import ../helpers { Pick, date, first_of_march, some_question, some_student, with_some_marks }
 import ./approvals { Request }
 import ./plan { replan }
 import ./student { Student }
@@ -160,4 +160,16 @@ test "she's too late if a replacement makes her form due before an answer can be
   expect in_time.verdict == :only_if_approved and in_time.last_start == date("2027-03-26")
   late = with_extension_sent("2027-03-06", "2027-03-20", added: [:comm_130])
   expect late.verdict == :no and late.last_start == date("2027-03-05")
+}
+
+test "marks change no figure, make no yes, and spare her no approval but a late drop" (seed: u32) {
+  plain = answer(some_question(seed)) else panic("no answer")
+  marked = answer(with_some_marks(some_question(seed), seed)) else panic("no answer")
+  expect marked.classes == plain.classes and marked.plan == plain.plan
+  expect (marked.verdict is :yes) == (plain.verdict is :yes)
+  expect marked.approvals.filter(each => each != :late_drop)
+    == plain.approvals.filter(each => each != :late_drop)
+
+  // Nor is she ever the worse off for having sent something.
+  expect marked.verdict is not :no or plain.verdict is :no
 }
