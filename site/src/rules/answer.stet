@@ -130,42 +130,48 @@ pub proof fn a_yes_is_safe(found: Answer) {
   prove found.question.awaiting_consent().is_empty()
 }
 
-// If she starts on her day, she can carry out anything but a no. This has the waits in the
-// college's own figures, and doesn't rest on the due day or on her last day to start.
-pub proof fn it_can_be_carried_out(found: Answer) {
-  require found.verdict is not :no
-
-  spec student = found.question.student
-  spec start = found.day.day_number()
-
-  // She hands in her form as soon as the slowest approval is back.
-  spec slowest = if any until: time.Date { found.approvals.has(:extension(until)) } {
-    21
-  } else if found.approvals.has(:late_drop) {
-    14
-  } else if any grounds: Exception { found.approvals.has(:reduced_load(grounds)) } {
-    10
-  } else if any course: Course { found.approvals.has(:consent(course)) } {
-    3
-  } else {
-    0
+// The day that an approval is back, from the day that she sent for it, or else from her day. This
+// has the waits in the college's own figures.
+spec fn day_back(found: Answer, approval: Approval) -> Int {
+  wait = match approval {
+    :consent(_) => 3
+    :reduced_load(_) => 10
+    :late_drop => 14
+    :extension(_) => 21
   }
 
-  spec hands_in = start + slowest
+  (found.question.sent_on(approval) else found.day).day_number() + wait
+}
+
+// If she starts on her day, she can carry out anything but a no. This doesn't rest on the due day
+// or on her last day to start.
+pub proof fn it_can_be_carried_out(found: Answer, hands_in: Int) {
+  require found.verdict is not :no
+
+  // She hands in her form on her day or as an approval comes back, whichever of those is the last.
+  require hands_in == found.day.day_number()
+    or any approval in found.approvals { hands_in == day_back(found, approval) }
+
+  spec student = found.question.student
   claim hands_in <= student.term.last_day().day_number()
   claim hands_in <= student.term.last_day_to_drop().day_number() or found.approvals.has(:late_drop)
   claim every class in found.classes {
     student.is_taking(class.course) or hands_in <= student.term.last_day_to_join().day_number()
   }
 
-  // Her stay doesn't run out while she waits.
-  claim hands_in <= student.stay_ends.day_number()
-
+  // Her stay doesn't run out while she waits, unless an extension that she has sent for is back
+  // first.
   spec graduation = found.plan.last_term().last_day()
+  spec extension = Approval.extension(graduation)
+  claim hands_in <= student.stay_ends.day_number()
+    or (found.question.sent_on(extension) is not none
+      and found.approvals.has(extension)
+      and day_back(found, extension) <= student.stay_ends.day_number())
+
   prove is_in_time(found.question, found.day, found.approvals, found.due)
 
   // If she needs no extension, her stay outlasts this term.
-  if not found.approvals.has(:extension(graduation)) {
+  if not found.approvals.has(extension) {
     prove student.term.last_day() <= student.stay_ends
     proof time.epoch_day_is_monotonic(student.stay_ends, student.term.last_day())
   }
