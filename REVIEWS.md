@@ -30,3 +30,37 @@ I saw each of these. They follow README.md or a ticket, but could hurt her.
 7. **A mistaken mark can't be unticked while she's too late,** and her message still says that she sent the request.
 8. **Her last day to start can be a day with no verdict.** Mei, dropping World Art, with a stay that ends on 22 March, ticks the extension, and is given until 16 April if she gets it. On 23 March she's told that her record "doesn't add up".
 9. **The form refuses 30.00 or 30.50 outside credits,** as a transcript might print them, and says only "This isn't valid." It says the same for 151 credits or the year 27, and never what it would accept.
+
+## 9 January 2027, a second look, at cc14c80
+
+The code hasn't changed since the review above, so its findings stand. I looked where it didn't, in Chromium. Dates are in 2027 unless they say otherwise.
+
+- About 37,000 generated records, with no replacements, against a separate search for the soonest plan. Graduation with the course and without it, and whether a summer helps, always agreed with README.md's rules. Every delay was listed, and no two cards on the map shared a place.
+- About 1,100 random clicks and edits, comparing the page after each with a fresh load of what it had saved. They never differed.
+- By hand: a printout as a PDF, from dark mode; six locales and time zones; blocked storage; a frozen tab; Erase in one tab, with the form open in another, and before Back; double clicks that move the steps; a held Enter; sorting and searching the catalog; and typing into the date fields and the course searches, a key at a time.
+
+### Two small bugs
+
+I found no wrong verdict, total or plan for the record and day that the answer names.
+
+**1. A space after a course's name makes the page say that the course isn't open to her.**
+
+- Input: choose Noor, and type "Psychology " in "Add a course", with the space. A phone's keyboard usually adds one after a suggested word.
+- Right answer: PSYC 101 Psychology, which runs in spring, has no prerequisites and fits her term. It's offered once the space is deleted, and the catalog's search finds it with the space.
+- The page: "No such course is open to you this term. Check your record's passed courses." That's false, and sends her to change a record that's right. "PSYC101", with no space, gets the same words.
+- In her record, "Other catalog courses that you've passed" says "No matches" for the same text. Enter then saves and closes the form without the pass.
+
+**2. A date that's unfinished, or doesn't exist, moves her day to one that she never chose.**
+
+- Input: choose Sofia, and set her day to 20 April, which is too late to drop Ethics. Press "Change", and type 04312027 into the field, which has the month first.
+- Right answer: her day stays 20 April, and the answer stays No. There's no 31 April, and README.md says that "a blank or unfinished date changes nothing".
+- The page: "Yes, you can drop Ethics", with 13 days left, for 3 April. The answer names that day, but nothing says that her date was refused. The field becomes 3 April when she leaves it, and a reload keeps that. Her own record's day moves in the same way.
+
+### For the owner to decide
+
+I saw each of these. They follow README.md, but could hurt her.
+
+1. **An example that she edits into her own record is still answered for 1 March.** The page opens on Mei, whose "Edit record" opens a form headed "Your record". Save a change there on 20 April, and drop World Art: it's Yes, "with 46 days left", four days after the last day to drop. The answer names 1 March, but nothing says that only You follows the clock.
+2. **Following a No's steps can make her too late.** Mei, as she comes, on 10 March, is told to add a replacement, and to ask for an extension by 26 March. Tick the extension as sent, and add Public Speaking: it's too late, with a last day of 5 March. The two steps can't both be met that day without a summer, which they don't mention. Her message doesn't ask for that extension, either. This is item 3 above, but here the page gives the advice.
+3. **She's told that she's too late when a summer would still let her ask.** Mei, with illness, on 24 April, has "It's too late to drop Algorithms" and "No late-start course or summer session gives a yes in time". Tick Summer 2027, and it's Ask first, with 6 days left and no extension. The sentence is true only because Ask first isn't a Yes. Should the page suggest a way to Ask first?
+4. **"First term" stays ticked through a change of term.** Take a record of her own like Amara's, with first-term difficulty. Move it to Spring 2028, mark her three courses in person as passed, and list General Chemistry II, Calculus II and Cell Biology. Dropping Calculus II is Ask first, on first-term grounds, in her second term. The tick is in the form, but the answer doesn't say that it rests on it.
