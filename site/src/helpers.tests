@@ -25,6 +25,15 @@ pub const first_of_march = time.Date { year: 2027, month: 3, day: 1 }
 
 pub const day_field = "When would you start?"
 
+pub fn leave_field(tab: BrowserTab) { tab.focus("Edit record") }
+
+// Enters a date field afresh and types a key at a time, which starts at its month.
+pub fn type_keys(tab: BrowserTab, field: Str, keys: Str) {
+  leave_field(tab)
+  tab.focus(field)
+  for key in keys.chars { tab.press("{key}") }
+}
+
 pub type Pick = Int where 0 <= it < 1000
 
 // This builds a student whose record is in order, by passing or joining courses that are open to

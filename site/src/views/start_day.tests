@@ -1,5 +1,5 @@
 import test_tabs { BrowserTab, css, open_tab, wait }
-import ../helpers { day_field, open_on, start_clock_at }
+import ../helpers { day_field, leave_field, open_on, start_clock_at, type_keys }
 import ../people { first_question }
 
 with test_tabs
@@ -127,6 +127,26 @@ test "she can rub out part of a date, and then finish it or leave it" {
     tab.focus("Edit record")
     expect is_for(tab, "1 March 2027") and tab.value(day_field) == "2027-03-01"
   }
+}
+
+test "a date that doesn't exist, or isn't finished, leaves Sofia's day and her no as they were" {
+  set_time_limit(120s)
+  tab = open_tab("/")
+  tab.click("Sofia")
+  tab.type(day_field, "2027-04-20")
+  type_keys(tab, day_field, each("04312027", "0301202"))
+  leave_field(tab)
+  expect is_for(tab, "20 April 2027") and tab.texts(css(".stamp")) == ["No"]
+  expect tab.value(day_field) == "2027-04-20"
+  expect tab.texts(css(".not-taken"))
+    == ["Your date wasn't taken, as it wasn't a complete, real date. It's still 20 April 2027."]
+  tab.reload()
+  expect is_for(tab, "20 April 2027")
+
+  type_keys(tab, day_field, "04032027")
+  leave_field(tab)
+  expect is_for(tab, "3 April 2027") and tab.texts(css(".stamp")) == ["Yes"]
+  expect tab.has_text(css(".time-left"), "with 13 days left") and tab.count(css(".not-taken")) == 0
 }
 
 fn shows_day_field(tab: BrowserTab, height: Int) -> Bool {
