@@ -1,0 +1,57 @@
+// Whatever keys she presses in a date field, the page ends up with a day that she meant.
+import random
+import test_tabs { BrowserTab, css, open_tab }
+import time
+import ../helpers { date, day_field, leave_field }
+import ../words { date_text }
+
+with test_tabs
+
+// Each of these passes through real dates. Some of the months and days don't go together.
+fn some_keys(seed: u32) -> List<Text> {
+  var rng = random.new(seed)
+  month = ["02", "04", "09", "10", "11"][rng.below(5)]
+  day = ["01", "09", "11", "29", "30", "31"][rng.below(6)]
+  digits = "{month}{day}2027"[..2 + rng.below(7)]
+  var keys = digits.chars.list().map(digit => "{digit}")
+  for _ in 0..rng.below(3) {
+    keys.push(["backspace", "left", "up", "down", "0"][rng.below(5)])
+  }
+
+  keys
+}
+
+// Returns the date that's in the field after her last key, if it's a complete and real one.
+fn press_in_field(tab: BrowserTab, field: Str, keys: [Text]) -> time.Date? {
+  leave_field(tab)
+  tab.focus(field)
+  for key in keys { tab.press(key) }
+  text = tab.value(field)
+  if text.starts_with("0") { none } else { time.Date.parse(text) }
+}
+
+type Exit = elsewhere | other_student | reload
+
+fn leave_by(tab: BrowserTab, exit: Exit, student: Str) {
+  match exit {
+    :elsewhere => leave_field(tab)
+    :other_student => for name in ["Noor", student] { tab.click(name) }
+    :reload => tab.reload()
+  }
+}
+
+test "her day is the date that she left in its field, or else the one that she had on entering" (
+  seed: u32,
+  exit: Exit,
+) {
+  set_time_limit(120s)
+  tab = open_tab("/")
+  tab.type(day_field, "2027-04-20")
+  left = press_in_field(tab, day_field, some_keys(seed))
+  leave_by(tab, exit, "Mei")
+
+  day = left else date("2027-04-20")
+  expect tab.texts(css(".verdict .day")) == ["This answer is for {date_text(day)}."]
+  expect tab.value(day_field) == "{day}"
+  if exit == :elsewhere { expect tab.is_visible(css(".not-taken")) == (left is none) }
+}
