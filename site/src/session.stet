@@ -45,6 +45,7 @@ pub fn local_today() -> time.Date {
 
 pub live person = @store.value.person
 pub live asked = @store.value.question_on(@person, @today)
+pub live her_day = @asked.day else panic("her day is always settled")
 pub live picked_day = @store.value.question_of(@person).day
 pub live has_own_record = @store.value.has_question(:you)
 pub live student = @asked.student
@@ -65,7 +66,7 @@ pub fn claim_exception(grounds: Exception?) {
   change((edit question) => question.exception = grounds)
 }
 
-pub fn pick_day(day: time.Date) { change((edit question) => question.day = day) }
+pub fn pick_day(day: time.Date?) { change((edit question) => question.day = day) }
 
 // Lists a class, or records what she says about it.
 pub fn enroll(course: Course, status: Status) {

@@ -2,7 +2,7 @@
 import random
 import test_tabs { BrowserTab, css, open_tab }
 import time
-import ../helpers { date, day_field, leave_field }
+import ../helpers { date, day_field, leave_field, type_keys }
 import ../words { date_text }
 
 with test_tabs
@@ -21,12 +21,16 @@ fn some_keys(seed: u32) -> List<Text> {
   keys
 }
 
-// Returns the date that's in the field after her last key, if it's a complete and real one.
+// Returns the date that's in the field after her last edit, if it's a complete and real one.
 fn press_in_field(tab: BrowserTab, field: Str, keys: [Text]) -> time.Date? {
   leave_field(tab)
   tab.focus(field)
-  for key in keys { tab.press(key) }
-  text = tab.value(field)
+  var text = ""
+  for key in keys {
+    tab.press(key)
+    if key != "left" { text = tab.value(field) }
+  }
+
   if text.starts_with("0") { none } else { time.Date.parse(text) }
 }
 
@@ -51,7 +55,23 @@ test "her day is the date that she left in its field, or else the one that she h
   leave_by(tab, exit, "Mei")
 
   day = left else date("2027-04-20")
-  expect tab.texts(css(".verdict .day")) == ["This answer is for {date_text(day)}."]
+  if day > date("2029-05-31") {
+    // A day after her stay gets no verdict.
+    expect tab.has_text(css(".no-answer"), "the day that you'd start, {date_text(day)}.")
+  } else {
+    expect tab.texts(css(".verdict .day")) == ["This answer is for {date_text(day)}."]
+  }
+
   expect tab.value(day_field) == "{day}"
   if exit == :elsewhere { expect tab.is_visible(css(".not-taken")) == (left is none) }
+}
+
+test "a lone zero isn't taken as the first, though the browser fills that in as she moves on" {
+  set_time_limit(120s)
+  tab = open_tab("/")
+  tab.type(day_field, "2027-04-20")
+  type_keys(tab, day_field, each("0", "100"))
+  for _ in 0..each(0, 2) { tab.press("tab") }
+  leave_field(tab)
+  expect tab.value(day_field) == "2027-04-20" and tab.is_visible(css(".not-taken"))
 }

@@ -354,6 +354,15 @@ test "Escape asks about a date that she has only begun to type" {
   expect tab.is_visible(discard_question)
 }
 
+test "a stay that's typed past a real date to one that doesn't exist isn't saved" {
+  tab = open_tab("/")
+  tab.click("Edit record")
+  tab.focus("Last day of your permitted stay")
+  for key in "0431".chars { tab.press("{key}") }
+  tab.click("Save record")
+  expect tab.count(css("dialog")) == 1 and tab.stored(:local, "can-i-drop") is none
+}
+
 test "a reload discards an unsaved form" {
   tab = open_tab("/")
   tab.click("Edit record")

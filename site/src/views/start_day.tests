@@ -49,6 +49,7 @@ test "each student's day is saved, and outlasts her other edits" {
 test "a blank or unfinished date changes nothing" {
   tab = open_tab("/")
   tab.type(day_field, "2027-03-09")
+  leave_field(tab)
   saved = tab.stored(:local, "can-i-drop")
   tab.type(day_field, each("", "0002-03-09", "0202-03-09"))
   expect is_for(tab, "9 March 2027") and tab.stored(:local, "can-i-drop") == saved
@@ -107,9 +108,7 @@ test "she can type a later day a key at a time, though it goes by one that has p
   start_clock_at("2027-04-12T12:00:00Z")
   tab = open_on(first_question(:sofia))
   tab.type(day_field, "2027-04-14")
-  tab.focus("Edit record")
-  tab.focus(day_field)
-  for key in "04152027".chars { tab.press("{key}") }
+  type_keys(tab, day_field, "04152027")
   expect is_for(tab, "15 April 2027") and tab.value(day_field) == "2027-04-15"
 }
 
@@ -120,7 +119,7 @@ test "she can rub out part of a date, and then finish it or leave it" {
   expect is_for(tab, "1 March 2027") and tab.value(day_field) == ""
   if each(true, false) {
     for key in "182".chars { tab.press("{key}") }
-    expect is_for(tab, "18 March 2027") and tab.value(day_field) == "0002-03-18"
+    expect is_for(tab, "1 March 2027") and tab.value(day_field) == "0002-03-18"
     for key in "026".chars { tab.press("{key}") }
     expect is_for(tab, "18 March 2026")
   } else {
@@ -147,6 +146,25 @@ test "a date that doesn't exist, or isn't finished, leaves Sofia's day and her n
   leave_field(tab)
   expect is_for(tab, "3 April 2027") and tab.texts(css(".stamp")) == ["Yes"]
   expect tab.has_text(css(".time-left"), "with 13 days left") and tab.count(css(".not-taken")) == 0
+}
+
+test "a date that isn't taken doesn't save today as a day that she picked" {
+  start_clock_at("2027-04-12T23:59:00Z")
+  tab = open_on(first_question(:sofia))
+  for text in ["2027-04-15", ""] { tab.type(day_field, text) }
+  leave_field(tab)
+  expect is_for(tab, "12 April 2027") and tab.is_visible(css(".not-taken"))
+  wait(1m)
+  expect is_for(tab, "13 April 2027") and tab.count(css(".passed, .not-taken")) == 0
+}
+
+test "a date that isn't taken doesn't undo a day that another tab picked meanwhile" {
+  (tab, other) = (open_tab("/"), open_tab("/"))
+  tab.type(day_field, "2027-03-09")
+  other.type(day_field, "2027-03-10")
+  tab.type(day_field, "")
+  leave_field(tab)
+  expect is_for(tab, "10 March 2027") and is_for(other, "10 March 2027")
 }
 
 fn shows_day_field(tab: BrowserTab, height: Int) -> Bool {
