@@ -1,6 +1,6 @@
 // What each part of the page says once she has ticked a request as sent.
 import test_tabs { BrowserTab, css, open_tab, wait }
-import ../helpers { date, day_field, open_on }
+import ../helpers { date, day_field, leave_field, open_on, start_clock_at, type_keys }
 import ../people { first_question }
 import ../rules/question { Question }
 
@@ -223,4 +223,73 @@ test "a stay isn't taken as extended because she has sent for that" {
   expect has_left(tab, 46, "16 April") and tab.has_text(css(".time-left"), proviso)
   expect verdict_on(tab, "2027-03-22") == "Ask first"
   expect verdict_on(tab, "2027-03-23") == "" and tab.is_visible(css(".no-answer"))
+}
+
+const reduced_load_day = "Day sent, for a reduced load"
+const extension_day = "Day sent, for an extension"
+
+fn ticks(tab: BrowserTab) -> Int { tab.count(css(".next-steps [type=checkbox]")) }
+
+fn change_day(tab: BrowserTab, field: Str, keys: Str) {
+  type_keys(tab, field, keys)
+  leave_field(tab)
+}
+
+test "she can say that she sent her request earlier, though she first looks when it's too late" {
+  set_time_limit(120s)
+  start_clock_at("2027-11-10T12:00:00Z")
+  tab = open_on(Question { ..first_question(:amara), exception: :first_term })
+  expect verdict(tab) == "No" and tab.has_text(css(".verdict h2"), "too late") and ticks(tab) == 1
+  tab.click(reduced_load)
+  expect verdict(tab) == "No" and days(tab) == [sent("10 November", "20 November")]
+
+  change_day(tab, reduced_load_day, "11112027")
+  expect tab.texts(css(".not-taken"))
+    == ["Your date wasn't taken, as it's after today. It's still 10 November 2027."]
+  expect verdict(tab) == "No" and tab.value(reduced_load_day) == "2027-11-10"
+
+  change_day(tab, reduced_load_day, "11092027")
+  expect verdict(tab) == "Ask first" and days(tab) == [sent("9 November", "19 November")]
+  expect has_left(tab, 9, "19 November") and tab.count(css(".not-taken, .chase")) == 0
+
+  change_day(tab, reduced_load_day, "10042027")
+  for step in 0..3 {
+    if step == 1 { tab.reload() }
+    if step == 2 { change_day(tab, reduced_load_day, "09312027") }
+    expect verdict(tab) == "Ask first" and days(tab) == [sent("4 October", "14 October")]
+    expect tab.has_text(css(".next-steps ol"), "chase it")
+    expect tab.has_text(css("blockquote"), "On 4 October 2027, I sent my request")
+    expect tab.is_visible(css(".not-taken")) == (step == 2)
+  }
+}
+
+test "she can take back a mistaken tick once she's too late" {
+  tab = open_after(["Amara", "First-term difficulty", reduced_load])
+  expect verdict_on(tab, "2027-11-20") == "No"
+  expect tab.has_text(css(".missed"), "Your last day to start was 19 November 2027.")
+  for part in ["blockquote", ".timeline"] { expect tab.has_text(css(part), " sent ") }
+
+  for control in [reduced_load, "Mark as not sent"] { tab.click(control) }
+  expect verdict(tab) == "No" and not tab.is_checked(reduced_load)
+  expect tab.has_text(css(".missed"), "Your last day to start was 9 November 2027.")
+  for part in ["blockquote", ".timeline"] { expect not tab.has_text(css(part), " sent ") }
+}
+
+test "an extension that she sent in March leaves her time for a late drop on 24 April" {
+  start_clock_at("2027-04-24T12:00:00Z")
+  tab = open_on(Question { ..first_question(:mei), exception: :medical })
+  expect verdict(tab) == "No" and tab.has_text(css(".verdict h2"), "too late")
+  expect tab.texts(css(".next-steps li:has([type=checkbox]) h3")) == [
+    "A late drop",
+    "A reduced course load for illness or injury",
+    "An extension of your stay to 14 May 2030",
+  ]
+
+  tab.click(extension)
+  change_day(tab, extension_day, "03012027")
+  expect tab.is_visible("Don't drop Algorithms until you have 3 approvals.")
+  expect [late_drop, reduced_load, extension].map(tick => tab.is_checked(tick))
+    == [false, false, true]
+  expect days(tab) == ["Ask by 30 April 2027", "Ask by 4 May 2027", sent("1 March", "22 March")]
+  expect verdict(tab) == "Ask first" and has_left(tab, 6, "30 April")
 }
