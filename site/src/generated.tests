@@ -1,14 +1,17 @@
 // Gives the page generated questions, and checks that what it says is what the rules answered.
+import json
 import test_tabs { BrowserTab, css }
 import time
 import ./college/catalog { Course, Credits }
-import ./helpers { open_on, some_question, with_some_marks }
+import ./helpers { leave_field, open_on, some_question, with_some_marks }
 import ./rules/answer { Answer, answer }
+import ./rules/approvals { Request }
 import ./rules/load { credits_text }
 import ./rules/plan { slot_for }
 import ./rules/question { Question }
 import ./rules/student { OtherCredits, Student }
-import ./words { date_text }
+import ./saved { Saved }
+import ./words { approval_name, date_text }
 
 with test_tabs
 
@@ -78,6 +81,41 @@ fn expect_dates(tab: BrowserTab, found: Answer) {
   }
 
   expect tab.texts(css(".next-steps .pill")) == found.requests().map(_ => Text("Not approved yet"))
+}
+
+fn saved_marks(tab: BrowserTab) -> Map<Request, time.Date> {
+  text = tab.stored(:local, "can-i-drop") else panic("nothing was saved")
+  (json.try_decode<Saved>(text) else panic("it can't be read")).question_of(:mei).sent
+}
+
+type DaysAgo = Int where -2 <= it <= 60
+
+test "whatever the verdict, she can say whether and when she sent each request that it rests on" (
+  seed: u32,
+  days_ago: DaysAgo,
+) {
+  set_time_limit(120s)
+  question = some_question(seed)
+  found = answer(question) else panic("a generated question has an answer")
+  if found.approvals.is_empty() { return }
+
+  tab = open_on(question, who: :mei)
+  expect tab.count(css(".next-steps [type=checkbox]")) == found.approvals.size
+  approval = found.approvals[Int(seed) % found.approvals.size]
+  tick = "I've sent this request for {approval_name(approval)}"
+  tab.click(tick)
+  day = found.day.plus_days(-days_ago) else panic("out of range")
+  tab.type("Day sent, for {approval_name(approval)}", "{day}")
+  leave_field(tab)
+
+  // A day after hers is refused.
+  sent = if days_ago < 0 { found.day } else { day }
+  marks = saved_marks(tab)
+  expect marks.size == 1 and marks.get(Request { dropped: found.dropped, approval }) == sent
+  expect tab.is_visible(css(".not-taken")) == (days_ago < 0)
+
+  for control in [tick, "Mark as not sent"] { tab.click(control) }
+  expect saved_marks(tab).size == 0
 }
 
 // Her credits are counted here in tenths, straight from her record.
