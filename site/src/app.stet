@@ -23,8 +23,10 @@ import ./words { short_answer }
 claim never uses Saved.forget except [session.start_over]
 claim before Saved.restore(_, _, _) { toasts.show_with_button returned true }
 
-// A request is marked only by its tick, and unmarked only once she has confirmed that.
+// A request is marked only by its tick, dated only by its field, and unmarked only once she has
+// confirmed that.
 claim never uses Question.mark_sent except [session.mark_sent]
+claim never uses Question.date_mark except [session.date_mark]
 claim before Question.unmark(_, _) { dialog.confirm returned true }
 
 // Only these change what's stored. Four save by one of Saved's methods, and the last only removes.

@@ -44,9 +44,9 @@ test "the verdict, the figures and the steps are the answer's" (seed: u32) {
   expect figures[2].ends_with("short") == is_late
 
   // The requests come first, unless she has to see the office now. A no never tells her to drop it.
-  var steps = tab.texts(css(".next-steps li h3"))
+  var steps = tab.texts(css(".next-steps li:not(.aside) h3"))
   if counted_if_kept(student) < 120 { expect steps.remove(0) == "See the International Office now" }
-  requests = tab.texts(css(".next-steps li:has(.pill) h3"))
+  requests = tab.texts(css(".next-steps li:not(.aside):has(.pill) h3"))
   expect requests.size == if found.day > found.last_start { 0 } else { found.approvals.size }
   expect steps.any(step => step.starts_with("Drop") or step.starts_with("Swap"))
     == (found.verdict is not :no)
@@ -62,7 +62,12 @@ fn expect_dates(tab: BrowserTab, found: Answer) {
   expect tab.has_text(css(".verdict"), "day to start is {last_start}, with {left} day")
     == (found.verdict is not :no)
 
-  var days = found.requests().map(approval => match found.question.sent_on(approval) {
+  // Once she's too late, only what she has sent has a day or is waiting for approval.
+  waiting = found.approvals.filter(approval => {
+    not found.is_too_late() or found.question.sent_on(approval) is not none
+  })
+
+  var days = waiting.map(approval => match found.question.sent_on(approval) {
     some(day) =>
       "Sent on {date_text(day)}, answer expected by {date_text(approval.expected_by(day))}"
     none => "Ask by {date_text(found.ask_by(approval) else panic("it wasn't sent"))}"
@@ -80,7 +85,7 @@ fn expect_dates(tab: BrowserTab, found: Answer) {
     expect tab.texts(css(".timeline b")).has(date_text(approval.expected_by(sent)))
   }
 
-  expect tab.texts(css(".next-steps .pill")) == found.requests().map(_ => Text("Not approved yet"))
+  expect tab.texts(css(".next-steps .pill")) == waiting.map(_ => Text("Not approved yet"))
 }
 
 fn saved_marks(tab: BrowserTab) -> Map<Request, time.Date> {

@@ -52,6 +52,9 @@ pub live student = @asked.student
 pub live answer = answers.answer(@asked)
 pub live has_unreadable_text = @store.is_unreadable or @first_copy.found is not none
 
+// A mark begins on this day, and can't be dated after it.
+pub live latest_mark_day = if @person == :you { @today } else { @her_day }
+
 fn change(make_change: pure fn(edit Question)) { change_for(@person, make_change) }
 
 fn change_for(who: Person, make_change: pure fn(edit Question)) {
@@ -90,9 +93,14 @@ pub fn adopt(suggestion: Question) {
 // The mark is for the answer that she was shown, even if another tab has since saved other choices.
 pub fn mark_sent(shown: answers.Answer, approval: Approval) {
   @today = local_today()
-  day = if @person == :you { @today } else { shown.day }
+  day = @latest_mark_day
   request = Request { dropped: shown.dropped, approval }
   change((edit question) => question.mark_sent(request, shown.question.student.term, day))
+}
+
+pub fn date_mark(shown: answers.Answer, approval: Approval, day: time.Date) {
+  request = Request { dropped: shown.dropped, approval }
+  change((edit question) => question.date_mark(request, shown.question.student.term, day))
 }
 
 pub action ask_to_unmark(request: Request) {

@@ -256,6 +256,17 @@ pub fn Question.mark_sent(edit self, request: Request, term: Term, day: time.Dat
   if term == @student.term { @sent[request] = day }
 }
 
+// Another tab may have just removed the mark, or changed the term, and then nothing is dated.
+pub fn Question.date_mark(edit self, request: Request, term: Term, day: time.Date) {
+  claim identical(self, Question { ..old self, sent: @sent })
+  claim every other: Request {
+    is_dated = other == request and term == @student.term and (old @sent).has(request)
+    @sent.get(other) == if is_dated { some(day) } else { (old @sent).get(other) }
+  }
+
+  if term == @student.term and @sent.has(request) { @sent[request] = day }
+}
+
 pub fn Question.unmark(edit self, request: Request) {
   claim identical(self, Question { ..old self, sent: @sent })
   claim every other: Request {

@@ -2,8 +2,11 @@
 import time
 import ../words { date_text }
 
+// The last day that a field takes, and what it's called when a later one is refused.
+pub data Limit { day: time.Date, name: Text }
+
 // What the field's contents come to.
-type Entry = taken(time.Date) | no_date
+type Entry = taken(time.Date) | no_date | after(Limit)
 
 // `before` is what was saved when she began to type, and `entry` is from her last key.
 data Typing { before: time.Date?, entry: Entry }
@@ -12,20 +15,27 @@ fn Typing.to_save(self) -> time.Date? {
   if @entry is :taken(day) { day } else { @before }
 }
 
-fn entry_of(typed: time.Date?) -> Entry {
+fn entry_of(typed: time.Date?, limit: Limit?) -> Entry {
   day = typed else return :no_date
 
   // The browser sends the years 2, 20 and 202 on the way to 2027.
-  if day.year < 1000 { :no_date } else { :taken(day) }
+  if day.year < 1000 { return :no_date }
+  if limit is some(last) and day > last.day { :after(last) } else { :taken(day) }
 }
 
 // `day` is the one in use, and `saved` is what's stored for it. Typing passes through dates that
 // she doesn't mean, and a reload can end it without warning. So each key saves either the date that
 // the field now shows, or what was saved before she began.
-pub view DateField(day: time.Date, saved: time.Date?, on.save: time.Date?, ...input) {
+pub view DateField(
+  day: time.Date,
+  saved: time.Date?,
+  limit: Limit? = none,
+  on.save: time.Date?,
+  ...input,
+) {
   var typed: time.Date? = day
   var typing: Typing? = none
-  var is_left_unfinished = false
+  var refusal: Text? = none
 
   // Chromium makes a lone 0 into 01 as she moves on from it, and sends that as if she had typed it.
   var has_lone_zero = false
@@ -35,21 +45,23 @@ pub view DateField(day: time.Date, saved: time.Date?, on.save: time.Date?, ...in
     restart on day, saved
 
     if @typing is some(so_far) and so_far.to_save() == saved { return }
-    (@typed, @typing, @is_left_unfinished) = (day, none, false)
+    (@typed, @typing, @refusal) = (day, none, none)
   }
 
   fn take_input() {
     now = Typing {
       before: if @typing is some(so_far) { so_far.before } else { saved },
-      entry: if @has_lone_zero { :no_date } else { entry_of(@typed) },
+      entry: if @has_lone_zero { :no_date } else { entry_of(@typed, limit) },
     }
 
-    (@typing, @is_left_unfinished) = (now, false)
+    @typing = now
+    @refusal = if now.entry is :after(last) { "it's after {last.name}" } else { none }
     on.save(now.to_save())
   }
 
   fn leave() {
-    if @typing?.entry == :no_date { @is_left_unfinished = true }
+    // Until now, she may just not have finished.
+    if @typing?.entry == :no_date { @refusal = "it wasn't a complete, real date" }
     (@typed, @typing, @has_lone_zero) = (day, none, false)
   }
 
@@ -65,10 +77,8 @@ pub view DateField(day: time.Date, saved: time.Date?, on.save: time.Date?, ...in
     ...
   />
   <div role="status">
-    if @is_left_unfinished {
-      <p class="not-taken">
-        "Your date wasn't taken, as it wasn't a complete, real date. It's still {date_text(day)}."
-      </p>
+    if @refusal is some(reason) {
+      <p class="not-taken">"Your date wasn't taken, as {reason}. It's still {date_text(day)}."</p>
     }
   </div>
 }

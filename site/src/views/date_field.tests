@@ -2,7 +2,9 @@
 import random
 import test_tabs { BrowserTab, css, open_tab }
 import time
-import ../helpers { date, day_field, leave_field, type_keys }
+import ../helpers { date, day_field, leave_field, open_on, type_keys }
+import ../people { first_question }
+import ../rules/question { Question }
 import ../words { date_text }
 
 with test_tabs
@@ -64,6 +66,26 @@ test "her day is the date that she left in its field, or else the one that she h
 
   expect tab.value(day_field) == "{day}"
   if exit == :elsewhere { expect tab.is_visible(css(".not-taken")) == (left is none) }
+}
+
+// Her day is 10 November, so the days that she passes through change the verdict as she types.
+test "a mark's day is the date that she left in its field, unless that's none or is too late" (
+  seed: u32,
+  exit: Exit,
+) {
+  set_time_limit(120s)
+  (field, her_day) = ("Day sent, for a reduced load", date("2027-11-10"))
+  question = Question { ..first_question(:amara), exception: :first_term, day: her_day }
+  tab = open_on(question, who: :amara)
+  tab.click("I've sent this request for a reduced load")
+  left = press_in_field(tab, field, some_keys(seed))
+  expect tab.is_focused(field)
+  leave_by(tab, exit, "Amara")
+
+  day = min(left else her_day, her_day)
+  expect tab.has_text(css("blockquote"), "On {date_text(day)}, I sent my request")
+  expect tab.value(field) == "{day}"
+  if exit == :elsewhere { expect tab.is_visible(css(".not-taken")) == (left != day) }
 }
 
 test "a lone zero isn't taken as the first, though the browser fills that in as she moves on" {

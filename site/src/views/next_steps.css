@@ -26,11 +26,16 @@ li::before {
   font-weight: 700;
 }
 
+li.aside { counter-increment: none; }
+li.aside::before { content: none; }
+
 h3 { margin: 0; font: 700 1rem/1.5rem var(--font-sans); }
 .when { font-size: 0.85rem; font-weight: 600; color: var(--thread); }
 li p { flex-basis: 100%; margin: 0; color: var(--muted-foreground); }
 li .chase { color: var(--caution); font-weight: 600; }
-.sent { display: flex; align-items: center; gap: 0.45rem; min-height: 28px; cursor: pointer; }
+.tick { flex-basis: 100%; }
+.day-sent { display: flex; flex-wrap: wrap; align-items: center; gap: 0.2rem 0.6rem; color: var(--muted-foreground); }
+.sent { display: flex; width: fit-content; align-items: center; gap: 0.45rem; min-height: 28px; cursor: pointer; }
 .sent input { margin: 0; }
 
 .letter { padding: 0.9rem 1.25rem 1.1rem; border-radius: var(--radius); background: var(--paper); }

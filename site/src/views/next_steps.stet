@@ -9,6 +9,7 @@ import ../rules/exceptions { Exception }
 import ../rules/plan { Plan }
 import ../session
 import ../words { approval_name, date_text, titles }
+import ./date_field { DateField, Limit }
 import ./letter { grounds_text, letter }
 
 pub view NextSteps(answer: Answer, kept: Plan) {
@@ -43,7 +44,14 @@ pub view NextSteps(answer: Answer, kept: Plan) {
           }
         </Step>
       }
-      for approval in answer.requests() key approval {
+      if answer.is_too_late() and not answer.approvals.is_empty() {
+        <li class="aside screen-only">
+          <p>
+            "The drop would have needed what's below. If you've already sent a request, tick it and give its day, as that may change the answer."
+          </p>
+        </li>
+      }
+      for approval in answer.approvals key approval {
         <RequestStep answer={answer} approval={approval}/>
       }
       if answer.verdict is not :no {
@@ -92,8 +100,37 @@ view Step(title: Str, children: view(), due: time.Date? = none) {
   </li>
 }
 
+// Once she's too late this is no step, and is there only for her to say what she has sent. It's
+// the same view either way, so that she keeps her place when the day that she types changes that.
 view RequestStep(answer: Answer, approval: Approval) {
   live sent = answer.question.sent_on(approval)
+  live is_step = answer.requests().has(approval)
+
+  <li class.aside={not @is_step} class.screen-only={not @is_step}>
+    <h3>{if @is_step { request_title(approval) } else { request_name(approval) }}</h3>
+    if @is_step or @sent is not none {
+      <span class="pill" data-verdict="only_if_approved">"Not approved yet"</span>
+    }
+    if @is_step and answer.ask_by(approval) is some(day) {
+      <span class="when">"Ask by {date_text(day)}"</span>
+    }
+    if @sent is some(day) {
+      expected = approval.expected_by(day)
+      <span class="when">"Sent on {date_text(day)}, answer expected by {date_text(expected)}"</span>
+      if @is_step and answer.day > expected {
+        <p class="chase">"The answer was due before your day. If you haven't had it, chase it."</p>
+      }
+    }
+    if @is_step { <p>{request_advice(approval, answer.question.student.stay_ends)}</p> }
+    <Tick answer={answer} approval={approval} sent={@sent}/>
+  </li>
+}
+
+view Tick(answer: Answer, approval: Approval, sent: time.Date?) {
+  live limit = Limit {
+    day: session.latest_mark_day,
+    name: if session.person == :you { "today" } else { "the day that this answer is for" },
+  }
 
   fn tick(is_sent: Bool) {
     if is_sent {
@@ -103,28 +140,39 @@ view RequestStep(answer: Answer, approval: Approval) {
     }
   }
 
-  <li>
-    <h3>{request_title(approval)}</h3>
-    <span class="pill" data-verdict="only_if_approved">"Not approved yet"</span>
-    if answer.ask_by(approval) is some(day) { <span class="when">"Ask by {date_text(day)}"</span> }
-    if @sent is some(day) {
-      expected = approval.expected_by(day)
-      <span class="when">"Sent on {date_text(day)}, answer expected by {date_text(expected)}"</span>
-      if answer.day > expected {
-        <p class="chase">"The answer was due before your day. If you haven't had it, chase it."</p>
-      }
-    }
-    <p>{request_advice(approval, answer.question.student.stay_ends)}</p>
-    <label class="sent screen-only">
+  <div class="tick screen-only">
+    <label class="sent">
       <input
         type="checkbox"
         aria-label="I've sent this request for {approval_name(approval)}"
-        checked={@sent is not none}
+        checked={sent is not none}
         on.change={tick(checked)}
       />
       "I've sent this"
     </label>
-  </li>
+    if sent is some(day) {
+      <div class="day-sent">
+        <span aria-hidden="true">"Day sent"</span>
+        <DateField
+          key={(session.person, answer.dropped)}
+          aria-label="Day sent, for {approval_name(approval)}"
+          day={day}
+          saved={day}
+          limit={@limit}
+          on.save={session.date_mark(answer, approval, value else panic("a mark has a day"))}
+        />
+      </div>
+    }
+  </div>
+}
+
+fn request_name(approval: Approval) -> Text {
+  match approval {
+    :late_drop => "A late drop"
+    :consent(course) => "Consent to join {course.title}"
+    :reduced_load(grounds) => "A reduced course load {grounds_text(grounds)}"
+    :extension(until) => "An extension of your stay to {date_text(until)}"
+  }
 }
 
 fn request_title(approval: Approval) -> Text {

@@ -1,7 +1,7 @@
 // What each part of the page says once she has ticked a request as sent.
 import test_tabs { BrowserTab, css, open_tab, wait }
 import ../helpers { date, day_field, leave_field, open_on, start_clock_at, type_keys }
-import ../people { first_question }
+import ../people { Person, first_question }
 import ../rules/question { Question }
 
 with test_tabs
@@ -199,7 +199,7 @@ test "her message says when she sent a request, and still asks for the others" {
 test "the message for a no says what she sent too, even once she's too late" {
   tab = open_after([extension])
   expect asks(tab).starts_with("{sent_for_extension} I understand that I cannot drop it")
-  expect verdict_on(tab, "2027-04-17") == "No" and tab.count(css(".next-steps input")) == 0
+  expect verdict_on(tab, "2027-04-17") == "No" and tab.is_checked(extension)
   expect asks(tab).starts_with("{sent_for_extension} I understand that I am too late")
 }
 
@@ -292,4 +292,35 @@ test "an extension that she sent in March leaves her time for a late drop on 24 
     == [false, false, true]
   expect days(tab) == ["Ask by 30 April 2027", "Ask by 4 May 2027", sent("1 March", "22 March")]
   expect verdict(tab) == "Ask first" and has_left(tab, 6, "30 April")
+}
+
+test "her own mark can't be dated after today, nor an example's after her day" {
+  (who, last, why) = each(
+    (Person.you, "1 March", "today"),
+    (Person.mei, "10 March", "the day that this answer is for"),
+  )
+
+  tab = open_on(Question { ..first_question(:mei), day: date("2027-03-10") }, who: who)
+  tab.click(extension)
+  tab.type(extension_day, if who == :you { "2027-03-02" } else { "2027-03-11" })
+  expect tab.texts(css(".not-taken"))
+    == ["Your date wasn't taken, as it's after {why}. It's still {last} 2027."]
+  tab.reload()
+  expect days(tab)[0].starts_with("Sent on {last} 2027")
+}
+
+test "dating a mark doesn't bring back one that another tab has removed" {
+  tab = open_after(["Illness or injury"])
+  unmarked = tab.stored(:local, "can-i-drop")
+  tab.click(extension)
+  tab.store(:local, "can-i-drop", unmarked, is_heard: false)
+  type_keys(tab, extension_day, "2")
+  expect not tab.is_checked(extension) and tab.stored(:local, "can-i-drop") == unmarked
+}
+
+test "a tick, its day and a refusal fit the narrowest phone" {
+  tab = open_after(["Illness or injury", extension])
+  tab.resize(320, 640)
+  tab.type(extension_day, "2027-03-02")
+  expect tab.is_visible(css(".not-taken")) and not tab.overflows_horizontally(css("html"))
 }

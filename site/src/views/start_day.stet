@@ -13,6 +13,7 @@ pub fn go_to_day_field() {
 pub view StartDay() {
   <DateField
     id={field_id}
+    style.width="100%"
     aria-label="When would you start?"
     aria-describedby="day-hint"
     day={session.her_day}

@@ -12,7 +12,7 @@ fn verdict_on(tab: BrowserTab, day: Str) -> Text {
 
 fn missed(tab: BrowserTab) -> Text { tab.texts(css(".verdict .missed")).join("") }
 
-fn steps(tab: BrowserTab) -> List<Text> { tab.texts(css(".next-steps li h3")) }
+fn steps(tab: BrowserTab) -> List<Text> { tab.texts(css(".next-steps li:not(.aside) h3")) }
 
 const to_the_office = "Take this to the International Office"
 
@@ -167,4 +167,23 @@ test "there's no late drop while a replacement counts, but there is once it has 
   expect verdict_on(tab, "2027-03-26") == "No" and not tab.has_text(css("main"), "late drop")
   expect verdict_on(tab, "2027-03-27") == "Ask first"
   expect steps(tab)[0] == "Ask the Dean for a late drop"
+}
+
+test "a too-late no shows her requests only to be ticked, and doesn't tell her to send or chase any" {
+  tab = open_tab("/")
+  for control in ["Illness or injury", "I've sent this request for an extension"] {
+    tab.click(control)
+  }
+
+  expect verdict_on(tab, "2027-05-01") == "No" and steps(tab) == [to_the_office]
+  expect tab.texts(css(".aside h3, .aside .pill, .aside .when, .aside p")) == [
+    "The drop would have needed what's below. If you've already sent a request, tick it and give its day, as that may change the answer.",
+    "A late drop",
+    "A reduced course load for illness or injury",
+    "An extension of your stay to 14 May 2030",
+    "Not approved yet",
+    "Sent on 1 March 2027, answer expected by 22 March 2027",
+  ]
+  tab.set_printing(true)
+  expect not tab.is_visible(css(".aside")) and steps(tab) == [to_the_office]
 }
