@@ -1,4 +1,5 @@
 import test_tabs { BrowserTab, css, open_tab }
+import ../helpers { start_clock_at }
 
 with test_tabs
 
@@ -91,4 +92,20 @@ test "a tab that missed the damage removes it on Erase, and gives notice of it o
   is_erased = each(true, false)
   tab.click(if is_erased { "Erase" } else { "Noor" })
   expect has_damaged_text(tab) == not is_erased and tab.is_visible(notice) == not is_erased
+}
+
+const example_note = "This is an example, which ignores today's date. “You” uses today."
+
+test "an example that she edits after the last day to drop still says that it's an example" {
+  start_clock_at("2027-04-20T12:00:00Z")
+  tab = open_tab("/")
+  tab.click("Edit record")
+  expect tab.texts(css("dialog h2")) == ["Mei's record"]
+  tab.type("Credits earned outside this catalog", "16")
+  for control in ["Save record", "Drop World Art"] { tab.click(control) }
+  for is_printing in [false, true] {
+    tab.set_printing(is_printing)
+    expect tab.texts(css(".dateline p, .stamp"))
+      == ["This answer is for 1 March 2027.", example_note, "Yes"]
+  }
 }
