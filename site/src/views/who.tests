@@ -1,5 +1,6 @@
 import test_tabs { BrowserTab, css, open_tab }
-import ../helpers { start_clock_at }
+import ../helpers { open_on, start_clock_at }
+import ../people { first_question }
 
 with test_tabs
 
@@ -108,4 +109,22 @@ test "an example that she edits after the last day to drop still says that it's 
     expect tab.texts(css(".dateline p, .stamp"))
       == ["This answer is for 1 March 2027.", example_note, "Yes"]
   }
+}
+
+test "an answer is for today or says that it's an example, and a form says whose record it has" {
+  set_time_limit(120s)
+  who = each(Person.all)
+  start_clock_at("2027-04-20T12:00:00Z")
+  tab = open_on(first_question(if who == :you { :mei } else { who }), who: who)
+  for is_printing in [true, false] {
+    tab.set_printing(is_printing)
+    expect tab.is_visible("This answer is for 20 April 2027.") != tab.is_visible(example_note)
+    expect tab.has_text(css(".verdict"), "example") == (who != :you)
+  }
+
+  // The form keeps to its own student, whomever another tab turns to.
+  tab.click("Edit record")
+  open_tab("/").click(if who == :noor { "Mei" } else { "Noor" })
+  heading = if who == :you { "Your record" } else { "{who.label}'s record" }
+  expect tab.texts(css("dialog h2")) == [heading] and tab.name_of(css("dialog")) == heading
 }
