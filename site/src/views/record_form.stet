@@ -6,6 +6,7 @@ import widgets/dialog
 import ../college/calendar { Season, Term }
 import ../college/catalog { Course }
 import ../college/majors { Major, required_courses }
+import ../people { Person }
 import ../rules/student { OtherCredits, Status, Student, Year }
 import ../session
 
@@ -39,9 +40,10 @@ fn Draft.is_like(self, other: Draft) -> Bool {
 }
 
 // `first` is the record to start from, and is none for a new one.
-pub view RecordForm(first: Student?, on.save: Student, on.close) {
+pub view RecordForm(person: Person, first: Student?, on.save: Student, on.close) {
   var opened = draft_of(first)
   var draft = @opened
+  live heading = if person == :you { "Your record" } else { "{person.label}'s record" }
 
   // A date field has no value until it's complete, so only her keys show that she has begun one.
   var has_typed_in_date = false
@@ -74,9 +76,9 @@ pub view RecordForm(first: Student?, on.save: Student, on.close) {
     if is_discarded { await on.close() }
   }
 
-  <dialog.AlertDialog class="record-form" aria-label="Your record" on.close={escape()}>
+  <dialog.AlertDialog class="record-form" aria-label={@heading} on.close={escape()}>
     <form on.submit={save()}>
-      <h2>"Your record"</h2>
+      <h2>{@heading}</h2>
       <div class="fields">
         <label>
           "Major"

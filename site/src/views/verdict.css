@@ -20,6 +20,7 @@ h2 { margin: 0; font-size: 1.9rem; line-height: 1.15; }
 .dateline { display: flex; flex-wrap: wrap; align-items: baseline; gap: 0 0.6rem; margin-bottom: 0.3rem; }
 .dateline button { min-height: 24px; font-size: 0.9rem; text-decoration: underline; }
 .day { margin: 0; color: var(--tone); font-size: 0.9rem; font-weight: 600; }
+.example { margin: 0; font-size: 0.9rem; }
 .missed, .because, .time-left { margin: 0.5rem 0 0; max-width: 56ch; }
 .missed, .time-left { font-weight: 600; }
 

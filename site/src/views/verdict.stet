@@ -28,6 +28,9 @@ pub view VerdictCard(answer: Answer, kept: Plan) {
           >
             "Change"
           </button>
+          if session.person != :you {
+            <p class="example">"This is an example, which ignores today's date. “You” uses today."</p>
+          }
         </div>
         <h2>{headline(answer)}</h2>
         if answer.is_too_late() { <p class="missed">{what_she_missed(answer)}</p> }

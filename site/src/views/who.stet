@@ -60,6 +60,7 @@ pub view Who() {
   </section>
   if @editing is some(editing) {
     <RecordForm
+      person={editing.person}
       first={editing.opened}
       on.save={
         session.save_record(editing.person, Amendment { opened: editing.opened, entered: value })
