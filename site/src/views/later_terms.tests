@@ -1,4 +1,7 @@
 import test_tabs { BrowserTab, css, open_tab }
+import ../helpers { date, open_on }
+import ../people { first_question }
+import ../rules/question { Question }
 
 with test_tabs
 
@@ -69,4 +72,35 @@ test "a course that moves only to even out her terms isn't said to wait for the 
   expect tab.texts(css(".chain b")) == ["Academic Writing", "Research Writing"]
   expect tab.texts(css(".chain ins")) == ["Fall 2028", "Spring 2029"]
   expect tab.texts(css(".others")) == ["The new plan also moves Ethics to Fall 2029."]
+}
+
+const with_a_summer = "Keeping Ethics with Summer 2027 graduates you on 17 December 2028"
+
+test "Sofia is told of the summer that fits her stay, and to raise her stay only if none does" {
+  set_time_limit(120s)
+  (stay_ends, fits) = each(("2028-12-31", true), ("2028-12-17", true), ("2028-12-16", false))
+  var question = Question { ..first_question(:sofia), day: date("2027-03-27") }
+  question.student.stay_ends = date(stay_ends)
+  question.allows_summer = each(false, true)
+  tab = open_on(question, who: :sofia)
+
+  expect tab.texts(css(".verdict h2")) == ["It's too late to drop Ethics as things stand."]
+  expect tab.has_text(css(".next-steps"), "even if you keep Ethics") == not fits
+  expect tab.is_visible("Raise your stay with the International Office") == not fits
+  expect story(tab).contains("Even if you keep the course") == not fits
+  expect tab.texts(css(".verdict .sooner"))
+    == [if fits { "{with_a_summer}, within your stay." } else { "{with_a_summer}." }]
+  expect tab.texts(css(".verdict dd"))[2..4] == ["14 May 2029", "The same if you keep it"]
+  expect tab.is_visible("A summer session wouldn't bring graduation any sooner if you drop it.")
+}
+
+test "a yes gives the summer that would be sooner if she kept the course, if there is one" {
+  tab = open_tab("/")
+  expect tab.count(css(".sooner")) == 0
+  tab.click("Sofia")
+  for is_printing in [false, true] {
+    tab.set_printing(is_printing)
+    expect tab.texts(css(".stamp")) == ["Yes"] and tab.texts(css(".figure"))[1] == "14 May 2029"
+    expect tab.texts(css(".verdict .sooner")) == ["{with_a_summer}, within your stay."]
+  }
 }
