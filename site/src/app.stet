@@ -89,11 +89,12 @@ view TopBar() {
 
 view Findings(answer: Answer) {
   live kept = answer.plan_if_kept()
+  live best_kept = answer.best_if_kept()
 
   <VerdictCard answer={answer} kept={@kept}/>
   <Timeline answer={answer}/>
   <ThisTerm answer={answer}/>
-  <LaterTerms answer={answer} kept={@kept}/>
+  <LaterTerms answer={answer} kept={@kept} best_kept={@best_kept}/>
   <Replacements answer={answer} kept={@kept}/>
-  <NextSteps answer={answer} kept={@kept}/>
+  <NextSteps answer={answer} best_kept={@best_kept}/>
 }

@@ -2,12 +2,13 @@
 import json
 import test_tabs { BrowserTab, css }
 import time
+import ./college/calendar { Term }
 import ./college/catalog { Course, Credits }
 import ./helpers { leave_field, open_on, some_question, with_some_marks }
 import ./rules/answer { Answer, answer }
 import ./rules/approvals { Request }
 import ./rules/load { credits_text }
-import ./rules/plan { slot_for }
+import ./rules/plan { replan, slot_for }
 import ./rules/question { Question }
 import ./rules/student { OtherCredits, Student }
 import ./saved { Saved }
@@ -157,6 +158,31 @@ test "each part of an answer says that she's under full time already, just when 
   expect not is_under or not about_full_time.any(text => {
     ["still be", "stay full", "remain"].any(words => text.contains(words))
   })
+}
+
+test "what she's told about keeping the course agrees with trying each summer" (seed: u32) {
+  set_time_limit(120s)
+  (tab, found) = open_question(some_question(seed))
+  student = found.question.student
+  start = student.standing_after(student.taking())
+  shown = found.plan_if_kept().last_term().last_day()
+
+  var soonest = shown, told = List<Text>()
+  for year in 2027..=shown.year {
+    day = replan(start, Term { year, season: :summer }).last_term().last_day()
+    if day >= soonest { continue }
+    soonest = day
+    fit = if day <= student.stay_ends { ", within your stay" } else { "" }
+    told = [
+      "Keeping {found.dropped.title} with Summer {year} graduates you on {date_text(day)}{fit}.",
+    ]
+  }
+
+  is_too_short = soonest > student.stay_ends
+  expect tab.has_text(css(".later-terms"), "Even if you keep") == is_too_short
+  expect tab.has_text(css(".next-steps"), "even if you keep")
+    == (is_too_short and found.is_too_late())
+  expect tab.texts(css(".verdict .sooner")) == told
 }
 
 test "the map and the table have each course of the plan in its term" (seed: u32) {

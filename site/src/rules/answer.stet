@@ -215,6 +215,15 @@ pub fn Answer.plan_if_kept(self) -> Plan {
   soonest_plan(student.standing_after(student.taking()), @plan.summer() is not none)
 }
 
+// The best that she could do if she dropped nothing, whether or not she ticked a summer.
+pub fn Answer.best_if_kept(self) -> Plan {
+  claim result.start == @question.student.standing_after(@question.student.taking())
+  claim cannot_finish_before(result.last_term().number(), result.start, none)
+  claim beats_every_summer(result)
+
+  @plan_if_kept()
+}
+
 // Her credits that count if she drops nothing, when even those are under full time.
 pub fn Answer.already_under(self) -> Credits? {
   spec counted = credits_that_count(@question.student.classes())

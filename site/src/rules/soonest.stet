@@ -3,7 +3,7 @@
 // The search's claims say that no Rival works, which a slip in `Rival.works` could make true of
 // every schedule. This rules that out, by showing that every Plan gives a Rival that does work.
 import ../college/catalog { Course, prerequisites }
-import ./answer { Answer }
+import ./answer { Answer, fits_stay }
 import ./plan { Plan, are_too_few, loads_of, slots_of, still_needed }
 import ./rivals { Rival }
 import ./routes { cannot_finish_before, end_of, is_route, number_after, term_before }
@@ -14,6 +14,22 @@ pub proof fn no_plan_ends_sooner(found: Answer, other: Plan) {
   require other.start == found.plan.start
   require other.summer() is none or found.question.allows_summer
   claim found.plan.last_term().number() <= other.last_term().number()
+
+  is_a_route(other)
+  has_enough_terms(other)
+  prove end_of(slots_of(other.terms), other.start.term) == other.last_term().number()
+}
+
+// She's told that her stay is too short even with the course when `best_if_kept` doesn't fit it. So
+// she's never told that if any plan that keeps the course and the college's rules would fit.
+pub proof fn no_fitting_plan_is_missed(found: Answer, other: Plan) {
+  spec student = found.question.student
+
+  require other.start == student.standing_after(student.taking())
+
+  spec best = found.best_if_kept()
+  claim best.last_term().number() <= other.last_term().number()
+  claim if fits_stay(other, student.stay_ends) { fits_stay(best, student.stay_ends) }
 
   is_a_route(other)
   has_enough_terms(other)

@@ -8,12 +8,12 @@ import ../rules/ripple { Delay, Ripple, ripple }
 import ../words { and_list, titles, when_it_runs }
 import ./replanned { PrintedPlan, Replanned }
 
-pub view LaterTerms(answer: Answer, kept: Plan) {
+pub view LaterTerms(answer: Answer, kept: Plan, best_kept: Plan) {
   live spread = ripple(answer.dropped, kept, answer.plan)
 
   <section class="panel later-terms">
     <h2>"Later terms"</h2>
-    <p>{summary(answer, kept, @spread)}</p>
+    <p>{summary(answer, kept, best_kept, @spread)}</p>
     <Replanned answer={answer} kept={kept} key={answer.dropped}/>
     <PrintedPlan answer={answer}/>
     if not @spread.chain.is_empty() {
@@ -31,7 +31,7 @@ pub view LaterTerms(answer: Answer, kept: Plan) {
   </section>
 }
 
-fn summary(answer: Answer, kept: Plan, spread: Ripple) -> Text {
+fn summary(answer: Answer, kept: Plan, best_kept: Plan, spread: Ripple) -> Text {
   (title, was, now) = (answer.dropped.title, kept.last_term(), answer.plan.last_term())
   var sentences = List<Text>()
   sentences.push(match spread.chain.size {
@@ -55,7 +55,7 @@ fn summary(answer: Answer, kept: Plan, spread: Ripple) -> Text {
     sentences.push("That assumes you get consent to join {titles(unsure)}.")
   }
 
-  if not fits_stay(kept, answer.question.student.stay_ends) {
+  if not fits_stay(best_kept, answer.question.student.stay_ends) {
     sentences.push("Even if you keep the course, the usual plan ends after your stay does.")
   }
 

@@ -12,7 +12,7 @@ import ../words { approval_name, date_text, titles }
 import ./date_field { DateField, Limit }
 import ./letter { grounds_text, letter }
 
-pub view NextSteps(answer: Answer, kept: Plan) {
+pub view NextSteps(answer: Answer, best_kept: Plan) {
   title = answer.dropped.title
   replacements = answer.question.replacements()
   is_under = answer.already_under() is not none
@@ -30,7 +30,7 @@ pub view NextSteps(answer: Answer, kept: Plan) {
         <Step title="Take this to the International Office">
           "Tell them that you've missed your last day to start, and ask what you can still do."
         </Step>
-        if not fits_stay(kept, answer.question.student.stay_ends) {
+        if not fits_stay(best_kept, answer.question.student.stay_ends) {
           <Step title="Raise your stay with the International Office">
             "It ends on {date_text(answer.question.student.stay_ends)}, and you'd graduate after that even if you keep {title}."
           </Step>
@@ -107,7 +107,9 @@ view RequestStep(answer: Answer, approval: Approval) {
   live is_step = answer.requests().has(approval)
 
   <li class.aside={not @is_step} class.screen-only={not @is_step}>
-    <h3>{if @is_step { request_title(approval) } else { request_name(approval) }}</h3>
+    <h3>
+      {if @is_step { request_title(approval) } else { request_name(approval) }}
+    </h3>
     if @is_step or @sent is not none {
       <span class="pill" data-verdict="only_if_approved">"Not approved yet"</span>
     }
@@ -121,7 +123,9 @@ view RequestStep(answer: Answer, approval: Approval) {
         <p class="chase">"The answer was due before your day. If you haven't had it, chase it."</p>
       }
     }
-    if @is_step { <p>{request_advice(approval, answer.question.student.stay_ends)}</p> }
+    if @is_step {
+      <p>{request_advice(approval, answer.question.student.stay_ends)}</p>
+    }
     <Tick answer={answer} approval={approval} sent={@sent}/>
   </li>
 }

@@ -29,7 +29,9 @@ pub view VerdictCard(answer: Answer, kept: Plan) {
             "Change"
           </button>
           if session.person != :you {
-            <p class="example">"This is an example, which ignores today's date. “You” uses today."</p>
+            <p class="example">
+              "This is an example, which ignores today's date. “You” uses today."
+            </p>
           }
         </div>
         <h2>{headline(answer)}</h2>
