@@ -91,7 +91,7 @@ view Findings(answer: Answer) {
   live kept = answer.plan_if_kept()
   live best_kept = answer.best_if_kept()
 
-  <VerdictCard answer={answer} kept={@kept}/>
+  <VerdictCard answer={answer} kept={@kept} best_kept={@best_kept}/>
   <Timeline answer={answer}/>
   <ThisTerm answer={answer}/>
   <LaterTerms answer={answer} kept={@kept} best_kept={@best_kept}/>

@@ -221,7 +221,8 @@ pub fn Answer.best_if_kept(self) -> Plan {
   claim cannot_finish_before(result.last_term().number(), result.start, none)
   claim beats_every_summer(result)
 
-  @plan_if_kept()
+  student = @question.student
+  soonest_plan(student.standing_after(student.taking()), true)
 }
 
 // Her credits that count if she drops nothing, when even those are under full time.

@@ -27,9 +27,10 @@ pub proof fn no_fitting_plan_is_missed(found: Answer, other: Plan) {
 
   require other.start == student.standing_after(student.taking())
 
-  spec best = found.best_if_kept()
-  claim best.last_term().number() <= other.last_term().number()
-  claim if fits_stay(other, student.stay_ends) { fits_stay(best, student.stay_ends) }
+  claim if found.best_if_kept() returns best {
+    best.last_term().number() <= other.last_term().number()
+      and (fits_stay(best, student.stay_ends) or not fits_stay(other, student.stay_ends))
+  }
 
   is_a_route(other)
   has_enough_terms(other)

@@ -15,7 +15,8 @@ pub spec fn needs_summer(plan: Plan) -> Bool {
   cannot_finish_before(plan.last_term().number() + 1, plan.start, none)
 }
 
-// The plan that finishes soonest. It has a summer only if she allows one and it helps.
+// The plan that finishes soonest. It has a summer only if she allows one and it helps, and then
+// has the earliest that's as good as any.
 pub fn soonest_plan(start: Standing, allows_summer: Bool) -> Plan {
   claim result.start == start
   claim cannot_finish_before(result.last_term().number(), start, none)

@@ -99,7 +99,9 @@ view Summer(answer: Answer) {
       </span>
     </label>
   } else {
-    <p class="summer muted">"A summer session wouldn't bring graduation any sooner."</p>
+    <p class="summer muted">
+      "A summer session wouldn't bring graduation any sooner if you drop it."
+    </p>
   }
 }
 

@@ -104,7 +104,7 @@ test "it says so when nothing helps" {
   tab = open_tab("/")
   tab.click("Amara")
   tab.click("Drop General Chemistry I")
-  expect tab.is_visible("A summer session wouldn't bring graduation any sooner.")
+  expect tab.is_visible("A summer session wouldn't bring graduation any sooner if you drop it.")
   expect not tab.is_visible("Try it")
 }
 

@@ -51,7 +51,7 @@ dt, dd { margin: 0; color: var(--muted-foreground); font-size: 0.85rem; }
 .unsure .figure { color: var(--caution); }
 .fails .figure { color: var(--bad); }
 
-.premise, .lapsed, .proviso { margin: 0; padding: 0 1.5rem 0.9rem; font-weight: 600; }
+.sooner, .premise, .lapsed, .proviso { margin: 0; padding: 0 1.5rem 0.9rem; font-weight: 600; }
 .lapsed, .proviso { color: var(--caution); }
 
 footer {
@@ -70,7 +70,7 @@ footer p { flex: 1 1 20rem; margin: 0; }
   header { flex-direction: column-reverse; align-items: start; gap: 0.9rem; padding: 1.25rem; }
   h2 { font-size: 1.5rem; }
   .stamp { font-size: 1.1rem; }
-  footer, .already-under, .premise, .lapsed, .proviso { padding-inline: 1.25rem; }
+  footer, .already-under, .sooner, .premise, .lapsed, .proviso { padding-inline: 1.25rem; }
   dl { grid-template-columns: 1fr; }
   dl > div { padding: 0.7rem 1.25rem; }
   dl > div + div { border-left: 0; border-top: 1px solid var(--border); }

@@ -11,7 +11,7 @@ import ../words {
 }
 import ./start_day { go_to_day_field }
 
-pub view VerdictCard(answer: Answer, kept: Plan) {
+pub view VerdictCard(answer: Answer, kept: Plan, best_kept: Plan) {
   unsure = answer.question.awaiting_consent()
   admitted = answer.question.student.admitted_to()
   lapsed = answer.question.lapsed()
@@ -60,6 +60,9 @@ pub view VerdictCard(answer: Answer, kept: Plan) {
       }
     </div>
     <Figures answer={answer} kept={kept}/>
+    if best_kept.last_term().number() < kept.last_term().number() {
+      <p class="sooner">{keeping_with_summer(answer, best_kept)}</p>
+    }
     if not admitted.is_empty() {
       <p class="premise">"This answer takes you as enrolled in {titles(admitted)}, as you said."</p>
     }
@@ -165,6 +168,12 @@ fn because(answer: Answer) -> Text {
   } else {
     "{this_term} With consent, graduation fits your permitted stay."
   }
+}
+
+fn keeping_with_summer(answer: Answer, plan: Plan) -> Text {
+  summer = plan.summer() else panic("only a summer can better the plan that's shown")
+  fit = if fits_stay(plan, answer.question.student.stay_ends) { ", within your stay" } else { "" }
+  "Keeping {answer.dropped.title} with {summer.term.label()} graduates you on {date_text(plan.last_term().last_day())}{fit}."
 }
 
 view Figures(answer: Answer, kept: Plan) {
