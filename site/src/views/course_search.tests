@@ -1,5 +1,6 @@
 // The two searches for a course: one for this term's classes, and one for her passes.
 import test_tabs { BrowserTab, css, open_tab }
+import ../college/catalog { Course }
 
 with test_tabs
 
@@ -31,5 +32,37 @@ test "Enter in a search for a pass that finds nothing leaves the form open, and 
   before = tab.stored(:local, "can-i-drop")
   expect offers(tab, passed_courses, "zzz").is_empty()
   tab.press("enter")
+  expect tab.count(css("dialog")) == 1 and tab.stored(:local, "can-i-drop") == before
+}
+
+// The last two are a no-break space, and the one that Chinese and Japanese keyboards type.
+const spaces: List<Text> = ["", " ", "  ", "\u{a0}", "\u{3000}"]
+
+test "spaces make no difference to what either search finds" (
+  course: Course,
+  gaps: [u8; 8],
+  is_for_passes: Bool,
+) {
+  set_time_limit(120s)
+  field = if is_for_passes { passed_courses } else { add_a_course }
+  tab = open_search(field)
+  as_written = offers(tab, field, course.label())
+
+  var typed = ""
+  for at, letter in course.label().replace(" ", "").chars.list() {
+    typed.add("{letter}{spaces[gaps[at % gaps.size] % spaces.size]}")
+  }
+
+  expect offers(tab, field, "{spaces[gaps[0] % spaces.size]}{typed}") == as_written
+}
+
+test "Enter in the search for a pass never saves or closes the form, whatever the search holds" {
+  set_time_limit(120s)
+  tab = open_search(passed_courses)
+  before = tab.stored(:local, "can-i-drop")
+  tab.type(passed_courses, each("", " ", "zzz", "psyc"))
+  if each(false, true) { tab.press("down") }
+  key = each("enter", "shift+enter")
+  for _ in 0..2 { tab.press(key) }
   expect tab.count(css("dialog")) == 1 and tab.stored(:local, "can-i-drop") == before
 }
