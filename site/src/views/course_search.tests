@@ -1,6 +1,5 @@
 // The two searches for a course: one for this term's classes, and one for her passes.
 import test_tabs { BrowserTab, css, open_tab }
-import ../college/catalog { Course }
 
 with test_tabs
 
@@ -65,4 +64,12 @@ test "Enter in the search for a pass never saves or closes the form, whatever th
   key = each("enter", "shift+enter")
   for _ in 0..2 { tab.press(key) }
   expect tab.count(css("dialog")) == 1 and tab.stored(:local, "can-i-drop") == before
+}
+
+test "Enter still picks a pass, and saves from the button" {
+  tab = open_search(passed_courses)
+  tab.type(passed_courses, "Psychology ")
+  tab.press("enter")
+  tab.press_in("Save record", "enter")
+  expect tab.texts(css(".record small")) == ["115 credits earned · may stay until 31 May 2027"]
 }

@@ -1,6 +1,5 @@
 // The four questions.
 import icons { Icon }
-import text_search
 import widgets/combobox
 import ../college/catalog { Course }
 import ../college/policy { term_limit }
@@ -10,6 +9,7 @@ import ../rules/load { Class, credits_text, total_credits }
 import ../rules/student { Status }
 import ../session
 import ../words { joining_is_over, short_answer }
+import ./course_search { is_found_by }
 import ./start_day { StartDay }
 
 pub view Questions() {
@@ -137,7 +137,7 @@ view AddCourse() {
   var typed = ""
   live room = term_limit - total_credits(session.student.taking())
   live matches = Course.all.filter(course => {
-    session.student.can_join(course) and text_search.contains(course.label(), @typed)
+    session.student.can_join(course) and is_found_by(course, @typed)
   })
 
   <combobox.Combobox

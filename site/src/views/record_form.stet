@@ -1,5 +1,4 @@
 // The form for a student's record. Nothing changes until it's saved.
-import text_search
 import time
 import widgets/combobox { MultiSelect, Option }
 import widgets/dialog
@@ -9,6 +8,7 @@ import ../college/majors { Major, required_courses }
 import ../people { Person }
 import ../rules/student { OtherCredits, Status, Student, Year }
 import ../session
+import ./course_search { is_found_by }
 
 // What the form holds. A field that's blank or invalid is none.
 data Draft {
@@ -156,13 +156,17 @@ view PassedCourses(required: [Course], edit passed: List<Course>) {
       }
     </div>
   </fieldset>
-  <div class="other-courses">
+  // The search passes Enter on to the form when it has nothing to pick.
+  <div
+    class="other-courses"
+    on.keydown={if event.key == "Enter" and event.in_text_field { event.prevent_default() }}
+  >
     <label for="other-courses">"Other catalog courses that you've passed"</label>
     <MultiSelect
       id="other-courses"
       chosen={@passed.filter(course => @others.has(course)).map(option_for)}
       options={@others
-        .filter(course => text_search.contains(course.label(), @typed))
+        .filter(course => is_found_by(course, @typed))
         .map(option_for)}
       on.search={@typed = value}
       on.change={set_others(value)}
