@@ -324,3 +324,16 @@ test "a tick, its day and a refusal fit the narrowest phone" {
   tab.type(extension_day, "2027-03-02")
   expect tab.is_visible(css(".not-taken")) and not tab.overflows_horizontally(css("html"))
 }
+
+test "a tick on the calendar's last day has no expected day, and can be taken back" {
+  var question = Question { ..first_question(:mei), exception: :medical, day: date("9999-12-31") }
+  question.student.stay_ends = date("9999-12-31")
+  tab = open_on(question, who: :mei)
+  tab.click(late_drop)
+  expect days(tab) == ["Sent on 31 December 9999"]
+  expect tab.has_text(css(".missed"), "You sent your request on 31 December 9999. See the")
+  expect tab.texts(css(".timeline li")).last()
+    == "31 December 9999 Your day Request sent for a late drop"
+  for control in [late_drop, "Mark as not sent"] { tab.click(control) }
+  expect days(tab).is_empty()
+}
