@@ -6,7 +6,7 @@ import ./college/calendar { Term }
 import ./college/catalog { Course, Credits }
 import ./helpers { leave_field, open_on, some_question, with_some_marks }
 import ./rules/answer { Answer, answer }
-import ./rules/approvals { Request }
+import ./rules/approvals { Approval, Request }
 import ./rules/load { credits_text }
 import ./rules/plan { replan, slot_for }
 import ./rules/question { Question }
@@ -55,6 +55,10 @@ test "the verdict, the figures and the steps are the answer's" (seed: u32) {
   expect_dates(tab, found)
 }
 
+fn expected_text(approval: Approval, sent: time.Date) -> Text {
+  date_text(approval.expected_by(sent) else panic("out of range"))
+}
+
 fn expect_dates(tab: BrowserTab, found: Answer) {
   (last_start, due) = (date_text(found.last_start), date_text(found.due))
   expect tab.texts(css(".verdict .day")) == ["This answer is for {date_text(found.day)}."]
@@ -70,7 +74,7 @@ fn expect_dates(tab: BrowserTab, found: Answer) {
 
   var days = waiting.map(approval => match found.question.sent_on(approval) {
     some(day) =>
-      "Sent on {date_text(day)}, answer expected by {date_text(approval.expected_by(day))}"
+      "Sent on {date_text(day)}, answer expected by {expected_text(approval, day)}"
     none => "Ask by {date_text(found.ask_by(approval) else panic("it wasn't sent"))}"
   })
 
@@ -83,7 +87,7 @@ fn expect_dates(tab: BrowserTab, found: Answer) {
   for approval in found.approvals {
     sent = found.question.sent_on(approval) else continue
     expect tab.has_text(css("blockquote"), "On {date_text(sent)}, I sent my request")
-    expect tab.texts(css(".timeline b")).has(date_text(approval.expected_by(sent)))
+    expect tab.texts(css(".timeline b")).has(expected_text(approval, sent))
   }
 
   expect tab.texts(css(".next-steps .pill")) == waiting.map(_ => Text("Not approved yet"))

@@ -27,10 +27,15 @@ pub fn Approval.wait(self) -> Int {
   }
 }
 
-pub fn Approval.expected_by(self, sent: time.Date) -> time.Date {
-  claim result.day_number() == sent.day_number() + @wait()
+// This is none only if it would be after the year 9999, where the calendar ends.
+pub fn Approval.expected_by(self, sent: time.Date) -> time.Date? {
+  claim if result is some(day) {
+    day.day_number() == sent.day_number() + @wait()
+  } else {
+    sent.year == 9999
+  }
 
-  sent.plus_days(@wait()) else panic("the year is out of range")
+  sent.plus_days(@wait())
 }
 
 // The day by which she has to have the approval.

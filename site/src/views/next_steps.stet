@@ -118,8 +118,11 @@ view RequestStep(answer: Answer, approval: Approval) {
     }
     if @sent is some(day) {
       expected = approval.expected_by(day)
-      <span class="when">"Sent on {date_text(day)}, answer expected by {date_text(expected)}"</span>
-      if @is_step and answer.day > expected {
+      <span class="when">
+        "Sent on {date_text(day)}"
+        if expected is some(back) { ", answer expected by {date_text(back)}" }
+      </span>
+      if @is_step and expected is some(back) and answer.day > back {
         <p class="chase">"The answer was due before your day. If you haven't had it, chase it."</p>
       }
     }

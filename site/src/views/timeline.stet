@@ -45,11 +45,9 @@ fn marks_for(answer: Answer) -> List<Mark> {
     name = approval_name(approval)
     if answer.question.sent_on(approval) is some(day) {
       marks.push(Mark { day, kind: :sent, label: "Request sent for {name}" })
-      marks.push(Mark {
-        day: approval.expected_by(day),
-        kind: :sent,
-        label: "Answer expected about {name}",
-      })
+      if approval.expected_by(day) is some(expected) {
+        marks.push(Mark { day: expected, kind: :sent, label: "Answer expected about {name}" })
+      }
     }
 
     if answer.ask_by(approval) is some(day) {

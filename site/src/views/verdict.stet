@@ -128,8 +128,12 @@ fn what_she_missed(answer: Answer) -> Text {
 
       var text = "It takes {approval.wait()} days to get {approval_name(approval)}, and you'd need it by {date_text(needed_by)}, {limit}."
       if answer.question.sent_on(approval) is some(sent) {
-        text.add(" You sent your request on {date_text(sent)},")
-        text.add(" so its answer isn't expected until {date_text(approval.expected_by(sent))}.")
+        text.add(" You sent your request on {date_text(sent)}")
+        if approval.expected_by(sent) is some(expected) {
+          text.add(", so its answer isn't expected until {date_text(expected)}")
+        }
+
+        text.add(".")
       }
 
       text
