@@ -73,8 +73,7 @@ fn expect_dates(tab: BrowserTab, found: Answer) {
   })
 
   var days = waiting.map(approval => match found.question.sent_on(approval) {
-    some(day) =>
-      "Sent on {date_text(day)}, answer expected by {expected_text(approval, day)}"
+    some(day) => "Sent on {date_text(day)}, answer expected by {expected_text(approval, day)}"
     none => "Ask by {date_text(found.ask_by(approval) else panic("it wasn't sent"))}"
   })
 

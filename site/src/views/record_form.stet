@@ -156,6 +156,7 @@ view PassedCourses(required: [Course], edit passed: List<Course>) {
       }
     </div>
   </fieldset>
+
   // The search passes Enter on to the form when it has nothing to pick.
   <div
     class="other-courses"
@@ -165,9 +166,7 @@ view PassedCourses(required: [Course], edit passed: List<Course>) {
     <MultiSelect
       id="other-courses"
       chosen={@passed.filter(course => @others.has(course)).map(option_for)}
-      options={@others
-        .filter(course => is_found_by(course, @typed))
-        .map(option_for)}
+      options={@others.filter(course => is_found_by(course, @typed)).map(option_for)}
       on.search={@typed = value}
       on.change={set_others(value)}
     />
