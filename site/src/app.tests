@@ -1,7 +1,6 @@
-import json
-import test_tabs { BrowserTab, css, open_blank_tab, open_tab }
-import ./helpers { day_field, start_clock_at }
-import ./people { first_question }
+import test_tabs { BrowserTab, css, open_tab }
+import ./page_helpers { day_field, open_with, start_clock_at, store_text, stored_text }
+import ./people { Person, first_question }
 
 with test_tabs
 
@@ -99,7 +98,7 @@ test "each control changes the student who's showing, and no other" {
 
 test "a control changes the student who's showing, even if another tab has turned to another" {
   tab = open_tab("/")
-  tab.store(:local, "can-i-drop", `{"person":"noor","questions":[]}`, is_heard: false)
+  store_text(tab, `{"person":"noor","questions":[]}`, is_heard: false)
   tab.click("Illness or injury")
   tab.click("Noor")
   expect tab.is_checked("None of these")
@@ -119,29 +118,26 @@ test "Undo puts back the student who was reset, even after she has turned to ano
   expect tab.is_checked("Drop Choir")
 }
 
-// Her own record is a copy of Mei's, and both have been changed.
-fn with_two_questions(browser: Str) -> BrowserTab {
-  var saved = Saved()
-  _ = saved.restore(:mei, first_question(:mei).about(:arth_110))
-  _ = saved.restore(:you, first_question(:mei).about(:stat_200))
-  tab = open_blank_tab(browser: browser)
-  tab.store(:local, "can-i-drop", json.encode(saved))
-  tab.visit("/")
-  tab
-}
-
 // The first click can put another button under the pointer.
 test "a double click on a button saves just what one click does" {
   set_time_limit(120s)
+
+  // Her own record is a copy of Mei's, and both have been changed.
+  questions = [
+    (Person.mei, first_question(:mei).about(:arth_110)),
+    (Person.you, first_question(:mei).about(:stat_200)),
+  ]
+
   for button in [
     "Noor", "Edit record", "Erase", "Remove Algorithms", "Remove World Art", "Try it",
   ] {
-    (once, twice) = (with_two_questions("{button} once"), with_two_questions("{button} twice"))
+    once = open_with(questions, browser: "{button} once")
+    twice = open_with(questions, browser: "{button} twice")
     once.click(button)
     box = twice.bounding_box(button)
     twice.point_at(button, box.width / 2.0, box.height / 2.0)
     twice.double_click(button)
-    expect twice.stored(:local, "can-i-drop") == once.stored(:local, "can-i-drop")
+    expect stored_text(twice) == stored_text(once)
   }
 }
 
@@ -149,7 +145,7 @@ const first_version: [u8] = embed "first_version.json"
 
 test "a question that was saved by the first version of the page is still read" {
   tab = open_tab("/")
-  tab.store(:local, "can-i-drop", first_version.utf8_lossy())
+  store_text(tab, first_version.utf8_lossy())
   tab.reload()
   expect tab.texts(css(".verdict h2"))
     == ["Yes, you can drop Algorithms if you add Public Speaking and study in Summer 2027."]
@@ -160,7 +156,7 @@ test "a question that was saved without a day starts at its student's first day,
   (name, day) = each(("mei", "1 March 2027"), ("amara", "4 October 2027"), ("you", "11 March 2027"))
   start_clock_at("2027-03-11T12:00:00Z")
   tab = open_tab("/")
-  tab.store(:local, "can-i-drop", first_version.utf8_lossy().replace(`"mei"`, "\"{name}\""))
+  store_text(tab, first_version.utf8_lossy().replace(`"mei"`, "\"{name}\""))
   tab.reload()
   expect tab.texts(css(".verdict .day")) == ["This answer is for {day}."]
 }
@@ -168,7 +164,7 @@ test "a question that was saved without a day starts at its student's first day,
 test "a course that needs consent, saved by the first version, starts as unanswered" {
   tab = open_tab("/")
   old_text = first_version.utf8_lossy().replace(`["arth_110","online"]`, `["cs_295","in_person"]`)
-  tab.store(:local, "can-i-drop", old_text)
+  store_text(tab, old_text)
   tab.reload()
   expect tab.count(css(".verdict")) == 0 and tab.texts(css(".waiting b")) == ["Web Studio"]
   tab.click("Yes, I'm enrolled in Web Studio")
@@ -178,8 +174,8 @@ test "a course that needs consent, saved by the first version, starts as unanswe
 test "saved text that can't be read gives way to the first example" {
   tab = open_tab("/")
   tab.click("Drop World Art")
-  saved = tab.stored(:local, "can-i-drop") else panic("nothing was saved")
-  tab.store(:local, "can-i-drop", saved.replace("spring", "summer"))
+  saved = stored_text(tab) else panic("nothing was saved")
+  store_text(tab, saved.replace("spring", "summer"))
   tab.reload()
   expect tab.is_checked("Drop Algorithms")
 }

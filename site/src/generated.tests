@@ -1,17 +1,16 @@
 // Gives the page generated questions, and checks that what it says is what the rules answered.
-import json
 import test_tabs { BrowserTab, css }
 import time
 import ./college/calendar { Term }
 import ./college/catalog { Course, Credits }
-import ./helpers { leave_field, open_on, some_question, with_some_marks }
+import ./helpers { some_question, with_some_marks }
+import ./page_helpers { leave_field, open_on, saved_question }
 import ./rules/answer { Answer, answer }
 import ./rules/approvals { Approval, Request }
 import ./rules/load { credits_text }
 import ./rules/plan { replan, slot_for }
 import ./rules/question { Question }
 import ./rules/student { OtherCredits, Student }
-import ./saved { Saved }
 import ./words { approval_name, date_text }
 
 with test_tabs
@@ -92,11 +91,6 @@ fn expect_dates(tab: BrowserTab, found: Answer) {
   expect tab.texts(css(".next-steps .pill")) == waiting.map(_ => Text("Not approved yet"))
 }
 
-fn saved_marks(tab: BrowserTab) -> Map<Request, time.Date> {
-  text = tab.stored(:local, "can-i-drop") else panic("nothing was saved")
-  (json.try_decode<Saved>(text) else panic("it can't be read")).question_of(:mei).sent
-}
-
 type DaysAgo = Int where -2 <= it <= 60
 
 test "whatever the verdict, she can say whether and when she sent each request that it rests on" (
@@ -119,12 +113,12 @@ test "whatever the verdict, she can say whether and when she sent each request t
 
   // A day after hers is refused.
   sent = if days_ago < 0 { found.day } else { day }
-  marks = saved_marks(tab)
+  marks = saved_question(tab, :mei).sent
   expect marks.size == 1 and marks.get(Request { dropped: found.dropped, approval }) == sent
   expect tab.is_visible(css(".not-taken")) == (days_ago < 0)
 
   for control in [tick, "Mark as not sent"] { tab.click(control) }
-  expect saved_marks(tab).size == 0
+  expect saved_question(tab, :mei).sent.size == 0
 }
 
 // Her credits are counted here in tenths, straight from her record.

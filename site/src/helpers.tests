@@ -1,14 +1,10 @@
 // Builds students and questions for tests that generate their inputs.
-import json
 import random
-import tasks
-import test_tabs { BrowserTab, open_blank_tab }
 import time
 import ./college/calendar { Term }
 import ./college/catalog { Course, Credits, late_start, prerequisites }
 import ./college/examples { mei }
 import ./college/majors { Major, required_courses }
-import ./people { Person }
 import ./rules/answer { answer }
 import ./rules/approvals { Approval, Request }
 import ./rules/exceptions { Exception }
@@ -16,23 +12,11 @@ import ./rules/load { total_credits }
 import ./rules/plan { replan }
 import ./rules/question { Question }
 import ./rules/student { Student }
-import ./saved { Saved }
 
 pub fn date(text: Str) -> time.Date { time.Date.parse(text) else panic("not a date") }
 
 // This is in good time for each of the examples.
 pub const first_of_march = time.Date { year: 2027, month: 3, day: 1 }
-
-pub const day_field = "When would you start?"
-
-pub fn leave_field(tab: BrowserTab) { tab.focus("Edit record") }
-
-// Enters a date field afresh and types a key at a time, which starts at its month.
-pub fn type_keys(tab: BrowserTab, field: Str, keys: Str) {
-  leave_field(tab)
-  tab.focus(field)
-  for key in keys.chars { tab.press("{key}") }
-}
 
 pub type Pick = Int where 0 <= it < 1000
 
@@ -130,20 +114,4 @@ pub fn with_some_marks(take question: Question, seed: u32) -> Question {
   }
 
   question
-}
-
-// Sets the device's clock, which otherwise starts on 1 March 2027. No tab may have been opened yet.
-pub fn start_clock_at(moment: Str) {
-  _ = tasks.sleep((time.parse(moment) else panic("not a moment")) - Clock.now())
-}
-
-// Opens the page with this as someone's question. Only an example's can be for a day that's past.
-pub fn open_on(question: Question, who: Person = :you, zone: Str = "UTC") -> BrowserTab {
-  var saved = Saved()
-  _ = saved.restore(who, question)
-  tab = open_blank_tab()
-  tab.set_time_zone(zone)
-  tab.store(:local, "can-i-drop", json.encode(saved))
-  tab.visit("/")
-  tab
 }

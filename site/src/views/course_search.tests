@@ -1,5 +1,6 @@
 // The two searches for a course: one for this term's classes, and one for her passes.
 import test_tabs { BrowserTab, css, open_tab }
+import ../page_helpers { stored_text }
 
 with test_tabs
 
@@ -28,10 +29,10 @@ test "a stray or missing space doesn't hide Psychology from Noor" {
 
 test "Enter in a search for a pass that finds nothing leaves the form open, and saves nothing" {
   tab = open_search(passed_courses)
-  before = tab.stored(:local, "can-i-drop")
+  before = stored_text(tab)
   expect offers(tab, passed_courses, "zzz").is_empty()
   tab.press("enter")
-  expect tab.count(css("dialog")) == 1 and tab.stored(:local, "can-i-drop") == before
+  expect tab.count(css("dialog")) == 1 and stored_text(tab) == before
 }
 
 // The last two are a no-break space, and the one that Chinese and Japanese keyboards type.
@@ -58,12 +59,12 @@ test "spaces make no difference to what either search finds" (
 test "Enter in the search for a pass never saves or closes the form, whatever the search holds" {
   set_time_limit(120s)
   tab = open_search(passed_courses)
-  before = tab.stored(:local, "can-i-drop")
+  before = stored_text(tab)
   tab.type(passed_courses, each("", " ", "zzz", "psyc"))
   if each(false, true) { tab.press("down") }
   key = each("enter", "shift+enter")
   for _ in 0..2 { tab.press(key) }
-  expect tab.count(css("dialog")) == 1 and tab.stored(:local, "can-i-drop") == before
+  expect tab.count(css("dialog")) == 1 and stored_text(tab) == before
 }
 
 test "Enter still picks a pass, and saves from the button" {

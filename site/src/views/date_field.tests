@@ -2,7 +2,8 @@
 import random
 import test_tabs { BrowserTab, css, open_tab }
 import time
-import ../helpers { date, day_field, leave_field, open_on, type_keys }
+import ../helpers { date }
+import ../page_helpers { day_field, leave_field, open_on, type_keys }
 import ../people { first_question }
 import ../rules/question { Question }
 import ../words { date_text }

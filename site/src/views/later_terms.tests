@@ -1,5 +1,6 @@
 import test_tabs { BrowserTab, css, open_tab }
-import ../helpers { date, open_on }
+import ../helpers { date }
+import ../page_helpers { open_on }
 import ../people { first_question }
 import ../rules/question { Question }
 

@@ -2,7 +2,7 @@ import test_tabs { BrowserTab, css, open_tab }
 import ../college/calendar { Season, Term }
 import ../college/catalog { late_start, prerequisites }
 import ../college/examples { mei }
-import ../helpers { day_field, open_on }
+import ../page_helpers { day_field, open_on }
 import ../rules/question { Question }
 import ../rules/student { Status, Student }
 

@@ -1,6 +1,5 @@
-import json
 import test_tabs { BrowserTab, css, open_tab }
-import ../saved { Saved }
+import ../page_helpers { saved_question, store_text, stored_text }
 
 with test_tabs
 
@@ -148,7 +147,7 @@ test "the keyboard keeps its place after Erase, but not on Mei's Reset" {
 test "a tab that missed the erasing of her record doesn't make up another" {
   tab = open_tab("/")
   enter_own_record(tab)
-  tab.store(:local, "can-i-drop", `{"person":"mei","questions":[]}`, is_heard: false)
+  store_text(tab, `{"person":"mei","questions":[]}`, is_heard: false)
   tab.click(each("Illness or injury", "You"))
   expect tab.attribute("Mei", "aria-pressed") == "true"
   tab.click("You")
@@ -206,11 +205,6 @@ fn change(tab: BrowserTab, field: Field) {
   }
 }
 
-fn saved_record(tab: BrowserTab) -> Student {
-  text = tab.stored(:local, "can-i-drop") else panic("nothing was saved")
-  (json.try_decode<Saved>(text) else panic("it can't be read")).question_of(:mei).student
-}
-
 test "two forms that are open at once save what one after the other would" {
   set_time_limit(120s)
   first = each(Field.all)
@@ -231,7 +225,7 @@ test "two forms that are open at once save what one after the other would" {
 
   tab.click("Save record")
   other.click("Save record")
-  expect saved_record(tab) == saved_record(in_turn)
+  expect saved_question(tab, :mei).student == saved_question(in_turn, :mei).student
 }
 
 test "a form that outlasts the erasing of her record saves all that it shows" {
@@ -360,7 +354,7 @@ test "a stay that's typed past a real date to one that doesn't exist isn't saved
   tab.focus("Last day of your permitted stay")
   for key in "0431".chars { tab.press("{key}") }
   tab.click("Save record")
-  expect tab.count(css("dialog")) == 1 and tab.stored(:local, "can-i-drop") is none
+  expect tab.count(css("dialog")) == 1 and stored_text(tab) is none
 }
 
 test "a reload discards an unsaved form" {

@@ -1,5 +1,5 @@
 import test_tabs { BrowserTab, css, open_tab }
-import ../helpers { day_field }
+import ../page_helpers { day_field }
 
 with test_tabs
 

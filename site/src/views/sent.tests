@@ -1,6 +1,9 @@
 // What each part of the page says once she has ticked a request as sent.
 import test_tabs { BrowserTab, css, open_tab, wait }
-import ../helpers { date, day_field, leave_field, open_on, start_clock_at, type_keys }
+import ../helpers { date }
+import ../page_helpers {
+  day_field, leave_field, open_on, start_clock_at, store_text, stored_text, type_keys,
+}
 import ../people { Person, first_question }
 import ../rules/question { Question }
 
@@ -103,10 +106,10 @@ test "a mark after her day is ignored, and unticking asks first" {
   expect verdict_on(tab, "2027-03-24") == "Ask first" and has_left(tab, 2, "26 March")
   expect tab.is_visible("These figures hold only if you get consent to join Web Studio.")
 
-  before = tab.stored(:local, "can-i-drop")
+  before = stored_text(tab)
   tab.click(consent)
   if each(true, false) { tab.click("Leave as sent") } else { tab.press("escape") }
-  expect tab.is_checked(consent) and tab.stored(:local, "can-i-drop") == before
+  expect tab.is_checked(consent) and stored_text(tab) == before
   tab.click(consent)
   tab.click("Mark as not sent")
   expect verdict(tab) == "No" and tab.has_text(css(".verdict h2"), "too late")
@@ -145,9 +148,9 @@ test "a change of term clears her marks, even if she changes it back" {
 
 test "a tick is for the request that she saw, even if another tab has chosen another course" {
   tab = open_after(["Illness or injury"])
-  saved = tab.stored(:local, "can-i-drop") else panic("nothing was saved")
+  saved = stored_text(tab) else panic("nothing was saved")
   elsewhere = saved.replace(`"dropped":"cs_240"`, `"dropped":"stat_200"`)
-  tab.store(:local, "can-i-drop", elsewhere, is_heard: false)
+  store_text(tab, elsewhere, is_heard: false)
   tab.click(reduced_load)
   expect tab.is_checked("Drop Statistics") and not tab.is_checked(reduced_load)
   tab.click("Drop Algorithms")
@@ -311,11 +314,11 @@ test "her own mark can't be dated after today, nor an example's after her day" {
 
 test "dating a mark doesn't bring back one that another tab has removed" {
   tab = open_after(["Illness or injury"])
-  unmarked = tab.stored(:local, "can-i-drop")
+  unmarked = stored_text(tab)
   tab.click(extension)
-  tab.store(:local, "can-i-drop", unmarked, is_heard: false)
+  store_text(tab, unmarked, is_heard: false)
   type_keys(tab, extension_day, "2")
-  expect not tab.is_checked(extension) and tab.stored(:local, "can-i-drop") == unmarked
+  expect not tab.is_checked(extension) and stored_text(tab) == unmarked
 }
 
 test "a tick, its day and a refusal fit the narrowest phone" {

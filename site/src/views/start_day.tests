@@ -1,5 +1,5 @@
 import test_tabs { BrowserTab, css, open_tab, wait }
-import ../helpers { day_field, leave_field, open_on, start_clock_at, type_keys }
+import ../page_helpers { day_field, leave_field, open_on, start_clock_at, stored_text, type_keys }
 import ../people { first_question }
 
 with test_tabs
@@ -50,9 +50,9 @@ test "a blank or unfinished date changes nothing" {
   tab = open_tab("/")
   tab.type(day_field, "2027-03-09")
   leave_field(tab)
-  saved = tab.stored(:local, "can-i-drop")
+  saved = stored_text(tab)
   tab.type(day_field, each("", "0002-03-09", "0202-03-09"))
-  expect is_for(tab, "9 March 2027") and tab.stored(:local, "can-i-drop") == saved
+  expect is_for(tab, "9 March 2027") and stored_text(tab) == saved
   tab.focus("Edit record")
   expect tab.value(day_field) == "2027-03-09"
 }

@@ -1,6 +1,6 @@
 // What each part of the page says once she has missed her last day to start.
 import test_tabs { BrowserTab, css, open_tab, wait }
-import ../helpers { day_field, open_on, start_clock_at }
+import ../page_helpers { day_field, open_on, start_clock_at }
 import ../people { first_question }
 
 with test_tabs

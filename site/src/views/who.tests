@@ -1,5 +1,5 @@
 import test_tabs { BrowserTab, css, open_tab }
-import ../helpers { open_on, start_clock_at }
+import ../page_helpers { open_on, start_clock_at, store_text, stored_text }
 import ../people { first_question }
 
 with test_tabs
@@ -17,8 +17,8 @@ fn enter_own_record(tab: BrowserTab, stay_ends: Str) {
 fn damage_own_record(tab: BrowserTab) {
   enter_own_record(tab, "2031-01-15")
   tab.click("Illness or injury")
-  saved = tab.stored(:local, "can-i-drop") else panic("nothing was saved")
-  tab.store(:local, "can-i-drop", saved[..saved.size - 1])
+  saved = stored_text(tab) else panic("nothing was saved")
+  store_text(tab, saved[..saved.size - 1])
   tab.reload()
 }
 
@@ -50,7 +50,7 @@ test "the notice shows for just as long as the browser has any text that couldn'
   var is_kept = false
   for at, move in moves {
     match move {
-      :damage => tab.store(:local, "can-i-drop", "2031-01-15, copy {at}")
+      :damage => store_text(tab, "2031-01-15, copy {at}")
       :save => tab.click("Noor")
       :reload => tab.reload()
       :remove => tab.click(offer)
@@ -80,7 +80,7 @@ test "removing the copy keeps what she has entered since, and Reset doesn't remo
 test "a tab that missed a new save doesn't remove that as unreadable" {
   tab = open_tab("/")
   damage_own_record(tab)
-  tab.store(:local, "can-i-drop", `{"person":"noor","questions":[]}`, is_heard: false)
+  store_text(tab, `{"person":"noor","questions":[]}`, is_heard: false)
   tab.click(offer)
   tab.reload()
   expect tab.attribute("Noor", "aria-pressed") == "true"
@@ -89,7 +89,7 @@ test "a tab that missed a new save doesn't remove that as unreadable" {
 test "a tab that missed the damage removes it on Erase, and gives notice of it on any other save" {
   tab = open_tab("/")
   enter_own_record(tab, "2032-06-30")
-  tab.store(:local, "can-i-drop", "2031-01-15", is_heard: false)
+  store_text(tab, "2031-01-15", is_heard: false)
   is_erased = each(true, false)
   tab.click(if is_erased { "Erase" } else { "Noor" })
   expect has_damaged_text(tab) == not is_erased and tab.is_visible(notice) == not is_erased

@@ -1,0 +1,66 @@
+// What the page's tests share: ways to open the page, to act on it and to read it back.
+import json
+import tasks
+import test_tabs { BrowserTab, open_blank_tab }
+import time
+import ./people { Person }
+import ./rules/question { Question }
+import ./saved { Saved }
+
+// Opening the page
+
+// Sets the device's clock, which otherwise starts on 1 March 2027. No tab may have been opened yet.
+pub fn start_clock_at(moment: Str) {
+  _ = tasks.sleep((time.parse(moment) else panic("not a moment")) - Clock.now())
+}
+
+// Opens the page with these questions saved, and shows the last one.
+pub fn open_with(
+  questions: [(Person, Question)],
+  browser: Str = "tab",
+  zone: Str = "UTC",
+) -> BrowserTab {
+  var saved = Saved()
+  for (who, question) in questions { _ = saved.restore(who, question) }
+  tab = open_blank_tab(browser: browser)
+  tab.set_time_zone(zone)
+  store_text(tab, json.encode(saved))
+  tab.visit("/")
+  tab
+}
+
+// Opens the page with this as someone's question. Only an example's can be for a day that's past.
+pub fn open_on(question: Question, who: Person = :you, zone: Str = "UTC") -> BrowserTab {
+  open_with([(who, question)], zone: zone)
+}
+
+// What's saved
+
+// This isn't taken from session.stet, so that a new key there, which would lose what she has saved,
+// fails the tests.
+const storage_key = "can-i-drop"
+
+pub fn stored_text(tab: BrowserTab) -> Text? { tab.stored(:local, storage_key) }
+
+// The page takes this as another tab's save, which it misses unless it's heard.
+pub fn store_text(tab: BrowserTab, text: Str?, is_heard: Bool = true) {
+  tab.store(:local, storage_key, text, is_heard: is_heard)
+}
+
+pub fn saved_question(tab: BrowserTab, who: Person) -> Question {
+  text = stored_text(tab) else panic("nothing was saved")
+  (json.try_decode<Saved>(text) else panic("it can't be read")).question_of(who)
+}
+
+// Acting on the page
+
+pub const day_field = "When would you start?"
+
+pub fn leave_field(tab: BrowserTab) { tab.focus("Edit record") }
+
+// Enters a date field afresh and types a key at a time, which starts at its month.
+pub fn type_keys(tab: BrowserTab, field: Str, keys: Str) {
+  leave_field(tab)
+  tab.focus(field)
+  for key in keys.chars { tab.press("{key}") }
+}
