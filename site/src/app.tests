@@ -1,5 +1,7 @@
 import test_tabs { BrowserTab, css, open_tab }
-import ./page_helpers { day_field, open_with, start_clock_at, store_text, stored_text }
+import ./page_helpers {
+  day_field, double_click_in_place, open_after, open_with, start_clock_at, store_text, stored_text,
+}
 import ./people { Person, first_question }
 
 with test_tabs
@@ -25,17 +27,14 @@ test "each course shows the answer that choosing it gives" {
 }
 
 test "an exception turns a no into something to ask for, and never into a yes" {
-  tab = open_tab("/")
-  tab.click("Drop Statistics")
-  tab.click("Illness or injury")
+  tab = open_after(["Drop Statistics", "Illness or injury"])
   expect tab.texts(css(".verdict h2")) == ["Don't drop Statistics until you have 1 approval."]
   tab.click("Final term")
   expect tab.texts(css(".verdict h2")) == ["Don't drop Statistics as things stand."]
 }
 
 test "a class counts once it's in person" {
-  tab = open_tab("/")
-  tab.click("World Art is in person")
+  tab = open_after(["World Art is in person"])
   expect tab.texts(css(".verdict .figure"))[0] == "12 of 12 needed"
 }
 
@@ -53,16 +52,13 @@ test "a course is added by typing, but not past the term's limit" {
 }
 
 test "removing the chosen course withdraws the answer, even after a reload" {
-  tab = open_tab("/")
-  tab.click("Remove Algorithms")
+  tab = open_after(["Remove Algorithms"])
   tab.reload()
   expect tab.count(css(".verdict")) == 0 and tab.count(css(".classes li")) == 4
 }
 
 test "each student keeps her own answers" {
-  tab = open_tab("/")
-  tab.click("Drop World Art")
-  tab.click("Noor")
+  tab = open_after(["Drop World Art", "Noor"])
   expect tab.texts(css(".record"))
     == ["Economics, Spring 2027 112 credits earned · may stay until 31 May 2027"]
   expect tab.is_checked("Drop Spanish I")
@@ -134,9 +130,7 @@ test "a double click on a button saves just what one click does" {
     once = open_with(questions, browser: "{button} once")
     twice = open_with(questions, browser: "{button} twice")
     once.click(button)
-    box = twice.bounding_box(button)
-    twice.point_at(button, box.width / 2.0, box.height / 2.0)
-    twice.double_click(button)
+    double_click_in_place(twice, button)
     expect stored_text(twice) == stored_text(once)
   }
 }
@@ -172,8 +166,7 @@ test "a course that needs consent, saved by the first version, starts as unanswe
 }
 
 test "saved text that can't be read gives way to the first example" {
-  tab = open_tab("/")
-  tab.click("Drop World Art")
+  tab = open_after(["Drop World Art"])
   saved = stored_text(tab) else panic("nothing was saved")
   store_text(tab, saved.replace("spring", "summer"))
   tab.reload()
@@ -192,8 +185,7 @@ test "the page fits a phone, even with the longest plan" {
 }
 
 test "nothing spills sideways on the narrowest phone, or in the narrowest window with two columns" {
-  tab = open_tab("/")
-  tab.click("Illness or injury")
+  tab = open_after(["Illness or injury"])
   for width in [320, 641, 901, 1040] {
     tab.resize(width, 768)
     for part in ["html", ".top", ".chain", ".chain li"] {
@@ -208,8 +200,7 @@ test "clicking and typing at random breaks nothing" {
 }
 
 test "every part of the page agrees about the last day of her stay" {
-  tab = open_tab("/")
-  tab.click("Drop World Art")
+  tab = open_after(["Drop World Art"])
   for (day, late_terms) in [("2029-05-14", 0), ("2029-05-13", 1)] {
     tab.click("Edit record")
     tab.type("Last day of your permitted stay", day)

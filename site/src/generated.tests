@@ -4,7 +4,7 @@ import time
 import ./college/calendar { Term }
 import ./college/catalog { Course, Credits }
 import ./helpers { some_question, with_some_marks }
-import ./page_helpers { leave_field, open_on, saved_question }
+import ./page_helpers { click_each, leave_field, open_on, saved_question }
 import ./rules/answer { Answer, answer }
 import ./rules/approvals { Approval, Request }
 import ./rules/load { credits_text }
@@ -117,7 +117,7 @@ test "whatever the verdict, she can say whether and when she sent each request t
   expect marks.size == 1 and marks.get(Request { dropped: found.dropped, approval }) == sent
   expect tab.is_visible(css(".not-taken")) == (days_ago < 0)
 
-  for control in [tick, "Mark as not sent"] { tab.click(control) }
+  click_each(tab, [tick, "Mark as not sent"])
   expect saved_question(tab, :mei).sent.size == 0
 }
 

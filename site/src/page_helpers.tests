@@ -1,7 +1,7 @@
 // What the page's tests share: ways to open the page, to act on it and to read it back.
 import json
 import tasks
-import test_tabs { BrowserTab, open_blank_tab }
+import test_tabs { BrowserTab, open_blank_tab, open_tab }
 import time
 import ./people { Person }
 import ./rules/question { Question }
@@ -12,6 +12,13 @@ import ./saved { Saved }
 // Sets the device's clock, which otherwise starts on 1 March 2027. No tab may have been opened yet.
 pub fn start_clock_at(moment: Str) {
   _ = tasks.sleep((time.parse(moment) else panic("not a moment")) - Clock.now())
+}
+
+// Opens the page on the examples as they come, and clicks these in turn.
+pub fn open_after(controls: [Str]) -> BrowserTab {
+  tab = open_tab("/")
+  click_each(tab, controls)
+  tab
 }
 
 // Opens the page with these questions saved, and shows the last one.
@@ -55,6 +62,17 @@ pub fn saved_question(tab: BrowserTab, who: Person) -> Question {
 // Acting on the page
 
 pub const day_field = "When would you start?"
+
+pub fn click_each(tab: BrowserTab, controls: [Str]) {
+  for control in controls { tab.click(control) }
+}
+
+// The pointer stays where it is, so the second click goes to whatever the first has put there.
+pub fn double_click_in_place(tab: BrowserTab, control: Str) {
+  box = tab.bounding_box(control)
+  tab.point_at(control, box.width / 2.0, box.height / 2.0)
+  tab.double_click(control)
+}
 
 pub fn leave_field(tab: BrowserTab) { tab.focus("Edit record") }
 

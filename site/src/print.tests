@@ -1,5 +1,6 @@
 // What she takes to the office.
-import test_tabs { BrowserTab, css, open_tab }
+import test_tabs { BrowserTab, css }
+import ./page_helpers { open_after }
 
 with test_tabs
 
@@ -12,9 +13,7 @@ fn print(tab: BrowserTab, width: Int = 650) {
 }
 
 test "the sheet has her record, the answer and what to request, and no controls" {
-  tab = open_tab("/")
-  tab.click("Illness or injury")
-  tab.click("Add Web Studio")
+  tab = open_after(["Illness or injury", "Add Web Studio"])
   controls = css("button, input, select, .questions, .replacements, .caption")
   expect tab.is_visible(controls)
 
@@ -40,9 +39,7 @@ test "the sheet has her record, the answer and what to request, and no controls"
 }
 
 test "the sheet says when she sent a request and when to expect its answer, without the tick" {
-  tab = open_tab("/")
-  tab.click("Illness or injury")
-  tab.click("I've sent this request for an extension")
+  tab = open_after(["Illness or injury", "I've sent this request for an extension"])
   expect tab.has_text(css(".next-steps"), "I've sent this")
 
   print(tab)
@@ -61,8 +58,7 @@ test "the sheet says when she sent a request and when to expect its answer, with
 }
 
 test "the sheet has the plan that her request rests on, whichever one she was looking at" {
-  tab = open_tab("/")
-  tab.click("If you keep it")
+  tab = open_after(["If you keep it"])
   tab.click(each("Map", "Table"))
   print(tab)
   expect tab.is_visible("Your plan if you drop Algorithms")
@@ -80,9 +76,7 @@ test "the sheet has the plan that her request rests on, whichever one she was lo
 }
 
 test "none of the longest plan is cut off" {
-  tab = open_tab("/")
-  tab.click("Amara")
-  tab.click("Drop General Chemistry I")
+  tab = open_after(["Amara", "Drop General Chemistry I"])
   for width in sheet_widths {
     print(tab, width: width)
     for part in ["html", ".verdict", ".later-terms", ".paper-only *", ".chain *", ".next-steps"] {

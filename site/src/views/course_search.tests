@@ -1,6 +1,6 @@
 // The two searches for a course: one for this term's classes, and one for her passes.
-import test_tabs { BrowserTab, css, open_tab }
-import ../page_helpers { stored_text }
+import test_tabs { BrowserTab, css }
+import ../page_helpers { open_after, stored_text }
 
 with test_tabs
 
@@ -8,8 +8,7 @@ const add_a_course = "Add a course"
 const passed_courses = "Other catalog courses that you've passed"
 
 fn open_search(field: Str) -> BrowserTab {
-  tab = open_tab("/")
-  tab.click("Noor")
+  tab = open_after(["Noor"])
   if field == passed_courses { tab.click("Edit record") }
   tab
 }

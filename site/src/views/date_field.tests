@@ -3,7 +3,7 @@ import random
 import test_tabs { BrowserTab, css, open_tab }
 import time
 import ../helpers { date }
-import ../page_helpers { day_field, leave_field, open_on, type_keys }
+import ../page_helpers { click_each, day_field, leave_field, open_on, type_keys }
 import ../people { first_question }
 import ../rules/question { Question }
 import ../words { date_text }
@@ -42,7 +42,7 @@ type Exit = elsewhere | other_student | reload
 fn leave_by(tab: BrowserTab, exit: Exit, student: Str) {
   match exit {
     :elsewhere => leave_field(tab)
-    :other_student => for name in ["Noor", student] { tab.click(name) }
+    :other_student => click_each(tab, ["Noor", student])
     :reload => tab.reload()
   }
 }

@@ -1,10 +1,10 @@
-import test_tabs { becomes_true, css, open_tab }
+import test_tabs { becomes_true, css }
+import ../page_helpers { open_after }
 
 with test_tabs
 
 test "the rules give the college's figures" {
-  tab = open_tab("/")
-  tab.click("Rules and catalog")
+  tab = open_after(["Rules and catalog"])
   rules = tab.texts(css("dialog dd"))
   expect rules[0].starts_with(
     "You need 12 credits that count in every spring and fall. At most 3 online"
@@ -19,8 +19,7 @@ test "the rules give the college's figures" {
 }
 
 test "the rules give the deadlines and the waits" {
-  tab = open_tab("/")
-  tab.click("Rules and catalog")
+  tab = open_after(["Rules and catalog"])
   rules = tab.texts(css("dialog dd"))
   expect rules[6].starts_with(
     "The last day to join a late start is 26 March in spring and 29 October in fall. The last day to drop is 16 April in spring and 19 November in fall."
@@ -32,9 +31,7 @@ test "the rules give the deadlines and the waits" {
 }
 
 test "the catalog can be searched, and says where she stands" {
-  tab = open_tab("/")
-  tab.click("Rules and catalog")
-  tab.click("Catalog")
+  tab = open_after(["Rules and catalog", "Catalog"])
   tab.type(css("dialog input[type=search]"), "340 compilers")
   expect becomes_true(2s, () => tab.count(css("dialog tbody tr")) == 1)
   expect tab.texts(css("dialog tbody td")) == [

@@ -1,6 +1,6 @@
 import test_tabs { BrowserTab, css, open_tab }
 import ../helpers { date }
-import ../page_helpers { open_on }
+import ../page_helpers { open_after, open_on }
 import ../people { first_question }
 import ../rules/question { Question }
 
@@ -32,15 +32,13 @@ test "a delay off the main chain is named too" {
 }
 
 test "a required course with room to move doesn't delay graduation" {
-  tab = open_tab("/")
-  tab.click("Drop Databases")
+  tab = open_after(["Drop Databases"])
   expect story(tab) == "You'd have to take Databases again. You'd still graduate in Spring 2029."
   expect tab.texts(css(".chain ins")) == ["Fall 2027"]
 }
 
 test "an elective has no chain, but its credits can still cost a term" {
-  tab = open_tab("/")
-  tab.click("Noor")
+  tab = open_after(["Noor"])
   expect tab.count(css(".chain")) == 0
   expect story(tab).ends_with("You'd still graduate in Spring 2027.")
 
@@ -49,8 +47,7 @@ test "an elective has no chain, but its credits can still cost a term" {
 }
 
 test "a summer that would help her either way isn't put down to the drop" {
-  tab = open_tab("/")
-  tab.click("Sofia")
+  tab = open_after(["Sofia"])
   tab.click("Edit record")
   tab.type("Credits earned outside this catalog", "31")
   tab.type("Last day of your permitted stay", "2028-12-31")
@@ -65,9 +62,7 @@ test "a summer that would help her either way isn't put down to the drop" {
 }
 
 test "a course that moves only to even out her terms isn't said to wait for the dropped one" {
-  tab = open_tab("/")
-  tab.click("Amara")
-  tab.click("Drop Academic Writing")
+  tab = open_after(["Amara", "Drop Academic Writing"])
 
   // She'd retake it in Fall 2028, which is still in time for Ethics in Spring 2029.
   expect tab.texts(css(".chain b")) == ["Academic Writing", "Research Writing"]

@@ -1,5 +1,5 @@
 import test_tabs { BrowserTab, css, open_tab }
-import ../page_helpers { day_field }
+import ../page_helpers { day_field, open_after }
 
 with test_tabs
 
@@ -12,10 +12,7 @@ test "a no has no step that drops the course" {
 }
 
 test "every approval comes before the drop, and none is shown as granted" {
-  tab = open_tab("/")
-  tab.click("Illness or injury")
-  tab.click("Remove Statistics")
-  tab.click("Add Web Studio")
+  tab = open_after(["Illness or injury", "Remove Statistics", "Add Web Studio"])
   expect steps(tab) == [
     "See the International Office now",
     "Ask for consent to join Web Studio",
@@ -28,17 +25,13 @@ test "every approval comes before the drop, and none is shown as granted" {
 }
 
 test "a yes lists what it depends on, and nothing to request" {
-  tab = open_tab("/")
-  tab.click("Try it")
+  tab = open_after(["Try it"])
   expect steps(tab) == ["Reserve your place in Summer 2027", "Swap Algorithms for Public Speaking"]
   expect tab.count(css(".next-steps .pill")) == 0
 }
 
 test "the copied message has her figures and her request" {
-  tab = open_tab("/")
-  tab.click("Noor")
-  tab.click("Final term")
-  tab.click("Copy message")
+  tab = open_after(["Noor", "Final term", "Copy message"])
   expect tab.copied() == """
     Dear International Office,
 
@@ -54,8 +47,7 @@ test "the copied message has her figures and her request" {
 }
 
 test "a request for an extension gives both dates, and only the credits that count" {
-  tab = open_tab("/")
-  tab.click("Add Public Speaking")
+  tab = open_after(["Add Public Speaking"])
   expect tab.has_text(css(".next-steps ol"), "you'd have to leave by 31 May 2029")
   message = tab.texts(css("blockquote"))[0]
   expect message.contains("I would add Public Speaking in its place.")
@@ -64,9 +56,7 @@ test "a request for an extension gives both dates, and only the credits that cou
 }
 
 test "a message about a no still says which replacement waits for consent" {
-  tab = open_tab("/")
-  tab.click("Remove Statistics")
-  tab.click("Add Web Studio")
+  tab = open_after(["Remove Statistics", "Add Web Studio"])
   expect tab.has_text(
     css("blockquote"),
     "I still need the instructor's consent to join CS 295 Web Studio. I understand that I cannot drop it",
@@ -93,8 +83,7 @@ test "the message for a yes promises her form by the due day, and any other prom
 fn days(tab: BrowserTab) -> List<Text> { tab.texts(css(".verdict .time-left, .next-steps .when")) }
 
 test "a yes gives her last day to start, the days left and the form's due day" {
-  tab = open_tab("/")
-  tab.click("Sofia")
+  tab = open_after(["Sofia"])
   for (day, left) in [("03-01", "46 days"), ("04-15", "1 day"), ("04-16", "0 days")] {
     tab.type(day_field, "2027-{day}")
     expect days(tab)
@@ -124,9 +113,7 @@ test "each request has its own ask-by day, and the earliest is her last day to s
 }
 
 test "any replacement brings the form forward to the last day to join" {
-  tab = open_tab("/")
-  tab.click("Drop Research Writing")
-  tab.click("Add Web Studio")
+  tab = open_after(["Drop Research Writing", "Add Web Studio"])
   tab.type(day_field, "2027-03-23")
   expect days(tab) == [
     "Your last day to start is 23 March 2027, with 0 days left.",
@@ -143,8 +130,7 @@ test "any replacement brings the form forward to the last day to join" {
 }
 
 test "an extension counts back from the end of a stay that's before the due day" {
-  tab = open_tab("/")
-  tab.click("Drop World Art")
+  tab = open_after(["Drop World Art"])
   tab.click("Edit record")
   tab.type("Last day of your permitted stay", "2027-03-22")
   tab.click("Save record")

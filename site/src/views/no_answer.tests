@@ -1,5 +1,5 @@
 import test_tabs { BrowserTab, css, open_tab }
-import ../page_helpers { day_field }
+import ../page_helpers { day_field, open_after }
 
 with test_tabs
 
@@ -10,8 +10,7 @@ fn end_stay(tab: BrowserTab, day: Str) {
 }
 
 test "a stay that ended before her term is a problem in her record" {
-  tab = open_tab("/")
-  tab.click("Drop World Art")
+  tab = open_after(["Drop World Art"])
   end_stay(tab, "2026-12-17")
   expect tab.count(css(".verdict, .pill, blockquote")) == 0
   expect tab.texts(css(".no-answer li")) == [
@@ -26,8 +25,7 @@ test "a stay that ended before her term is a problem in her record" {
 }
 
 test "the term before a fall is the summer" {
-  tab = open_tab("/")
-  tab.click("Amara")
+  tab = open_after(["Amara"])
   tab.type(day_field, "2027-07-01")
   end_stay(tab, "2027-08-06")
   expect tab.count(css(".verdict")) == 0 and tab.has_text(css(".no-answer li"), "6 August 2027")
@@ -36,8 +34,7 @@ test "the term before a fall is the summer" {
 }
 
 test "a stay that ends before her day is the same problem" {
-  tab = open_tab("/")
-  tab.click("Drop World Art")
+  tab = open_after(["Drop World Art"])
   end_stay(tab, "2027-03-22")
   tab.type(day_field, "2027-03-22")
   expect tab.count(css(".verdict")) == 1

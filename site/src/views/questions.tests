@@ -2,7 +2,7 @@ import test_tabs { BrowserTab, css, open_tab }
 import ../college/calendar { Season, Term }
 import ../college/catalog { late_start, prerequisites }
 import ../college/examples { mei }
-import ../page_helpers { day_field, open_on }
+import ../page_helpers { day_field, open_after, open_on }
 import ../rules/question { Question }
 import ../rules/student { Status, Student }
 
@@ -24,9 +24,7 @@ const any_answer = ".verdict, .pill, blockquote"
 fn waiting_for(tab: BrowserTab) -> List<Text> { tab.texts(css(".waiting b")) }
 
 test "there's no answer until she says which section a newly listed class is" {
-  tab = open_tab("/")
-  tab.click("Sofia")
-  tab.click("Remove Ethics")
+  tab = open_after(["Sofia", "Remove Ethics"])
   list_class(tab, "ethics")
   tab.click("Drop Statistics")
   for _ in 0..2 {
@@ -42,8 +40,7 @@ test "there's no answer until she says which section a newly listed class is" {
 }
 
 test "the answer waits for the section of the class to drop too, and for hers alone" {
-  tab = open_tab("/")
-  tab.click("Remove Statistics")
+  tab = open_after(["Remove Statistics"])
   list_class(tab, "statistics")
   tab.click("Drop Statistics")
   expect tab.count(css(any_answer)) == 0 and waiting_for(tab) == ["Statistics"]
@@ -55,8 +52,7 @@ test "the answer waits for the section of the class to drop too, and for hers al
 }
 
 test "a class that it's waiting for is named even beside a problem in her record" {
-  tab = open_tab("/")
-  tab.click("Remove World Art")
+  tab = open_after(["Remove World Art"])
   list_class(tab, "ethics")
   tab.click("Edit record")
   tab.type("This term", "Fall")
@@ -66,8 +62,7 @@ test "a class that it's waiting for is named even beside a problem in her record
 }
 
 fn mei_listing_web_studio() -> BrowserTab {
-  tab = open_tab("/")
-  tab.click("Remove World Art")
+  tab = open_after(["Remove World Art"])
   list_class(tab, "web studio")
   tab.click("Drop Research Writing")
   tab
@@ -161,8 +156,7 @@ test "a question that's opened in one tab holds back the answer in another" {
 
 // The new row appears about where the option was.
 test "a double click on a course to list doesn't go on to answer for her" {
-  tab = open_tab("/")
-  tab.click("Remove World Art")
+  tab = open_after(["Remove World Art"])
   tab.type("Add a course", "web studio")
   tab.point_at(css("[role=option]"), 40.0, 25.0)
   tab.double_click(css("[role=option]"))

@@ -1,5 +1,5 @@
 import test_tabs { BrowserTab, css, open_tab }
-import ../page_helpers { saved_question, store_text, stored_text }
+import ../page_helpers { open_after, saved_question, store_text, stored_text }
 
 with test_tabs
 
@@ -54,8 +54,7 @@ test "a form that's half filled or mistaken isn't saved" {
 }
 
 test "canceling leaves the record as it was, and saving a longer stay changes the answer" {
-  tab = open_tab("/")
-  tab.click("Add Public Speaking")
+  tab = open_after(["Add Public Speaking"])
   tab.click("Edit record")
   tab.type("Last day of your permitted stay", "2030-05-14")
   tab.click("Cancel")
@@ -120,18 +119,14 @@ test "Undo doesn't replace what she has entered in another tab" {
 }
 
 test "pressing Reset twice leaves one Undo, which has her changes" {
-  tab = open_tab("/")
-  tab.click("Drop World Art")
-  tab.click("Reset")
-  tab.click("Reset")
+  tab = open_after(["Drop World Art", "Reset", "Reset"])
   expect tab.count("Undo") == 1
   tab.click("Undo")
   expect tab.is_checked("Drop World Art")
 }
 
 test "a double click on Erase doesn't go on to reset Mei" {
-  tab = open_tab("/")
-  tab.click("Drop World Art")
+  tab = open_after(["Drop World Art"])
   enter_own_record(tab)
   tab.double_click("Erase")
   expect tab.is_checked("Drop World Art")
@@ -155,9 +150,7 @@ test "a tab that missed the erasing of her record doesn't make up another" {
 }
 
 test "resetting an example puts back its first question" {
-  tab = open_tab("/")
-  tab.click("Remove Algorithms")
-  tab.click("Reset")
+  tab = open_after(["Remove Algorithms", "Reset"])
   expect tab.is_checked("Drop Algorithms")
 }
 
@@ -250,9 +243,7 @@ test "a blank form keeps the passes that Undo brings back behind it" {
 }
 
 test "saying that it's her first term opens the first-term exception" {
-  tab = open_tab("/")
-  tab.click("Drop Statistics")
-  tab.click("First-term difficulty")
+  tab = open_after(["Drop Statistics", "First-term difficulty"])
   tab.click("Edit record")
   tab.click("This is my first term at the college")
   tab.click("Save record")

@@ -1,5 +1,5 @@
 import test_tabs { BrowserTab, css, open_tab }
-import ../page_helpers { day_field }
+import ../page_helpers { day_field, open_after }
 
 with test_tabs
 
@@ -23,8 +23,7 @@ test "each replacement says what it would do" {
 }
 
 test "a replacement and a summer each mend one thing, and can be taken back" {
-  tab = open_tab("/")
-  tab.click("Add Public Speaking")
+  tab = open_after(["Add Public Speaking"])
   expect headline(tab) == "Don't drop Algorithms until you have 1 approval."
   expect tab.is_visible("Take Algorithms in the summer, and graduate in Spring 2029.")
   tab.click("Study in Summer 2027")
@@ -36,9 +35,7 @@ test "a replacement and a summer each mend one thing, and can be taken back" {
 }
 
 test "nothing calls her full time while that waits for an instructor's consent" {
-  tab = open_tab("/")
-  tab.click("Add Web Studio")
-  tab.click("Study in Summer 2027")
+  tab = open_after(["Add Web Studio", "Study in Summer 2027"])
   expect headline(tab) == "Don't drop Algorithms until you have 1 approval."
   expect tab.has_text(css(".because"), "You'd be full time only with an instructor's consent.")
   expect tab.has_text(css(".this-term > p"), "That's enough only if you get the consent")
@@ -51,9 +48,7 @@ test "nothing calls her full time while that waits for an instructor's consent" 
 }
 
 test "nothing says that she graduates in time while that waits for an instructor's consent" {
-  tab = open_tab("/")
-  tab.click("Noor")
-  tab.click("Remove Choir")
+  tab = open_after(["Noor", "Remove Choir"])
   expect tab.has_text(css(".because"), "You'd graduate after your permitted stay ends.")
 
   // Its four credits take her from 119 to 123.
@@ -66,14 +61,12 @@ test "nothing says that she graduates in time while that waits for an instructor
 }
 
 test "a replacement that would pass the term's limit can't be ticked" {
-  tab = open_tab("/")
-  tab.click("Add Directed Research")
+  tab = open_after(["Add Directed Research"])
   expect tab.is_disabled("Add Public Speaking") and not tab.is_disabled("Add Printmaking")
 }
 
 test "the suggested way gives a yes, in place of whatever she had ticked" {
-  tab = open_tab("/")
-  tab.click("Add Web Studio")
+  tab = open_after(["Add Web Studio"])
   expect tab.texts(css(".verdict footer p")) == [
     "There's a way that needs no approval: add Public Speaking and study in Summer 2027. The last day to start that way is 26 March 2027.",
   ]
@@ -83,16 +76,13 @@ test "the suggested way gives a yes, in place of whatever she had ticked" {
 }
 
 test "replacements don't carry over to another course" {
-  tab = open_tab("/")
-  tab.click("Try it")
-  tab.click("Drop Statistics")
+  tab = open_after(["Try it", "Drop Statistics"])
   expect headline(tab) == "Don't drop Statistics as things stand."
   expect not tab.is_checked("Add Public Speaking")
 }
 
 test "correcting her record keeps the replacement and the summer that she chose" {
-  tab = open_tab("/")
-  tab.click("Try it")
+  tab = open_after(["Try it"])
   tab.click("Edit record")
   tab.type("Last day of your permitted stay", "2029-06-30")
   tab.click("Save record")
@@ -101,17 +91,13 @@ test "correcting her record keeps the replacement and the summer that she chose"
 }
 
 test "it says so when nothing helps" {
-  tab = open_tab("/")
-  tab.click("Amara")
-  tab.click("Drop General Chemistry I")
+  tab = open_after(["Amara", "Drop General Chemistry I"])
   expect tab.is_visible("A summer session wouldn't bring graduation any sooner if you drop it.")
   expect not tab.is_visible("Try it")
 }
 
 test "listing another class clears the replacements, which might no longer fit" {
-  tab = open_tab("/")
-  tab.click("Add Directed Research")
-  tab.click("Add Printmaking")
+  tab = open_after(["Add Directed Research", "Add Printmaking"])
   tab.type("Add a course", "choir")
   tab.press("enter")
   expect tab.texts(css(".verdict .figure"))[0] == "10 of 12 needed"
@@ -119,8 +105,7 @@ test "listing another class clears the replacements, which might no longer fit" 
 
 test "a replacement lapses after the last day to join, and moving her day back restores it" {
   set_time_limit(120s)
-  tab = open_tab("/")
-  tab.click("Try it")
+  tab = open_after(["Try it"])
   for day in ["2027-03-26", "2027-03-27", "2027-03-26"] {
     tab.type(day_field, day)
     tab.reload()
@@ -146,8 +131,7 @@ test "a replacement lapses after the last day to join, and moving her day back r
 }
 
 test "a lapsed replacement needs no consent, and no other is suggested" {
-  tab = open_tab("/")
-  for control in ["Drop Statistics", "Add Web Studio", "Add Swimming"] { tab.click(control) }
+  tab = open_after(["Drop Statistics", "Add Web Studio", "Add Swimming"])
   expect tab.is_visible("Try it") and tab.count(css(".next-steps .pill, .proviso")) == 2
   tab.type(day_field, "2027-03-27")
   expect not tab.is_visible("Try it") and tab.count(css(".next-steps .pill, .proviso")) == 0

@@ -2,7 +2,8 @@
 import test_tabs { BrowserTab, css, open_tab, wait }
 import ../helpers { date }
 import ../page_helpers {
-  day_field, leave_field, open_on, start_clock_at, store_text, stored_text, type_keys,
+  click_each, day_field, double_click_in_place, leave_field, open_after, open_on, start_clock_at,
+  store_text, stored_text, type_keys,
 }
 import ../people { Person, first_question }
 import ../rules/question { Question }
@@ -13,12 +14,6 @@ const reduced_load = "I've sent this request for a reduced load"
 const extension = "I've sent this request for an extension"
 const late_drop = "I've sent this request for a late drop"
 const consent = "I've sent this request for consent to join Web Studio"
-
-fn open_after(controls: [Str]) -> BrowserTab {
-  tab = open_tab("/")
-  for control in controls { tab.click(control) }
-  tab
-}
 
 fn verdict(tab: BrowserTab) -> Text { tab.texts(css(".stamp")).join("") }
 
@@ -64,13 +59,13 @@ test "a mark is kept while she tries other grounds or another course, until Rese
   expect verdict(tab) == "Ask first" and not tab.is_checked(reduced_load)
   expect days(tab) == ["Ask by 3 December 2027", "Ask by 7 December 2027"]
 
-  for control in ["First-term difficulty", "Drop Academic Writing"] { tab.click(control) }
+  click_each(tab, ["First-term difficulty", "Drop Academic Writing"])
   expect verdict(tab) == "No" and tab.has_text(css(".verdict h2"), "too late")
   expect tab.texts(css("#preview-math_121")) == ["Ask first"]
   tab.click("Drop Calculus I")
   expect days(tab) == [sent("4 October", "14 October")]
 
-  for control in ["Reset", "First-term difficulty"] { tab.click(control) }
+  click_each(tab, ["Reset", "First-term difficulty"])
   expect days(tab) == ["Ask by 9 November 2027"] and not tab.is_checked(reduced_load)
 }
 
@@ -130,7 +125,7 @@ test "her own mark is for today, whatever day she picked, and is hers alone" {
   later = open_tab("/")
   expect later.is_visible("This answer is for 10 April 2027.") and has_left(later, 6, "16 April")
   expect later.is_visible("Don't drop Statistics until you have 1 approval.")
-  for control in ["Mei", "Drop Statistics", "Illness or injury"] { later.click(control) }
+  click_each(later, ["Mei", "Drop Statistics", "Illness or injury"])
   expect days(later) == ["Ask by 6 April 2027"]
 }
 
@@ -173,9 +168,7 @@ test "a double click marks just the one request" {
   tab = open_on(Question { ..first_question(:mei), exception: :medical })
   tab.type(day_field, "2027-03-27")
   tab.focus(extension)
-  box = tab.bounding_box(extension)
-  tab.point_at(extension, box.width / 2.0, box.height / 2.0)
-  tab.double_click(extension)
+  double_click_in_place(tab, extension)
   tab.reload()
   expect days(tab) == ["Ask by 6 April 2027", sent("1 March", "22 March")]
 }
@@ -209,7 +202,7 @@ test "the message for a no says what she sent too, even once she's too late" {
 test "she's told why, if a replacement makes her form due before an answer is expected" {
   tab = open_after(["Illness or injury"])
   tab.type(day_field, "2027-03-20")
-  for control in [extension, "Add Public Speaking"] { tab.click(control) }
+  click_each(tab, [extension, "Add Public Speaking"])
   expect verdict(tab) == "No"
     and tab.texts(css(".missed")) == [
       "Your last day to start was 5 March 2027. It takes 21 days to get an extension, and you'd need it by 26 March 2027, the last day to join a late start. You sent your request on 20 March 2027, so its answer isn't expected until 10 April 2027. See the International Office.",
@@ -272,7 +265,7 @@ test "she can take back a mistaken tick once she's too late" {
   expect tab.has_text(css(".missed"), "Your last day to start was 19 November 2027.")
   for part in ["blockquote", ".timeline"] { expect tab.has_text(css(part), " sent ") }
 
-  for control in [reduced_load, "Mark as not sent"] { tab.click(control) }
+  click_each(tab, [reduced_load, "Mark as not sent"])
   expect verdict(tab) == "No" and not tab.is_checked(reduced_load)
   expect tab.has_text(css(".missed"), "Your last day to start was 9 November 2027.")
   for part in ["blockquote", ".timeline"] { expect not tab.has_text(css(part), " sent ") }
@@ -337,6 +330,6 @@ test "a tick on the calendar's last day has no expected day, and can be taken ba
   expect tab.has_text(css(".missed"), "You sent your request on 31 December 9999. See the")
   expect tab.texts(css(".timeline li")).last()
     == "31 December 9999 Your day Request sent for a late drop"
-  for control in [late_drop, "Mark as not sent"] { tab.click(control) }
+  click_each(tab, [late_drop, "Mark as not sent"])
   expect days(tab).is_empty()
 }

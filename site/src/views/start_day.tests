@@ -1,5 +1,7 @@
 import test_tabs { BrowserTab, css, open_tab, wait }
-import ../page_helpers { day_field, leave_field, open_on, start_clock_at, stored_text, type_keys }
+import ../page_helpers {
+  click_each, day_field, leave_field, open_after, open_on, start_clock_at, stored_text, type_keys,
+}
 import ../people { first_question }
 
 with test_tabs
@@ -31,12 +33,10 @@ test "each student's day is saved, and outlasts her other edits" {
   set_time_limit(120s)
   (other, tab) = (open_tab("/"), open_tab("/"))
   tab.type(day_field, "2027-03-09")
-  for control in ["Try it", "Drop World Art", "Remove World Art", "Drop Databases", "Edit record"] {
-    tab.click(control)
-  }
+  click_each(tab, ["Try it", "Drop World Art", "Remove World Art", "Drop Databases", "Edit record"])
 
   tab.type("Year", "2028")
-  for control in ["Save record", "Reset", "Undo", "Sofia"] { tab.click(control) }
+  click_each(tab, ["Save record", "Reset", "Undo", "Sofia"])
   expect is_for(tab, "1 March 2027")
   tab.click("Mei")
   tab.reload()
@@ -130,8 +130,7 @@ test "she can rub out part of a date, and then finish it or leave it" {
 
 test "a date that doesn't exist, or isn't finished, leaves Sofia's day and her no as they were" {
   set_time_limit(120s)
-  tab = open_tab("/")
-  tab.click("Sofia")
+  tab = open_after(["Sofia"])
   tab.type(day_field, "2027-04-20")
   type_keys(tab, day_field, each("04312027", "0301202"))
   leave_field(tab)

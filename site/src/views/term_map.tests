@@ -1,4 +1,5 @@
 import test_tabs { BrowserTab, css, open_tab }
+import ../page_helpers { open_after }
 
 with test_tabs
 
@@ -35,8 +36,7 @@ test "the map switches between the two plans" {
 }
 
 test "choosing a card traces its prerequisites and what it leads to, until it's chosen again" {
-  tab = open_tab("/")
-  tab.click("Algorithms, Spring 2028")
+  tab = open_after(["Algorithms, Spring 2028"])
   expect tab.texts(css(".caption")) == [
     "CS 240 Algorithms. Runs in spring and summer. Needs Data Structures and Discrete Math. Leads to Language Design and Machine Learning.",
   ]
@@ -47,9 +47,7 @@ test "choosing a card traces its prerequisites and what it leads to, until it's 
 }
 
 test "a traced course that leaves the map doesn't leave the rest faded" {
-  tab = open_tab("/")
-  tab.click("World Art, Spring 2027")
-  tab.click("Remove World Art")
+  tab = open_after(["World Art, Spring 2027", "Remove World Art"])
   expect tab.count(css(".faded")) == 0
 }
 

@@ -1,8 +1,8 @@
-import test_tabs { css, open_tab }
+import test_tabs { css }
+import ../page_helpers { open_after }
 
 test "the table lists either plan, and marks the terms after her stay" with test_tabs {
-  tab = open_tab("/")
-  tab.click("Table")
+  tab = open_after(["Table"])
   cells = tab.texts(css("tbody td"))
   expect cells.size == 7 * 5
   expect cells[10..15]

@@ -1,4 +1,5 @@
 import test_tabs { BrowserTab, css, open_tab, role, wait }
+import ../page_helpers { open_after }
 
 with test_tabs
 
@@ -15,15 +16,13 @@ test "the bars show which credits count, before and after" {
 }
 
 test "twelve credits that count end exactly on the line" {
-  tab = open_tab("/")
-  tab.click("World Art is in person")
+  tab = open_after(["World Art is in person"])
   last = tab.bounding_box(css("[aria-label='Drop it'] li:last-child"))
   expect (last.x + last.width - tab.bounding_box(css(".minimum")).x).abs() < 1.0
 }
 
 test "a first-term exception is only something to ask for, and only in a first term" {
-  tab = open_tab("/")
-  tab.click("First-term difficulty")
+  tab = open_after(["First-term difficulty"])
   expect explanation(tab).ends_with("You'd be 3 short, and this isn't your first term.")
 
   tab.click("Amara")

@@ -1,13 +1,12 @@
-import test_tabs { BrowserTab, css, open_tab }
-import ../page_helpers { day_field }
+import test_tabs { BrowserTab, css }
+import ../page_helpers { day_field, open_after }
 
 with test_tabs
 
 fn line(tab: BrowserTab) -> List<Text> { tab.texts(css(".timeline li")) }
 
 test "the line has her day, the ask-by days and the deadlines, in order" {
-  tab = open_tab("/")
-  tab.click("Illness or injury")
+  tab = open_after(["Illness or injury"])
   expect line(tab) == [
     "1 March 2027 Your day",
     "26 March 2027 Last day to ask for an extension Last day to join a late start",
@@ -28,8 +27,7 @@ test "the line has her day, the ask-by days and the deadlines, in order" {
 }
 
 test "once she's too late, the only ask-by days are those that she missed" {
-  tab = open_tab("/")
-  tab.click("Illness or injury")
+  tab = open_after(["Illness or injury"])
   tab.type(day_field, "2027-04-24")
   expect line(tab) == [
     "26 March 2027 Last day to join a late start Passed",
@@ -41,8 +39,7 @@ test "once she's too late, the only ask-by days are those that she missed" {
 }
 
 test "the end of her stay is drawn when an extension counts back from it" {
-  tab = open_tab("/")
-  tab.click("Drop World Art")
+  tab = open_after(["Drop World Art"])
   tab.click("Edit record")
   tab.type("Last day of your permitted stay", "2027-03-22")
   tab.click("Save record")
@@ -53,8 +50,7 @@ test "the end of her stay is drawn when an extension counts back from it" {
 }
 
 test "no words on a full line overlap or are cut off, on a phone, a desktop or paper" {
-  tab = open_tab("/")
-  for control in ["Amara", "Drop General Chemistry I", "Illness or injury"] { tab.click(control) }
+  tab = open_after(["Amara", "Drop General Chemistry I", "Illness or injury"])
   tab.type(day_field, "2027-11-20")
   expect_no_overlap(tab, 17)
 }
@@ -76,8 +72,7 @@ fn send(tab: BrowserTab, day: Str, name: Str) {
 }
 
 test "a sent request has the days that it went and is expected back, in place of an ask-by day" {
-  tab = open_tab("/")
-  tab.click("Illness or injury")
+  tab = open_after(["Illness or injury"])
   send(tab, "2027-03-01", "an extension")
   tab.type(day_field, "2027-03-27")
   sent: List<Text> = [
@@ -103,8 +98,7 @@ test "a sent request has the days that it went and is expected back, in place of
 }
 
 test "no words overlap or are cut off when each request went on a different day" {
-  tab = open_tab("/")
-  for control in ["Amara", "Drop General Chemistry I", "Illness or injury"] { tab.click(control) }
+  tab = open_after(["Amara", "Drop General Chemistry I", "Illness or injury"])
   send(tab, "2027-11-20", "a late drop")
   send(tab, "2027-11-21", "a reduced load")
   send(tab, "2027-11-22", "an extension")

@@ -1,6 +1,6 @@
 // What each part of the page says once she has missed her last day to start.
 import test_tabs { BrowserTab, css, open_tab, wait }
-import ../page_helpers { day_field, open_on, start_clock_at }
+import ../page_helpers { day_field, open_after, open_on, start_clock_at }
 import ../people { first_question }
 
 with test_tabs
@@ -17,8 +17,7 @@ fn steps(tab: BrowserTab) -> List<Text> { tab.texts(css(".next-steps li:not(.asi
 const to_the_office = "Take this to the International Office"
 
 test "Sofia can drop Ethics on the last day to drop, and nothing after it" {
-  tab = open_tab("/")
-  tab.click("Sofia")
+  tab = open_after(["Sofia"])
   expect verdict_on(tab, "2027-04-16") == "Yes" and missed(tab) == ""
   expect verdict_on(tab, "2027-04-17") == "No"
   expect tab.texts(css(".verdict h2")) == ["It's too late to drop Ethics as things stand."]
@@ -35,9 +34,7 @@ test "Sofia can drop Ethics on the last day to drop, and nothing after it" {
 }
 
 test "when it's too late to get consent, an open late start is still a way to a yes" {
-  tab = open_tab("/")
-  tab.click("Drop Research Writing")
-  tab.click("Add Web Studio")
+  tab = open_after(["Drop Research Writing", "Add Web Studio"])
   expect verdict_on(tab, "2027-03-23") == "Ask first"
   expect verdict_on(tab, "2027-03-24") == "No"
   expect missed(tab).starts_with(
@@ -51,9 +48,7 @@ test "when it's too late to get consent, an open late start is still a way to a 
 }
 
 test "Amara is too late once a reduced load can't be back by the last day to drop" {
-  tab = open_tab("/")
-  tab.click("Amara")
-  tab.click("First-term difficulty")
+  tab = open_after(["Amara", "First-term difficulty"])
   expect verdict_on(tab, "2027-11-09") == "Ask first"
   expect tab.has_text(css("main"), "You can ask for an exception")
   expect verdict_on(tab, "2027-11-10") == "No"
@@ -67,8 +62,7 @@ test "Amara is too late once a reduced load can't be back by the last day to dro
 }
 
 test "an extension has to be back within her stay, which she's told to raise" {
-  tab = open_tab("/")
-  tab.click("Drop World Art")
+  tab = open_after(["Drop World Art"])
   tab.click("Edit record")
   tab.type("Last day of your permitted stay", "2027-03-22")
   tab.click("Save record")
@@ -97,8 +91,8 @@ test "a too-late no gives her other reasons too, and says if she's under full ti
 }
 
 test "a past term is accepted, and is too late" {
-  tab = open_tab("/")
-  for control in ["Sofia", "Edit record"] { tab.click(control) }
+  tab = open_after(["Sofia"])
+  tab.click("Edit record")
   tab.type("Year", "2020")
   tab.click("Save record")
   expect missed(tab).starts_with("Your last day to start was 16 April 2020.")
@@ -117,8 +111,7 @@ test "her own yes becomes a no overnight, and Sofia's doesn't" {
 fn days(tab: BrowserTab) -> List<Text> { tab.texts(css(".next-steps .when")) }
 
 test "with illness she may ask for a late drop, even if she's full time" {
-  tab = open_tab("/")
-  for control in ["Sofia", "Illness or injury"] { tab.click(control) }
+  tab = open_after(["Sofia", "Illness or injury"])
   expect verdict_on(tab, "2027-04-16") == "Yes" and not tab.has_text(css("main"), "late drop")
   expect verdict_on(tab, "2027-04-17") == "Ask first"
   expect tab.texts(css(".verdict h2")) == ["Don't drop Ethics until you have 1 approval."]
@@ -142,8 +135,7 @@ test "with illness she may ask for a late drop, even if she's full time" {
 }
 
 test "a late drop comes first, and her other ask-by days are counted afresh" {
-  tab = open_tab("/")
-  tab.click("Illness or injury")
+  tab = open_after(["Illness or injury"])
   expect verdict_on(tab, "2027-03-26") == "Ask first" and steps(tab).size == 3
   expect verdict_on(tab, "2027-03-27") == "Ask first"
   expect steps(tab) == [
@@ -162,18 +154,14 @@ test "a late drop comes first, and her other ask-by days are counted afresh" {
 }
 
 test "there's no late drop while a replacement counts, but there is once it has lapsed" {
-  tab = open_tab("/")
-  for control in ["Illness or injury", "Add Public Speaking"] { tab.click(control) }
+  tab = open_after(["Illness or injury", "Add Public Speaking"])
   expect verdict_on(tab, "2027-03-26") == "No" and not tab.has_text(css("main"), "late drop")
   expect verdict_on(tab, "2027-03-27") == "Ask first"
   expect steps(tab)[0] == "Ask the Dean for a late drop"
 }
 
 test "a too-late no shows her requests only to be ticked, and doesn't tell her to send or chase any" {
-  tab = open_tab("/")
-  for control in ["Illness or injury", "I've sent this request for an extension"] {
-    tab.click(control)
-  }
+  tab = open_after(["Illness or injury", "I've sent this request for an extension"])
 
   expect verdict_on(tab, "2027-05-01") == "No" and steps(tab) == [to_the_office]
   expect tab.texts(css(".aside h3, .aside .pill, .aside .when, .aside p")) == [

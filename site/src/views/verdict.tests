@@ -1,13 +1,9 @@
-import test_tabs { BrowserTab, css, open_tab }
+import test_tabs { BrowserTab, css }
+import ../page_helpers { open_after }
 
 with test_tabs
 
-fn mei_with_ten_credits() -> BrowserTab {
-  tab = open_tab("/")
-  tab.click("Statistics is online")
-  tab.click("Drop World Art")
-  tab
-}
+fn mei_with_ten_credits() -> BrowserTab { open_after(["Statistics is online", "Drop World Art"]) }
 
 test "if she's under full time even with the course, she's told so whatever the verdict" {
   tab = mei_with_ten_credits()
@@ -46,9 +42,7 @@ test "she isn't told to stay full time, or just to keep going, when she's alread
 }
 
 test "exactly twelve credits with the course bring no such warning" {
-  tab = open_tab("/")
-  tab.click("Noor")
-  tab.click("Drop Choir")
+  tab = open_after(["Noor", "Drop Choir"])
   expect tab.texts(css(".stamp")) == ["No"]
   expect tab.texts(css(".verdict dd"))[..2] == ["11 of 12 needed", "12 if you keep it"]
   expect not tab.has_text(css("main"), "already")

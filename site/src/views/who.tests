@@ -1,5 +1,5 @@
 import test_tabs { BrowserTab, css, open_tab }
-import ../page_helpers { open_on, start_clock_at, store_text, stored_text }
+import ../page_helpers { click_each, open_on, start_clock_at, store_text, stored_text }
 import ../people { first_question }
 
 with test_tabs
@@ -103,7 +103,7 @@ test "an example that she edits after the last day to drop still says that it's 
   tab.click("Edit record")
   expect tab.texts(css("dialog h2")) == ["Mei's record"]
   tab.type("Credits earned outside this catalog", "16")
-  for control in ["Save record", "Drop World Art"] { tab.click(control) }
+  click_each(tab, ["Save record", "Drop World Art"])
   for is_printing in [false, true] {
     tab.set_printing(is_printing)
     expect tab.texts(css(".dateline p, .stamp"))
