@@ -1,6 +1,7 @@
 import test_tabs { BrowserTab, css, open_tab }
 import ./page_helpers {
-  day_field, double_click_in_place, open_after, open_with, start_clock_at, store_text, stored_text,
+  class_field, day_field, double_click_in_place, end_stay, list_class, open_after, open_with,
+  start_clock_at, store_text, stored_text,
 }
 import ./people { Person, first_question }
 
@@ -40,15 +41,14 @@ test "a class counts once it's in person" {
 
 test "a course is added by typing, but not past the term's limit" {
   tab = open_tab("/")
-  tab.type("Add a course", "ethics")
+  tab.type(class_field, "ethics")
   expect tab.texts(css("[role=option]")) == ["PHIL 210 Ethics · 3 cr (over the 18-credit limit)"]
   tab.press("enter")
   expect tab.count(css(".classes li")) == 5
 
-  tab.type("Add a course", "choir")
-  tab.press("enter")
+  list_class(tab, "choir")
   expect tab.texts(css(".verdict .figure"))[0] == "10 of 12 needed"
-  expect tab.value("Add a course") == ""
+  expect tab.value(class_field) == ""
 }
 
 test "removing the chosen course withdraws the answer, even after a reload" {
@@ -202,9 +202,7 @@ test "clicking and typing at random breaks nothing" {
 test "every part of the page agrees about the last day of her stay" {
   tab = open_after(["Drop World Art"])
   for (day, late_terms) in [("2029-05-14", 0), ("2029-05-13", 1)] {
-    tab.click("Edit record")
-    tab.type("Last day of your permitted stay", day)
-    tab.click("Save record")
+    end_stay(tab, day)
     expect tab.count(css(".verdict .fails")) == late_terms
     expect tab.count(css(".next-steps .pill")) == late_terms
     expect tab.count(css(".beyond:not(.none)")) == late_terms

@@ -4,7 +4,7 @@ import time
 import ./college/calendar { Term }
 import ./college/catalog { Course, Credits }
 import ./helpers { some_question, with_some_marks }
-import ./page_helpers { click_each, leave_field, open_on, saved_question }
+import ./page_helpers { click_each, day_sent_field, leave_field, open_on, saved_question, tick_for }
 import ./rules/answer { Answer, answer }
 import ./rules/approvals { Approval, Request }
 import ./rules/load { credits_text }
@@ -105,10 +105,10 @@ test "whatever the verdict, she can say whether and when she sent each request t
   tab = open_on(question, who: :mei)
   expect tab.count(css(".next-steps [type=checkbox]")) == found.approvals.size
   approval = found.approvals[Int(seed) % found.approvals.size]
-  tick = "I've sent this request for {approval_name(approval)}"
+  tick = tick_for(approval_name(approval))
   tab.click(tick)
   day = found.day.plus_days(-days_ago) else panic("out of range")
-  tab.type("Day sent, for {approval_name(approval)}", "{day}")
+  tab.type(day_sent_field(approval_name(approval)), "{day}")
   leave_field(tab)
 
   // A day after hers is refused.

@@ -62,6 +62,15 @@ pub fn saved_question(tab: BrowserTab, who: Person) -> Question {
 // Acting on the page
 
 pub const day_field = "When would you start?"
+pub const stay_field = "Last day of your permitted stay"
+pub const credits_field = "Credits earned outside this catalog"
+pub const passes_field = "Other catalog courses that you've passed"
+pub const class_field = "Add a course"
+
+// `request` is its name on the page, such as "an extension".
+pub fn tick_for(request: Str) -> Text { "I've sent this request for {request}" }
+
+pub fn day_sent_field(request: Str) -> Text { "Day sent, for {request}" }
 
 pub fn click_each(tab: BrowserTab, controls: [Str]) {
   for control in controls { tab.click(control) }
@@ -81,4 +90,28 @@ pub fn type_keys(tab: BrowserTab, field: Str, keys: Str) {
   leave_field(tab)
   tab.focus(field)
   for key in keys.chars { tab.press("{key}") }
+}
+
+pub fn list_class(tab: BrowserTab, course: Str) {
+  tab.type(class_field, course)
+  tab.press("enter")
+}
+
+pub fn type_in_record(tab: BrowserTab, field: Str, text: Str) {
+  tab.click("Edit record")
+  tab.type(field, text)
+  tab.click("Save record")
+}
+
+pub fn toggle_in_record(tab: BrowserTab, checkbox: Str) {
+  click_each(tab, ["Edit record", checkbox, "Save record"])
+}
+
+pub fn end_stay(tab: BrowserTab, day: Str) { type_in_record(tab, stay_field, day) }
+
+// Saves a blank form with only the field that it needs.
+pub fn enter_own_record(tab: BrowserTab, stay_ends: Str) {
+  tab.click("You")
+  tab.type(stay_field, stay_ends)
+  tab.click("Save record")
 }

@@ -1,6 +1,6 @@
 // What she takes to the office.
 import test_tabs { BrowserTab, css }
-import ./page_helpers { open_after }
+import ./page_helpers { open_after, tick_for }
 
 with test_tabs
 
@@ -39,7 +39,7 @@ test "the sheet has her record, the answer and what to request, and no controls"
 }
 
 test "the sheet says when she sent a request and when to expect its answer, without the tick" {
-  tab = open_after(["Illness or injury", "I've sent this request for an extension"])
+  tab = open_after(["Illness or injury", tick_for("an extension")])
   expect tab.has_text(css(".next-steps"), "I've sent this")
 
   print(tab)

@@ -1,15 +1,12 @@
 // The two searches for a course: one for this term's classes, and one for her passes.
 import test_tabs { BrowserTab, css }
-import ../page_helpers { open_after, stored_text }
+import ../page_helpers { class_field, open_after, passes_field, stored_text }
 
 with test_tabs
 
-const add_a_course = "Add a course"
-const passed_courses = "Other catalog courses that you've passed"
-
 fn open_search(field: Str) -> BrowserTab {
   tab = open_after(["Noor"])
-  if field == passed_courses { tab.click("Edit record") }
+  if field == passes_field { tab.click("Edit record") }
   tab
 }
 
@@ -19,7 +16,7 @@ fn offers(tab: BrowserTab, field: Str, typed: Str) -> List<Text> {
 }
 
 test "a stray or missing space doesn't hide Psychology from Noor" {
-  field = each(add_a_course, passed_courses)
+  field = each(class_field, passes_field)
   tab = open_search(field)
   for typed in ["Psychology ", "PSYC101", "psyc  101"] {
     expect offers(tab, field, typed) == ["PSYC 101 Psychology"]
@@ -27,9 +24,9 @@ test "a stray or missing space doesn't hide Psychology from Noor" {
 }
 
 test "Enter in a search for a pass that finds nothing leaves the form open, and saves nothing" {
-  tab = open_search(passed_courses)
+  tab = open_search(passes_field)
   before = stored_text(tab)
-  expect offers(tab, passed_courses, "zzz").is_empty()
+  expect offers(tab, passes_field, "zzz").is_empty()
   tab.press("enter")
   expect tab.count(css("dialog")) == 1 and stored_text(tab) == before
 }
@@ -43,7 +40,7 @@ test "spaces make no difference to what either search finds" (
   is_for_passes: Bool,
 ) {
   set_time_limit(120s)
-  field = if is_for_passes { passed_courses } else { add_a_course }
+  field = if is_for_passes { passes_field } else { class_field }
   tab = open_search(field)
   as_written = offers(tab, field, course.label())
 
@@ -57,9 +54,9 @@ test "spaces make no difference to what either search finds" (
 
 test "Enter in the search for a pass never saves or closes the form, whatever the search holds" {
   set_time_limit(120s)
-  tab = open_search(passed_courses)
+  tab = open_search(passes_field)
   before = stored_text(tab)
-  tab.type(passed_courses, each("", " ", "zzz", "psyc"))
+  tab.type(passes_field, each("", " ", "zzz", "psyc"))
   if each(false, true) { tab.press("down") }
   key = each("enter", "shift+enter")
   for _ in 0..2 { tab.press(key) }
@@ -67,8 +64,8 @@ test "Enter in the search for a pass never saves or closes the form, whatever th
 }
 
 test "Enter still picks a pass, and saves from the button" {
-  tab = open_search(passed_courses)
-  tab.type(passed_courses, "Psychology ")
+  tab = open_search(passes_field)
+  tab.type(passes_field, "Psychology ")
   tab.press("enter")
   tab.press_in("Save record", "enter")
   expect tab.texts(css(".record small")) == ["115 credits earned · may stay until 31 May 2027"]

@@ -3,7 +3,9 @@ import random
 import test_tabs { BrowserTab, css, open_tab }
 import time
 import ../helpers { date }
-import ../page_helpers { click_each, day_field, leave_field, open_on, type_keys }
+import ../page_helpers {
+  click_each, day_field, day_sent_field, leave_field, open_on, tick_for, type_keys,
+}
 import ../people { first_question }
 import ../rules/question { Question }
 import ../words { date_text }
@@ -75,10 +77,10 @@ test "a mark's day is the date that she left in its field, unless that's none or
   exit: Exit,
 ) {
   set_time_limit(120s)
-  (field, her_day) = ("Day sent, for a reduced load", date("2027-11-10"))
+  (field, her_day) = (day_sent_field("a reduced load"), date("2027-11-10"))
   question = Question { ..first_question(:amara), exception: :first_term, day: her_day }
   tab = open_on(question, who: :amara)
-  tab.click("I've sent this request for a reduced load")
+  tab.click(tick_for("a reduced load"))
   left = press_in_field(tab, field, some_keys(seed))
   expect tab.is_focused(field)
   leave_by(tab, exit, "Amara")

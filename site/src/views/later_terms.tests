@@ -1,6 +1,6 @@
 import test_tabs { BrowserTab, css, open_tab }
 import ../helpers { date }
-import ../page_helpers { open_after, open_on }
+import ../page_helpers { credits_field, open_after, open_on, stay_field, toggle_in_record }
 import ../people { first_question }
 import ../rules/question { Question }
 
@@ -25,9 +25,7 @@ test "a delay off the main chain is named too" {
   tab = open_tab("/")
 
   // With Linear Algebra passed, Machine Learning waits only for Algorithms.
-  tab.click("Edit record")
-  tab.click("MATH 220 Linear Algebra")
-  tab.click("Save record")
+  toggle_in_record(tab, "MATH 220 Linear Algebra")
   expect tab.texts(css(".others")) == ["The new plan also moves Machine Learning to Fall 2028."]
 }
 
@@ -49,8 +47,8 @@ test "an elective has no chain, but its credits can still cost a term" {
 test "a summer that would help her either way isn't put down to the drop" {
   tab = open_after(["Sofia"])
   tab.click("Edit record")
-  tab.type("Credits earned outside this catalog", "31")
-  tab.type("Last day of your permitted stay", "2028-12-31")
+  tab.type(credits_field, "31")
+  tab.type(stay_field, "2028-12-31")
   tab.click("Save record")
 
   // She needs 55 more credits with Ethics and 58 without. Three terms hold 54, and a summer 4.5.

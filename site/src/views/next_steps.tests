@@ -1,5 +1,5 @@
 import test_tabs { BrowserTab, css, open_tab }
-import ../page_helpers { day_field, open_after }
+import ../page_helpers { day_field, end_stay, open_after }
 
 with test_tabs
 
@@ -131,9 +131,7 @@ test "any replacement brings the form forward to the last day to join" {
 
 test "an extension counts back from the end of a stay that's before the due day" {
   tab = open_after(["Drop World Art"])
-  tab.click("Edit record")
-  tab.type("Last day of your permitted stay", "2027-03-22")
-  tab.click("Save record")
+  end_stay(tab, "2027-03-22")
   expect days(tab) == [
     "Your last day to start is 1 March 2027, with 0 days left.",
     "Ask by 1 March 2027",

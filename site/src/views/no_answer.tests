@@ -1,13 +1,7 @@
-import test_tabs { BrowserTab, css, open_tab }
-import ../page_helpers { day_field, open_after }
+import test_tabs { css, open_tab }
+import ../page_helpers { day_field, end_stay, enter_own_record, open_after }
 
 with test_tabs
-
-fn end_stay(tab: BrowserTab, day: Str) {
-  tab.click("Edit record")
-  tab.type("Last day of your permitted stay", day)
-  tab.click("Save record")
-}
 
 test "a stay that ended before her term is a problem in her record" {
   tab = open_after(["Drop World Art"])
@@ -47,8 +41,6 @@ test "a stay that ends before her day is the same problem" {
 
 test "a stay that's over is named before she has listed any class" {
   tab = open_tab("/")
-  tab.click("You")
-  tab.type("Last day of your permitted stay", "2020-01-01")
-  tab.click("Save record")
+  enter_own_record(tab, "2020-01-01")
   expect tab.has_text(css(".no-answer li"), "Your permitted stay ends on 1 January 2020")
 }

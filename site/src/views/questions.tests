@@ -2,16 +2,13 @@ import test_tabs { BrowserTab, css, open_tab }
 import ../college/calendar { Season, Term }
 import ../college/catalog { late_start, prerequisites }
 import ../college/examples { mei }
-import ../page_helpers { day_field, open_after, open_on }
+import ../page_helpers {
+  class_field, day_field, list_class, open_after, open_on, toggle_in_record, type_in_record,
+}
 import ../rules/question { Question }
 import ../rules/student { Status, Student }
 
 with test_tabs
-
-fn list_class(tab: BrowserTab, course: Str) {
-  tab.type("Add a course", course)
-  tab.press("enter")
-}
 
 // The verdict, and the credits that count.
 fn outcome(tab: BrowserTab) -> List<Text> {
@@ -54,9 +51,7 @@ test "the answer waits for the section of the class to drop too, and for hers al
 test "a class that it's waiting for is named even beside a problem in her record" {
   tab = open_after(["Remove World Art"])
   list_class(tab, "ethics")
-  tab.click("Edit record")
-  tab.type("This term", "Fall")
-  tab.click("Save record")
+  type_in_record(tab, "This term", "Fall")
   expect tab.texts(css(".no-answer li"))
     == ["Algorithms doesn't run in Fall 2027.", "Ethics: are you taking it in person or online?"]
 }
@@ -113,9 +108,7 @@ test "the answer waits for a course that needs consent, even if it's the one to 
 
 fn reload_and_save_record(tab: BrowserTab) {
   tab.reload()
-  tab.click("Edit record")
-  tab.click("This is my first term at the college")
-  tab.click("Save record")
+  toggle_in_record(tab, "This is my first term at the college")
 }
 
 test "open questions outlast a reload and a save of her record, and so do her answers" {
@@ -135,11 +128,7 @@ test "a class that's removed or marked as passed is asked about afresh when it's
   tab = mei_listing_web_studio()
   tab.click("Yes, I'm enrolled in Web Studio")
   tab.click("Remove Web Studio")
-  for _ in 0..2 {
-    tab.click("Edit record")
-    tab.click("CS 250 Databases")
-    tab.click("Save record")
-  }
+  for _ in 0..2 { toggle_in_record(tab, "CS 250 Databases") }
 
   list_class(tab, "web studio")
   list_class(tab, "databases")
@@ -157,7 +146,7 @@ test "a question that's opened in one tab holds back the answer in another" {
 // The new row appears about where the option was.
 test "a double click on a course to list doesn't go on to answer for her" {
   tab = open_after(["Remove World Art"])
-  tab.type("Add a course", "web studio")
+  tab.type(class_field, "web studio")
   tab.point_at(css("[role=option]"), 40.0, 25.0)
   tab.double_click(css("[role=option]"))
   expect waiting_for(tab) == ["Web Studio"]

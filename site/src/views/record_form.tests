@@ -1,33 +1,33 @@
 import test_tabs { BrowserTab, css, open_tab }
-import ../page_helpers { open_after, saved_question, store_text, stored_text }
+import ../page_helpers {
+  credits_field, end_stay, enter_own_record, list_class, open_after, passes_field, saved_question,
+  stay_field, store_text, stored_text, toggle_in_record,
+}
 
 with test_tabs
 
 fn summary(tab: BrowserTab) -> Text { tab.texts(css(".record"))[0] }
 
-fn enter_own_record(tab: BrowserTab) {
+fn enter_economics_record(tab: BrowserTab) {
   tab.click("You")
   tab.type("Major", "Economics")
   tab.type("This term", "Fall")
   tab.type("Year", "2027")
-  tab.type("Last day of your permitted stay", "2031-01-15")
-  tab.type("Credits earned outside this catalog", "10.5")
+  tab.type(stay_field, "2031-01-15")
+  tab.type(credits_field, "10.5")
   tab.click("ECON 101 Markets and Prices")
   tab.click("MATH 121 Calculus I")
-  tab.type("Other catalog courses that you've passed", "choir")
+  tab.type(passes_field, "choir")
   tab.click(css("[role=option]"))
   tab.click("Save record")
 }
 
 test "she enters her own record and courses, and gets an answer" {
   tab = open_tab("/")
-  enter_own_record(tab)
+  enter_economics_record(tab)
   expect summary(tab) == "Economics, Fall 2027 18.5 credits earned · may stay until 15 January 2031"
   expect tab.is_visible("Start with this term's courses")
-  for name in ["micro", "statistics", "spanish", "academic", "maps"] {
-    tab.type("Add a course", name)
-    tab.press("enter")
-  }
+  for name in ["micro", "statistics", "spanish", "academic", "maps"] { list_class(tab, name) }
 
   tab.click("Statistics is in person")
   expect tab.is_visible("Which course might you drop?")
@@ -42,9 +42,9 @@ test "a form that's half filled or mistaken isn't saved" {
   tab = open_tab("/")
   tab.click("You")
   tab.click("Save record")
-  tab.type("Last day of your permitted stay", "2031-01-15")
+  tab.type(stay_field, "2031-01-15")
   for credits in ["", "-3", "1.2", "151"] {
-    tab.type("Credits earned outside this catalog", credits)
+    tab.type(credits_field, credits)
     tab.click("Save record")
     expect tab.count(css("dialog")) == 1
   }
@@ -56,11 +56,11 @@ test "a form that's half filled or mistaken isn't saved" {
 test "canceling leaves the record as it was, and saving a longer stay changes the answer" {
   tab = open_after(["Add Public Speaking"])
   tab.click("Edit record")
-  tab.type("Last day of your permitted stay", "2030-05-14")
+  tab.type(stay_field, "2030-05-14")
   tab.click("Cancel")
   tab.click("Edit record")
-  expect tab.value("Last day of your permitted stay") == "2029-05-31"
-  tab.type("Last day of your permitted stay", "2030-05-14")
+  expect tab.value(stay_field) == "2029-05-31"
+  tab.type(stay_field, "2030-05-14")
   tab.click("Save record")
   expect tab.texts(css(".verdict .figure")) == ["12 of 12 needed", "14 May 2030", "0 days to spare"]
 }
@@ -80,16 +80,14 @@ test "a record that contradicts her classes gets no answer, and says why" {
 
 test "a class that's marked as passed leaves this term, and is counted once" {
   tab = open_tab("/")
-  tab.click("Edit record")
-  tab.click("CS 240 Algorithms")
-  tab.click("Save record")
+  toggle_in_record(tab, "CS 240 Algorithms")
   expect summary(tab).contains(" 49.5 credits earned")
   expect tab.count(css(".classes li")) == 4 and tab.is_visible("Which course might you drop?")
 }
 
 test "erasing her record can be undone" {
   tab = open_tab("/")
-  enter_own_record(tab)
+  enter_economics_record(tab)
   tab.click("Erase")
   expect summary(tab).starts_with("Computer Science")
   tab.click("Undo")
@@ -99,11 +97,9 @@ test "erasing her record can be undone" {
 
 test "Undo doesn't replace a record that she has entered since" {
   tab = open_tab("/")
-  enter_own_record(tab)
+  enter_economics_record(tab)
   tab.click("Erase")
-  tab.click("You")
-  tab.type("Last day of your permitted stay", "2032-06-30")
-  tab.click("Save record")
+  enter_own_record(tab, "2032-06-30")
   tab.click("Undo")
   expect summary(tab).ends_with("may stay until 30 June 2032")
   expect tab.is_visible("That wasn't undone, as it would replace what you've entered since.")
@@ -127,26 +123,26 @@ test "pressing Reset twice leaves one Undo, which has her changes" {
 
 test "a double click on Erase doesn't go on to reset Mei" {
   tab = open_after(["Drop World Art"])
-  enter_own_record(tab)
+  enter_economics_record(tab)
   tab.double_click("Erase")
   expect tab.is_checked("Drop World Art")
 }
 
 test "the keyboard keeps its place after Erase, but not on Mei's Reset" {
   tab = open_tab("/")
-  enter_own_record(tab)
+  enter_economics_record(tab)
   tab.press_in("Erase", "enter")
   expect tab.is_focused(css(".details"))
 }
 
 test "a tab that missed the erasing of her record doesn't make up another" {
   tab = open_tab("/")
-  enter_own_record(tab)
+  enter_economics_record(tab)
   store_text(tab, `{"person":"mei","questions":[]}`, is_heard: false)
   tab.click(each("Illness or injury", "You"))
   expect tab.attribute("Mei", "aria-pressed") == "true"
   tab.click("You")
-  expect tab.value("Last day of your permitted stay") == ""
+  expect tab.value(stay_field) == ""
 }
 
 test "resetting an example puts back its first question" {
@@ -159,7 +155,7 @@ test "a form that's open keeps to its own student while another tab changes thin
   tab.click("Edit record")
   other.click("Remove World Art")
   other.click("Noor")
-  tab.type("Credits earned outside this catalog", "20")
+  tab.type(credits_field, "20")
   tab.click("Save record")
   expect summary(other).starts_with("Computer Science, Spring 2027 50.5 credits")
   expect other.count(css(".classes li")) == 4
@@ -171,10 +167,8 @@ test "saving a form that was left open doesn't bring back a longer stay" {
   (tab, other) = (open_tab("/"), open_tab("/"))
   tab.click("Drop World Art")
   tab.click("Edit record")
-  other.click("Edit record")
-  other.type("Last day of your permitted stay", "2028-05-31")
-  other.click("Save record")
-  tab.type("Credits earned outside this catalog", "20")
+  end_stay(other, "2028-05-31")
+  tab.type(credits_field, "20")
   tab.click("Save record")
   expect summary(tab).ends_with("50.5 credits earned · may stay until 31 May 2028")
   expect tab.texts(css(".verdict h2")) == ["Don't drop World Art until you have 1 approval."]
@@ -186,8 +180,8 @@ fn change(tab: BrowserTab, field: Field) {
   match field {
     :major => tab.type("Major", "Biochemistry")
     :term => tab.type("Year", "2028")
-    :stay => tab.type("Last day of your permitted stay", "2028-05-31")
-    :credits => tab.type("Credits earned outside this catalog", "20")
+    :stay => tab.type(stay_field, "2028-05-31")
+    :credits => tab.type(credits_field, "20")
     :first_term => tab.click("This is my first term at the college")
     :new_pass => tab.click("PHIL 210 Ethics")
     :mistaken_pass => tab.click("MATH 122 Calculus II")
@@ -223,7 +217,7 @@ test "two forms that are open at once save what one after the other would" {
 
 test "a form that outlasts the erasing of her record saves all that it shows" {
   (tab, other) = (open_tab("/"), open_tab("/"))
-  enter_own_record(tab)
+  enter_economics_record(tab)
   before = summary(tab)
   tab.click("Edit record")
   other.click("Erase")
@@ -233,20 +227,18 @@ test "a form that outlasts the erasing of her record saves all that it shows" {
 
 test "a blank form keeps the passes that Undo brings back behind it" {
   tab = open_tab("/")
-  enter_own_record(tab)
+  enter_economics_record(tab)
   tab.click("Erase")
   tab.click("You")
   tab.click("Undo")
-  tab.type("Last day of your permitted stay", "2032-06-30")
+  tab.type(stay_field, "2032-06-30")
   tab.click("Save record")
   expect summary(tab).ends_with(" 8 credits earned · may stay until 30 June 2032")
 }
 
 test "saying that it's her first term opens the first-term exception" {
   tab = open_after(["Drop Statistics", "First-term difficulty"])
-  tab.click("Edit record")
-  tab.click("This is my first term at the college")
-  tab.click("Save record")
+  toggle_in_record(tab, "This is my first term at the college")
   expect tab.texts(css(".verdict h2")) == ["Don't drop Statistics until you have 1 approval."]
 }
 
@@ -295,8 +287,8 @@ test "Escape asks about a change that couldn't be saved yet" {
     ("This term", "Fall"),
     ("Year", "20"),
     ("Year", ""),
-    ("Last day of your permitted stay", ""),
-    ("Credits earned outside this catalog", "1.2"),
+    (stay_field, ""),
+    (credits_field, "1.2"),
   )
 
   tab = open_tab("/")
@@ -334,7 +326,7 @@ test "pressing Escape again and again never discards her changes" {
 test "Escape asks about a date that she has only begun to type" {
   tab = open_tab("/")
   tab.click("You")
-  tab.press_in("Last day of your permitted stay", "1")
+  tab.press_in(stay_field, "1")
   tab.press("escape")
   expect tab.is_visible(discard_question)
 }
@@ -342,7 +334,7 @@ test "Escape asks about a date that she has only begun to type" {
 test "a stay that's typed past a real date to one that doesn't exist isn't saved" {
   tab = open_tab("/")
   tab.click("Edit record")
-  tab.focus("Last day of your permitted stay")
+  tab.focus(stay_field)
   for key in "0431".chars { tab.press("{key}") }
   tab.click("Save record")
   expect tab.count(css("dialog")) == 1 and stored_text(tab) is none
@@ -354,5 +346,5 @@ test "a reload discards an unsaved form" {
   change(tab, :credits)
   tab.reload()
   tab.click("Edit record")
-  expect tab.value("Credits earned outside this catalog") == "15.0"
+  expect tab.value(credits_field) == "15.0"
 }

@@ -1,5 +1,5 @@
 import test_tabs { BrowserTab, css, open_tab }
-import ../page_helpers { day_field, open_after }
+import ../page_helpers { day_field, end_stay, list_class, open_after }
 
 with test_tabs
 
@@ -83,9 +83,7 @@ test "replacements don't carry over to another course" {
 
 test "correcting her record keeps the replacement and the summer that she chose" {
   tab = open_after(["Try it"])
-  tab.click("Edit record")
-  tab.type("Last day of your permitted stay", "2029-06-30")
-  tab.click("Save record")
+  end_stay(tab, "2029-06-30")
   expect headline(tab)
     == "Yes, you can drop Algorithms if you add Public Speaking and study in Summer 2027."
 }
@@ -98,8 +96,7 @@ test "it says so when nothing helps" {
 
 test "listing another class clears the replacements, which might no longer fit" {
   tab = open_after(["Add Directed Research", "Add Printmaking"])
-  tab.type("Add a course", "choir")
-  tab.press("enter")
+  list_class(tab, "choir")
   expect tab.texts(css(".verdict .figure"))[0] == "10 of 12 needed"
 }
 

@@ -2,18 +2,18 @@
 import test_tabs { BrowserTab, css, open_tab, wait }
 import ../helpers { date }
 import ../page_helpers {
-  click_each, day_field, double_click_in_place, leave_field, open_after, open_on, start_clock_at,
-  store_text, stored_text, type_keys,
+  click_each, day_field, day_sent_field, double_click_in_place, leave_field, open_after, open_on,
+  start_clock_at, store_text, stored_text, tick_for, type_in_record, type_keys,
 }
 import ../people { Person, first_question }
 import ../rules/question { Question }
 
 with test_tabs
 
-const reduced_load = "I've sent this request for a reduced load"
-const extension = "I've sent this request for an extension"
-const late_drop = "I've sent this request for a late drop"
-const consent = "I've sent this request for consent to join Web Studio"
+const reduced_load = tick_for("a reduced load")
+const extension = tick_for("an extension")
+const late_drop = tick_for("a late drop")
+const consent = tick_for("consent to join Web Studio")
 
 fn verdict(tab: BrowserTab) -> Text { tab.texts(css(".stamp")).join("") }
 
@@ -132,11 +132,7 @@ test "her own mark is for today, whatever day she picked, and is hers alone" {
 test "a change of term clears her marks, even if she changes it back" {
   tab = own_record_like_meis()
   tab.click(reduced_load)
-  for year in ["2028", "2027"] {
-    tab.click("Edit record")
-    tab.type("Year", year)
-    tab.click("Save record")
-  }
+  for year in ["2028", "2027"] { type_in_record(tab, "Year", year) }
 
   expect days(tab) == ["Ask by 6 April 2027"]
 }
@@ -221,8 +217,8 @@ test "a stay isn't taken as extended because she has sent for that" {
   expect verdict_on(tab, "2027-03-23") == "" and tab.is_visible(css(".no-answer"))
 }
 
-const reduced_load_day = "Day sent, for a reduced load"
-const extension_day = "Day sent, for an extension"
+const reduced_load_day = day_sent_field("a reduced load")
+const extension_day = day_sent_field("an extension")
 
 fn ticks(tab: BrowserTab) -> Int { tab.count(css(".next-steps [type=checkbox]")) }
 

@@ -1,5 +1,5 @@
 import test_tabs { BrowserTab, css }
-import ../page_helpers { day_field, open_after }
+import ../page_helpers { day_field, end_stay, open_after, tick_for }
 
 with test_tabs
 
@@ -40,9 +40,7 @@ test "once she's too late, the only ask-by days are those that she missed" {
 
 test "the end of her stay is drawn when an extension counts back from it" {
   tab = open_after(["Drop World Art"])
-  tab.click("Edit record")
-  tab.type("Last day of your permitted stay", "2027-03-22")
-  tab.click("Save record")
+  end_stay(tab, "2027-03-22")
   expect line(tab)[..2] == [
     "1 March 2027 Your day Last day to ask for an extension",
     "22 March 2027 Last day of your stay",
@@ -68,7 +66,7 @@ fn expect_no_overlap(tab: BrowserTab, pieces: Int) {
 
 fn send(tab: BrowserTab, day: Str, name: Str) {
   tab.type(day_field, day)
-  tab.click("I've sent this request for {name}")
+  tab.click(tick_for(name))
 }
 
 test "a sent request has the days that it went and is expected back, in place of an ask-by day" {

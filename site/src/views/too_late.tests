@@ -1,6 +1,8 @@
 // What each part of the page says once she has missed her last day to start.
 import test_tabs { BrowserTab, css, open_tab, wait }
-import ../page_helpers { day_field, open_after, open_on, start_clock_at }
+import ../page_helpers {
+  day_field, end_stay, open_after, open_on, start_clock_at, tick_for, type_in_record,
+}
 import ../people { first_question }
 
 with test_tabs
@@ -63,9 +65,7 @@ test "Amara is too late once a reduced load can't be back by the last day to dro
 
 test "an extension has to be back within her stay, which she's told to raise" {
   tab = open_after(["Drop World Art"])
-  tab.click("Edit record")
-  tab.type("Last day of your permitted stay", "2027-03-22")
-  tab.click("Save record")
+  end_stay(tab, "2027-03-22")
   expect tab.texts(css(".stamp")) == ["Ask first"]
   for day in ["2027-03-02", "2027-03-22"] {
     expect verdict_on(tab, day) == "No"
@@ -92,9 +92,7 @@ test "a too-late no gives her other reasons too, and says if she's under full ti
 
 test "a past term is accepted, and is too late" {
   tab = open_after(["Sofia"])
-  tab.click("Edit record")
-  tab.type("Year", "2020")
-  tab.click("Save record")
+  type_in_record(tab, "Year", "2020")
   expect missed(tab).starts_with("Your last day to start was 16 April 2020.")
 }
 
@@ -161,7 +159,7 @@ test "there's no late drop while a replacement counts, but there is once it has 
 }
 
 test "a too-late no shows her requests only to be ticked, and doesn't tell her to send or chase any" {
-  tab = open_after(["Illness or injury", "I've sent this request for an extension"])
+  tab = open_after(["Illness or injury", tick_for("an extension")])
 
   expect verdict_on(tab, "2027-05-01") == "No" and steps(tab) == [to_the_office]
   expect tab.texts(css(".aside h3, .aside .pill, .aside .when, .aside p")) == [

@@ -1,17 +1,13 @@
 import test_tabs { BrowserTab, css, open_tab }
-import ../page_helpers { click_each, open_on, start_clock_at, store_text, stored_text }
+import ../page_helpers {
+  click_each, credits_field, enter_own_record, open_on, start_clock_at, store_text, stored_text,
+}
 import ../people { first_question }
 
 with test_tabs
 
 const notice = "Your saved entries couldn't be read."
 const offer = "Remove the unreadable copy"
-
-fn enter_own_record(tab: BrowserTab, stay_ends: Str) {
-  tab.click("You")
-  tab.type("Last day of your permitted stay", stay_ends)
-  tab.click("Save record")
-}
 
 // Saves a record that mentions her illness, and cuts off its last character.
 fn damage_own_record(tab: BrowserTab) {
@@ -102,7 +98,7 @@ test "an example that she edits after the last day to drop still says that it's 
   tab = open_tab("/")
   tab.click("Edit record")
   expect tab.texts(css("dialog h2")) == ["Mei's record"]
-  tab.type("Credits earned outside this catalog", "16")
+  tab.type(credits_field, "16")
   click_each(tab, ["Save record", "Drop World Art"])
   for is_printing in [false, true] {
     tab.set_printing(is_printing)
