@@ -1,7 +1,7 @@
 import test_tabs { BrowserTab, css, open_tab }
 import ./page_helpers {
-  class_field, day_field, double_click_in_place, end_stay, list_class, open_after, open_with,
-  start_clock_at, store_text, stored_text,
+  class_field, day_field, double_click_in_place, end_stay, figures, headline, is_for, list_class,
+  open_after, open_with, start_clock_at, store_text, stored_text,
 }
 import ./people { Person, first_question }
 
@@ -9,7 +9,7 @@ with test_tabs
 
 test "the first screen answers Mei's question" {
   tab = open_tab("/")
-  expect tab.texts(css(".verdict h2")) == ["Don't drop Algorithms as things stand."]
+  expect headline(tab) == "Don't drop Algorithms as things stand."
   expect tab.texts(css(".verdict dd")) == [
     "9 of 12 needed", "13 if you keep it", "14 May 2030", "14 May 2029 if you keep it",
     "348 days short", "Ends 31 May 2029",
@@ -20,7 +20,7 @@ test "each course shows the answer that choosing it gives" {
   tab = open_tab("/")
   expect tab.texts(css(".drop .pill")) == ["No", "No", "No", "Yes", "Yes"]
   tab.click("Drop World Art")
-  expect tab.texts(css(".verdict h2")) == ["Yes, you can drop World Art."]
+  expect headline(tab) == "Yes, you can drop World Art."
   expect tab.texts(css(".verdict dd")) == [
     "13 of 12 needed", "13 if you keep it", "14 May 2029", "The same if you keep it",
     "17 days to spare", "Ends 31 May 2029",
@@ -29,14 +29,14 @@ test "each course shows the answer that choosing it gives" {
 
 test "an exception turns a no into something to ask for, and never into a yes" {
   tab = open_after(["Drop Statistics", "Illness or injury"])
-  expect tab.texts(css(".verdict h2")) == ["Don't drop Statistics until you have 1 approval."]
+  expect headline(tab) == "Don't drop Statistics until you have 1 approval."
   tab.click("Final term")
-  expect tab.texts(css(".verdict h2")) == ["Don't drop Statistics as things stand."]
+  expect headline(tab) == "Don't drop Statistics as things stand."
 }
 
 test "a class counts once it's in person" {
   tab = open_after(["World Art is in person"])
-  expect tab.texts(css(".verdict .figure"))[0] == "12 of 12 needed"
+  expect figures(tab)[0] == "12 of 12 needed"
 }
 
 test "a course is added by typing, but not past the term's limit" {
@@ -47,7 +47,7 @@ test "a course is added by typing, but not past the term's limit" {
   expect tab.count(css(".classes li")) == 5
 
   list_class(tab, "choir")
-  expect tab.texts(css(".verdict .figure"))[0] == "10 of 12 needed"
+  expect figures(tab)[0] == "10 of 12 needed"
   expect tab.value(class_field) == ""
 }
 
@@ -141,8 +141,8 @@ test "a question that was saved by the first version of the page is still read" 
   tab = open_tab("/")
   store_text(tab, first_version.utf8_lossy())
   tab.reload()
-  expect tab.texts(css(".verdict h2"))
-    == ["Yes, you can drop Algorithms if you add Public Speaking and study in Summer 2027."]
+  expect headline(tab)
+    == "Yes, you can drop Algorithms if you add Public Speaking and study in Summer 2027."
   expect tab.is_checked("Statistics is in person") and tab.is_checked("Databases is online")
 }
 
@@ -152,7 +152,7 @@ test "a question that was saved without a day starts at its student's first day,
   tab = open_tab("/")
   store_text(tab, first_version.utf8_lossy().replace(`"mei"`, "\"{name}\""))
   tab.reload()
-  expect tab.texts(css(".verdict .day")) == ["This answer is for {day}."]
+  expect is_for(tab, day)
 }
 
 test "a course that needs consent, saved by the first version, starts as unanswered" {
@@ -162,7 +162,7 @@ test "a course that needs consent, saved by the first version, starts as unanswe
   tab.reload()
   expect tab.count(css(".verdict")) == 0 and tab.texts(css(".waiting b")) == ["Web Studio"]
   tab.click("Yes, I'm enrolled in Web Studio")
-  expect tab.texts(css(".verdict .figure"))[0] == "15 of 12 needed"
+  expect figures(tab)[0] == "15 of 12 needed"
 }
 
 test "saved text that can't be read gives way to the first example" {

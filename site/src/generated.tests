@@ -4,7 +4,7 @@ import time
 import ./college/calendar { Term }
 import ./college/catalog { Course, Credits }
 import ./helpers { some_question, with_some_marks }
-import ./page_helpers { click_each, day_sent_field, leave_field, open_on, saved_question, tick_for }
+import ./page_helpers { click_each, day_sent_field, figures, headline, is_for, leave_field, open_on, saved_question, step_days, steps, tick_for }
 import ./rules/answer { Answer, answer }
 import ./rules/approvals { Approval, Request }
 import ./rules/load { credits_text }
@@ -34,23 +34,25 @@ test "the verdict, the figures and the steps are the answer's" (seed: u32) {
   online = found.classes.sum(class => if class.is_online { class.course.credits.units } else { 0 })
   counted = found.classes.sum(class => class.course.credits.units) - max(online - 30, 0)
 
-  expect tab.texts(css(".verdict h2"))[0].starts_with("Yes") == (found.verdict is :yes)
-  expect tab.has_text(css(".verdict h2"), "as things stand") == (found.verdict is :no)
+  expect headline(tab).starts_with("Yes") == (found.verdict is :yes)
+  expect headline(tab).contains("as things stand") == (found.verdict is :no)
   expect tab.has_text(css(".because"), "after your permitted stay") == is_late
 
-  figures = tab.texts(css(".verdict .figure"))
-  expect figures[0] == "{credits_text(Credits.units(counted))} of 12 needed"
-  expect figures[1] == date_text(graduation)
-  expect figures[2].ends_with("short") == is_late
+  expect figures(tab)[0] == "{credits_text(Credits.units(counted))} of 12 needed"
+  expect figures(tab)[1] == date_text(graduation)
+  expect figures(tab)[2].ends_with("short") == is_late
 
   // The requests come first, unless she has to see the office now. A no never tells her to drop it.
-  var steps = tab.texts(css(".next-steps li:not(.aside) h3"))
-  if counted_if_kept(student) < 120 { expect steps.remove(0) == "See the International Office now" }
+  var titles = steps(tab)
+  if counted_if_kept(student) < 120 {
+    expect titles.remove(0) == "See the International Office now"
+  }
+
   requests = tab.texts(css(".next-steps li:not(.aside):has(.pill) h3"))
   expect requests.size == if found.day > found.last_start { 0 } else { found.approvals.size }
-  expect steps.any(step => step.starts_with("Drop") or step.starts_with("Swap"))
+  expect titles.any(step => step.starts_with("Drop") or step.starts_with("Swap"))
     == (found.verdict is not :no)
-  if found.verdict is not :no { expect steps[..requests.size] == requests }
+  if found.verdict is not :no { expect titles[..requests.size] == requests }
   expect_dates(tab, found)
 }
 
@@ -60,7 +62,7 @@ fn expected_text(approval: Approval, sent: time.Date) -> Text {
 
 fn expect_dates(tab: BrowserTab, found: Answer) {
   (last_start, due) = (date_text(found.last_start), date_text(found.due))
-  expect tab.texts(css(".verdict .day")) == ["This answer is for {date_text(found.day)}."]
+  expect is_for(tab, date_text(found.day))
   expect tab.has_text(css(".verdict"), "day to start was {last_start}.") == found.is_too_late()
   left = time.days_between(found.day, found.last_start)
   expect tab.has_text(css(".verdict"), "day to start is {last_start}, with {left} day")
@@ -77,7 +79,7 @@ fn expect_dates(tab: BrowserTab, found: Answer) {
   })
 
   if found.verdict is not :no { days.push("Form due {due}") }
-  expect tab.texts(css(".next-steps .when")) == days
+  expect step_days(tab) == days
   expect tab.has_text(css("blockquote"), "{due}.")
   expect tab.has_text(css("blockquote"), "late drop") == found.approvals.has(:late_drop)
   expect tab.texts(css(".timeline b")).has(last_start)

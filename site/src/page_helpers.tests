@@ -1,7 +1,7 @@
 // What the page's tests share: ways to open the page, to act on it and to read it back.
 import json
 import tasks
-import test_tabs { BrowserTab, open_blank_tab, open_tab }
+import test_tabs { BrowserTab, css, open_blank_tab, open_tab }
 import time
 import ./people { Person }
 import ./rules/question { Question }
@@ -114,4 +114,63 @@ pub fn enter_own_record(tab: BrowserTab, stay_ends: Str) {
   tab.click("You")
   tab.type(stay_field, stay_ends)
   tab.click("Save record")
+}
+
+// Reading the page
+
+// This is empty if there's no such element.
+fn only_text(tab: BrowserTab, selector: Str) -> Text {
+  texts = tab.texts(css(selector))
+  if texts.size > 1 { panic("more than one element matches") }
+  texts.join("")
+}
+
+// A verdict, a preview or a message.
+pub const any_answer = ".verdict, .pill, blockquote"
+
+pub fn verdict(tab: BrowserTab) -> Text { only_text(tab, ".stamp") }
+
+// Moves her day, and returns the verdict for it.
+pub fn verdict_on(tab: BrowserTab, day: Str) -> Text {
+  tab.type(day_field, day)
+  verdict(tab)
+}
+
+pub fn headline(tab: BrowserTab) -> Text { only_text(tab, ".verdict h2") }
+
+pub fn is_for(tab: BrowserTab, day: Str) -> Bool {
+  only_text(tab, ".verdict .day") == "This answer is for {day}."
+}
+
+// What a too-late no says that she missed.
+pub fn missed(tab: BrowserTab) -> Text { only_text(tab, ".verdict .missed") }
+
+// Her credits that count, her graduation day, and how that fits her stay.
+pub fn figures(tab: BrowserTab) -> List<Text> { tab.texts(css(".verdict .figure")) }
+
+// The titles of the numbered steps.
+pub fn steps(tab: BrowserTab) -> List<Text> { tab.texts(css(".next-steps li:not(.aside) h3")) }
+
+// Those, and the titles of any requests that are listed only to be ticked.
+pub fn steps_and_asides(tab: BrowserTab) -> List<Text> { tab.texts(css(".next-steps li h3")) }
+
+// The titles of the requests that are shown as not approved yet.
+pub fn unapproved(tab: BrowserTab) -> List<Text> { tab.texts(css(".next-steps li:has(.pill) h3")) }
+
+// The titles of the requests that have a tick.
+pub fn tickable(tab: BrowserTab) -> List<Text> {
+  tab.texts(css(".next-steps li:has([type=checkbox]) h3"))
+}
+
+// The days that her requests show.
+pub fn request_days(tab: BrowserTab) -> List<Text> {
+  tab.texts(css(".next-steps li:has(.pill) .when"))
+}
+
+// Those, and the day that her form is due.
+pub fn step_days(tab: BrowserTab) -> List<Text> { tab.texts(css(".next-steps .when")) }
+
+// Her time left, and then the day of each step that has one.
+pub fn time_left_and_step_days(tab: BrowserTab) -> List<Text> {
+  tab.texts(css(".verdict .time-left, .next-steps .when"))
 }

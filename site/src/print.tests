@@ -1,6 +1,8 @@
 // What she takes to the office.
 import test_tabs { BrowserTab, css }
-import ./page_helpers { open_after, tick_for }
+import ./page_helpers {
+  figures, headline, open_after, tick_for, time_left_and_step_days, unapproved,
+}
 
 with test_tabs
 
@@ -21,14 +23,14 @@ test "the sheet has her record, the answer and what to request, and no controls"
   expect not tab.is_visible(controls)
   expect tab.texts(css(".record"))
     == ["Computer Science, Spring 2027 45.5 credits earned · may stay until 31 May 2029"]
-  expect tab.texts(css(".verdict h2")) == ["Don't drop Algorithms until you have 2 approvals."]
-  expect tab.texts(css(".verdict .figure")) == ["12 of 12 needed", "14 May 2030", "348 days short"]
+  expect headline(tab) == "Don't drop Algorithms until you have 2 approvals."
+  expect figures(tab) == ["12 of 12 needed", "14 May 2030", "348 days short"]
   expect tab.is_visible("These figures hold only if you get consent to join Web Studio.")
   expect tab.has_text(css("tbody"), "CS 295 Web Studio (if approved)")
-  expect tab.texts(css(".next-steps li:has(.pill) h3"))
+  expect unapproved(tab)
     == ["Ask for consent to join Web Studio", "Request an extension of your stay to 14 May 2030"]
   expect tab.texts(css(".next-steps .pill")) == ["Not approved yet", "Not approved yet"]
-  expect tab.texts(css(".verdict .time-left, .next-steps .when")) == [
+  expect time_left_and_step_days(tab) == [
     "Your last day to start is 5 March 2027, with 4 days left.",
     "Ask by 23 March 2027",
     "Ask by 5 March 2027",

@@ -3,9 +3,7 @@ import random
 import test_tabs { BrowserTab, css, open_tab }
 import time
 import ../helpers { date }
-import ../page_helpers {
-  click_each, day_field, day_sent_field, leave_field, open_on, tick_for, type_keys,
-}
+import ../page_helpers { click_each, day_field, day_sent_field, is_for, leave_field, open_on, tick_for, type_keys }
 import ../people { first_question }
 import ../rules/question { Question }
 import ../words { date_text }
@@ -64,7 +62,7 @@ test "her day is the date that she left in its field, or else the one that she h
     // A day after her stay gets no verdict.
     expect tab.has_text(css(".no-answer"), "the day that you'd start, {date_text(day)}.")
   } else {
-    expect tab.texts(css(".verdict .day")) == ["This answer is for {date_text(day)}."]
+    expect is_for(tab, date_text(day))
   }
 
   expect tab.value(day_field) == "{day}"

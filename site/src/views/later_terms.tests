@@ -1,6 +1,8 @@
 import test_tabs { BrowserTab, css, open_tab }
 import ../helpers { date }
-import ../page_helpers { credits_field, open_after, open_on, stay_field, toggle_in_record }
+import ../page_helpers {
+  credits_field, figures, headline, open_after, open_on, stay_field, toggle_in_record, verdict,
+}
 import ../people { first_question }
 import ../rules/question { Question }
 
@@ -53,7 +55,7 @@ test "a summer that would help her either way isn't put down to the drop" {
 
   // She needs 55 more credits with Ethics and 58 without. Three terms hold 54, and a summer 4.5.
   tab.click("Try it")
-  expect tab.texts(css(".verdict h2")) == ["Yes, you can drop Ethics if you study in Summer 2027."]
+  expect headline(tab) == "Yes, you can drop Ethics if you study in Summer 2027."
   expect story(tab).ends_with("You'd still graduate in Fall 2028.")
   expect tab.texts(css(".verdict dd"))[2..4]
     == ["17 December 2028", "The same if you keep it and study in Summer 2027"]
@@ -78,7 +80,7 @@ test "Sofia is told of the summer that fits her stay, and to raise her stay only
   question.allows_summer = each(false, true)
   tab = open_on(question, who: :sofia)
 
-  expect tab.texts(css(".verdict h2")) == ["It's too late to drop Ethics as things stand."]
+  expect headline(tab) == "It's too late to drop Ethics as things stand."
   expect tab.has_text(css(".next-steps"), "even if you keep Ethics") == not fits
   expect tab.is_visible("Raise your stay with the International Office") == not fits
   expect story(tab).contains("Even if you keep the course") == not fits
@@ -94,7 +96,7 @@ test "a yes gives the summer that would be sooner if she kept the course, if the
   tab.click("Sofia")
   for is_printing in [false, true] {
     tab.set_printing(is_printing)
-    expect tab.texts(css(".stamp")) == ["Yes"] and tab.texts(css(".figure"))[1] == "14 May 2029"
+    expect verdict(tab) == "Yes" and figures(tab)[1] == "14 May 2029"
     expect tab.texts(css(".verdict .sooner")) == ["{with_a_summer}, within your stay."]
   }
 }

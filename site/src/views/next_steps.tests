@@ -1,19 +1,19 @@
-import test_tabs { BrowserTab, css, open_tab }
-import ../page_helpers { day_field, end_stay, open_after }
+import test_tabs { css, open_tab }
+import ../page_helpers {
+  day_field, end_stay, headline, open_after, steps_and_asides, time_left_and_step_days,
+}
 
 with test_tabs
 
-fn steps(tab: BrowserTab) -> List<Text> { tab.texts(css(".next-steps li h3")) }
-
 test "a no has no step that drops the course" {
   tab = open_tab("/")
-  expect steps(tab)
+  expect steps_and_asides(tab)
     == ["Find a way to stay full time", "Request an extension of your stay to 14 May 2030"]
 }
 
 test "every approval comes before the drop, and none is shown as granted" {
   tab = open_after(["Illness or injury", "Remove Statistics", "Add Web Studio"])
-  expect steps(tab) == [
+  expect steps_and_asides(tab) == [
     "See the International Office now",
     "Ask for consent to join Web Studio",
     "Request a reduced course load for illness or injury",
@@ -21,12 +21,13 @@ test "every approval comes before the drop, and none is shown as granted" {
     "Swap Algorithms for Web Studio",
   ]
   expect tab.texts(css(".next-steps .pill")) == List.filled(3, Text("Not approved yet"))
-  expect tab.texts(css(".verdict h2")) == ["Don't drop Algorithms until you have 3 approvals."]
+  expect headline(tab) == "Don't drop Algorithms until you have 3 approvals."
 }
 
 test "a yes lists what it depends on, and nothing to request" {
   tab = open_after(["Try it"])
-  expect steps(tab) == ["Reserve your place in Summer 2027", "Swap Algorithms for Public Speaking"]
+  expect steps_and_asides(tab)
+    == ["Reserve your place in Summer 2027", "Swap Algorithms for Public Speaking"]
   expect tab.count(css(".next-steps .pill")) == 0
 }
 
@@ -79,24 +80,24 @@ test "the message for a yes promises her form by the due day, and any other prom
   expect tab.has_text(message, to_wait) and not tab.has_text(message, "hand in")
 }
 
-// Her time left, and then the day of each step that has one.
-fn days(tab: BrowserTab) -> List<Text> { tab.texts(css(".verdict .time-left, .next-steps .when")) }
-
 test "a yes gives her last day to start, the days left and the form's due day" {
   tab = open_after(["Sofia"])
   for (day, left) in [("03-01", "46 days"), ("04-15", "1 day"), ("04-16", "0 days")] {
     tab.type(day_field, "2027-{day}")
-    expect days(tab)
+    expect time_left_and_step_days(tab)
       == ["Your last day to start is 16 April 2027, with {left} left.", "Form due 16 April 2027"]
   }
 }
 
 test "each request has its own ask-by day, and the earliest is her last day to start" {
   tab = open_tab("/")
-  expect days(tab) == ["Ask by 26 March 2027"]  // A no has no time left, and no form.
+
+  // A no has no time left, and no form.
+  expect time_left_and_step_days(tab) == ["Ask by 26 March 2027"]
   tab.click("Illness or injury")
-  expect steps(tab)[0].contains("reduced course load") and steps(tab)[1].contains("extension")
-  expect days(tab) == [
+  expect steps_and_asides(tab)[0].contains("reduced course load")
+    and steps_and_asides(tab)[1].contains("extension")
+  expect time_left_and_step_days(tab) == [
     "Your last day to start is 26 March 2027, with 25 days left.",
     "Ask by 6 April 2027",
     "Ask by 26 March 2027",
@@ -105,7 +106,7 @@ test "each request has its own ask-by day, and the earliest is her last day to s
 
   tab.click("Amara")
   tab.click("First-term difficulty")
-  expect days(tab) == [
+  expect time_left_and_step_days(tab) == [
     "Your last day to start is 9 November 2027, with 36 days left.",
     "Ask by 9 November 2027",
     "Form due 19 November 2027",
@@ -115,7 +116,7 @@ test "each request has its own ask-by day, and the earliest is her last day to s
 test "any replacement brings the form forward to the last day to join" {
   tab = open_after(["Drop Research Writing", "Add Web Studio"])
   tab.type(day_field, "2027-03-23")
-  expect days(tab) == [
+  expect time_left_and_step_days(tab) == [
     "Your last day to start is 23 March 2027, with 0 days left.",
     "Ask by 23 March 2027",
     "Form due 26 March 2027",
@@ -125,14 +126,14 @@ test "any replacement brings the form forward to the last day to join" {
   // This one is over the online cap, but she'd still have to join it.
   tab.click("Drop World Art")
   tab.click("Add Maps and Cities")
-  expect days(tab)
+  expect time_left_and_step_days(tab)
     == ["Your last day to start is 26 March 2027, with 3 days left.", "Form due 26 March 2027"]
 }
 
 test "an extension counts back from the end of a stay that's before the due day" {
   tab = open_after(["Drop World Art"])
   end_stay(tab, "2027-03-22")
-  expect days(tab) == [
+  expect time_left_and_step_days(tab) == [
     "Your last day to start is 1 March 2027, with 0 days left.",
     "Ask by 1 March 2027",
     "Form due 16 April 2027",

@@ -1,21 +1,22 @@
 import test_tabs { css, open_tab }
-import ../page_helpers { day_field, end_stay, enter_own_record, open_after }
+import ../page_helpers {
+  any_answer, day_field, end_stay, enter_own_record, open_after, unapproved, verdict,
+}
 
 with test_tabs
 
 test "a stay that ended before her term is a problem in her record" {
   tab = open_after(["Drop World Art"])
   end_stay(tab, "2026-12-17")
-  expect tab.count(css(".verdict, .pill, blockquote")) == 0
+  expect tab.count(css(any_answer)) == 0
   expect tab.texts(css(".no-answer li")) == [
     "Your permitted stay ends on 17 December 2026, before Spring 2027 begins. Check that date. If it's right, see the International Office at once.",
   ]
 
   end_stay(tab, "2026-12-18")
   tab.type(day_field, "2026-11-27")
-  expect tab.texts(css(".stamp")) == ["Ask first"]
-  expect tab.texts(css(".next-steps li:has(.pill) h3"))
-    == ["Request an extension of your stay to 14 May 2029"]
+  expect verdict(tab) == "Ask first"
+  expect unapproved(tab) == ["Request an extension of your stay to 14 May 2029"]
 }
 
 test "the term before a fall is the summer" {
@@ -33,7 +34,7 @@ test "a stay that ends before her day is the same problem" {
   tab.type(day_field, "2027-03-22")
   expect tab.count(css(".verdict")) == 1
   tab.type(day_field, "2027-03-23")
-  expect tab.count(css(".verdict, .pill, blockquote")) == 0
+  expect tab.count(css(any_answer)) == 0
   expect tab.texts(css(".no-answer li")) == [
     "Your permitted stay ends on 22 March 2027, before the day that you'd start, 23 March 2027. Check those dates. If they're right, see the International Office at once.",
   ]

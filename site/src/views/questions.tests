@@ -3,20 +3,17 @@ import ../college/calendar { Season, Term }
 import ../college/catalog { late_start, prerequisites }
 import ../college/examples { mei }
 import ../page_helpers {
-  class_field, day_field, list_class, open_after, open_on, toggle_in_record, type_in_record,
+  any_answer, class_field, day_field, list_class, open_after, open_on, toggle_in_record,
+  type_in_record, unapproved,
 }
 import ../rules/question { Question }
 import ../rules/student { Status, Student }
 
 with test_tabs
 
-// The verdict, and the credits that count.
-fn outcome(tab: BrowserTab) -> List<Text> {
+fn verdict_and_credits(tab: BrowserTab) -> List<Text> {
   tab.texts(css(".verdict .stamp, .verdict dl > div:first-child .figure"))
 }
-
-// A verdict, a preview or a message.
-const any_answer = ".verdict, .pill, blockquote"
 
 fn waiting_for(tab: BrowserTab) -> List<Text> { tab.texts(css(".waiting b")) }
 
@@ -31,9 +28,9 @@ test "there's no answer until she says which section a newly listed class is" {
   }
 
   tab.click("Ethics is in person")
-  expect outcome(tab) == ["Yes", "14 of 12 needed"]
+  expect verdict_and_credits(tab) == ["Yes", "14 of 12 needed"]
   tab.click("Ethics is online")
-  expect outcome(tab) == ["No", "11 of 12 needed"]
+  expect verdict_and_credits(tab) == ["No", "11 of 12 needed"]
 }
 
 test "the answer waits for the section of the class to drop too, and for hers alone" {
@@ -43,7 +40,8 @@ test "the answer waits for the section of the class to drop too, and for hers al
   expect tab.count(css(any_answer)) == 0 and waiting_for(tab) == ["Statistics"]
 
   tab.click("Sofia")
-  expect tab.is_checked("Statistics is in person") and outcome(tab) == ["Yes", "14 of 12 needed"]
+  expect tab.is_checked("Statistics is in person")
+    and verdict_and_credits(tab) == ["Yes", "14 of 12 needed"]
   tab.click("Mei")
   expect not tab.is_checked("Statistics is in person") and waiting_for(tab) == ["Statistics"]
 }
@@ -68,7 +66,7 @@ test "a listed course that needs consent is hers only once she says that she's e
   expect tab.count(css(any_answer)) == 0 and waiting_for(tab) == ["Web Studio"]
 
   tab.click("Yes, I'm enrolled in Web Studio")
-  expect outcome(tab) == ["Yes", "13 of 12 needed"]
+  expect verdict_and_credits(tab) == ["Yes", "13 of 12 needed"]
   for is_printing in [false, true] {
     tab.set_printing(is_printing)
     expect tab.texts(css(".verdict .premise"))
@@ -79,13 +77,14 @@ test "a listed course that needs consent is hers only once she says that she's e
 test "if she isn't enrolled, it leaves her list and can be tried as a replacement" {
   tab = mei_listing_web_studio()
   tab.click("No, I'm not enrolled in Web Studio")
-  expect tab.count("Remove Web Studio") == 0 and outcome(tab) == ["No", "10 of 12 needed"]
+  expect tab.count("Remove Web Studio") == 0
+    and verdict_and_credits(tab) == ["No", "10 of 12 needed"]
   expect tab.has_text(css(".turned-away"), "Web Studio is off your list")
   expect tab.attribute("Possible replacements", "href") == "#replacements"
 
   tab.click("Add Web Studio")
-  expect outcome(tab) == ["Ask first", "13 of 12 needed"]
-  expect tab.texts(css(".next-steps li:has(.pill) h3")) == ["Ask for consent to join Web Studio"]
+  expect verdict_and_credits(tab) == ["Ask first", "13 of 12 needed"]
+  expect unapproved(tab) == ["Ask for consent to join Web Studio"]
   expect tab.count(css(".premise, .turned-away p")) == 0
 }
 
@@ -121,7 +120,8 @@ test "open questions outlast a reload and a save of her record, and so do her an
   tab.click("Ethics is online")
   tab.click("Yes, I'm enrolled in Web Studio")
   reload_and_save_record(tab)
-  expect tab.is_checked("Ethics is online") and outcome(tab) == ["Yes", "13 of 12 needed"]
+  expect tab.is_checked("Ethics is online")
+    and verdict_and_credits(tab) == ["Yes", "13 of 12 needed"]
 }
 
 test "a class that's removed or marked as passed is asked about afresh when it's listed again" {
@@ -140,7 +140,7 @@ test "a question that's opened in one tab holds back the answer in another" {
   tab = mei_listing_web_studio()
   expect other.count(css(any_answer)) == 0
   other.click("Yes, I'm enrolled in Web Studio")
-  expect outcome(tab) == ["Yes", "13 of 12 needed"]
+  expect verdict_and_credits(tab) == ["Yes", "13 of 12 needed"]
 }
 
 // The new row appears about where the option was.

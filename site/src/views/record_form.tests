@@ -1,12 +1,12 @@
 import test_tabs { BrowserTab, css, open_tab }
 import ../page_helpers {
-  credits_field, end_stay, enter_own_record, list_class, open_after, passes_field, saved_question,
-  stay_field, store_text, stored_text, toggle_in_record,
+  credits_field, end_stay, enter_own_record, figures, headline, list_class, open_after,
+  passes_field, saved_question, stay_field, store_text, stored_text, toggle_in_record,
 }
 
 with test_tabs
 
-fn summary(tab: BrowserTab) -> Text { tab.texts(css(".record"))[0] }
+fn record_summary(tab: BrowserTab) -> Text { tab.texts(css(".record"))[0] }
 
 fn enter_economics_record(tab: BrowserTab) {
   tab.click("You")
@@ -25,7 +25,8 @@ fn enter_economics_record(tab: BrowserTab) {
 test "she enters her own record and courses, and gets an answer" {
   tab = open_tab("/")
   enter_economics_record(tab)
-  expect summary(tab) == "Economics, Fall 2027 18.5 credits earned · may stay until 15 January 2031"
+  expect record_summary(tab)
+    == "Economics, Fall 2027 18.5 credits earned · may stay until 15 January 2031"
   expect tab.is_visible("Start with this term's courses")
   for name in ["micro", "statistics", "spanish", "academic", "maps"] { list_class(tab, name) }
 
@@ -34,8 +35,7 @@ test "she enters her own record and courses, and gets an answer" {
   tab.click("Drop Micro Theory")
 
   // That leaves her 31.5 credits, and the other 88.5 fit in five terms of 18.
-  expect tab.texts(css(".verdict .figure"))
-    == ["13 of 12 needed", "14 May 2030", "246 days to spare"]
+  expect figures(tab) == ["13 of 12 needed", "14 May 2030", "246 days to spare"]
 }
 
 test "a form that's half filled or mistaken isn't saved" {
@@ -62,7 +62,7 @@ test "canceling leaves the record as it was, and saving a longer stay changes th
   expect tab.value(stay_field) == "2029-05-31"
   tab.type(stay_field, "2030-05-14")
   tab.click("Save record")
-  expect tab.texts(css(".verdict .figure")) == ["12 of 12 needed", "14 May 2030", "0 days to spare"]
+  expect figures(tab) == ["12 of 12 needed", "14 May 2030", "0 days to spare"]
 }
 
 test "a record that contradicts her classes gets no answer, and says why" {
@@ -81,7 +81,7 @@ test "a record that contradicts her classes gets no answer, and says why" {
 test "a class that's marked as passed leaves this term, and is counted once" {
   tab = open_tab("/")
   toggle_in_record(tab, "CS 240 Algorithms")
-  expect summary(tab).contains(" 49.5 credits earned")
+  expect record_summary(tab).contains(" 49.5 credits earned")
   expect tab.count(css(".classes li")) == 4 and tab.is_visible("Which course might you drop?")
 }
 
@@ -89,10 +89,10 @@ test "erasing her record can be undone" {
   tab = open_tab("/")
   enter_economics_record(tab)
   tab.click("Erase")
-  expect summary(tab).starts_with("Computer Science")
+  expect record_summary(tab).starts_with("Computer Science")
   tab.click("Undo")
   tab.reload()
-  expect summary(tab).starts_with("Economics, Fall 2027")
+  expect record_summary(tab).starts_with("Economics, Fall 2027")
 }
 
 test "Undo doesn't replace a record that she has entered since" {
@@ -101,7 +101,7 @@ test "Undo doesn't replace a record that she has entered since" {
   tab.click("Erase")
   enter_own_record(tab, "2032-06-30")
   tab.click("Undo")
-  expect summary(tab).ends_with("may stay until 30 June 2032")
+  expect record_summary(tab).ends_with("may stay until 30 June 2032")
   expect tab.is_visible("That wasn't undone, as it would replace what you've entered since.")
 }
 
@@ -157,10 +157,10 @@ test "a form that's open keeps to its own student while another tab changes thin
   other.click("Noor")
   tab.type(credits_field, "20")
   tab.click("Save record")
-  expect summary(other).starts_with("Computer Science, Spring 2027 50.5 credits")
+  expect record_summary(other).starts_with("Computer Science, Spring 2027 50.5 credits")
   expect other.count(css(".classes li")) == 4
   other.click("Noor")
-  expect summary(other).contains(" 112 credits")
+  expect record_summary(other).contains(" 112 credits")
 }
 
 test "saving a form that was left open doesn't bring back a longer stay" {
@@ -170,13 +170,13 @@ test "saving a form that was left open doesn't bring back a longer stay" {
   end_stay(other, "2028-05-31")
   tab.type(credits_field, "20")
   tab.click("Save record")
-  expect summary(tab).ends_with("50.5 credits earned · may stay until 31 May 2028")
-  expect tab.texts(css(".verdict h2")) == ["Don't drop World Art until you have 1 approval."]
+  expect record_summary(tab).ends_with("50.5 credits earned · may stay until 31 May 2028")
+  expect headline(tab) == "Don't drop World Art until you have 1 approval."
 }
 
 type Field = major | term | stay | credits | first_term | new_pass | mistaken_pass | other_pass
 
-fn change(tab: BrowserTab, field: Field) {
+fn change_field(tab: BrowserTab, field: Field) {
   match field {
     :major => tab.type("Major", "Biochemistry")
     :term => tab.type("Year", "2028")
@@ -200,14 +200,14 @@ test "two forms that are open at once save what one after the other would" {
   in_turn = open_tab("/", browser: "alone")
   for field in [first, second] {
     in_turn.click("Edit record")
-    change(in_turn, field)
+    change_field(in_turn, field)
     in_turn.click("Save record")
   }
 
   (tab, other) = (open_tab("/"), open_tab("/"))
   for (form, field) in [(tab, first), (other, second)] {
     form.click("Edit record")
-    change(form, field)
+    change_field(form, field)
   }
 
   tab.click("Save record")
@@ -218,11 +218,11 @@ test "two forms that are open at once save what one after the other would" {
 test "a form that outlasts the erasing of her record saves all that it shows" {
   (tab, other) = (open_tab("/"), open_tab("/"))
   enter_economics_record(tab)
-  before = summary(tab)
+  before = record_summary(tab)
   tab.click("Edit record")
   other.click("Erase")
   tab.click("Save record")
-  expect summary(other) == before
+  expect record_summary(other) == before
 }
 
 test "a blank form keeps the passes that Undo brings back behind it" {
@@ -233,19 +233,19 @@ test "a blank form keeps the passes that Undo brings back behind it" {
   tab.click("Undo")
   tab.type(stay_field, "2032-06-30")
   tab.click("Save record")
-  expect summary(tab).ends_with(" 8 credits earned · may stay until 30 June 2032")
+  expect record_summary(tab).ends_with(" 8 credits earned · may stay until 30 June 2032")
 }
 
 test "saying that it's her first term opens the first-term exception" {
   tab = open_after(["Drop Statistics", "First-term difficulty"])
   toggle_in_record(tab, "This is my first term at the college")
-  expect tab.texts(css(".verdict h2")) == ["Don't drop Statistics until you have 1 approval."]
+  expect headline(tab) == "Don't drop Statistics until you have 1 approval."
 }
 
 test "the field for other courses keeps its name, whatever is chosen in it" {
   tab = open_tab("/")
   tab.click("Edit record")
-  change(tab, :other_pass)
+  change_field(tab, :other_pass)
   expect tab.name_of(css("dialog [role=combobox]")) == "Other catalog courses that you've passed"
 }
 
@@ -253,7 +253,7 @@ const discard_question = "Discard your changes?"
 
 test "Escape closes an untouched form, and asks first about one that she has changed" {
   tab = open_tab("/")
-  before = summary(tab)
+  before = record_summary(tab)
   tab.click("Edit record")
   tab.press("escape")
   expect tab.count(css("dialog")) == 0
@@ -267,7 +267,7 @@ test "Escape closes an untouched form, and asks first about one that she has cha
 
   tab.press("escape")
   tab.click("Discard")
-  expect tab.count(css("dialog")) == 0 and summary(tab) == before
+  expect tab.count(css("dialog")) == 0 and record_summary(tab) == before
   tab.click("Edit record")
   expect not tab.is_checked("MATH 220 Linear Algebra")
 }
@@ -276,7 +276,7 @@ test "Escape asks about a change to any field, in her record or in a blank one" 
   set_time_limit(120s)
   tab = open_tab("/")
   tab.click(each("Edit record", "You"))
-  change(tab, each(Field.all))
+  change_field(tab, each(Field.all))
   tab.focus("Save record")
   tab.press("escape")
   expect tab.is_visible(discard_question)
@@ -320,7 +320,7 @@ test "pressing Escape again and again never discards her changes" {
   tab.click("Keep editing")
   expect tab.bounding_box("Save record").width > 0.0
   tab.click("Save record")
-  expect summary(tab).contains(" 48.5 credits earned")
+  expect record_summary(tab).contains(" 48.5 credits earned")
 }
 
 test "Escape asks about a date that she has only begun to type" {
@@ -343,7 +343,7 @@ test "a stay that's typed past a real date to one that doesn't exist isn't saved
 test "a reload discards an unsaved form" {
   tab = open_tab("/")
   tab.click("Edit record")
-  change(tab, :credits)
+  change_field(tab, :credits)
   tab.reload()
   tab.click("Edit record")
   expect tab.value(credits_field) == "15.0"

@@ -1,9 +1,7 @@
-import test_tabs { BrowserTab, css, open_tab }
-import ../page_helpers { day_field, end_stay, list_class, open_after }
+import test_tabs { css, open_tab }
+import ../page_helpers { day_field, end_stay, figures, headline, list_class, open_after }
 
 with test_tabs
-
-fn headline(tab: BrowserTab) -> Text { tab.texts(css(".verdict h2"))[0] }
 
 test "each replacement says what it would do" {
   tab = open_tab("/")
@@ -97,7 +95,7 @@ test "it says so when nothing helps" {
 test "listing another class clears the replacements, which might no longer fit" {
   tab = open_after(["Add Directed Research", "Add Printmaking"])
   list_class(tab, "choir")
-  expect tab.texts(css(".verdict .figure"))[0] == "10 of 12 needed"
+  expect figures(tab)[0] == "10 of 12 needed"
 }
 
 test "a replacement lapses after the last day to join, and moving her day back restores it" {
@@ -109,13 +107,13 @@ test "a replacement lapses after the last day to join, and moving her day back r
     expect tab.is_checked("Add Public Speaking")
     if day == "2027-03-26" {
       expect headline(tab).starts_with("Yes") and tab.count(css(".lapsed")) == 0
-      expect tab.texts(css(".verdict .figure"))[0] == "12 of 12 needed"
+      expect figures(tab)[0] == "12 of 12 needed"
       expect tab.count(css(".options input:disabled")) == 1  // Directed Research is over the limit.
       continue
     }
 
     expect headline(tab) == "Don't drop Algorithms as things stand."
-    expect tab.texts(css(".verdict .figure"))[0] == "9 of 12 needed"
+    expect figures(tab)[0] == "9 of 12 needed"
     expect tab.has_text(css(".because"), "You'd be under full time")
     expect tab.texts(css(".verdict .lapsed"))
       == ["Public Speaking has lapsed. The last day to join a late start was 26 March 2027."]

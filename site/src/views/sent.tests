@@ -2,8 +2,9 @@
 import test_tabs { BrowserTab, css, open_tab, wait }
 import ../helpers { date }
 import ../page_helpers {
-  click_each, day_field, day_sent_field, double_click_in_place, leave_field, open_after, open_on,
-  start_clock_at, store_text, stored_text, tick_for, type_in_record, type_keys,
+  click_each, day_field, day_sent_field, double_click_in_place, headline, is_for, leave_field,
+  missed, open_after, open_on, request_days, start_clock_at, store_text, stored_text, tick_for,
+  tickable, type_in_record, type_keys, verdict, verdict_on,
 }
 import ../people { Person, first_question }
 import ../rules/question { Question }
@@ -15,19 +16,9 @@ const extension = tick_for("an extension")
 const late_drop = tick_for("a late drop")
 const consent = tick_for("consent to join Web Studio")
 
-fn verdict(tab: BrowserTab) -> Text { tab.texts(css(".stamp")).join("") }
-
-fn verdict_on(tab: BrowserTab, day: Str) -> Text {
-  tab.type(day_field, day)
-  verdict(tab)
-}
-
 fn has_left(tab: BrowserTab, days: Int, until: Str) -> Bool {
   tab.has_text(css(".time-left"), "Your last day to start is {until} 2027, with {days} days left.")
 }
-
-// The days that her requests show.
-fn days(tab: BrowserTab) -> List<Text> { tab.texts(css(".next-steps li:has(.pill) .when")) }
 
 fn sent(day: Str, expected: Str) -> Text {
   "Sent on {day} 2027, answer expected by {expected} 2027"
@@ -37,7 +28,7 @@ test "Amara's request in October keeps her in time until her form is due" {
   tab = open_after(["Amara", "First-term difficulty", reduced_load])
   tab.reload()
   expect verdict(tab) == "Ask first" and tab.is_checked(reduced_load)
-  expect days(tab) == [sent("4 October", "14 October")] and has_left(tab, 46, "19 November")
+  expect request_days(tab) == [sent("4 October", "14 October")] and has_left(tab, 46, "19 November")
   expect tab.texts(css(".next-steps .pill")) == ["Not approved yet"]
 
   for (day, is_chased) in [("2027-10-14", false), ("2027-10-15", true)] {
@@ -48,7 +39,7 @@ test "Amara's request in October keeps her in time until her form is due" {
   expect verdict_on(tab, "2027-11-10") == "Ask first" and has_left(tab, 9, "19 November")
   expect tab.texts(css(".next-steps .pill")) == ["Not approved yet"]
   expect verdict_on(tab, "2027-11-20") == "No"
-  expect tab.has_text(css(".missed"), "was 19 November 2027. That was the last day to drop.")
+  expect missed(tab).contains("was 19 November 2027. That was the last day to drop.")
 }
 
 test "a mark is kept while she tries other grounds or another course, until Reset" {
@@ -57,21 +48,21 @@ test "a mark is kept while she tries other grounds or another course, until Rese
   tab.type(day_field, "2027-11-10")
   tab.click("Illness or injury")
   expect verdict(tab) == "Ask first" and not tab.is_checked(reduced_load)
-  expect days(tab) == ["Ask by 3 December 2027", "Ask by 7 December 2027"]
+  expect request_days(tab) == ["Ask by 3 December 2027", "Ask by 7 December 2027"]
 
   click_each(tab, ["First-term difficulty", "Drop Academic Writing"])
-  expect verdict(tab) == "No" and tab.has_text(css(".verdict h2"), "too late")
+  expect verdict(tab) == "No" and headline(tab).contains("too late")
   expect tab.texts(css("#preview-math_121")) == ["Ask first"]
   tab.click("Drop Calculus I")
-  expect days(tab) == [sent("4 October", "14 October")]
+  expect request_days(tab) == [sent("4 October", "14 October")]
 
   click_each(tab, ["Reset", "First-term difficulty"])
-  expect days(tab) == ["Ask by 9 November 2027"] and not tab.is_checked(reduced_load)
+  expect request_days(tab) == ["Ask by 9 November 2027"] and not tab.is_checked(reduced_load)
 }
 
 test "an extension that Mei sent in time spares her a late drop" {
   tab = open_after(["Illness or injury", extension])
-  expect days(tab) == ["Ask by 6 April 2027", sent("1 March", "22 March")]
+  expect request_days(tab) == ["Ask by 6 April 2027", sent("1 March", "22 March")]
   expect has_left(tab, 36, "6 April")
 
   two_approvals = "Don't drop Algorithms until you have 2 approvals."
@@ -86,7 +77,7 @@ test "a late drop that Sofia has sent lasts until the last day of term" {
   tab = open_after(["Sofia", "Illness or injury"])
   tab.type(day_field, "2027-04-17")
   tab.click(late_drop)
-  expect days(tab) == [sent("17 April", "1 May")]
+  expect request_days(tab) == [sent("17 April", "1 May")]
   expect verdict_on(tab, "2027-05-14") == "Ask first" and has_left(tab, 0, "14 May")
   expect verdict_on(tab, "2027-05-15") == "No"
 }
@@ -95,9 +86,9 @@ test "a mark after her day is ignored, and unticking asks first" {
   tab = open_after(["Drop Research Writing", "Add Web Studio"])
   tab.type(day_field, "2027-03-23")
   tab.click(consent)
-  expect days(tab) == [sent("23 March", "26 March")]
+  expect request_days(tab) == [sent("23 March", "26 March")]
   tab.type(day_field, "2027-03-22")
-  expect days(tab) == ["Ask by 23 March 2027"] and not tab.is_checked(consent)
+  expect request_days(tab) == ["Ask by 23 March 2027"] and not tab.is_checked(consent)
   expect verdict_on(tab, "2027-03-24") == "Ask first" and has_left(tab, 2, "26 March")
   expect tab.is_visible("These figures hold only if you get consent to join Web Studio.")
 
@@ -107,7 +98,7 @@ test "a mark after her day is ignored, and unticking asks first" {
   expect tab.is_checked(consent) and stored_text(tab) == before
   tab.click(consent)
   tab.click("Mark as not sent")
-  expect verdict(tab) == "No" and tab.has_text(css(".verdict h2"), "too late")
+  expect verdict(tab) == "No" and headline(tab).contains("too late")
 }
 
 fn own_record_like_meis() -> BrowserTab {
@@ -118,15 +109,15 @@ test "her own mark is for today, whatever day she picked, and is hers alone" {
   tab = own_record_like_meis()
   tab.type(day_field, "2027-03-10")
   tab.click(reduced_load)
-  expect days(tab) == [sent("1 March", "11 March")]
+  expect request_days(tab) == [sent("1 March", "11 March")]
   tab.close()
 
   wait(24h * 40)
   later = open_tab("/")
-  expect later.is_visible("This answer is for 10 April 2027.") and has_left(later, 6, "16 April")
+  expect is_for(later, "10 April 2027") and has_left(later, 6, "16 April")
   expect later.is_visible("Don't drop Statistics until you have 1 approval.")
   click_each(later, ["Mei", "Drop Statistics", "Illness or injury"])
-  expect days(later) == ["Ask by 6 April 2027"]
+  expect request_days(later) == ["Ask by 6 April 2027"]
 }
 
 test "a change of term clears her marks, even if she changes it back" {
@@ -134,7 +125,7 @@ test "a change of term clears her marks, even if she changes it back" {
   tab.click(reduced_load)
   for year in ["2028", "2027"] { type_in_record(tab, "Year", year) }
 
-  expect days(tab) == ["Ask by 6 April 2027"]
+  expect request_days(tab) == ["Ask by 6 April 2027"]
 }
 
 test "a tick is for the request that she saw, even if another tab has chosen another course" {
@@ -166,7 +157,7 @@ test "a double click marks just the one request" {
   tab.focus(extension)
   double_click_in_place(tab, extension)
   tab.reload()
-  expect days(tab) == ["Ask by 6 April 2027", sent("1 March", "22 March")]
+  expect request_days(tab) == ["Ask by 6 April 2027", sent("1 March", "22 March")]
 }
 
 // The paragraph of her message that has her requests.
@@ -200,9 +191,8 @@ test "she's told why, if a replacement makes her form due before an answer is ex
   tab.type(day_field, "2027-03-20")
   click_each(tab, [extension, "Add Public Speaking"])
   expect verdict(tab) == "No"
-    and tab.texts(css(".missed")) == [
-      "Your last day to start was 5 March 2027. It takes 21 days to get an extension, and you'd need it by 26 March 2027, the last day to join a late start. You sent your request on 20 March 2027, so its answer isn't expected until 10 April 2027. See the International Office.",
-    ]
+    and missed(tab)
+      == "Your last day to start was 5 March 2027. It takes 21 days to get an extension, and you'd need it by 26 March 2027, the last day to join a late start. You sent your request on 20 March 2027, so its answer isn't expected until 10 April 2027. See the International Office."
 }
 
 test "a stay isn't taken as extended because she has sent for that" {
@@ -231,9 +221,9 @@ test "she can say that she sent her request earlier, though she first looks when
   set_time_limit(120s)
   start_clock_at("2027-11-10T12:00:00Z")
   tab = open_on(Question { ..first_question(:amara), exception: :first_term })
-  expect verdict(tab) == "No" and tab.has_text(css(".verdict h2"), "too late") and ticks(tab) == 1
+  expect verdict(tab) == "No" and headline(tab).contains("too late") and ticks(tab) == 1
   tab.click(reduced_load)
-  expect verdict(tab) == "No" and days(tab) == [sent("10 November", "20 November")]
+  expect verdict(tab) == "No" and request_days(tab) == [sent("10 November", "20 November")]
 
   change_day(tab, reduced_load_day, "11112027")
   expect tab.texts(css(".not-taken"))
@@ -241,14 +231,14 @@ test "she can say that she sent her request earlier, though she first looks when
   expect verdict(tab) == "No" and tab.value(reduced_load_day) == "2027-11-10"
 
   change_day(tab, reduced_load_day, "11092027")
-  expect verdict(tab) == "Ask first" and days(tab) == [sent("9 November", "19 November")]
+  expect verdict(tab) == "Ask first" and request_days(tab) == [sent("9 November", "19 November")]
   expect has_left(tab, 9, "19 November") and tab.count(css(".not-taken, .chase")) == 0
 
   change_day(tab, reduced_load_day, "10042027")
   for step in 0..3 {
     if step == 1 { tab.reload() }
     if step == 2 { change_day(tab, reduced_load_day, "09312027") }
-    expect verdict(tab) == "Ask first" and days(tab) == [sent("4 October", "14 October")]
+    expect verdict(tab) == "Ask first" and request_days(tab) == [sent("4 October", "14 October")]
     expect tab.has_text(css(".next-steps ol"), "chase it")
     expect tab.has_text(css("blockquote"), "On 4 October 2027, I sent my request")
     expect tab.is_visible(css(".not-taken")) == (step == 2)
@@ -258,20 +248,20 @@ test "she can say that she sent her request earlier, though she first looks when
 test "she can take back a mistaken tick once she's too late" {
   tab = open_after(["Amara", "First-term difficulty", reduced_load])
   expect verdict_on(tab, "2027-11-20") == "No"
-  expect tab.has_text(css(".missed"), "Your last day to start was 19 November 2027.")
+  expect missed(tab).contains("Your last day to start was 19 November 2027.")
   for part in ["blockquote", ".timeline"] { expect tab.has_text(css(part), " sent ") }
 
   click_each(tab, [reduced_load, "Mark as not sent"])
   expect verdict(tab) == "No" and not tab.is_checked(reduced_load)
-  expect tab.has_text(css(".missed"), "Your last day to start was 9 November 2027.")
+  expect missed(tab).contains("Your last day to start was 9 November 2027.")
   for part in ["blockquote", ".timeline"] { expect not tab.has_text(css(part), " sent ") }
 }
 
 test "an extension that she sent in March leaves her time for a late drop on 24 April" {
   start_clock_at("2027-04-24T12:00:00Z")
   tab = open_on(Question { ..first_question(:mei), exception: :medical })
-  expect verdict(tab) == "No" and tab.has_text(css(".verdict h2"), "too late")
-  expect tab.texts(css(".next-steps li:has([type=checkbox]) h3")) == [
+  expect verdict(tab) == "No" and headline(tab).contains("too late")
+  expect tickable(tab) == [
     "A late drop",
     "A reduced course load for illness or injury",
     "An extension of your stay to 14 May 2030",
@@ -282,7 +272,8 @@ test "an extension that she sent in March leaves her time for a late drop on 24 
   expect tab.is_visible("Don't drop Algorithms until you have 3 approvals.")
   expect [late_drop, reduced_load, extension].map(tick => tab.is_checked(tick))
     == [false, false, true]
-  expect days(tab) == ["Ask by 30 April 2027", "Ask by 4 May 2027", sent("1 March", "22 March")]
+  expect request_days(tab)
+    == ["Ask by 30 April 2027", "Ask by 4 May 2027", sent("1 March", "22 March")]
   expect verdict(tab) == "Ask first" and has_left(tab, 6, "30 April")
 }
 
@@ -298,7 +289,7 @@ test "her own mark can't be dated after today, nor an example's after her day" {
   expect tab.texts(css(".not-taken"))
     == ["Your date wasn't taken, as it's after {why}. It's still {last} 2027."]
   tab.reload()
-  expect days(tab)[0].starts_with("Sent on {last} 2027")
+  expect request_days(tab)[0].starts_with("Sent on {last} 2027")
 }
 
 test "dating a mark doesn't bring back one that another tab has removed" {
@@ -322,10 +313,10 @@ test "a tick on the calendar's last day has no expected day, and can be taken ba
   question.student.stay_ends = date("9999-12-31")
   tab = open_on(question, who: :mei)
   tab.click(late_drop)
-  expect days(tab) == ["Sent on 31 December 9999"]
-  expect tab.has_text(css(".missed"), "You sent your request on 31 December 9999. See the")
+  expect request_days(tab) == ["Sent on 31 December 9999"]
+  expect missed(tab).contains("You sent your request on 31 December 9999. See the")
   expect tab.texts(css(".timeline li")).last()
     == "31 December 9999 Your day Request sent for a late drop"
   click_each(tab, [late_drop, "Mark as not sent"])
-  expect days(tab).is_empty()
+  expect request_days(tab).is_empty()
 }

@@ -1,14 +1,11 @@
 import test_tabs { BrowserTab, css, open_tab, wait }
 import ../page_helpers {
-  click_each, day_field, leave_field, open_after, open_on, start_clock_at, stored_text, type_keys,
+  click_each, day_field, is_for, leave_field, open_after, open_on, start_clock_at, stored_text,
+  type_keys, verdict,
 }
 import ../people { first_question }
 
 with test_tabs
-
-fn is_for(tab: BrowserTab, day: Str) -> Bool {
-  tab.texts(css(".verdict .day")) == ["This answer is for {day}."]
-}
 
 test "the examples ignore the clock, and go back to their first days on Reset" {
   set_time_limit(120s)
@@ -134,7 +131,7 @@ test "a date that doesn't exist, or isn't finished, leaves Sofia's day and her n
   tab.type(day_field, "2027-04-20")
   type_keys(tab, day_field, each("04312027", "0301202"))
   leave_field(tab)
-  expect is_for(tab, "20 April 2027") and tab.texts(css(".stamp")) == ["No"]
+  expect is_for(tab, "20 April 2027") and verdict(tab) == "No"
   expect tab.value(day_field) == "2027-04-20"
   expect tab.texts(css(".not-taken"))
     == ["Your date wasn't taken, as it wasn't a complete, real date. It's still 20 April 2027."]
@@ -143,7 +140,7 @@ test "a date that doesn't exist, or isn't finished, leaves Sofia's day and her n
 
   type_keys(tab, day_field, "04032027")
   leave_field(tab)
-  expect is_for(tab, "3 April 2027") and tab.texts(css(".stamp")) == ["Yes"]
+  expect is_for(tab, "3 April 2027") and verdict(tab) == "Yes"
   expect tab.has_text(css(".time-left"), "with 13 days left") and tab.count(css(".not-taken")) == 0
 }
 

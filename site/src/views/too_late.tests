@@ -1,20 +1,12 @@
 // What each part of the page says once she has missed her last day to start.
-import test_tabs { BrowserTab, css, open_tab, wait }
+import test_tabs { css, open_tab, wait }
 import ../page_helpers {
-  day_field, end_stay, open_after, open_on, start_clock_at, tick_for, type_in_record,
+  end_stay, figures, headline, missed, open_after, open_on, start_clock_at, step_days, steps,
+  tick_for, type_in_record, verdict, verdict_on,
 }
 import ../people { first_question }
 
 with test_tabs
-
-fn verdict_on(tab: BrowserTab, day: Str) -> Text {
-  tab.type(day_field, day)
-  tab.texts(css(".stamp")).join("")
-}
-
-fn missed(tab: BrowserTab) -> Text { tab.texts(css(".verdict .missed")).join("") }
-
-fn steps(tab: BrowserTab) -> List<Text> { tab.texts(css(".next-steps li:not(.aside) h3")) }
 
 const to_the_office = "Take this to the International Office"
 
@@ -22,7 +14,7 @@ test "Sofia can drop Ethics on the last day to drop, and nothing after it" {
   tab = open_after(["Sofia"])
   expect verdict_on(tab, "2027-04-16") == "Yes" and missed(tab) == ""
   expect verdict_on(tab, "2027-04-17") == "No"
-  expect tab.texts(css(".verdict h2")) == ["It's too late to drop Ethics as things stand."]
+  expect headline(tab) == "It's too late to drop Ethics as things stand."
   expect missed(tab)
     == "Your last day to start was 16 April 2027. That was the last day to drop. See the International Office."
   expect tab.texts(css(".drop .pill")) == List.filled(5, Text("No"))
@@ -46,7 +38,7 @@ test "when it's too late to get consent, an open late start is still a way to a 
   expect tab.has_text(css("blockquote"), "consent to join CS 295 Web Studio, which I do not have.")
   expect tab.has_text(css(".verdict footer"), "no approval: add Public Speaking.")
   tab.click("Try it")
-  expect tab.texts(css(".stamp")) == ["Yes, if…"]
+  expect verdict(tab) == "Yes, if…"
 }
 
 test "Amara is too late once a reduced load can't be back by the last day to drop" {
@@ -66,7 +58,7 @@ test "Amara is too late once a reduced load can't be back by the last day to dro
 test "an extension has to be back within her stay, which she's told to raise" {
   tab = open_after(["Drop World Art"])
   end_stay(tab, "2027-03-22")
-  expect tab.texts(css(".stamp")) == ["Ask first"]
+  expect verdict(tab) == "Ask first"
   for day in ["2027-03-02", "2027-03-22"] {
     expect verdict_on(tab, day) == "No"
     expect missed(tab).starts_with(
@@ -106,21 +98,19 @@ test "her own yes becomes a no overnight, and Sofia's doesn't" {
   expect tab.texts(css(".stamp, .day")) == ["This answer is for 1 March 2027.", "Yes"]
 }
 
-fn days(tab: BrowserTab) -> List<Text> { tab.texts(css(".next-steps .when")) }
-
 test "with illness she may ask for a late drop, even if she's full time" {
   tab = open_after(["Sofia", "Illness or injury"])
   expect verdict_on(tab, "2027-04-16") == "Yes" and not tab.has_text(css("main"), "late drop")
   expect verdict_on(tab, "2027-04-17") == "Ask first"
-  expect tab.texts(css(".verdict h2")) == ["Don't drop Ethics until you have 1 approval."]
-  expect tab.texts(css(".verdict .figure"))[0] == "14 of 12 needed"
+  expect headline(tab) == "Don't drop Ethics until you have 1 approval."
+  expect figures(tab)[0] == "14 of 12 needed"
   expect tab.texts(css(".time-left")) == [
     "There's only time if the Dean allows a late drop. Your last day to start is 30 April 2027, with 13 days left.",
   ]
   expect tab.texts(css(".drop .pill")) == List.filled(5, Text("Ask first"))
   expect steps(tab) == ["Ask the Dean for a late drop", "Drop Ethics"]
   expect tab.texts(css(".next-steps .pill")) == ["Not approved yet"]
-  expect days(tab) == ["Ask by 30 April 2027", "Form due 14 May 2027"]
+  expect step_days(tab) == ["Ask by 30 April 2027", "Form due 14 May 2027"]
   message = tab.texts(css("blockquote"))[0]
   expect message.contains("With a late drop, the due day for my form would be 14 May 2027.")
   expect message.contains("I still need to ask the Dean for a late drop")
@@ -142,7 +132,7 @@ test "a late drop comes first, and her other ask-by days are counted afresh" {
     "Request an extension of your stay to 14 May 2030",
     "Drop Algorithms",
   ]
-  expect days(tab)
+  expect step_days(tab)
     == ["Ask by 30 April 2027", "Ask by 4 May 2027", "Ask by 23 April 2027", "Form due 14 May 2027"]
 
   expect verdict_on(tab, "2027-04-23") == "Ask first"
