@@ -3,8 +3,11 @@ import test_tabs { BrowserTab, css }
 import time
 import ./college/calendar { Term }
 import ./college/catalog { Course, Credits }
-import ./helpers { some_question, with_some_marks }
-import ./page_helpers { click_each, day_sent_field, figures, headline, is_for, leave_field, open_on, saved_question, step_days, steps, tick_for }
+import ./helpers { answer_to, some_question, with_some_marks }
+import ./page_helpers {
+  click_each, day_sent_field, figures, headline, is_for, leave_field, open_on, saved_question,
+  step_days, steps, tick_for,
+}
 import ./rules/answer { Answer, answer }
 import ./rules/approvals { Approval, Request }
 import ./rules/load { credits_text }
@@ -17,7 +20,7 @@ with test_tabs
 
 // Opens the page on a question, and returns the answer that it should show.
 fn open_question(question: Question) -> (BrowserTab, Answer) {
-  (open_on(question, who: :mei), answer(question) else panic("a generated question has an answer"))
+  (open_on(question, who: :mei), answer_to(question))
 }
 
 // Half of them have sent some requests.
@@ -101,7 +104,7 @@ test "whatever the verdict, she can say whether and when she sent each request t
 ) {
   set_time_limit(120s)
   question = some_question(seed)
-  found = answer(question) else panic("a generated question has an answer")
+  found = answer_to(question)
   if found.approvals.is_empty() { return }
 
   tab = open_on(question, who: :mei)
@@ -245,7 +248,7 @@ test "a graduation that a refusal would delay is never given without the consent
   set_time_limit(120s)
   question = resting_on_consent(seed) else return
   (tab, found) = open_question(question)
-  refused = answer(Question { ..question, added: [] }) else panic("it has an answer with fewer")
+  refused = answer_to(Question { ..question, added: [] })
 
   // A summer can make up the credits.
   if refused.plan.last_term() == found.plan.last_term() { return }

@@ -1,15 +1,15 @@
-// Builds students and questions for tests that generate their inputs.
+// Builds the dates, students and questions that tests start from.
 import random
 import time
 import ./college/calendar { Term }
 import ./college/catalog { Course, Credits, late_start, prerequisites }
 import ./college/examples { mei }
 import ./college/majors { Major, required_courses }
-import ./rules/answer { answer }
+import ./rules/answer { Answer, answer }
 import ./rules/approvals { Approval, Request }
 import ./rules/exceptions { Exception }
 import ./rules/load { total_credits }
-import ./rules/plan { replan }
+import ./rules/plan { Standing, replan }
 import ./rules/question { Question }
 import ./rules/student { Student }
 
@@ -17,6 +17,16 @@ pub fn date(text: Str) -> time.Date { time.Date.parse(text) else panic("not a da
 
 // This is in good time for each of the examples.
 pub const first_of_march = time.Date { year: 2027, month: 3, day: 1 }
+
+pub const spring_2027 = Term { year: 2027, season: :spring }
+
+// An economics student who has passed everything but these, by the end of spring 2027.
+pub fn lacking(courses: [Course], credits: Credits) -> Standing {
+  passed = required_courses(:economics).filter(course => not courses.has(course))
+  Standing { major: :economics, term: spring_2027, passed, credits }
+}
+
+pub fn answer_to(question: Question) -> Answer { answer(question) else panic("it has no answer") }
 
 pub type Pick = Int where 0 <= it < 1000
 

@@ -1,6 +1,8 @@
 import ../college/examples { amara, mei, noor, sofia }
 import ../college/majors { Major }
-import ../helpers { Pick, date, first_of_march, some_question, some_student, with_some_marks }
+import ../helpers {
+  Pick, answer_to, date, first_of_march, some_question, some_student, with_some_marks,
+}
 import ./approvals { Request }
 import ./plan { replan }
 import ./student { Student }
@@ -14,7 +16,7 @@ fn ask(
   day: time.Date = first_of_march,
 ) -> Answer {
   question = Question { student, dropped, added, exception, allows_summer, day }
-  answer(question) else panic("no answer")
+  answer_to(question)
 }
 
 test "dropping an online class that didn't count is safe" {
@@ -125,7 +127,7 @@ test "any class of any student gets an answer, and dropping it never hastens gra
 }
 
 test "dropping a course and adding none never looks quicker than keeping it" (seed: u32) {
-  found = answer(Question { ..some_question(seed), added: [] }) else panic("no answer")
+  found = answer_to(Question { ..some_question(seed), added: [] })
   expect found.plan.last_term().number() >= found.plan_if_kept().last_term().number()
 }
 
@@ -141,7 +143,7 @@ fn with_extension_sent(sent: Str, day: Str, added: List<Course> = []) -> Answer 
 
   request = Request { dropped: :cs_240, approval: :extension(date("2030-05-14")) }
   question.mark_sent(request, mei().term, date(sent))
-  answer(question) else panic("no answer")
+  answer_to(question)
 }
 
 test "a sent request is still needed, but no longer counts toward her last day to start" {
@@ -163,8 +165,8 @@ test "she's too late if a replacement makes her form due before an answer can be
 }
 
 test "marks change no figure, make no yes, and spare her no approval but a late drop" (seed: u32) {
-  plain = answer(some_question(seed)) else panic("no answer")
-  marked = answer(with_some_marks(some_question(seed), seed)) else panic("no answer")
+  plain = answer_to(some_question(seed))
+  marked = answer_to(with_some_marks(some_question(seed), seed))
   expect marked.classes == plain.classes and marked.plan == plain.plan
   expect (marked.verdict is :yes) == (plain.verdict is :yes)
   expect marked.approvals.filter(each => each != :late_drop)

@@ -1,10 +1,4 @@
-const spring = Term { year: 2027, season: :spring }
-
-// An economics student who has passed everything but these.
-fn lacking(courses: [Course], credits: Credits) -> Standing {
-  passed = required_courses(:economics).filter(course => not courses.has(course))
-  Standing { major: :economics, term: spring, passed, credits }
-}
+import ../helpers { lacking, spring_2027 }
 
 fn outline(plan: Plan) -> List<Text> {
   plan.terms.map(planned => {
@@ -14,7 +8,7 @@ fn outline(plan: Plan) -> List<Text> {
 
 test "a student who has everything graduates this term" {
   plan = replan(lacking([], 120), none)
-  expect plan.terms.is_empty() and plan.last_term() == spring
+  expect plan.terms.is_empty() and plan.last_term() == spring_2027
 }
 
 test "half a credit short is one more term, at full time" {
@@ -40,12 +34,12 @@ test "required courses are spread out when that doesn't delay her" {
 test "a summer is used only if she offers it, and can save a year" {
   start = lacking([:stat_200, :econ_310, :econ_490], 93)
   expect replan(start, none).last_term().label() == "Spring 2029"
-  expect outline(replan(start, spring.next()))
+  expect outline(replan(start, spring_2027.next()))
     == ["Summer 2027: stat_200 + 0.0", "Fall 2027: econ_310 + 8.0", "Spring 2028: econ_490 + 8.0"]
 }
 
 test "a new student can finish any degree in four years" (major: Major) {
-  start = Standing { major, term: spring, passed: [], credits: 0 }
+  start = Standing { major, term: spring_2027, passed: [], credits: 0 }
   expect replan(start, none).last_term().number() <= Term { year: 2031, season: :spring }.number()
 }
 
@@ -53,6 +47,6 @@ type Earned = Int where 0 <= it <= 130
 
 // The proofs are about calls that return, so this checks that the planner always does.
 test "there's a plan from any standing" (major: Major, passed: List<Course>, earned: Earned) {
-  start = Standing { major, term: spring, passed, credits: Credits.units(earned * 10) }
-  expect replan(start, spring.next()).terms.size <= replan(start, none).terms.size + 1
+  start = Standing { major, term: spring_2027, passed, credits: Credits.units(earned * 10) }
+  expect replan(start, spring_2027.next()).terms.size <= replan(start, none).terms.size + 1
 }

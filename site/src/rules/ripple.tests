@@ -1,13 +1,12 @@
 import ../college/majors { required_courses }
-import ../helpers { some_question }
-import ./answer { answer }
+import ../helpers { answer_to, some_question }
 
 test "every course that moves later is listed once, and the chain follows prerequisites" (
   seed: u32,
 ) {
   question = some_question(seed)
   student = question.student
-  found = answer(question) else panic("a generated question has an answer")
+  found = answer_to(question)
   kept = found.plan_if_kept()
   Ripple { chain, others } = ripple(found.dropped, kept, found.plan)
 

@@ -1,6 +1,6 @@
 import ../college/majors { Major, required_courses }
 
-const fall = Term { year: 2027, season: :fall }
+const fall_2027 = Term { year: 2027, season: :fall }
 
 fn slots_from(first: Term, limits: [Credits]) -> List<Slot> {
   var slots = List<Slot>(), term = first
@@ -15,19 +15,19 @@ fn slots_from(first: Term, limits: [Credits]) -> List<Slot> {
 test "a course waits for its season and for its prerequisite" {
   needed = [Course.cs_310, :cs_240]
   passed = [Course.cs_201, :math_210]
-  expect schedule(needed, passed, slots_from(fall, [18, 18])) is none
-  expect schedule(needed, passed, slots_from(fall, [18, 18, 18])) == [[], [:cs_240], [:cs_310]]
+  expect schedule(needed, passed, slots_from(fall_2027, [18, 18])) is none
+  expect schedule(needed, passed, slots_from(fall_2027, [18, 18, 18])) == [[], [:cs_240], [:cs_310]]
 }
 
 test "it goes back on a first choice that would leave a prerequisite too late" {
   needed = [Course.writ_101, :cs_101, :cs_102]
-  expect schedule(needed, [], slots_from(fall, [4, 7])) == [[:cs_101], [:writ_101, :cs_102]]
+  expect schedule(needed, [], slots_from(fall_2027, [4, 7])) == [[:cs_101], [:writ_101, :cs_102]]
 }
 
 test "a term can be filled exactly to its limit, but not half a credit over" {
   needed = [Course.chem_111, :writ_101]
-  expect schedule(needed, [], slots_from(fall, [7.5])) is not none
-  expect schedule(needed, [], slots_from(fall, [7])) is none
+  expect schedule(needed, [], slots_from(fall_2027, [7.5])) is not none
+  expect schedule(needed, [], slots_from(fall_2027, [7])) is none
 }
 
 // The plain model tries every slot for each course in turn, with no shortcuts. It relies on each
@@ -52,17 +52,17 @@ fn can_place(needed: [Course], placed: [(Course, Int)], slots: [Slot]) -> Bool {
 }
 
 type HalfCredits = Int where 6 <= it <= 20
-type Pick = Int where 0 <= it < 21
+type RequiredPick = Int where 0 <= it < 21
 
 test "it finds a schedule whenever trying everything does" (
   major: Major,
-  picks: [Pick; 7],
+  picks: [RequiredPick; 7],
   halves: [HalfCredits; 5],
 ) {
   required = required_courses(major)
   needed = Course.all.filter(course => picks.any(pick => required[pick % required.size] == course))
   passed = required.filter(course => not needed.has(course))
-  slots = slots_from(fall, halves.map(count => Credits.units(count * 5)))
+  slots = slots_from(fall_2027, halves.map(count => Credits.units(count * 5)))
   for size in 0..=slots.size {
     expect (schedule(needed.reversed(), passed, slots[..size]) is not none)
       == can_place(needed, passed.map(course => (course, -1)), slots[..size])

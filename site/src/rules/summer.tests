@@ -1,13 +1,8 @@
 import random
 import ../college/catalog { Course, Credits }
-import ../college/majors { Major, required_courses }
+import ../college/majors { Major }
+import ../helpers { lacking }
 import ./load { total_credits }
-
-// An economics student who has passed everything but these, by the end of spring 2027.
-fn lacking(courses: [Course], credits: Credits) -> Standing {
-  passed = required_courses(:economics).filter(course => not courses.has(course))
-  Standing { major: :economics, term: Term { year: 2027, season: :spring }, passed, credits }
-}
 
 fn summer_and_end(start: Standing, allows_summer: Bool) -> (Text?, Text) {
   plan = soonest_plan(start, allows_summer)

@@ -3,7 +3,9 @@ import random
 import test_tabs { BrowserTab, css, open_tab }
 import time
 import ../helpers { date }
-import ../page_helpers { click_each, day_field, day_sent_field, is_for, leave_field, open_on, tick_for, type_keys }
+import ../page_helpers {
+  click_each, day_field, day_sent_field, is_for, leave_field, open_on, tick_for, type_keys,
+}
 import ../people { first_question }
 import ../rules/question { Question }
 import ../words { date_text }

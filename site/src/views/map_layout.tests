@@ -1,5 +1,4 @@
-import ../helpers { some_question }
-import ../rules/answer { answer }
+import ../helpers { answer_to, some_question }
 
 test "no card hides another, and the line falls after the last term within her stay" (
   seed: u32,
@@ -7,7 +6,7 @@ test "no card hides another, and the line falls after the last term within her s
 ) {
   question = some_question(seed)
   student = question.student
-  found = answer(question) else panic("a generated question has an answer")
+  found = answer_to(question)
   map = layout(found, found.plan_if_kept(), is_dropped)
 
   var places = map.cards.map(card => (card.column, card.row))
