@@ -1,7 +1,8 @@
 import test_tabs { BrowserTab, css, open_tab }
 import ../helpers { date }
 import ../page_helpers {
-  credits_field, figures, headline, open_after, open_on, stay_field, toggle_in_record, verdict,
+  credits_field, end_stay, figures, headline, open_after, open_on, stay_field, toggle_in_record,
+  type_in_record, verdict,
 }
 import ../people { first_question }
 import ../rules/question { Question }
@@ -99,4 +100,18 @@ test "a yes gives the summer that would be sooner if she kept the course, if the
     expect verdict(tab) == "Yes" and figures(tab)[1] == "14 May 2029"
     expect tab.texts(css(".verdict .sooner")) == ["{with_a_summer}, within your stay."]
   }
+}
+
+test "the sooner summer is no longer mentioned once the plan for keeping the course has it" {
+  tab = open_after(["Sofia"])
+  type_in_record(tab, credits_field, "31")
+  end_stay(tab, "2028-12-31")
+  expect verdict(tab) == "Ask first"
+  expect tab.texts(css(".verdict .sooner")) == ["{with_a_summer}, within your stay."]
+  expect tab.texts(css(".summer .effect"))
+    == ["Take 4 cr of electives in the summer, and graduate in Fall 2028."]
+
+  tab.click("Try it")
+  expect verdict(tab) == "Yes, if…" and not tab.has_text(css(".verdict"), "Keeping Ethics")
+  expect tab.is_visible("The same if you keep it and study in Summer 2027")
 }

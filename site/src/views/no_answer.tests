@@ -1,6 +1,7 @@
 import test_tabs { css, open_tab }
 import ../page_helpers {
-  any_answer, day_field, end_stay, enter_own_record, open_after, unapproved, verdict,
+  any_answer, day_field, end_stay, enter_own_record, open_after, toggle_in_record, unapproved,
+  verdict, verdict_on,
 }
 
 with test_tabs
@@ -44,4 +45,15 @@ test "a stay that's over is named before she has listed any class" {
   tab = open_tab("/")
   enter_own_record(tab, "2020-01-01")
   expect tab.has_text(css(".no-answer li"), "Your permitted stay ends on 1 January 2020")
+}
+
+test "a stay that ends before her day is named before the problems with her classes" {
+  tab = open_tab("/")
+  toggle_in_record(tab, "MATH 210 Discrete Math")
+  end_stay(tab, "2027-03-22")
+  expect verdict_on(tab, "2027-03-23") == ""
+  expect tab.texts(css(".no-answer li")) == [
+    "Your permitted stay ends on 22 March 2027, before the day that you'd start, 23 March 2027. Check those dates. If they're right, see the International Office at once.",
+    "Algorithms needs Discrete Math, which isn't marked as passed.",
+  ]
 }

@@ -1,5 +1,5 @@
 import test_tabs { BrowserTab, css, open_tab, role, wait }
-import ../page_helpers { open_after }
+import ../page_helpers { open_after, step_days, unapproved, verdict }
 
 with test_tabs
 
@@ -46,4 +46,14 @@ test "resting on a block names its course, since a narrow one cuts the title sho
   tab.hover(css(".bar .marked"))
   wait(1s)
   expect tab.texts(role(:tooltip)) == ["CS 240 Algorithms"]
+}
+
+test "under half time, first-term difficulty gives her no reduced load to ask for" {
+  tab = open_after(["Amara", "Remove Psychology", "Remove Calculus I", "Drop General Chemistry I"])
+  tab.click("First-term difficulty")
+  expect verdict(tab) == "No"
+  expect explanation(tab)
+    .ends_with("You'd be 9 short, and a first-term exception still needs 6 credits that count.")
+  expect unapproved(tab) == ["Request an extension of your stay to 14 May 2032"]
+  expect step_days(tab) == ["Ask by 29 October 2027"]
 }

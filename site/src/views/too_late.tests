@@ -1,8 +1,9 @@
 // What each part of the page says once she has missed her last day to start.
 import test_tabs { css, open_tab, wait }
 import ../page_helpers {
-  end_stay, figures, headline, missed, open_after, open_on, start_clock_at, step_days, steps,
-  tick_for, type_in_record, verdict, verdict_on,
+  day_field, day_sent_field, end_stay, figures, headline, missed, open_after, open_on,
+  start_clock_at, step_days, steps, steps_and_asides, tick_for, tickable, type_in_record, type_keys,
+  verdict, verdict_on,
 }
 import ../people { first_question }
 
@@ -162,4 +163,46 @@ test "a too-late no shows her requests only to be ticked, and doesn't tell her t
   ]
   tab.set_printing(true)
   expect not tab.is_visible(css(".aside")) and steps(tab) == [to_the_office]
+}
+
+test "even with a late drop that she has sent, she's too late after the last day of term" {
+  tab = open_after(["Sofia", "Illness or injury"])
+  tab.type(day_field, "2027-04-17")
+  tab.click(tick_for("a late drop"))
+  expect verdict_on(tab, "2027-05-15") == "No"
+  expect missed(tab)
+    == "Even with a late drop, your last day to start was 14 May 2027. That was the last day of term. See the International Office."
+}
+
+test "all three steps come before the ticks, and only the steps are printed" {
+  tab = open_after(["Statistics is online", "Illness or injury"])
+  end_stay(tab, "2028-05-31")
+  expect verdict_on(tab, "2027-04-24") == "No" and headline(tab).contains("too late")
+
+  numbered: List<Text> = [
+    "See the International Office now",
+    to_the_office,
+    "Raise your stay with the International Office",
+  ]
+  requests: List<Text> = [
+    "A late drop",
+    "A reduced course load for illness or injury",
+    "An extension of your stay to 14 May 2030",
+  ]
+  expect steps(tab) == numbered and tickable(tab) == requests
+  expect steps_and_asides(tab) == numbered + requests
+  tab.set_printing(true)
+  expect steps_and_asides(tab) == numbered and not tab.is_visible(css(".aside"))
+}
+
+test "she keeps her place in a tick's date field when what she types changes the verdict" {
+  tab = open_after(["Amara", "First-term difficulty"])
+  tab.type(day_field, "2027-11-10")
+  tab.click(tick_for("a reduced load"))
+  field = day_sent_field("a reduced load")
+  type_keys(tab, field, "")
+  for (key, stamp) in [("down", "Ask first"), ("up", "No")] {
+    tab.press(key)
+    expect verdict(tab) == stamp and tab.is_focused(field)
+  }
 }

@@ -1,5 +1,5 @@
 import test_tabs { BrowserTab, css }
-import ../page_helpers { figures, open_after, steps_and_asides, verdict }
+import ../page_helpers { figures, open_after, step_days, steps_and_asides, unapproved, verdict }
 
 with test_tabs
 
@@ -47,4 +47,26 @@ test "exactly twelve credits with the course bring no such warning" {
   expect tab.texts(css(".verdict dd"))[..2] == ["11 of 12 needed", "12 if you keep it"]
   expect not tab.has_text(css("main"), "already")
   expect steps_and_asides(tab) == ["Find a way to stay full time"]
+}
+
+test "a replacement that only adds a request can be done without" {
+  tab = open_after(["Sofia", "Add Directed Research"])
+  expect verdict(tab) == "Ask first" and figures(tab)[0] == "18 of 12 needed"
+  expect unapproved(tab) == ["Ask for consent to join Directed Research"]
+  expect step_days(tab) == ["Ask by 23 March 2027", "Form due 26 March 2027"]
+  expect tab.texts(css(".verdict footer p")) == [
+    "There's a way that needs no approval: drop it without a replacement. The last day to start that way is 16 April 2027.",
+  ]
+}
+
+test "a final-term exception doesn't cover a drop that adds a term" {
+  tab = open_after(["Noor", "Drop Senior Seminar", "Final term"])
+  expect verdict(tab) == "No" and figures(tab)[1..] == ["14 May 2028", "349 days short"]
+  expect tab.has_text(
+    css(".because"),
+    "You'd be under full time, and the exception that you chose doesn't cover it.",
+  )
+  expect tab.has_text(css(".this-term"), "You'd be 4 short, and this wouldn't be your final term.")
+  expect tab.texts(css(".verdict footer"))
+    == ["No late-start course or summer session makes this drop safe without an approval."]
 }
