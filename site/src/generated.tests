@@ -1,6 +1,7 @@
 // Gives the page generated questions, and checks that what it says is what the rules answered.
 import test_tabs { BrowserTab, css }
 import time
+import ./approval_words { approval_name }
 import ./college/calendar { Term }
 import ./college/catalog { Course, Credits }
 import ./helpers { answer_to, some_question, with_some_marks }
@@ -14,7 +15,7 @@ import ./rules/load { credits_text }
 import ./rules/plan { replan, slot_for }
 import ./rules/question { Question }
 import ./rules/student { OtherCredits, Student }
-import ./words { approval_name, date_text }
+import ./words { date_text }
 
 with test_tabs
 

@@ -5,6 +5,7 @@ import storage
 import time
 import widgets/dialog
 import widgets/toasts
+import ./approval_words { approval_name }
 import ./college/catalog { Course }
 import ./people { Person }
 import ./rules/answer as answers
@@ -13,7 +14,6 @@ import ./rules/exceptions { Exception }
 import ./rules/question { Question }
 import ./rules/student { Amendment, Status }
 import ./saved { Saved }
-import ./words { approval_name }
 
 const store_key = "can-i-drop"
 

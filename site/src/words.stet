@@ -3,7 +3,6 @@ import time
 import ./college/calendar { Term }
 import ./college/catalog { Course }
 import ./rules/answer { Answer }
-import ./rules/approvals { Approval }
 
 const months = [
   "January", "February", "March", "April", "May", "June", "July", "August", "September", "October",
@@ -26,15 +25,6 @@ pub fn when_it_runs(course: Course) -> Text { "Runs in {course.runs.label.lower_
 
 pub fn joining_is_over(term: Term) -> Text {
   "The last day to join a late start was {date_text(term.last_day_to_join())}."
-}
-
-pub fn approval_name(approval: Approval) -> Text {
-  match approval {
-    :late_drop => "a late drop"
-    :consent(course) => "consent to join {course.title}"
-    :reduced_load(_) => "a reduced load"
-    :extension(_) => "an extension"
-  }
 }
 
 // What she has to do herself for the answer to hold.

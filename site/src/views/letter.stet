@@ -1,17 +1,11 @@
 // A draft of her message to the International Office.
+import ../approval_words { request_in_message }
 import ../college/policy { full_time }
 import ../rules/answer { Answer }
 import ../rules/approvals { Approval }
-import ../rules/exceptions { Exception }
 import ../rules/load { credits_text, load_of }
 import ../rules/question { Question }
 import ../words { date_text, titles }
-
-pub table grounds_text(grounds: Exception) -> Str {
-  :medical    => "for illness or injury"
-  :first_term => "for first-term difficulty"
-  :final_term => "for a final term"
-}
 
 pub fn letter(answer: Answer) -> Text {
   [
@@ -55,7 +49,9 @@ fn requests(answer: Answer) -> Text {
   match answer.verdict {
     :yes => "I believe that I need no approval for this. Could you confirm that?"
     :no if answer.is_too_late() => {
-      sent = answer.approvals.filter_map(approval => sent_request(approval, question))
+      sent = answer.approvals
+        .filter(approval => question.sent_on(approval) is not none)
+        .map(approval => request(approval, question))
       unsure = question.awaiting_consent().map(course => {
         "My figures assume consent to join {course.label()}, which I do not have."
       })
@@ -77,26 +73,7 @@ fn requests(answer: Answer) -> Text {
 }
 
 fn request(approval: Approval, question: Question) -> Text {
-  if sent_request(approval, question) is some(text) { return text }
-  match approval {
-    :late_drop => "I still need to ask the Dean for {subject(approval)}."
-    :consent(_) => "I still need {subject(approval)}."
-    :reduced_load(_) | :extension(_) => "I would like to request {subject(approval)}."
-  }
-}
-
-fn sent_request(approval: Approval, question: Question) -> Text? {
-  day = try question.sent_on(approval)
-  "On {date_text(day)}, I sent my request for {subject(approval)}. It is not approved yet."
-}
-
-fn subject(approval: Approval) -> Text {
-  match approval {
-    :late_drop => "a late drop, for illness or injury"
-    :consent(course) => "the instructor's consent to join {course.label()}"
-    :reduced_load(grounds) => "a reduced course load {grounds_text(grounds)}"
-    :extension(until) => "an extension of my stay to {date_text(until)}"
-  }
+  request_in_message(approval, question.sent_on(approval))
 }
 
 // A yes needs no reply, and waiting for one could make her late.

@@ -3,14 +3,14 @@ import browser
 import icons { Icon }
 import time
 import widgets/toasts
+import ../approval_words { approval_heading, approval_name, request_advice, request_title }
 import ../rules/answer { Answer, fits_stay }
 import ../rules/approvals { Approval, Request }
-import ../rules/exceptions { Exception }
 import ../rules/plan { Plan }
 import ../session
-import ../words { approval_name, date_text, titles }
+import ../words { date_text, titles }
 import ./date_field { DateField, Limit }
-import ./letter { grounds_text, letter }
+import ./letter { letter }
 
 pub view NextSteps(answer: Answer, best_kept: Plan) {
   title = answer.dropped.title
@@ -108,7 +108,7 @@ view RequestStep(answer: Answer, approval: Approval) {
 
   <li class.aside={not @is_step} class.screen-only={not @is_step}>
     <h3>
-      {if @is_step { request_title(approval) } else { request_name(approval) }}
+      {if @is_step { request_title(approval) } else { approval_heading(approval) }}
     </h3>
     if @is_step or @sent is not none {
       <span class="pill" data-verdict="only_if_approved">"Not approved yet"</span>
@@ -171,41 +171,6 @@ view Tick(answer: Answer, approval: Approval, sent: time.Date?) {
       </div>
     }
   </div>
-}
-
-fn request_name(approval: Approval) -> Text {
-  match approval {
-    :late_drop => "A late drop"
-    :consent(course) => "Consent to join {course.title}"
-    :reduced_load(grounds) => "A reduced course load {grounds_text(grounds)}"
-    :extension(until) => "An extension of your stay to {date_text(until)}"
-  }
-}
-
-fn request_title(approval: Approval) -> Text {
-  match approval {
-    :late_drop => "Ask the Dean for a late drop"
-    :consent(course) => "Ask for consent to join {course.title}"
-    :reduced_load(grounds) => "Request a reduced course load {grounds_text(grounds)}"
-    :extension(until) => "Request an extension of your stay to {date_text(until)}"
-  }
-}
-
-fn request_advice(approval: Approval, stay_ends: time.Date) -> Text {
-  match approval {
-    :late_drop => "The Dean decides. You can ask because of illness or injury. Without it, you can't drop in time."
-    :consent(_) =>
-      "Its instructor decides. Until then you have no place in it, and its credits aren't yours."
-    :reduced_load(grounds) =>
-      "The International Office decides. Bring {evidence(grounds)}. It covers this term only."
-    :extension(_) => "The International Office decides. Bring this plan and proof of funds for the extra time. Without it, you'd have to leave by {date_text(stay_ends)} with no degree."
-  }
-}
-
-table evidence(grounds: Exception) -> Str {
-  :medical    => "a doctor's letter that advises a lighter load"
-  :first_term => "a note from your adviser that describes the difficulty"
-  :final_term => "the Registrar's check that your other courses finish the degree"
 }
 
 action copy_letter(text: Text) {

@@ -1,7 +1,8 @@
 // Her day, the days of her requests and the deadlines, in order along a line.
 import time
+import ../approval_words { approval_name }
 import ../rules/answer { Answer }
-import ../words { approval_name, date_text }
+import ../words { date_text }
 
 type Kind = her_day | ask_by | sent | deadline | form
 data Mark { day: time.Date, kind: Kind, label: Text }

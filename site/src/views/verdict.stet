@@ -1,14 +1,13 @@
 // The answer in brief, with the three figures that it rests on.
 import time
+import ../approval_words { approval_name }
 import ../college/policy { full_time }
 import ../rules/answer { Answer, fits_stay }
 import ../rules/load { credits_text, load_of }
 import ../rules/plan { Plan }
 import ../rules/remedies { way_to_yes }
 import ../session
-import ../words {
-  and_list, approval_name, conditions, date_text, joining_is_over, short_answer, titles,
-}
+import ../words { and_list, conditions, date_text, joining_is_over, short_answer, titles }
 import ./start_day { go_to_day_field }
 
 pub view VerdictCard(answer: Answer, kept: Plan, best_kept: Plan) {
