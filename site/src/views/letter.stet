@@ -1,4 +1,7 @@
-// A draft of her message to the International Office.
+// A draft of her message to the International Office, for her to copy or print.
+import browser
+import icons { Icon }
+import widgets/toasts
 import ../approval_words { request_in_message }
 import ../college/policy { full_time }
 import ../rules/answer { Answer }
@@ -7,7 +10,35 @@ import ../rules/load { credits_text, load_of }
 import ../rules/question { Question }
 import ../words { date_text, titles }
 
-pub fn letter(answer: Answer) -> Text {
+pub view Letter(answer: Answer) {
+  text = letter(answer)
+
+  <div class="letter">
+    <header>
+      <h3>"A message that you could send"</h3>
+      <button class="small screen-only" on.click={copy_letter(text)}>
+        <Icon name={icons.clipboard}/>"Copy message"
+      </button>
+      <button class="small screen-only" on.click={Window.print()}>
+        <Icon name={icons.printer}/>
+        "Print this plan"
+      </button>
+    </header>
+    <blockquote>{text}</blockquote>
+  </div>
+}
+
+action copy_letter(text: Text) {
+  skip if running
+
+  if await Clipboard.write(text) {
+    toasts.show("Message copied", kind: :success)
+  } else {
+    toasts.show("This browser wouldn't copy it. Select the text instead.", kind: :error)
+  }
+}
+
+fn letter(answer: Answer) -> Text {
   [
     "Dear International Office,",
     situation(answer),

@@ -1,16 +1,12 @@
 // The approvals to request, and what to do once she has them.
-import browser
-import icons { Icon }
 import time
-import widgets/toasts
-import ../approval_words { approval_heading, approval_name, request_advice, request_title }
+import ../approval_words { approval_heading, request_advice, request_title }
 import ../rules/answer { Answer, fits_stay }
-import ../rules/approvals { Approval, Request }
+import ../rules/approvals { Approval }
 import ../rules/plan { Plan }
-import ../session
 import ../words { date_text, titles }
-import ./date_field { DateField, Limit }
-import ./letter { letter }
+import ./letter { Letter }
+import ./tick { Tick }
 
 pub view NextSteps(answer: Answer, best_kept: Plan) {
   title = answer.dropped.title
@@ -72,7 +68,7 @@ pub view NextSteps(answer: Answer, best_kept: Plan) {
         }
       }
     </ol>
-    <Letter text={letter(answer)}/>
+    <Letter answer={answer}/>
   </section>
 }
 
@@ -129,72 +125,6 @@ view RequestStep(answer: Answer, approval: Approval) {
     if @is_step {
       <p>{request_advice(approval, answer.question.student.stay_ends)}</p>
     }
-    <Tick answer={answer} approval={approval} sent={@sent}/>
+    <Tick answer={answer} approval={approval}/>
   </li>
-}
-
-view Tick(answer: Answer, approval: Approval, sent: time.Date?) {
-  live limit = Limit {
-    day: session.latest_mark_day,
-    name: if session.person == :you { "today" } else { "the day that this answer is for" },
-  }
-
-  fn tick(is_sent: Bool) {
-    if is_sent {
-      session.mark_sent(answer, approval)
-    } else {
-      session.ask_to_unmark(Request { dropped: answer.dropped, approval })
-    }
-  }
-
-  <div class="tick screen-only">
-    <label class="sent">
-      <input
-        type="checkbox"
-        aria-label="I've sent this request for {approval_name(approval)}"
-        checked={sent is not none}
-        on.change={tick(checked)}
-      />
-      "I've sent this"
-    </label>
-    if sent is some(day) {
-      <div class="day-sent">
-        <span aria-hidden="true">"Day sent"</span>
-        <DateField
-          key={(session.person, answer.dropped)}
-          aria-label="Day sent, for {approval_name(approval)}"
-          day={day}
-          saved={day}
-          limit={@limit}
-          on.save={session.date_mark(answer, approval, value else panic("a mark has a day"))}
-        />
-      </div>
-    }
-  </div>
-}
-
-action copy_letter(text: Text) {
-  skip if running
-
-  if await Clipboard.write(text) {
-    toasts.show("Message copied", kind: :success)
-  } else {
-    toasts.show("This browser wouldn't copy it. Select the text instead.", kind: :error)
-  }
-}
-
-view Letter(text: Str) {
-  <div class="letter">
-    <header>
-      <h3>"A message that you could send"</h3>
-      <button class="small screen-only" on.click={copy_letter(text)}>
-        <Icon name={icons.clipboard}/>"Copy message"
-      </button>
-      <button class="small screen-only" on.click={Window.print()}>
-        <Icon name={icons.printer}/>
-        "Print this plan"
-      </button>
-    </header>
-    <blockquote>{text}</blockquote>
-  </div>
 }
