@@ -2,6 +2,7 @@
 import time
 import ./rules/approvals { Approval }
 import ./rules/exceptions { Exception }
+import ./rules/question { Question }
 import ./words { date_text }
 
 // What it's called in passing, as on a tick or the timeline.
@@ -63,8 +64,8 @@ table evidence(grounds: Exception) -> Str {
   :final_term => "the Registrar's check that your other courses finish the degree"
 }
 
-// What her message says about it: that she sent for it on that day, or else that she needs it.
-pub fn request_in_message(approval: Approval, sent: time.Date?) -> Text {
+// What her message says about it: when she sent for it, or else that she needs it.
+pub fn request_in_message(approval: Approval, question: Question) -> Text {
   (ask, name) = match approval {
     :late_drop =>
       ("I still need to ask the Dean for", "{approval_name(approval)}, {grounds_text(:medical)}")
@@ -72,6 +73,6 @@ pub fn request_in_message(approval: Approval, sent: time.Date?) -> Text {
     :reduced_load(_) | :extension(_) => ("I would like to request", full_name(approval, "my"))
   }
 
-  day = sent else return "{ask} {name}."
+  day = question.sent_on(approval) else return "{ask} {name}."
   "On {date_text(day)}, I sent my request for {name}. It is not approved yet."
 }

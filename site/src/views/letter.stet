@@ -5,10 +5,9 @@ import widgets/toasts
 import ../approval_words { request_in_message }
 import ../college/policy { full_time }
 import ../rules/answer { Answer }
-import ../rules/approvals { Approval }
 import ../rules/load { credits_text, load_of }
-import ../rules/question { Question }
 import ../words { date_text, titles }
+import ./too_late
 
 pub view Letter(answer: Answer) {
   text = letter(answer)
@@ -79,32 +78,19 @@ fn requests(answer: Answer) -> Text {
   question = answer.question
   match answer.verdict {
     :yes => "I believe that I need no approval for this. Could you confirm that?"
-    :no if answer.is_too_late() => {
-      sent = answer.approvals
-        .filter(approval => question.sent_on(approval) is not none)
-        .map(approval => request(approval, question))
-      unsure = question.awaiting_consent().map(course => {
-        "My figures assume consent to join {course.label()}, which I do not have."
-      })
-
-      closing = "I understand that I am too late to drop it as things stand, since my last day to start was {date_text(answer.last_start)}. Could we talk about my options?"
-      (sent + unsure + [closing]).join(" ")
-    }
+    :no if answer.is_too_late() => too_late.message(answer)
     :no => {
       // The figures above count her replacements, so the office has to know which aren't sure.
       told = answer.approvals
         .filter(approval => approval is :consent(_) or question.sent_on(approval) is not none)
-        .map(approval => request(approval, question))
+        .map(approval => request_in_message(approval, question))
       closing =
         "I understand that I cannot drop it as things stand. Could we talk about my options?"
       (told + [Text(closing)]).join(" ")
     }
-    :only_if_approved => answer.approvals.map(approval => request(approval, question)).join(" ")
+    :only_if_approved =>
+      answer.requests().map(approval => request_in_message(approval, question)).join(" ")
   }
-}
-
-fn request(approval: Approval, question: Question) -> Text {
-  request_in_message(approval, question.sent_on(approval))
 }
 
 // A yes needs no reply, and waiting for one could make her late.

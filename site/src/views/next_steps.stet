@@ -1,12 +1,13 @@
 // The approvals to request, and what to do once she has them.
-import time
-import ../approval_words { approval_heading, request_advice, request_title }
-import ../rules/answer { Answer, fits_stay }
+import ../approval_words { request_advice, request_title }
+import ../rules/answer { Answer }
 import ../rules/approvals { Approval }
 import ../rules/plan { Plan }
 import ../words { date_text, titles }
 import ./letter { Letter }
+import ./step { NotApproved, Row, SentOn, Step }
 import ./tick { Tick }
+import ./too_late
 
 pub view NextSteps(answer: Answer, best_kept: Plan) {
   title = answer.dropped.title
@@ -23,14 +24,7 @@ pub view NextSteps(answer: Answer, best_kept: Plan) {
         </Step>
       }
       if answer.is_too_late() {
-        <Step title="Take this to the International Office">
-          "Tell them that you've missed your last day to start, and ask what you can still do."
-        </Step>
-        if not fits_stay(best_kept, answer.question.student.stay_ends) {
-          <Step title="Raise your stay with the International Office">
-            "It ends on {date_text(answer.question.student.stay_ends)}, and you'd graduate after that even if you keep {title}."
-          </Step>
-        }
+        <too_late.Steps answer={answer} best_kept={best_kept}/>
       } else if answer.verdict is :no {
         <Step title="Find a way to {if is_under { "reach" } else { "stay" }} full time">
           if answer.question.is_too_late_to_join() {
@@ -40,15 +34,18 @@ pub view NextSteps(answer: Answer, best_kept: Plan) {
           }
         </Step>
       }
-      if answer.is_too_late() and not answer.approvals.is_empty() {
-        <li class="aside screen-only">
-          <p>
-            "The drop would have needed what's below. If you've already sent a request, tick it and give its day, as that may change the answer."
-          </p>
-        </li>
-      }
+
+      // The row and its tick are the same whatever the verdict, so that she keeps her place when
+      // the day that she types makes her too late, or no longer so.
       for approval in answer.approvals key approval {
-        <RequestStep answer={answer} approval={approval}/>
+        <Row is_aside={answer.is_too_late()}>
+          if answer.is_too_late() {
+            <too_late.RequestAside answer={answer} approval={approval}/>
+          } else {
+            <RequestStep answer={answer} approval={approval}/>
+          }
+          <Tick answer={answer} approval={approval}/>
+        </Row>
       }
       if answer.verdict is not :no {
         if answer.plan.summer() is some(summer) {
@@ -81,50 +78,22 @@ fn introduction(answer: Answer) -> Text {
     }
     :no if is_under =>
       "Keep going to {answer.dropped.title}, but that alone doesn't make you full time."
-    :no if answer.is_too_late() => "Keep going to {answer.dropped.title}."
+    :no if answer.is_too_late() => too_late.advice(answer)
     :no => "Keep going to {answer.dropped.title}. The first step here has to be settled before any other."
   }
 
   if is_under { "{advice} The first step here can't wait." } else { advice }
 }
 
-view Step(title: Str, children: view(), due: time.Date? = none) {
-  <li>
-    <h3>{title}</h3>
-    if due is some(day) { <span class="when">"Form due {date_text(day)}"</span> }
-    <p>children()</p>
-  </li>
-}
-
-// Once she's too late this is no step, and is there only for her to say what she has sent. It's
-// the same view either way, so that she keeps her place when the day that she types changes that.
 view RequestStep(answer: Answer, approval: Approval) {
-  live sent = answer.question.sent_on(approval)
-  live is_step = answer.requests().has(approval)
-
-  <li class.aside={not @is_step} class.screen-only={not @is_step}>
-    <h3>
-      {if @is_step { request_title(approval) } else { approval_heading(approval) }}
-    </h3>
-    if @is_step or @sent is not none {
-      <span class="pill" data-verdict="only_if_approved">"Not approved yet"</span>
+  <h3>{request_title(approval)}</h3>
+  <NotApproved/>
+  if answer.ask_by(approval) is some(day) { <span class="when">"Ask by {date_text(day)}"</span> }
+  if answer.question.sent_on(approval) is some(day) {
+    <SentOn day={day} approval={approval}/>
+    if approval.expected_by(day) is some(back) and answer.day > back {
+      <p class="chase">"The answer was due before your day. If you haven't had it, chase it."</p>
     }
-    if @is_step and answer.ask_by(approval) is some(day) {
-      <span class="when">"Ask by {date_text(day)}"</span>
-    }
-    if @sent is some(day) {
-      expected = approval.expected_by(day)
-      <span class="when">
-        "Sent on {date_text(day)}"
-        if expected is some(back) { ", answer expected by {date_text(back)}" }
-      </span>
-      if @is_step and expected is some(back) and answer.day > back {
-        <p class="chase">"The answer was due before your day. If you haven't had it, chase it."</p>
-      }
-    }
-    if @is_step {
-      <p>{request_advice(approval, answer.question.student.stay_ends)}</p>
-    }
-    <Tick answer={answer} approval={approval}/>
-  </li>
+  }
+  <p>{request_advice(approval, answer.question.student.stay_ends)}</p>
 }

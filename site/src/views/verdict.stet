@@ -1,6 +1,5 @@
 // The answer in brief, with the three figures that it rests on.
 import time
-import ../approval_words { approval_name }
 import ../college/policy { full_time }
 import ../rules/answer { Answer, fits_stay }
 import ../rules/load { credits_text, load_of }
@@ -9,6 +8,7 @@ import ../rules/remedies { way_to_yes }
 import ../session
 import ../words { and_list, conditions, date_text, joining_is_over, short_answer, titles }
 import ./start_day { go_to_day_field }
+import ./too_late
 
 pub view VerdictCard(answer: Answer, kept: Plan, best_kept: Plan) {
   unsure = answer.question.awaiting_consent()
@@ -34,7 +34,7 @@ pub view VerdictCard(answer: Answer, kept: Plan, best_kept: Plan) {
           }
         </div>
         <h2>{headline(answer)}</h2>
-        if answer.is_too_late() { <p class="missed">{what_she_missed(answer)}</p> }
+        if answer.is_too_late() { <p class="missed">{too_late.what_she_missed(answer)}</p> }
         <p class="because">{because(answer)}</p>
         if answer.verdict is not :no {
           days_left = time.days_between(answer.day, answer.last_start)
@@ -89,7 +89,7 @@ view WayToYes(answer: Answer) {
       </p>
       <button class="primary screen-only" on.click={session.adopt(found.question)}>"Try it"</button>
     } else if answer.is_too_late() {
-      <p>"No late-start course or summer session gives a yes in time."</p>
+      <p>{too_late.no_way_to_yes}</p>
     } else {
       <p>"No late-start course or summer session makes this drop safe without an approval."</p>
     }
@@ -104,52 +104,13 @@ fn suggestion(found: Answer) -> Text {
 fn headline(answer: Answer) -> Text {
   title = answer.dropped.title
   match answer.verdict {
-    :no if answer.is_too_late() => "It's too late to drop {title} as things stand."
+    :no if answer.is_too_late() => too_late.heading(answer)
     :no => "Don't drop {title} as things stand."
     :only_if_approved => {
       "Don't drop {title} until you have {answer.approvals.size.with_noun("approval", "approvals")}."
     }
     :yes if conditions(answer).is_empty() => "Yes, you can drop {title}."
     :yes => "Yes, you can drop {title} if you {and_list(conditions(answer))}."
-  }
-}
-
-fn what_she_missed(answer: Answer) -> Text {
-  why = match answer.approvals.first_where(each => answer.ask_by(each) == answer.last_start) {
-    none => "That was {due_day_name(answer)}."
-    some(approval) => {
-      needed_by = approval.needed_by(answer.due, answer.question.student.stay_ends)
-      limit = if needed_by == answer.due {
-        due_day_name(answer)
-      } else {
-        "the last day of your stay"
-      }
-
-      var text = "It takes {approval.wait()} days to get {approval_name(approval)}, and you'd need it by {date_text(needed_by)}, {limit}."
-      if answer.question.sent_on(approval) is some(sent) {
-        text.add(" You sent your request on {date_text(sent)}")
-        if approval.expected_by(sent) is some(expected) {
-          text.add(", so its answer isn't expected until {date_text(expected)}")
-        }
-
-        text.add(".")
-      }
-
-      text
-    }
-  }
-
-  whose = if answer.needs_late_drop() { "Even with a late drop, your" } else { "Your" }
-  "{whose} last day to start was {date_text(answer.last_start)}. {why} See the International Office."
-}
-
-fn due_day_name(answer: Answer) -> Str {
-  if answer.needs_late_drop() {
-    "the last day of term"
-  } else if answer.question.replacements().is_empty() {
-    "the last day to drop"
-  } else {
-    "the last day to join a late start"
   }
 }
 
