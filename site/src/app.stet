@@ -4,6 +4,7 @@ import widgets/dialog
 import widgets/toasts
 import widgets/tooltips
 import ./rules/answer { Answer }
+import ./rules/keeping { if_kept }
 import ./rules/question { Question }
 import ./saved { Saved }
 import ./session
@@ -88,13 +89,12 @@ view TopBar() {
 }
 
 view Findings(answer: Answer) {
-  live kept = answer.plan_if_kept()
-  live best_kept = answer.best_if_kept()
+  live keeping = if_kept(answer)
 
-  <VerdictCard answer={answer} kept={@kept} best_kept={@best_kept}/>
+  <VerdictCard answer={answer} keeping={@keeping}/>
   <Timeline answer={answer}/>
   <ThisTerm answer={answer}/>
-  <LaterTerms answer={answer} kept={@kept} best_kept={@best_kept}/>
-  <Replacements answer={answer} kept={@kept}/>
-  <NextSteps answer={answer} best_kept={@best_kept}/>
+  <LaterTerms answer={answer} keeping={@keeping}/>
+  <Replacements answer={answer} keeping={@keeping}/>
+  <NextSteps answer={answer} keeping={@keeping}/>
 }

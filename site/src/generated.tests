@@ -11,6 +11,7 @@ import ./page_helpers {
 }
 import ./rules/answer { Answer, answer }
 import ./rules/approvals { Approval, Request }
+import ./rules/keeping { if_kept }
 import ./rules/load { credits_text }
 import ./rules/plan { replan, slot_for }
 import ./rules/question { Question }
@@ -168,7 +169,7 @@ test "what she's told about keeping the course agrees with trying each summer" (
   (tab, found) = open_question(some_question(seed))
   student = found.question.student
   start = student.standing_after(student.taking())
-  shown = found.plan_if_kept().last_term().last_day()
+  shown = if_kept(found).plan.last_term().last_day()
 
   var soonest = shown, told = List<Text>()
   for year in 2027..=shown.year {

@@ -203,28 +203,6 @@ pub fn Answer.ask_by(self, approval: Approval) -> time.Date? {
   deadlines.ask_by(@question, approval, @due)
 }
 
-// The plan that she'd have if she dropped nothing, to compare with the answer's.
-pub fn Answer.plan_if_kept(self) -> Plan {
-  claim result.start == @question.student.standing_after(@question.student.taking())
-
-  // The comparison is fair: this plan may use a summer just when the answer's does.
-  claim cannot_finish_before(result.last_term().number(), result.start, none)
-  claim if @plan.summer() is none { result.summer() is none } else { beats_every_summer(result) }
-
-  student = @question.student
-  soonest_plan(student.standing_after(student.taking()), @plan.summer() is not none)
-}
-
-// The best that she could do if she dropped nothing, whether or not she ticked a summer.
-pub fn Answer.best_if_kept(self) -> Plan {
-  claim result.start == @question.student.standing_after(@question.student.taking())
-  claim cannot_finish_before(result.last_term().number(), result.start, none)
-  claim beats_every_summer(result)
-
-  student = @question.student
-  soonest_plan(student.standing_after(student.taking()), true)
-}
-
 // Her credits that count if she drops nothing, when even those are under full time.
 pub fn Answer.already_under(self) -> Credits? {
   spec counted = credits_that_count(@question.student.classes())

@@ -4,6 +4,7 @@ import ../helpers {
   Pick, answer_to, date, first_of_march, some_question, some_student, with_some_marks,
 }
 import ./approvals { Request }
+import ./keeping { if_kept }
 import ./plan { replan }
 import ./student { Student }
 
@@ -128,7 +129,7 @@ test "any class of any student gets an answer, and dropping it never hastens gra
 
 test "dropping a course and adding none never looks quicker than keeping it" (seed: u32) {
   found = answer_to(Question { ..some_question(seed), added: [] })
-  expect found.plan.last_term().number() >= found.plan_if_kept().last_term().number()
+  expect found.plan.last_term().number() >= if_kept(found).plan.last_term().number()
 }
 
 // Mei is ill, and sent the request for her extension on this day.

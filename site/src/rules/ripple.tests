@@ -1,5 +1,6 @@
 import ../college/majors { required_courses }
 import ../helpers { answer_to, some_question }
+import ./keeping { if_kept }
 
 test "every course that moves later is listed once, and the chain follows prerequisites" (
   seed: u32,
@@ -7,7 +8,7 @@ test "every course that moves later is listed once, and the chain follows prereq
   question = some_question(seed)
   student = question.student
   found = answer_to(question)
-  kept = found.plan_if_kept()
+  kept = if_kept(found).plan
   Ripple { chain, others } = ripple(found.dropped, kept, found.plan)
 
   var moved = List<Delay>()

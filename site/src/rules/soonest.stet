@@ -4,9 +4,10 @@
 // every schedule. This rules that out, by showing that every Plan gives a Rival that does work.
 import ../college/catalog { Course, prerequisites }
 import ./answer { Answer, fits_stay }
+import ./keeping { best_if_kept }
 import ./plan { Plan, are_too_few, loads_of, slots_of, still_needed }
 import ./rivals { Rival }
-import ./routes { cannot_finish_before, end_of, is_route, number_after, term_before }
+import ./routes { cannot_finish_before, end_of, is_route }
 import ./schedule { Slot, is_allowed }
 
 // `other` is any plan that keeps the college's rules, whether or not the planner would find it.
@@ -27,10 +28,21 @@ pub proof fn no_fitting_plan_is_missed(found: Answer, other: Plan) {
 
   require other.start == student.standing_after(student.taking())
 
-  claim if found.best_if_kept() returns best {
+  claim if best_if_kept(found) returns best {
     best.last_term().number() <= other.last_term().number()
       and (fits_stay(best, student.stay_ends) or not fits_stay(other, student.stay_ends))
   }
+
+  is_a_route(other)
+  has_enough_terms(other)
+  prove end_of(slots_of(other.terms), other.start.term) == other.last_term().number()
+}
+
+// If no plan without a summer ends before `plan`, then one that does end before it has a summer.
+pub proof fn only_a_summer_is_sooner(plan: Plan, other: Plan) {
+  require other.start == plan.start
+  require cannot_finish_before(plan.last_term().number(), plan.start, none)
+  claim other.summer() is not none or plan.last_term().number() <= other.last_term().number()
 
   is_a_route(other)
   has_enough_terms(other)

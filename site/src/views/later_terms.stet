@@ -1,20 +1,20 @@
 // Tells the story of the dropped course, from this term to graduation.
 import ../college/catalog { Course }
 import ../college/policy { degree_credits, term_limit }
-import ../rules/answer { Answer, fits_stay }
+import ../rules/answer { Answer }
+import ../rules/keeping { Keeping }
 import ../rules/load { credits_text }
-import ../rules/plan { Plan }
 import ../rules/ripple { Delay, Ripple, ripple }
 import ../words { and_list, titles, when_it_runs }
 import ./replanned { PrintedPlan, Replanned }
 
-pub view LaterTerms(answer: Answer, kept: Plan, best_kept: Plan) {
-  live spread = ripple(answer.dropped, kept, answer.plan)
+pub view LaterTerms(answer: Answer, keeping: Keeping) {
+  live spread = ripple(answer.dropped, keeping.plan, answer.plan)
 
   <section class="panel later-terms">
     <h2>"Later terms"</h2>
-    <p>{summary(answer, kept, best_kept, @spread)}</p>
-    <Replanned answer={answer} kept={kept} key={answer.dropped}/>
+    <p>{summary(answer, keeping, @spread)}</p>
+    <Replanned answer={answer} kept={keeping.plan} key={answer.dropped}/>
     <PrintedPlan answer={answer}/>
     if not @spread.chain.is_empty() {
       <h3>"What moves, and why"</h3>
@@ -31,8 +31,8 @@ pub view LaterTerms(answer: Answer, kept: Plan, best_kept: Plan) {
   </section>
 }
 
-fn summary(answer: Answer, kept: Plan, best_kept: Plan, spread: Ripple) -> Text {
-  (title, was, now) = (answer.dropped.title, kept.last_term(), answer.plan.last_term())
+fn summary(answer: Answer, keeping: Keeping, spread: Ripple) -> Text {
+  (title, was, now) = (answer.dropped.title, keeping.plan.last_term(), answer.plan.last_term())
   var sentences = List<Text>()
   sentences.push(match spread.chain.size {
     0 => "Your degree doesn't require {title}, so no later course waits for it."
@@ -40,9 +40,9 @@ fn summary(answer: Answer, kept: Plan, best_kept: Plan, spread: Ripple) -> Text 
     else => "You'd have to take {title} again, and other courses wait for it."
   })
 
-  if now == was {
+  if keeping.graduation_if_dropped is :same {
     sentences.push("You'd still graduate in {now.label()}.")
-  } else if spread.chain.is_empty() and now.number() > was.number() {
+  } else if spread.chain.is_empty() and keeping.graduation_if_dropped is :later {
     sentences.push(
       "But you need {credits_text(degree_credits)} credits, at no more than {credits_text(term_limit)} a term, so graduation moves from {was.label()} to {now.label()}."
     )
@@ -55,7 +55,7 @@ fn summary(answer: Answer, kept: Plan, best_kept: Plan, spread: Ripple) -> Text 
     sentences.push("That assumes you get consent to join {titles(unsure)}.")
   }
 
-  if not fits_stay(best_kept, answer.question.student.stay_ends) {
+  if keeping.is_stay_too_short {
     sentences.push("Even if you keep the course, the usual plan ends after your stay does.")
   }
 

@@ -1,4 +1,5 @@
 import ../helpers { answer_to, some_question }
+import ../rules/keeping { if_kept }
 
 test "no card hides another, and the line falls after the last term within her stay" (
   seed: u32,
@@ -7,7 +8,7 @@ test "no card hides another, and the line falls after the last term within her s
   question = some_question(seed)
   student = question.student
   found = answer_to(question)
-  map = layout(found, found.plan_if_kept(), is_dropped)
+  map = layout(found, if_kept(found).plan, is_dropped)
 
   var places = map.cards.map(card => (card.column, card.row))
   if is_dropped { places.push((0, 0)) }  // This is the gap that the dropped course leaves.

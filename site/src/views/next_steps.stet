@@ -2,14 +2,14 @@
 import ../approval_words { request_advice, request_title }
 import ../rules/answer { Answer }
 import ../rules/approvals { Approval }
-import ../rules/plan { Plan }
+import ../rules/keeping { Keeping }
 import ../words { date_text, titles }
 import ./letter { Letter }
 import ./step { NotApproved, Row, SentOn, Step }
 import ./tick { Tick }
 import ./too_late
 
-pub view NextSteps(answer: Answer, best_kept: Plan) {
+pub view NextSteps(answer: Answer, keeping: Keeping) {
   title = answer.dropped.title
   replacements = answer.question.replacements()
   is_under = answer.already_under() is not none
@@ -24,7 +24,7 @@ pub view NextSteps(answer: Answer, best_kept: Plan) {
         </Step>
       }
       if answer.is_too_late() {
-        <too_late.Steps answer={answer} best_kept={best_kept}/>
+        <too_late.Steps answer={answer} keeping={keeping}/>
       } else if answer.verdict is :no {
         <Step title="Find a way to {if is_under { "reach" } else { "stay" }} full time">
           if answer.question.is_too_late_to_join() {

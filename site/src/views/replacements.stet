@@ -2,15 +2,16 @@
 import ../college/catalog { Course, late_start }
 import ../college/policy { full_time, term_limit }
 import ../rules/answer { Answer, fits_stay }
+import ../rules/keeping { Keeping }
 import ../rules/load { credits_text, load_of }
-import ../rules/plan { Plan, PlannedTerm }
+import ../rules/plan { PlannedTerm }
 import ../rules/question { Question }
 import ../rules/summer { soonest_plan }
 import ../session
 import ../words { and_list, joining_is_over }
 
-pub view Replacements(answer: Answer, kept: Plan) {
-  live is_late = answer.plan.last_term().number() > kept.last_term().number()
+pub view Replacements(answer: Answer, keeping: Keeping) {
+  live is_late = keeping.graduation_if_dropped is :later
     or not fits_stay(answer.plan, answer.question.student.stay_ends)
 
   <section class="panel replacements screen-only" id="replacements">

@@ -1,9 +1,9 @@
 // All that a no says just because she has missed her last day to start, in the order of the page.
 // The timeline and this term's panel have no such words, and only stop telling her to ask.
 import ../approval_words { approval_heading, approval_name, request_in_message }
-import ../rules/answer { Answer, fits_stay }
+import ../rules/answer { Answer }
 import ../rules/approvals { Approval }
-import ../rules/plan { Plan }
+import ../rules/keeping { Keeping }
 import ../words { date_text }
 import ./step { NotApproved, Row, SentOn, Step }
 
@@ -58,11 +58,11 @@ pub const no_way_to_yes = "No late-start course or summer session gives a yes in
 
 pub fn advice(answer: Answer) -> Text { "Keep going to {answer.dropped.title}." }
 
-pub view Steps(answer: Answer, best_kept: Plan) {
+pub view Steps(answer: Answer, keeping: Keeping) {
   <Step title="Take this to the International Office">
     "Tell them that you've missed your last day to start, and ask what you can still do."
   </Step>
-  if not fits_stay(best_kept, answer.question.student.stay_ends) {
+  if keeping.is_stay_too_short {
     <Step title="Raise your stay with the International Office">
       "It ends on {date_text(answer.question.student.stay_ends)}, and you'd graduate after that even if you keep {answer.dropped.title}."
     </Step>

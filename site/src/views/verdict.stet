@@ -2,15 +2,15 @@
 import time
 import ../college/policy { full_time }
 import ../rules/answer { Answer, fits_stay }
+import ../rules/keeping { Keeping, SoonerSummer }
 import ../rules/load { credits_text, load_of }
-import ../rules/plan { Plan }
 import ../rules/remedies { way_to_yes }
 import ../session
 import ../words { and_list, conditions, date_text, joining_is_over, short_answer, titles }
 import ./start_day { go_to_day_field }
 import ./too_late
 
-pub view VerdictCard(answer: Answer, kept: Plan, best_kept: Plan) {
+pub view VerdictCard(answer: Answer, keeping: Keeping) {
   unsure = answer.question.awaiting_consent()
   admitted = answer.question.student.admitted_to()
   lapsed = answer.question.lapsed()
@@ -58,9 +58,9 @@ pub view VerdictCard(answer: Answer, kept: Plan, best_kept: Plan) {
         </p>
       }
     </div>
-    <Figures answer={answer} kept={kept}/>
-    if best_kept.last_term().number() < kept.last_term().number() {
-      <p class="sooner">{keeping_with_summer(answer, best_kept)}</p>
+    <Figures answer={answer} keeping={keeping}/>
+    if keeping.sooner_summer is some(summer) {
+      <p class="sooner">{keeping_with_summer(answer, summer)}</p>
     }
     if not admitted.is_empty() {
       <p class="premise">"This answer takes you as enrolled in {titles(admitted)}, as you said."</p>
@@ -134,16 +134,15 @@ fn because(answer: Answer) -> Text {
   }
 }
 
-fn keeping_with_summer(answer: Answer, plan: Plan) -> Text {
-  summer = plan.summer() else panic("only a summer can better the plan that's shown")
-  fit = if fits_stay(plan, answer.question.student.stay_ends) { ", within your stay" } else { "" }
-  "Keeping {answer.dropped.title} with {summer.term.label()} graduates you on {date_text(plan.last_term().last_day())}{fit}."
+fn keeping_with_summer(answer: Answer, summer: SoonerSummer) -> Text {
+  fit = if summer.is_within_stay { ", within your stay" } else { "" }
+  "Keeping {answer.dropped.title} with {summer.term.label()} graduates you on {date_text(summer.graduation)}{fit}."
 }
 
-view Figures(answer: Answer, kept: Plan) {
+view Figures(answer: Answer, keeping: Keeping) {
   student = answer.question.student
   graduation = answer.plan.last_term().last_day()
-  kept_graduation = kept.last_term().last_day()
+  kept_graduation = keeping.plan.last_term().last_day()
   spare_days = time.days_between(graduation, student.stay_ends)
 
   <dl>
@@ -158,13 +157,17 @@ view Figures(answer: Answer, kept: Plan) {
       </dd>
       <dd>"{credits_text(load_of(student.classes()).counted)} if you keep it"</dd>
     </div>
-    <div class.unsure={graduation > kept_graduation}>
+    <div class.unsure={keeping.graduation_if_dropped is :later}>
       <dt>"Graduation"</dt>
       <dd class="figure">{date_text(graduation)}</dd>
       <dd>
-        if graduation == kept_graduation { "The same" } else { {date_text(kept_graduation)} }
+        if keeping.graduation_if_dropped is :same {
+          "The same"
+        } else {
+          {date_text(kept_graduation)}
+        }
         " if you keep it"
-        if kept.summer() is some(summer) { " and study in {summer.term.label()}" }
+        if keeping.plan.summer() is some(summer) { " and study in {summer.term.label()}" }
       </dd>
     </div>
     <div class.fails={spare_days < 0}>
