@@ -3,7 +3,7 @@ import time
 import ./rules/approvals { Approval }
 import ./rules/exceptions { Exception }
 import ./rules/question { Question }
-import ./words { date_text }
+import ./words { capitalized, date_text }
 
 // What it's called in passing, as on a tick or the timeline.
 pub fn approval_name(approval: Approval) -> Text {
@@ -31,10 +31,7 @@ table grounds_text(grounds: Exception) -> Str {
 }
 
 // A heading that names it, and doesn't tell her to ask for it.
-pub fn approval_heading(approval: Approval) -> Text {
-  name = full_name(approval, "your")
-  "{name[..1].upper_ascii()}{name[1..]}"
-}
+pub fn approval_heading(approval: Approval) -> Text { capitalized(full_name(approval, "your")) }
 
 // The title of the step in which she asks for it.
 pub fn request_title(approval: Approval) -> Text {

@@ -4,7 +4,10 @@ import ../college/calendar { Term }
 import ../college/catalog { Course, Credits, late_start }
 import ../college/policy { full_time, term_limit }
 import ./approvals { Approval }
-import ./deadlines { is_in_time, last_day_to_start, was_sent_in_time }
+import ./deadlines {
+  Deadline, ask_by_day, calls_for_late_drop, deadline_for_approval, deadline_for_form,
+  is_back_in_time, is_in_time, last_day_to_start, usual_due, was_sent_in_time, with_any_late_drop,
+}
 import ./exceptions { Enrollment, Exception, enrollment }
 import ./load { Class, credits_that_count, load_of }
 import ./plan { Plan }
@@ -24,7 +27,8 @@ pub type Answer {
   pub readonly enrollment: Enrollment,
   // What the drop would need, whether or not there's still time to ask.
   pub readonly approvals: List<Approval>,
-  // The day that her form is due, and the last day on which she can start.
+  // Her form's deadline, the day of that, and the last day on which she can start.
+  pub readonly form_deadline: Deadline,
   pub readonly due: time.Date,
   pub readonly last_start: time.Date,
   pub readonly verdict: Verdict,
@@ -70,7 +74,8 @@ pub type Answer {
   claim if @question.allows_summer { beats_every_summer(@plan) }
   // It has a summer only if she ticked one, and couldn't finish as soon without it.
   claim if @plan.summer() is not none { @question.allows_summer and needs_summer(@plan) }
-  // She can start on any day up to her last, and on none after it.
+  // Her form is due by its deadline. She can start on any day up to her last, and on none after it.
+  claim @due == @form_deadline.day(@question.student)
   claim @due
     == if @approvals.has(:late_drop) {
       @question.student.term.last_day()
@@ -196,11 +201,15 @@ pub fn Answer.ask_by(self, approval: Approval) -> time.Date? {
   claim (result is none) == was_sent_in_time(@question, approval, @due)
   claim if result is some(last) {
     every start: time.Date {
-      (start <= last) == approval.is_back_in_time(start, @due, @question.student.stay_ends)
+      (start <= last) == is_back_in_time(approval, start, @due, @question.student.stay_ends)
     }
   }
 
-  deadlines.ask_by(@question, approval, @due)
+  ask_by_day(@question, approval, @form_deadline)
+}
+
+pub fn Answer.deadline_for(self, approval: Approval) -> Deadline {
+  deadline_for_approval(approval, @form_deadline, @question.student)
 }
 
 // Her credits that count if she drops nothing, when even those are under full time.
@@ -211,19 +220,6 @@ pub fn Answer.already_under(self) -> Credits? {
 
   credits = load_of(@question.student.classes()).counted
   if credits < full_time { credits } else { none }
-}
-
-spec fn usual_due(question: Question) -> time.Date {
-  term = question.student.term
-  if question.replacements().is_empty() { term.last_day_to_drop() } else { term.last_day_to_join() }
-}
-
-// She has chosen illness, has no replacement that counts, and would otherwise be too late.
-spec fn calls_for_late_drop(question: Question, day: time.Date, approvals: [Approval]) -> Bool {
-  others = approvals.filter(approval => approval != :late_drop)
-  question.exception == :medical
-    and question.replacements().is_empty()
-    and not is_in_time(question, day, others, question.student.term.last_day_to_drop())
 }
 
 spec fn has_grounds(found: Answer, grounds: Exception) -> Bool {
@@ -283,7 +279,7 @@ pub fn answer(question: Question) -> Answer? {
   this_term = enrollment(classes, question.exception, student.is_first_term, plan.terms.is_empty())
 
   usual = approvals_for(question.replacements(), this_term, plan, student.stay_ends)
-  (approvals, due) = allowing_for_late_drop(question, day, usual)
+  approvals = with_any_late_drop(question, day, usual)
   prove every course: Course {
     approvals.has(:consent(course))
       == (question.replacements().has(course) and late_start(course) == :by_consent)
@@ -301,7 +297,8 @@ pub fn answer(question: Question) -> Answer? {
       == (until == plan.last_term().last_day() and until > student.stay_ends)
   }
 
-  last_start = last_day_to_start(question, approvals, due)
+  form_deadline = deadline_for_form(question, approvals)
+  last_start = last_day_to_start(question, approvals, form_deadline)
   prove if usual.is_empty() {
     (approvals.is_empty() and day <= last_start) == (day <= usual_due(question))
   }
@@ -316,37 +313,10 @@ pub fn answer(question: Question) -> Answer? {
     plan,
     enrollment: this_term,
     approvals,
-    due,
+    form_deadline,
+    due: form_deadline.day(student),
     last_start,
     verdict,
-  }
-}
-
-// Returns her approvals, with a late drop if she needs one and may ask, and her form's due day.
-fn allowing_for_late_drop(
-  question: Question,
-  day: time.Date,
-  usual: List<Approval>,
-) -> (List<Approval>, time.Date) {
-  require not usual.has(:late_drop)
-  spec is_late = result.0.has(:late_drop)
-  claim is_late == calls_for_late_drop(question, day, result.0)
-  claim result.1 == if is_late { question.student.term.last_day() } else { usual_due(question) }
-  claim if is_late { result.0.first() == :late_drop } else { result.0 == usual }
-  claim every other: Approval {
-    other == :late_drop or result.0.has(other) == usual.has(other)
-  }
-
-  claim if is_late and usual.is_empty() { day > usual_due(question) }
-  claim if usual.all_distinct(each => each) { result.0.all_distinct(each => each) }
-
-  term = question.student.term
-  if not question.replacements().is_empty() { return (usual, term.last_day_to_join()) }
-  last_start = last_day_to_start(question, usual, term.last_day_to_drop())
-  if day > last_start and question.exception == :medical {
-    ([Approval.late_drop] + usual, term.last_day())
-  } else {
-    (usual, term.last_day_to_drop())
   }
 }
 

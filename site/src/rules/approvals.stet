@@ -1,4 +1,4 @@
-// What she may have to ask for, and how soon she has to start to have it back in time.
+// What she may have to ask for, and how long each answer takes.
 import json { Json }
 import time
 import ../college/catalog { Course }
@@ -36,26 +36,4 @@ pub fn Approval.expected_by(self, sent: time.Date) -> time.Date? {
   }
 
   sent.plus_days(@wait())
-}
-
-// The day by which she has to have the approval.
-pub fn Approval.needed_by(self, due: time.Date, stay_ends: time.Date) -> time.Date {
-  if self is :extension(_) and stay_ends < due { stay_ends } else { due }
-}
-
-// Asked for on `start`, it's back by the due day, and an extension is back within her stay too.
-pub spec fn Approval.is_back_in_time(
-  self,
-  start: time.Date,
-  due: time.Date,
-  stay_ends: time.Date,
-) -> Bool {
-  back = start.day_number() + @wait()
-  back <= due.day_number() and (self is not :extension(_) or back <= stay_ends.day_number())
-}
-
-pub fn Approval.ask_by(self, due: time.Date, stay_ends: time.Date) -> time.Date {
-  claim every start: time.Date { (start <= result) == @is_back_in_time(start, due, stay_ends) }
-
-  @needed_by(due, stay_ends).plus_days(-@wait()) else panic("the year is out of range")
 }

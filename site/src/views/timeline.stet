@@ -2,7 +2,9 @@
 import time
 import ../approval_words { approval_name }
 import ../rules/answer { Answer }
-import ../words { date_text }
+import ../rules/deadlines { Deadline }
+import ../rules/student { Student }
+import ../words { capitalized, date_text, deadline_name }
 
 type Kind = her_day | ask_by | sent | deadline | form
 data Mark { day: time.Date, kind: Kind, label: Text }
@@ -40,7 +42,7 @@ pub view Timeline(answer: Answer) {
 }
 
 fn marks_for(answer: Answer) -> List<Mark> {
-  (term, stay_ends) = (answer.question.student.term, answer.question.student.stay_ends)
+  student = answer.question.student
   var marks: List<Mark> = [Mark { day: answer.day, kind: :her_day, label: "Your day" }]
   for approval in answer.approvals {
     name = approval_name(approval)
@@ -57,14 +59,12 @@ fn marks_for(answer: Answer) -> List<Mark> {
       marks.push(Mark { day, kind: :ask_by, label: "Last day to ask for {name}" })
     }
 
-    if approval.needed_by(answer.due, stay_ends) != answer.due {
-      marks.push(deadline(stay_ends, "Last day of your stay"))
-    }
+    if answer.deadline_for(approval) is :end_of_stay { marks.push(last_day(:end_of_stay, student)) }
   }
 
-  marks.push(deadline(term.last_day_to_join(), "Last day to join a late start"))
-  marks.push(deadline(term.last_day_to_drop(), "Last day to drop"))
-  if answer.needs_late_drop() { marks.push(deadline(term.last_day(), "Last day of term")) }
+  marks.push(last_day(:to_join, student))
+  marks.push(last_day(:to_drop, student))
+  if answer.needs_late_drop() { marks.push(last_day(:end_of_term, student)) }
   if answer.verdict is not :no {
     label = if answer.needs_late_drop() { "Form due, with a late drop" } else { "Form due" }
     marks.push(Mark { day: answer.due, kind: :form, label })
@@ -73,4 +73,6 @@ fn marks_for(answer: Answer) -> List<Mark> {
   marks
 }
 
-fn deadline(day: time.Date, label: Str) -> Mark { Mark { day, kind: :deadline, label } }
+fn last_day(deadline: Deadline, student: Student) -> Mark {
+  Mark { day: deadline.day(student), kind: :deadline, label: capitalized(deadline_name(deadline)) }
+}

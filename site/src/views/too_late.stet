@@ -4,7 +4,7 @@ import ../approval_words { approval_heading, approval_name, request_in_message }
 import ../rules/answer { Answer }
 import ../rules/approvals { Approval }
 import ../rules/keeping { Keeping }
-import ../words { date_text }
+import ../words { date_text, deadline_name }
 import ./step { NotApproved, Row, SentOn, Step }
 
 // On the verdict's card
@@ -15,16 +15,11 @@ pub fn heading(answer: Answer) -> Text {
 
 pub fn what_she_missed(answer: Answer) -> Text {
   why = match answer.approvals.first_where(each => answer.ask_by(each) == answer.last_start) {
-    none => "That was {due_day_name(answer)}."
+    none => "That was the {deadline_name(answer.form_deadline)}."
     some(approval) => {
-      needed_by = approval.needed_by(answer.due, answer.question.student.stay_ends)
-      limit = if needed_by == answer.due {
-        due_day_name(answer)
-      } else {
-        "the last day of your stay"
-      }
-
-      var text = "It takes {approval.wait()} days to get {approval_name(approval)}, and you'd need it by {date_text(needed_by)}, {limit}."
+      deadline = answer.deadline_for(approval)
+      needed_by = deadline.day(answer.question.student)
+      var text = "It takes {approval.wait()} days to get {approval_name(approval)}, and you'd need it by {date_text(needed_by)}, the {deadline_name(deadline)}."
       if answer.question.sent_on(approval) is some(sent) {
         text.add(" You sent your request on {date_text(sent)}")
         if approval.expected_by(sent) is some(expected) {
@@ -40,16 +35,6 @@ pub fn what_she_missed(answer: Answer) -> Text {
 
   whose = if answer.needs_late_drop() { "Even with a late drop, your" } else { "Your" }
   "{whose} last day to start was {date_text(answer.last_start)}. {why} See the International Office."
-}
-
-fn due_day_name(answer: Answer) -> Str {
-  if answer.needs_late_drop() {
-    "the last day of term"
-  } else if answer.question.replacements().is_empty() {
-    "the last day to drop"
-  } else {
-    "the last day to join a late start"
-  }
 }
 
 pub const no_way_to_yes = "No late-start course or summer session gives a yes in time."
