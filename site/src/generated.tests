@@ -35,17 +35,17 @@ test "the verdict, the figures and the steps are the answer's" (seed: u32) {
   (tab, found) = open_question(maybe_marked(seed))
   student = found.question.student
   graduation = found.plan.last_term().last_day()
-  is_late = graduation > student.stay_ends
+  overstays = graduation > student.stay_ends
   online = found.classes.sum(class => if class.is_online { class.course.credits.units } else { 0 })
   counted = found.classes.sum(class => class.course.credits.units) - max(online - 30, 0)
 
   expect headline(tab).starts_with("Yes") == (found.verdict is :yes)
   expect headline(tab).contains("as things stand") == (found.verdict is :no)
-  expect tab.has_text(css(".because"), "after your permitted stay") == is_late
+  expect tab.has_text(css(".because"), "after your permitted stay") == overstays
 
   expect figures(tab)[0] == "{credits_text(Credits.units(counted))} of 12 needed"
   expect figures(tab)[1] == date_text(graduation)
-  expect figures(tab)[2].ends_with("short") == is_late
+  expect figures(tab)[2].ends_with("short") == overstays
 
   // The requests come first, unless she has to see the office now. A no never tells her to drop it.
   var titles = steps(tab)

@@ -86,12 +86,12 @@ pub proof fn is_soonest(slots: [Slot], start: Standing, summer: Term?) {
 }
 
 // She could attend this summer session, and still finish before the term that has this number.
-pub spec fn is_in_time(summer: Term, from: Term, end: Int) -> Bool {
+pub spec fn is_summer_in_reach(summer: Term, from: Term, end: Int) -> Bool {
   summer.season == :summer and from.number() < summer.number() < end
 }
 
 proof fn misses_summer(slots: [Slot], from: Term, summer: Term, end: Int) {
-  require not is_in_time(summer, from, end)
+  require not is_summer_in_reach(summer, from, end)
   claim if is_route(slots, from, summer) and end_of(slots, from) < end {
     is_route(slots, from, none)
   }
@@ -102,7 +102,7 @@ proof fn misses_summer(slots: [Slot], from: Term, summer: Term, end: Int) {
 
 // A summer that's over, or that comes too late, is no better than none.
 pub proof fn is_no_help(summer: Term, start: Standing, end: Int) {
-  require cannot_finish_before(end, start, none) and not is_in_time(summer, start.term, end)
+  require cannot_finish_before(end, start, none) and not is_summer_in_reach(summer, start.term, end)
   claim cannot_finish_before(end, start, summer)
 
   prove every slots: List<Slot> {
@@ -117,7 +117,7 @@ pub proof fn is_no_help(summer: Term, start: Standing, end: Int) {
 // A route passes through the spring before each summer that it spans.
 pub proof fn passes_spring(slots: [Slot], from: Term, summer: Term, size: Int) {
   require is_route(slots, from, none) and 0 <= size <= slots.size
-  require is_in_time(summer, from, term_before(from, slots, size).number())
+  require is_summer_in_reach(summer, from, term_before(from, slots, size).number())
 
   spec spring = Term { year: summer.year, season: :spring }
   claim from == spring or any slot in slots { slot.term == spring }

@@ -1,7 +1,7 @@
 // Chooses the summer session that brings graduation soonest, if any does.
 import ../college/calendar { Term }
 import ./plan { Plan, Standing, replan, slots_of }
-import ./routes { cannot_finish_before, is_in_time, is_route }
+import ./routes { cannot_finish_before, is_route, is_summer_in_reach }
 
 // Whichever summer she attended, she couldn't finish sooner than this plan does.
 pub spec fn beats_every_summer(plan: Plan) -> Bool {
@@ -65,7 +65,7 @@ proof fn springs_are_enough(usual: Plan, springs: [Term], end: Int, summer: Term
 
   claim cannot_finish_before(end, usual.start, summer)
 
-  if is_in_time(summer, usual.start.term, end) {
+  if is_summer_in_reach(summer, usual.start.term, end) {
     routes.passes_spring(slots_of(usual.terms), usual.start.term, summer, usual.terms.size)
   } else {
     routes.is_no_help(summer, usual.start, end)

@@ -11,7 +11,7 @@ import ../session
 import ../words { and_list, joining_is_over }
 
 pub view Replacements(answer: Answer, keeping: Keeping) {
-  live is_late = keeping.graduation_if_dropped is :later
+  live has_time_to_make_up = keeping.graduation_if_dropped is :later
     or not fits_stay(answer.plan, answer.question.student.stay_ends)
 
   <section class="panel replacements screen-only" id="replacements">
@@ -29,7 +29,7 @@ pub view Replacements(answer: Answer, keeping: Keeping) {
         <LateStart course={course} question={answer.question}/>
       }
     </div>
-    if @is_late or answer.plan.summer() is not none { <Summer answer={answer}/> }
+    if @has_time_to_make_up or answer.plan.summer() is not none { <Summer answer={answer}/> }
   </section>
 }
 
