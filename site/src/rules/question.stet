@@ -151,8 +151,10 @@ pub fn Question.problems(self) -> List<Problem> {
   }
 
   var problems = if now.is_empty() { @student.problems_with(@courses_after()) } else { now }
-  if @day is some(day) and day > @student.stay_ends and not problems.has(:stay_over) {
-    problems.insert(0, :stay_over)
+
+  // If her stay didn't even reach her term, then picking another day wouldn't help.
+  if @day is some(day) and day > @student.stay_ends and not problems.has(:stay_ends_before_term) {
+    problems.insert(0, :stay_ends_before_day(day))
   }
 
   problems

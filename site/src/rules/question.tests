@@ -82,3 +82,16 @@ test "her marks outlast the course's removal and a save of her record, but not a
   question.mark_sent(Request { dropped: :cs_240, approval: :late_drop }, mei().term, first_of_march)
   expect question.sent.size == 0
 }
+
+fn problems_on(day: Str, stay_ends: Str) -> List<Problem> {
+  var question = Question { ..without_algorithms([]), day: date(day) }
+  question.student.stay_ends = date(stay_ends)
+  question.problems()
+}
+
+test "a stay that's over is one problem, which is about her day only if the stay reaches her term" {
+  expect problems_on("2026-12-17", "2026-12-17") == [:stay_ends_before_term]
+  expect problems_on("2026-12-19", "2026-12-17") == [:stay_ends_before_term]
+  expect problems_on("2026-12-19", "2026-12-18") == [:stay_ends_before_day(date("2026-12-19"))]
+  expect problems_on("2026-12-18", "2026-12-18").is_empty()
+}

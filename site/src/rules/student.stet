@@ -31,9 +31,11 @@ pub data Student {
 
 pub Student is Json
 
-// Something that the college wouldn't have let her enroll in, so the record must be mistaken.
+// Why her entries can't be answered as they stand. The first two are a stay that's over too soon,
+// and the rest are classes that the college wouldn't have let her enroll in.
 pub type Problem =
-  | stay_over
+  | stay_ends_before_term
+  | stay_ends_before_day(time.Date)
   | not_running(Course)
   | lacks_prerequisite(Course, Course)
   | over_limit(Credits)
@@ -234,6 +236,6 @@ pub fn Student.problems_with(self, taken: [Course]) -> List<Problem> {
   if enrolled > term_limit { problems.push(:over_limit(enrolled)) }
 
   // This is the most urgent, so it goes first.
-  if @stay_ends <= @term.previous().last_day() { problems.insert(0, :stay_over) }
+  if @stay_ends <= @term.previous().last_day() { problems.insert(0, :stay_ends_before_term) }
   problems
 }

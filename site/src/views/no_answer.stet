@@ -46,18 +46,11 @@ table what_to_ask(unknown: Unknown) -> Str {
 }
 
 fn explain(problem: Problem, question: Question) -> Text {
+  (stay_ends, term) = (date_text(question.student.stay_ends), question.student.term.label())
   match problem {
-    :stay_over => {
-      (stay_ends, term) = (question.student.stay_ends, question.student.term)
-      mismatch = if question.day is some(day) and stay_ends > term.previous().last_day() {
-        "before the day that you'd start, {date_text(day)}. Check those dates. If they're right"
-      } else {
-        "before {term.label()} begins. Check that date. If it's right"
-      }
-
-      "Your permitted stay ends on {date_text(stay_ends)}, {mismatch}, see the International Office at once."
-    }
-    :not_running(course) => "{course.title} doesn't run in {question.student.term.label()}."
+    :stay_ends_before_term => "Your permitted stay ends on {stay_ends}, before {term} begins. Check that date. If it's right, see the International Office at once."
+    :stay_ends_before_day(day) => "Your permitted stay ends on {stay_ends}, before the day that you'd start, {date_text(day)}. Check those dates. If they're right, see the International Office at once."
+    :not_running(course) => "{course.title} doesn't run in {term}."
     :lacks_prerequisite(course, earlier) =>
       "{course.title} needs {earlier.title}, which isn't marked as passed."
     :over_limit(credits) => {

@@ -29,7 +29,7 @@ test "the term before a fall is the summer" {
   expect tab.count(css(".verdict")) == 1
 }
 
-test "a stay that ends before her day is the same problem" {
+test "a stay that ends before her day is a problem too" {
   tab = open_after(["Drop World Art"])
   end_stay(tab, "2027-03-22")
   tab.type(day_field, "2027-03-22")
