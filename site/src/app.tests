@@ -1,7 +1,7 @@
 import test_tabs { BrowserTab, css, open_tab }
 import ./page_helpers {
   class_field, day_field, double_click_in_place, end_stay, figures, headline, is_for, list_class,
-  open_after, open_with, start_clock_at, store_text, stored_text,
+  open_after, open_with, start_clock_at, store_text, stored_text, unapproved, verdict,
 }
 import ./people { Person, first_question }
 
@@ -14,6 +14,26 @@ test "the first screen answers Mei's question" {
     "9 of 12 needed", "13 if you keep it", "14 May 2030", "14 May 2029 if you keep it",
     "348 days short", "Ends 31 May 2029",
   ]
+}
+
+test "the example in README.md runs as it's shown" {
+  tab = open_after(["Mei", "Reset"])
+  expect verdict(tab) == "No" and headline(tab) == "Don't drop Algorithms as things stand."
+  expect figures(tab) == ["9 of 12 needed", "14 May 2030", "348 days short"]
+
+  tab.click("Illness or injury")
+  expect verdict(tab) == "Ask first"
+  expect headline(tab) == "Don't drop Algorithms until you have 2 approvals."
+  expect unapproved(tab) == [
+    "Request a reduced course load for illness or injury",
+    "Request an extension of your stay to 14 May 2030",
+  ]
+
+  tab.click("Try it")
+  expect headline(tab)
+    == "Yes, you can drop Algorithms if you add Public Speaking and study in Summer 2027."
+  expect figures(tab)[1] == "14 May 2029"
+  expect tab.has_text(css(".time-left"), "Your last day to start is 26 March 2027")
 }
 
 test "each course shows the answer that choosing it gives" {
