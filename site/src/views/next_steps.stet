@@ -5,7 +5,7 @@ import ../rules/approvals { Approval }
 import ../rules/keeping { Keeping }
 import ../words { date_text, titles }
 import ./letter { Letter }
-import ./step { NotApproved, Row, SentOn, Step }
+import ./step { ListItem, NotApproved, SentOn, Step }
 import ./tick { Tick }
 import ./too_late
 
@@ -35,17 +35,17 @@ pub view NextSteps(answer: Answer, keeping: Keeping) {
         </Step>
       }
 
-      // The row and its tick are the same whatever the verdict, so that she keeps her place when
+      // The item and its tick are the same whatever the verdict, so that she keeps her place when
       // the day that she types makes her too late, or no longer so.
       for approval in answer.approvals key approval {
-        <Row is_aside={answer.is_too_late()}>
+        <ListItem is_aside={answer.is_too_late()}>
           if answer.is_too_late() {
             <too_late.RequestAside answer={answer} approval={approval}/>
           } else {
             <RequestStep answer={answer} approval={approval}/>
           }
           <Tick answer={answer} approval={approval}/>
-        </Row>
+        </ListItem>
       }
       if answer.verdict is not :no {
         if answer.plan.summer() is some(summer) {

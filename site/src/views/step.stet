@@ -4,16 +4,16 @@ import ../rules/approvals { Approval }
 import ../words { date_text }
 
 // An aside isn't a step, so it has no number and isn't printed.
-pub view Row(children: view(), is_aside: Bool = false) {
+pub view ListItem(children: view(), is_aside: Bool = false) {
   <li class.aside={is_aside} class.screen-only={is_aside}>children()</li>
 }
 
 pub view Step(title: Str, children: view(), due: time.Date? = none) {
-  <Row>
+  <ListItem>
     <h3>{title}</h3>
     if due is some(day) { <span class="when">"Form due {date_text(day)}"</span> }
     <p>children()</p>
-  </Row>
+  </ListItem>
 }
 
 pub view NotApproved() {

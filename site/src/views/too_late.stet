@@ -5,7 +5,7 @@ import ../rules/answer { Answer }
 import ../rules/approvals { Approval }
 import ../rules/keeping { Keeping }
 import ../words { date_text, deadline_name }
-import ./step { NotApproved, Row, SentOn, Step }
+import ./step { ListItem, NotApproved, SentOn, Step }
 
 // On the verdict's card
 
@@ -53,11 +53,11 @@ pub view Steps(answer: Answer, keeping: Keeping) {
     </Step>
   }
   if not answer.approvals.is_empty() {
-    <Row is_aside={true}>
+    <ListItem is_aside={true}>
       <p>
         "The drop would have needed what's below. If you've already sent a request, tick it and give its day, as that may change the answer."
       </p>
-    </Row>
+    </ListItem>
   }
 }
 
